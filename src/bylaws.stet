@@ -1,0 +1,35 @@
+// The thresholds that a foundation's bylaws set.
+import json { Json }
+import ./shares { Share, Threshold }
+
+pub type Positive = u32 where it >= 1, "must be at least 1"
+pub type EmployerCap = Share where it.part > 0, "must be more than 0"
+
+pub data Bylaws {
+  // How many days a motion is open, counting the day that it opens.
+  voting_days: Positive,
+  // How much of the roll's strength has to cast a ballot. An abstention is a ballot.
+  quorum: Threshold,
+  // How much of the strength that voted yes or no has to be yes.
+  majority: Threshold,
+  // The most of the roll's strength that one employer's members may hold.
+  employer_cap: EmployerCap,
+  // This many missed votes in a row retire a member.
+  misses_to_retire: Positive,
+  // A member is warned when they're within this many misses of that.
+  warning_misses: u32 = 1,
+  nominee_needs: TrackRecord? = none,
+  inactivity: Inactivity? = none,
+}
+
+// A nominee needs this many contributions in the days up to and including that of the nomination.
+pub data TrackRecord { contributions: Positive, within_days: Positive }
+
+// A member stays active for `idle_days` after a contribution, and is warned in the last
+// `warning_days` of those.
+pub data Inactivity { idle_days: u32, warning_days: u32 }
+
+pub Bylaws is Json
+
+// A misspelled threshold is an error, since skipping it would silently turn a rule off.
+pub fn parse(source: [u8]) -> Bylaws { json.decode_strict<Bylaws>(source) }
