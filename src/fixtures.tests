@@ -1,4 +1,6 @@
 // Helpers that several modules' tests share.
+import time { Date }
+import ./bylaws { Bylaws }
 import ./names { Name }
 import ./rolls { Roll }
 import ./shares { Share }
@@ -16,4 +18,17 @@ pub fn roll_of(members: Str, cap: Str = "1/1") -> Roll {
   }
 
   Roll.new(employers, share(cap))
+}
+
+// Day 1 is 2026-01-01.
+pub fn day(number: Int) -> Date {
+  Date { year: 2025, month: 12, day: 31 }.plus_days(number) else panic("a test's day is in range")
+}
+
+pub const plain_bylaws = Bylaws {
+  voting_days: 3,
+  quorum: :at_least(Share { part: 1, whole: 2 }),
+  majority: :more_than(Share { part: 1, whole: 2 }),
+  employer_cap: Share { part: 1, whole: 1 },
+  misses_to_retire: 3,
 }

@@ -1,0 +1,102 @@
+// One motion: its roll, its ballots and its result.
+import big { Nat }
+import json { Json }
+import time { Date }
+import ./bylaws { Bylaws }
+import ./names { Name }
+import ./rolls { Roll }
+
+pub type Vote = yes | no | abstain
+
+pub Vote is Json
+
+pub type Motion {
+  // Who joins if it passes. It's none for a motion about anything else.
+  pub readonly nominee: Name?,
+  pub readonly opened: Date,
+  // The last day on which ballots are taken.
+  pub readonly closes: Date,
+  pub readonly roll: Roll,
+  pub readonly ballots: Map<Name, Vote>,
+}
+  // Only people on the roll have a say.
+  claim every member, _ in @ballots { @roll.seats.has(member) }
+
+pub fn Motion.new(take nominee: Name?, opened: Date, closes: Date, take roll: Roll) -> Motion {
+  Motion { nominee, opened, closes, roll, ballots: Map() }
+}
+
+pub fn Motion.is_open(self, today: Date) -> Bool { today <= @closes }
+
+pub type Receipt = counted | too_late | not_on_roll
+
+pub fn Motion.cast(edit self, member: Name, vote: Vote, today: Date) -> Receipt {
+  claim (result == :counted) == (today <= @closes and @roll.seats.has(member))
+
+  // A ballot that counts replaces the member's earlier one, and nothing else changes.
+  claim if result == :counted { @ballots.get(member) == vote } else { identical(self, old self) }
+  claim every other: Name {
+    other == member or @ballots.get(other) == (old @ballots).get(other)
+  }
+
+  claim identical(self, Motion { ..old self, ballots: @ballots })
+
+  if not @is_open(today) { return :too_late }
+  if not @roll.seats.has(member) { return :not_on_roll }
+  @ballots[member] = vote
+  :counted
+}
+
+// The weight of the seats that voted each way, in the roll's parts of a vote.
+pub data Tally { yes: Nat, no: Nat, abstain: Nat, absent: Nat }
+
+// The weight of the seats whose last ballot is `vote`, or which have none.
+pub spec fn Motion.weight_of(self, vote: Vote?) -> Int {
+  @roll.seats.entry_list().sum(seat => {
+    if @ballots.get(seat.key) == vote { seat.value.weight.value() } else { 0 }
+  })
+}
+
+pub fn Motion.tally(self) -> Tally {
+  claim result.yes.value() == @weight_of(:yes) and result.no.value() == @weight_of(:no)
+  claim result.abstain.value() == @weight_of(:abstain) and result.absent.value() == @weight_of(none)
+
+  Tally { yes: @add_up(:yes), no: @add_up(:no), abstain: @add_up(:abstain), absent: @add_up(none) }
+}
+
+fn Motion.add_up(self, vote: Vote?) -> Nat {
+  claim result.value() == @weight_of(vote)
+
+  var total = Nat.zero()
+  for member, seat in @roll.seats {
+    if @ballots.get(member) == vote { total = total.add(seat.weight) }
+  }
+
+  total
+}
+
+pub type Outcome = passed | rejected | no_quorum
+
+// Returns the result on the ballots so far, which is final once the motion has closed.
+pub fn Motion.outcome(self, bylaws: Bylaws) -> Outcome {
+  spec yes = @weight_of(:yes)
+  spec no = @weight_of(:no)
+  spec present = yes + no + @weight_of(:abstain)
+  spec has_quorum = bylaws.quorum.holds(present, present + @weight_of(none))
+  claim (result == :no_quorum) == not has_quorum
+  claim (result == :passed) == (has_quorum and yes > 0 and bylaws.majority.holds(yes, yes + no))
+
+  // Whatever the bylaws say, nothing passes unless somebody on the roll voted for it.
+  claim if result == :passed {
+    any member, _ in @roll.seats { @ballots.get(member) == :yes }
+  }
+
+  tally = @tally()
+  decisive = tally.yes.add(tally.no)
+  turnout = decisive.add(tally.abstain)
+  if not bylaws.quorum.is_met(turnout, turnout.add(tally.absent)) { return :no_quorum }
+
+  // If everyone abstains, 0 is "at least" any share of 0.
+  if tally.yes.is_zero() { return :rejected }
+  if bylaws.majority.is_met(tally.yes, decisive) { :passed } else { :rejected }
+}
