@@ -1,0 +1,104 @@
+// One member's standing: their leaves, their missed votes and how long they've been idle.
+import time { Date }
+import ./bylaws { Bylaws, Inactivity }
+import ./motions { Motion }
+import ./names { Name }
+
+// Both days are part of the leave.
+pub data Leave { from: Date, through: Date }
+
+pub type Member {
+  pub readonly name: Name,
+  pub employer: Name?,
+  // The day of their last contribution, or the day that they joined if that's later.
+  pub idle_since: Date,
+  // In the order that they began. They may overlap.
+  pub leaves: List<Leave> = [],
+  // Missed votes in a row, among the motions that have closed.
+  pub readonly misses: Size = 0,
+  // The closing day of the motion that retired them.
+  pub readonly retired_after: Date? = none,
+}
+
+pub fn Member.new(take name: Name, take employer: Name?, joined: Date) -> Member {
+  Member { name, employer, idle_since: joined }
+}
+
+// An inactive member gets their vote back by contributing. A retired one needs a new nomination.
+pub type Status = active | inactive | retired
+
+pub fn Member.status(self, bylaws: Bylaws, today: Date) -> Status {
+  if @retired_after is not none { return :retired }
+  if bylaws.inactivity is some(rule) and @days_left(rule, today) < 0 { :inactive } else { :active }
+}
+
+// Returns how many days after today they stay active if they don't contribute. It's negative if
+// they're already inactive. Days on leave aren't idle days.
+pub fn Member.days_left(self, rule: Inactivity, today: Date) -> Int {
+  var counted_to = @idle_since, allowance = Int(rule.idle_days)
+  for leave in @leaves {
+    if leave.through <= counted_to { continue }
+    idle_days = max(time.days_between(counted_to, leave.from) - 1, 0)
+    if idle_days > allowance { break }  // They were inactive before this leave began.
+    allowance -= idle_days
+    counted_to = leave.through
+  }
+
+  allowance - time.days_between(counted_to, today)
+}
+
+// Says whether they're on leave for at least one of these days.
+pub fn Member.has_leave(self, first: Date, last: Date) -> Bool {
+  @leaves.any(leave => leave.from <= last and first <= leave.through)
+}
+
+pub type Attendance = not_on_roll | voted | excused | missed
+
+pub fn Member.attendance(self, motion: Motion) -> Attendance {
+  if not motion.roll.seats.has(@name) { return :not_on_roll }
+  if motion.ballots.has(@name) { return :voted }
+  if @has_leave(motion.opened, motion.closes) { :excused } else { :missed }
+}
+
+// Updates their streak of misses for a motion that has just closed, and retires them if it's too
+// long.
+pub fn Member.record_close(edit self, motion: Motion, bylaws: Bylaws) {
+  // A single day of leave while the motion was open is enough to spare them.
+  claim every day: Date {
+    if motion.opened <= day <= motion.closes
+        and (old @leaves).any(leave => leave.from <= day <= leave.through) {
+      @misses <= old @misses and @retired_after == old @retired_after
+    }
+  }
+
+  // Nobody is penalized for a motion that they voted on, or couldn't vote on.
+  claim if motion.ballots.has(@name) or not motion.roll.seats.has(@name) {
+    @misses <= old @misses and @retired_after == old @retired_after
+  }
+
+  claim if old @retired_after is none {
+    @misses == match (old self).attendance(motion) {
+      :voted => 0
+      :missed => old @misses + 1
+      :not_on_roll | :excused => old @misses
+    }
+  }
+
+  // They're retired exactly when a miss takes their streak to the bylaws' number.
+  claim if old @retired_after is none {
+    (@retired_after is not none) == (@misses > old @misses and @misses >= bylaws.misses_to_retire)
+  }
+
+  claim if old @retired_after is not none { self == old self }
+  claim self == Member { ..old self, misses: @misses, retired_after: @retired_after }
+
+  if @retired_after is not none { return }
+  match @attendance(motion) {
+    :voted => @misses = 0
+    :missed => {
+      @misses += 1
+      if @misses >= bylaws.misses_to_retire { @retired_after = motion.closes }
+    }
+    :not_on_roll | :excused => {}
+  }
+}
