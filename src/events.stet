@@ -1,0 +1,41 @@
+// The things that happen in a foundation's history.
+import time { Date }
+import ./motions { Vote }
+import ./names { Name }
+
+pub data Event { date: Date, action: Action }
+
+pub type Action =
+  | founder(Job)
+  | contribution(Contribution)
+  | employer(Job)
+  | leave(LeaveGrant)
+  | motion(Proposal)
+  | ballot(Ballot)
+
+pub data Job { member: Name, employer: Name? }
+pub data Contribution { member: Name }
+
+// The leave begins on the event's date.
+pub data LeaveGrant { member: Name, through: Date }
+
+pub data Proposal { motion: Name }
+pub data Ballot { motion: Name, member: Name, vote: Vote }
+
+// A mistake in the records. Nothing after one can be trusted, so a replay stops there.
+pub table Fault       | message: LogLine {
+  out_of_order        | "its date is earlier than that of the event before it"
+  late_founder        | "founders have to come before the first motion"
+  repeated_founder    | "that founder is already listed"
+  repeated_motion     | "another motion has that name"
+  leave_ends_too_soon | "the leave ends before it begins"
+  closes_too_late     | "voting would close after the year 9999"
+}
+
+// Something that people really do, but that the bylaws give no effect. A replay goes on without it.
+pub table Refusal | message: Str {
+  no_such_motion  | "no such motion was opened"
+  too_late        | "voting had closed"
+  not_on_roll     | "they weren't on the motion's roll"
+  not_a_member    | "they weren't a member"
+}

@@ -1,0 +1,101 @@
+import ./events { Contribution, LeaveGrant, Proposal }
+import ./bylaws { Inactivity }
+import ./fixtures { day, name, plain_bylaws, share }
+import ./motions { Vote }
+
+fn founded_by(founders: Str, bylaws: Bylaws = plain_bylaws) -> Foundation {
+  var foundation = Foundation.new(bylaws)
+  for founder in founders.words() { foundation.on(1, :founder(job(founder))) }
+  foundation
+}
+
+// Applies an event that should take effect.
+fn Foundation.on(edit self, number: Int, action: Action) { expect @attempt(number, action) is none }
+
+fn Foundation.attempt(edit self, number: Int, action: Action) -> Refusal? {
+  @apply(Event { date: day(number), action })
+}
+
+// Reads "ann@acme", or "ann" for someone with no employer.
+fn job(word: Str) -> Job {
+  (member, employer) = word.cut('@')
+  Job { member: name(member), employer: employer.map(text => name(text)) }
+}
+
+fn motion(id: Str) -> Action { :motion(Proposal { motion: name(id) }) }
+fn contribution(member: Str) -> Action { :contribution(Contribution { member: name(member) }) }
+
+fn ballot(id: Str, member: Str, vote: Vote = :yes) -> Action {
+  :ballot(Ballot { motion: name(id), member: name(member), vote })
+}
+
+fn leave(member: Str, through: Int) -> Action {
+  :leave(LeaveGrant { member: name(member), through: day(through) })
+}
+
+fn voters(roll: Roll) -> Text { roll.seats.map((member, _) => "{member}").join(" ") }
+
+test "a motion takes ballots through its last day" {
+  var foundation = founded_by("ann bo")
+  foundation.on(1, motion("m"))
+  foundation.on(3, ballot("m", "ann"))
+  expect foundation.open == [name("m")]
+  expect foundation.attempt(4, ballot("m", "bo")) == :too_late
+  expect foundation.attempt(4, ballot("other", "bo")) == :no_such_motion
+  expect foundation.open.is_empty()
+  expect foundation.members.values().map(member => member.misses) == [0, 1]
+}
+
+test "a member who retires keeps their vote on motions that are already open" {
+  var foundation = founded_by("ann bo", Bylaws { ..plain_bylaws, misses_to_retire: 1 })
+  foundation.on(1, motion("first"))
+  foundation.on(1, ballot("first", "ann"))
+  foundation.on(3, motion("second"))
+  foundation.on(4, motion("third"))
+  foundation.on(4, ballot("second", "bo"))
+  expect foundation.attempt(4, ballot("third", "bo")) == :not_on_roll
+  expect foundation.attempt(4, leave("bo", through: 9)) == :not_a_member
+  foundation.advance_to(day(6))
+  expect foundation.members[name("bo")].retired_after == day(3)
+}
+
+test "a change of employer only affects motions that open after it" {
+  var foundation =
+    founded_by("ann@acme bo cy di", Bylaws { ..plain_bylaws, employer_cap: share("1/3") })
+  foundation.on(1, motion("before"))
+  foundation.on(1, :employer(job("bo@acme")))
+  foundation.on(1, motion("after"))
+  expect foundation.motions[name("before")].roll.capped.is_empty()
+  expect foundation.motions[name("after")].roll.capped.keys() == [name("acme")]
+  expect foundation.attempt(1, :employer(job("stranger@acme"))) == :not_a_member
+}
+
+test "a member on leave stays on the roll, and misses nothing" {
+  var foundation = founded_by("ann bo", Bylaws { ..plain_bylaws, misses_to_retire: 1 })
+  foundation.on(1, motion("m"))
+  foundation.on(3, leave("ann", through: 30))
+  foundation.advance_to(day(4))
+  expect voters(foundation.roll()) == "ann"
+}
+
+test "an idle member gets their vote back by contributing, but not on open motions" {
+  inactivity = Inactivity { idle_days: 5, warning_days: 1 }
+  var foundation = founded_by("ann bo", Bylaws { ..plain_bylaws, inactivity })
+  foundation.on(4, contribution("ann"))
+  foundation.on(7, motion("m"))
+  foundation.on(7, contribution("bo"))
+  expect voters(foundation.motions[name("m")].roll) == "ann"
+  expect voters(foundation.roll()) == "ann bo"
+}
+
+test "a mistake in the records is a fault" {
+  var foundation = founded_by("ann")
+  expect foundation.attempt(1, :founder(job("ANN"))) fails :repeated_founder
+  foundation.on(2, motion("m"))
+  expect foundation.attempt(1, contribution("ann")) fails :out_of_order
+  expect foundation.attempt(2, :founder(job("bo"))) fails :late_founder
+  expect foundation.attempt(9, motion("m")) fails :repeated_motion
+  expect foundation.attempt(9, leave("ann", through: 8)) fails :leave_ends_too_soon
+  last_day = Date { year: 9999, month: 12, day: 31 }
+  expect foundation.apply(Event { date: last_day, action: motion("n") }) fails :closes_too_late
+}
