@@ -11,6 +11,7 @@ pub type Action =
   | employer(Job)
   | leave(LeaveGrant)
   | motion(Proposal)
+  | nomination(Nomination)
   | ballot(Ballot)
 
 pub data Job { member: Name, employer: Name? }
@@ -20,6 +21,7 @@ pub data Contribution { member: Name }
 pub data LeaveGrant { member: Name, through: Date }
 
 pub data Proposal { motion: Name }
+pub data Nomination { motion: Name, nominee: Name, employer: Name?, by: Name }
 pub data Ballot { motion: Name, member: Name, vote: Vote }
 
 // A mistake in the records. Nothing after one can be trusted, so a replay stops there.
@@ -33,9 +35,13 @@ pub table Fault       | message: LogLine {
 }
 
 // Something that people really do, but that the bylaws give no effect. A replay goes on without it.
-pub table Refusal | message: Str {
-  no_such_motion  | "no such motion was opened"
-  too_late        | "voting had closed"
-  not_on_roll     | "they weren't on the motion's roll"
-  not_a_member    | "they weren't a member"
+pub table Refusal       | message: Str {
+  no_such_motion        | "no such motion was opened"
+  too_late              | "voting had closed"
+  not_on_roll           | "they weren't on the motion's roll"
+  not_a_member          | "they weren't a member"
+  sponsor_not_active    | "the nominator wasn't an active member"
+  already_a_member      | "the nominee was already a member"
+  already_nominated     | "a vote on the nominee was already open"
+  too_few_contributions | "the nominee had too few recent contributions"
 }

@@ -1,7 +1,7 @@
 // A foundation's members and motions, as they stand after the events so far.
 import time { Date }
 import ./bylaws { Bylaws }
-import ./events { Action, Ballot, Event, Fault, Job, Refusal }
+import ./events { Action, Ballot, Event, Fault, Job, Nomination, Refusal }
 import ./members { Leave, Member }
 import ./motions { Motion }
 import ./names { Name }
@@ -16,6 +16,10 @@ pub type Foundation {
   pub readonly motions: Map<Name, Motion> = Map(),
   // The motions that are still open. All run for as long, so they close in this order too.
   pub readonly open: List<Name> = [],
+  // The nominees of the open motions, each with their employer.
+  nominees: Map<Name, Name?> = Map(),
+  // The dates of everyone's contributions, in order, whether or not they're a member.
+  contributions: Map<Name, List<Date>> = Map(),
 }
   claim every method { keeps_history(old self, self) }
 
@@ -59,10 +63,30 @@ pub fn Foundation.advance_to(edit self, date: Date) {
   claim if succeeds { @today == date } else { identical(self, old self) }
   claim identical(@motions, old @motions)
 
+  // Nobody joins unless a motion on their nomination has just closed, and passed.
+  claim every name: Name {
+    if @is_member(name) and not (old self).is_member(name) {
+      any id in old @open {
+        @motions.get(id) is some(motion)
+          and motion.nominee == name
+          and motion.closes < date
+          and motion.passes(@bylaws)
+      }
+    }
+  }
+
   if date < @today { fail Fault.out_of_order }
   while @open.first() is some(id) and not @motions[id].is_open(date) {
     motion = @motions[id]
     for _, edit member in @members { member.record_close(motion, @bylaws) }
+    if motion.nominee is some(nominee) {
+      employer = @nominees.swap_remove(nominee) else panic("an open nomination has a nominee")
+      if motion.outcome(@bylaws) == :passed {
+        joined = motion.closes.plus_days(1) else panic("`date` is later than the closing day")
+        @members[nominee] = Member.new(nominee, employer, joined)
+      }
+    }
+
     @open.remove(0)
   }
 
@@ -81,6 +105,7 @@ pub fn Foundation.apply(edit self, event: Event) -> Refusal? {
     :employer(job) => return @change_employer(job)
     :leave(grant) => return @grant_leave(grant.member, grant.through)
     :motion(proposal) => @open_motion(proposal.motion, nominee: none)
+    :nomination(nomination) => return @nominate(nomination)
     :ballot(ballot) => return @cast(ballot)
   }
 
@@ -93,6 +118,7 @@ fn Foundation.fault_in(self, event: Event) -> Fault? {
     :founder(job) if @members.has(job.member) => :repeated_founder
     :leave(grant) if grant.through < event.date => :leave_ends_too_soon
     :motion(proposal) => @fault_in_opening(proposal.motion, event.date)
+    :nomination(nomination) => @fault_in_opening(nomination.motion, event.date)
     :founder(_) | :leave(_) | :contribution(_) | :employer(_) | :ballot(_) => none
   }
 }
@@ -109,12 +135,19 @@ fn Foundation.is_member(self, name: Name) -> Bool {
 }
 
 fn Foundation.credit(edit self, contributor: Name) {
+  @contributions.get_or_insert(contributor, []).push(@today)
   if @is_member(contributor) { @members[contributor].idle_since = @today }
 }
 
 fn Foundation.change_employer(edit self, job: Job) -> Refusal? {
-  if not @is_member(job.member) { return :not_a_member }
-  @members[job.member].employer = job.employer
+  if @is_member(job.member) {
+    @members[job.member].employer = job.employer
+  } else if @nominees.has(job.member) {
+    @nominees[job.member] = job.employer
+  } else {
+    return :not_a_member
+  }
+
   none
 }
 
@@ -122,6 +155,24 @@ fn Foundation.grant_leave(edit self, name: Name, through: Date) -> Refusal? {
   if not @is_member(name) { return :not_a_member }
   @members[name].leaves.push(Leave { from: @today, through })
   none
+}
+
+fn Foundation.nominate(edit self, nomination: Nomination) -> Refusal? {
+  proved require not @motions.has(nomination.motion)
+
+  if not @is_active(nomination.by) { return :sponsor_not_active }
+  if @is_member(nomination.nominee) { return :already_a_member }
+  if @nominees.has(nomination.nominee) { return :already_nominated }
+  if not @has_track_record(nomination.nominee) { return :too_few_contributions }
+  @nominees[nomination.nominee] = nomination.employer
+  @open_motion(nomination.motion, nomination.nominee)
+  none
+}
+
+fn Foundation.has_track_record(self, nominee: Name) -> Bool {
+  needs = @bylaws.nominee_needs else return true
+  dates = @contributions.get(nominee) else return false
+  dates.count(date => time.days_between(date, @today) < needs.within_days) >= needs.contributions
 }
 
 fn Foundation.open_motion(edit self, id: Name, nominee: Name?) {

@@ -1,5 +1,5 @@
 import ./events { Contribution, LeaveGrant, Proposal }
-import ./bylaws { Inactivity }
+import ./bylaws { Inactivity, TrackRecord }
 import ./fixtures { day, name, plain_bylaws, share }
 import ./motions { Vote }
 
@@ -27,6 +27,11 @@ fn contribution(member: Str) -> Action { :contribution(Contribution { member: na
 
 fn ballot(id: Str, member: Str, vote: Vote = :yes) -> Action {
   :ballot(Ballot { motion: name(id), member: name(member), vote })
+}
+
+fn nomination(id: Str, nominee: Str, by: Str = "ann") -> Action {
+  Job { member, employer } = job(nominee)
+  :nomination(Nomination { motion: name(id), nominee: member, employer, by: name(by) })
 }
 
 fn leave(member: Str, through: Int) -> Action {
@@ -98,4 +103,59 @@ test "a mistake in the records is a fault" {
   expect foundation.attempt(9, leave("ann", through: 8)) fails :leave_ends_too_soon
   last_day = Date { year: 9999, month: 12, day: 31 }
   expect foundation.apply(Event { date: last_day, action: motion("n") }) fails :closes_too_late
+}
+
+test "a new member has no vote on motions that are already open, and doesn't miss them" {
+  var foundation = founded_by("ann")
+  foundation.on(1, nomination("admit", "bo"))
+  foundation.on(1, ballot("admit", "ann"))
+  foundation.on(3, motion("earlier"))
+  foundation.on(4, motion("later"))
+  expect foundation.attempt(4, ballot("earlier", "bo")) == :not_on_roll
+  expect voters(foundation.motions[name("later")].roll) == "ann bo"
+  foundation.advance_to(day(6))
+  expect foundation.members[name("bo")].misses == 0
+}
+
+test "a nominee who isn't admitted can be nominated again once the vote has closed" {
+  var foundation = founded_by("ann")
+  foundation.on(1, nomination("first", "bo"))
+  foundation.on(1, ballot("first", "ann", :no))
+  expect foundation.attempt(3, nomination("second", "bo")) == :already_nominated
+  foundation.on(4, nomination("second", "bo"))
+  expect voters(foundation.roll()) == "ann"
+}
+
+test "a nominee joins with the employer that they have by then" {
+  var foundation = founded_by("ann")
+  foundation.on(1, nomination("admit", "bo@acme"))
+  foundation.on(2, :employer(job("bo@bolt")))
+  foundation.on(2, ballot("admit", "ann"))
+  foundation.advance_to(day(4))
+  expect foundation.members[name("bo")].employer == name("bolt")
+}
+
+test "a retired member comes back only by a new nomination, with a clean record" {
+  var foundation = founded_by("ann bo", Bylaws { ..plain_bylaws, misses_to_retire: 1 })
+  expect foundation.attempt(1, nomination("early", "bo")) == :already_a_member
+  foundation.on(1, motion("m"))
+  foundation.on(1, ballot("m", "ann"))
+  foundation.on(4, contribution("bo"))
+  expect foundation.attempt(4, nomination("back", "bo", by: "bo")) == :sponsor_not_active
+  foundation.on(4, nomination("back", "bo"))
+  foundation.on(4, ballot("back", "ann"))
+  foundation.advance_to(day(7))
+  expect foundation.members[name("bo")] == Member.new(name("bo"), none, day(7))
+}
+
+test "a nominee needs enough recent contributions" {
+  nominee_needs = TrackRecord { contributions: 2, within_days: 10 }
+  var foundation = founded_by("ann", Bylaws { ..plain_bylaws, nominee_needs })
+  for number in [1, 5] {
+    for contributor in ["bo", "cy"] { foundation.on(number, contribution(contributor)) }
+  }
+
+  foundation.on(10, nomination("a", "bo"))
+  expect foundation.attempt(11, nomination("b", "cy")) == :too_few_contributions
+  expect foundation.attempt(11, nomination("b", "di")) == :too_few_contributions
 }

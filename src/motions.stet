@@ -77,14 +77,20 @@ fn Motion.add_up(self, vote: Vote?) -> Nat {
 
 pub type Outcome = passed | rejected | no_quorum
 
+pub spec fn Motion.has_quorum(self, bylaws: Bylaws) -> Bool {
+  present = @weight_of(:yes) + @weight_of(:no) + @weight_of(:abstain)
+  bylaws.quorum.holds(present, present + @weight_of(none))
+}
+
+pub spec fn Motion.passes(self, bylaws: Bylaws) -> Bool {
+  yes = @weight_of(:yes)
+  @has_quorum(bylaws) and yes > 0 and bylaws.majority.holds(yes, yes + @weight_of(:no))
+}
+
 // Returns the result on the ballots so far, which is final once the motion has closed.
 pub fn Motion.outcome(self, bylaws: Bylaws) -> Outcome {
-  spec yes = @weight_of(:yes)
-  spec no = @weight_of(:no)
-  spec present = yes + no + @weight_of(:abstain)
-  spec has_quorum = bylaws.quorum.holds(present, present + @weight_of(none))
-  claim (result == :no_quorum) == not has_quorum
-  claim (result == :passed) == (has_quorum and yes > 0 and bylaws.majority.holds(yes, yes + no))
+  claim (result == :no_quorum) == not @has_quorum(bylaws)
+  claim (result == :passed) == @passes(bylaws)
 
   // Whatever the bylaws say, nothing passes unless somebody on the roll voted for it.
   claim if result == :passed {
