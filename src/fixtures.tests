@@ -1,6 +1,8 @@
 // Helpers that several modules' tests share.
 import time { Date }
 import ./bylaws { Bylaws }
+import ./events { Action, Ballot, Contribution, Job, LeaveGrant, Nomination, Proposal }
+import ./motions { Vote }
 import ./names { Name }
 import ./rolls { Roll }
 import ./shares { Share }
@@ -31,4 +33,26 @@ pub const plain_bylaws = Bylaws {
   majority: :more_than(Share { part: 1, whole: 2 }),
   employer_cap: Share { part: 1, whole: 1 },
   misses_to_retire: 3,
+}
+
+// Reads "ann@acme", or "ann" for someone with no employer.
+pub fn job(word: Str) -> Job {
+  (member, employer) = word.cut('@')
+  Job { member: name(member), employer: employer.map(text => name(text)) }
+}
+
+pub fn motion(id: Str) -> Action { :motion(Proposal { motion: name(id) }) }
+pub fn contribution(member: Str) -> Action { :contribution(Contribution { member: name(member) }) }
+
+pub fn ballot(id: Str, member: Str, vote: Vote = :yes) -> Action {
+  :ballot(Ballot { motion: name(id), member: name(member), vote })
+}
+
+pub fn nomination(id: Str, nominee: Str, by: Str = "ann") -> Action {
+  Job { member, employer } = job(nominee)
+  :nomination(Nomination { motion: name(id), nominee: member, employer, by: name(by) })
+}
+
+pub fn leave(member: Str, through: Int) -> Action {
+  :leave(LeaveGrant { member: name(member), through: day(through) })
 }

@@ -1,7 +1,7 @@
-import ./events { Contribution, LeaveGrant, Proposal }
 import ./bylaws { Inactivity, TrackRecord }
-import ./fixtures { day, name, plain_bylaws, share }
-import ./motions { Vote }
+import ./fixtures {
+  ballot, contribution, day, job, leave, motion, name, nomination, plain_bylaws, share,
+}
 
 fn founded_by(founders: Str, bylaws: Bylaws = plain_bylaws) -> Foundation {
   var foundation = Foundation.new(bylaws)
@@ -14,28 +14,6 @@ fn Foundation.on(edit self, number: Int, action: Action) { expect @attempt(numbe
 
 fn Foundation.attempt(edit self, number: Int, action: Action) -> Refusal? {
   @apply(Event { date: day(number), action })
-}
-
-// Reads "ann@acme", or "ann" for someone with no employer.
-fn job(word: Str) -> Job {
-  (member, employer) = word.cut('@')
-  Job { member: name(member), employer: employer.map(text => name(text)) }
-}
-
-fn motion(id: Str) -> Action { :motion(Proposal { motion: name(id) }) }
-fn contribution(member: Str) -> Action { :contribution(Contribution { member: name(member) }) }
-
-fn ballot(id: Str, member: Str, vote: Vote = :yes) -> Action {
-  :ballot(Ballot { motion: name(id), member: name(member), vote })
-}
-
-fn nomination(id: Str, nominee: Str, by: Str = "ann") -> Action {
-  Job { member, employer } = job(nominee)
-  :nomination(Nomination { motion: name(id), nominee: member, employer, by: name(by) })
-}
-
-fn leave(member: Str, through: Int) -> Action {
-  :leave(LeaveGrant { member: name(member), through: day(through) })
 }
 
 fn voters(roll: Roll) -> Text { roll.seats.map((member, _) => "{member}").join(" ") }

@@ -1,0 +1,46 @@
+import ./bylaws { Bylaws, Inactivity }
+import ./events { Action, Event }
+import ./fixtures { ballot, contribution, day, job, leave, motion, name, plain_bylaws }
+
+// Returns the risks to ann, who founds the foundation on day 1.
+fn risks(history: [(Int, Action)], today: Int, bylaws: Bylaws = plain_bylaws) -> List<Risk> {
+  var foundation = Foundation.new(bylaws)
+  expect foundation.apply(Event { date: day(1), action: :founder(job("ann")) }) is none
+  for (number, action) in history {
+    expect foundation.apply(Event { date: day(number), action }) is none
+  }
+
+  foundation.advance_to(day(today))
+  warnings(foundation).map(warning => warning.risk)
+}
+
+test "a member is warned when one more miss would retire them" {
+  expect risks([(1, motion("a"))], today: 9) == []
+  expect risks([(1, motion("a")), (1, motion("b"))], today: 9)
+    == [:missing_votes(Streak { misses: 2, misses_to_retire: 3 })]
+  expect risks([(1, motion("a"))], today: 9, bylaws: Bylaws { ..plain_bylaws, warning_misses: 2 })
+    == [:missing_votes(Streak { misses: 1, misses_to_retire: 3 })]
+}
+
+test "a member with no misses is warned if the open motions would retire them" {
+  history = [(1, motion("a")), (1, motion("b")), (2, motion("c"))]
+  expect risks(history, today: 2) == [:must_vote(Deadline { motion: name("c"), closes: day(4) })]
+  expect risks(history + [(2, leave("ann", through: 2))], today: 2) == []
+  expect risks(history, today: 5) == []  // She has retired.
+}
+
+test "a ballot lifts the warning, unless an earlier motion would retire the member first" {
+  history = [(1, motion("a")), (1, motion("b")), (5, motion("c")), (5, motion("d"))]
+  expect risks(history + [(5, ballot("c", "ann"))], today: 5) == []
+  expect risks(history + [(5, ballot("d", "ann"))], today: 5)
+    == [:must_vote(Deadline { motion: name("c"), closes: day(7) })]
+}
+
+test "a member is warned in their last active days" {
+  bylaws = Bylaws { ..plain_bylaws, inactivity: Inactivity { idle_days: 10, warning_days: 3 } }
+  expect risks([], today: 8, bylaws: bylaws) == []
+  expect risks([], today: 9, bylaws: bylaws) == [:going_idle(Countdown { days_left: 2 })]
+  expect risks([], today: 11, bylaws: bylaws) == [:going_idle(Countdown { days_left: 0 })]
+  expect risks([], today: 12, bylaws: bylaws) == []
+  expect risks([(11, contribution("ann"))], today: 11, bylaws: bylaws) == []
+}
