@@ -1,4 +1,6 @@
 // The things that happen in a foundation's history.
+import format { Flat }
+import json { Json }
 import time { Date }
 import ./motions { Vote }
 import ./names { Name }
@@ -23,6 +25,17 @@ pub data LeaveGrant { member: Name, through: Date }
 pub data Proposal { motion: Name }
 pub data Nomination { motion: Name, nominee: Name, employer: Name?, by: Name }
 pub data Ballot { motion: Name, member: Name, vote: Vote }
+
+Action is Json { tag = :member("type") }
+
+data Line is Json { date: Date, action: Flat<Action> }
+
+// Reads one JSON object, such as {"date":"2026-03-01","type":"contribution","member":"ann"}. An
+// unknown field is an error, since a misspelled "employer" would put a member outside the cap.
+pub fn parse(source: [u8]) -> Event {
+  line = json.decode_strict<Line>(source)
+  Event { date: line.date, action: line.action.value }
+}
 
 // A mistake in the records. Nothing after one can be trusted, so a replay stops there.
 pub table Fault       | message: LogLine {
