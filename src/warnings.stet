@@ -1,4 +1,5 @@
 // Finds the members who are close to losing active status.
+import json { Json }
 import time { Date }
 import ./foundation { Foundation }
 import ./members { Member }
@@ -7,6 +8,8 @@ import ./names { Name }
 pub data Warning { member: Name, risk: Risk }
 
 pub type Risk = must_vote(Deadline) | missing_votes(Streak) | going_idle(Countdown)
+
+pub Risk is Json { tag = :member("type") }
 
 // The member retires when this open motion closes, unless they vote.
 pub data Deadline { motion: Name, closes: Date }

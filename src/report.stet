@@ -1,0 +1,112 @@
+// What a replay found, as plain data. People are listed by name, and motions as they opened.
+import json { Json }
+import time { Date }
+import ./foundation { Foundation }
+import ./members { Status }
+import ./motions { Motion, Outcome, Vote }
+import ./names { Name }
+import ./replay { History, SetAside }
+import ./rolls { Roll }
+import ./warnings { Warning }
+
+// An exact number of votes, such as "3" or "7/2".
+pub type Votes = Text
+
+pub data Report {
+  today: Date,
+  roll: RollReport,
+  inactive: List<Name>,
+  retired: List<Name>,
+  motions: List<MotionReport>,
+  at_risk: List<Warning>,
+  set_aside: List<SetAside>,
+  later_events: Size,
+}
+
+pub Report is Json
+
+pub data RollReport { voters: List<Voter>, capped: List<CappedEmployer>, meets_cap: Bool }
+
+// `ballot` is the voter's last one, on a motion's roll.
+pub data Voter { member: Name, employer: Name?, votes: Votes, ballot: Vote? }
+
+pub data CappedEmployer { employer: Name, members: Size, votes: Size }
+
+pub data MotionReport {
+  motion: Name,
+  nominee: Name?,
+  opened: Date,
+  closes: Date,
+  // It's none while voting is open.
+  outcome: Outcome?,
+  yes: Votes,
+  no: Votes,
+  abstain: Votes,
+  absent: Votes,
+  roll: RollReport,
+}
+
+pub fn Report.of(history: History) -> Report {
+  foundation = history.foundation
+  Report {
+    today: foundation.today,
+    roll: describe_roll(foundation.roll(), Map()),
+    inactive: members_who_are(:inactive, foundation),
+    retired: members_who_are(:retired, foundation),
+    motions: foundation.motions.map((id, motion) => describe_motion(id, motion, foundation)),
+    at_risk: warnings.warnings(foundation),
+    set_aside: history.set_aside,
+    later_events: history.later_events,
+  }
+}
+
+fn members_who_are(status: Status, foundation: Foundation) -> List<Name> {
+  foundation.members
+    .filter((_, member) => member.status(foundation.bylaws, foundation.today) == status)
+    .keys()
+    .sorted()
+}
+
+fn describe_roll(roll: Roll, ballots: Map<Name, Vote>) -> RollReport {
+  voters = roll.seats.map((member, seat) => Voter {
+    member,
+    employer: seat.employer,
+    votes: roll.as_votes(seat.weight),
+    ballot: ballots.get(member),
+  })
+
+  capped = roll.capped.map((employer, members) => {
+    CappedEmployer { employer, members, votes: roll.vote_limit }
+  })
+
+  RollReport {
+    voters: voters.sorted_by(voter => voter.member),
+    capped: capped.sorted_by(entry => entry.employer),
+    meets_cap: roll.meets_cap,
+  }
+}
+
+fn describe_motion(id: Name, motion: Motion, foundation: Foundation) -> MotionReport {
+  claim (result.outcome is none) == (foundation.today <= motion.closes)
+  claim if result.outcome is some(outcome) {
+    (outcome == :passed) == motion.passes(foundation.bylaws)
+  }
+
+  tally = motion.tally()
+  MotionReport {
+    motion: id,
+    nominee: motion.nominee,
+    opened: motion.opened,
+    closes: motion.closes,
+    outcome: if motion.is_open(foundation.today) {
+      none
+    } else {
+      motion.outcome(foundation.bylaws)
+    },
+    yes: motion.roll.as_votes(tally.yes),
+    no: motion.roll.as_votes(tally.no),
+    abstain: motion.roll.as_votes(tally.abstain),
+    absent: motion.roll.as_votes(tally.absent),
+    roll: describe_roll(motion.roll, motion.ballots),
+  }
+}
