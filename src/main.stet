@@ -5,6 +5,7 @@ import json
 import system
 import time { Date }
 import ./bylaws
+import ./render { render }
 import ./replay { Replay }
 import ./report { Report }
 
@@ -14,6 +15,7 @@ data Options {
   bylaws: cli.File,   // the thresholds, as JSON
   events: cli.File?,  // one JSON object on each line (default: standard input)
   today: Date?,       // the day to report on, as 2026-03-01 (default: today in UTC)
+  json: Bool,         // print JSON
 }
 
 Options is cli.Cli {
@@ -49,7 +51,7 @@ fn main() -> u8 {
     }
   }
 
-  output = json.encode(findings) + "\n"
+  output = if options.json { json.encode(findings) + "\n" } else { render(findings) }
   io.with_stdout(add => add(output)) catch e { return complain(3, "the output is incomplete: {e}") }
   0
 }

@@ -31,8 +31,8 @@ test "the report as JSON" with scenarios {
     + `"set_aside":[{"line":5,"reason":"not_on_roll"}],"later_events":0}`
     + "\n"
   with_tool(() => {
-    expect run_command("bylaws log --today 2026-01-05") == CommandResult { stdout: expected }
-    expect run_command("bylaws --today 2026-01-05", input: log)
+    expect run_command("bylaws log --json --today 2026-01-05") == CommandResult { stdout: expected }
+    expect run_command("bylaws --json --today 2026-01-05", input: log)
       == CommandResult { stdout: expected }
   })
 }
@@ -54,5 +54,54 @@ test "bad input is explained, and gives no report" with scenarios {
       == failure(1, `line 1: "member": is needed`)
     scenarios.write_file("bylaws", rules.replace("3", "0"))
     expect run_command("bylaws log") == failure(1, `bylaws: "voting_days": must be at least 1`)
+  })
+}
+
+const example_bylaws: [u8] = embed "../example/bylaws.json"
+const example_events: [u8] = embed "../example/events.jsonl"
+const example_report: [u8] = embed "../example/report.txt"
+
+test "the example's report" with scenarios {
+  with_tool(() => {
+    scenarios.write_file("bylaws", example_bylaws)
+    scenarios.write_file("log", example_events)
+    expect run_command("bylaws log --today 2026-03-20")
+      == CommandResult { stdout: example_report.utf8_lossy() }
+  })
+}
+
+test "the report shows an empty roll, a cap that can't be met and a missed quorum" with scenarios {
+  with_tool(() => {
+    scenarios.write_file("bylaws", example_bylaws)
+    expect run_command("bylaws log --today 2026-04-02").stdout == """
+      Roll on 2026-04-02
+        nobody
+        Inactive: ann, bo
+
+      Motion m, 2026-01-02 to 2026-01-08: passed
+        yes, 1 vote: ann
+        no ballot, 1 vote: bo
+        Too few employers to meet the cap, so each has 1 vote.
+
+      Close to losing active status
+        bo has missed 1 in a row, and retires at 2
+
+      Events set aside
+        line 5: they weren't on the motion's roll
+
+      """
+    unvoted = log.lines()[..3].join("\n")
+    expect run_command("bylaws --today 2026-01-09", input: unvoted).stdout
+      .contains("2026-01-08: failed for lack of a quorum\n")
+  })
+}
+
+test "the report says what it left out, and when time is nearly up" with scenarios {
+  with_tool(() => {
+    scenarios.write_file("bylaws", example_bylaws)
+    early = run_command("bylaws log --today 2026-01-01").stdout
+    expect early.ends_with("\nLeft out 3 events after 2026-01-01.\n")
+    expect run_command("bylaws log --today 2026-04-01").stdout
+      .contains("ann has to contribute today")
   })
 }
