@@ -15,7 +15,7 @@ pub type Foundation {
   // In the order that they opened.
   pub readonly motions: Map<Name, Motion> = Map(),
   // The motions that are still open. All run for as long, so they close in this order too.
-  pub readonly open: List<Name> = [],
+  pub readonly open: Deque<Name> = Deque(),
   // The nominees of the open motions, each with their employer.
   nominees: Map<Name, Name?> = Map(),
   // The dates of everyone's contributions, in order, whether or not they're a member.
@@ -87,7 +87,7 @@ pub fn Foundation.advance_to(edit self, date: Date) {
       }
     }
 
-    @open.remove(0)
+    @open.pop_front()
   }
 
   @today = date
@@ -180,7 +180,7 @@ fn Foundation.open_motion(edit self, id: Name, nominee: Name?) {
 
   closes = closing_day(@bylaws, @today) else panic("the closing day was checked")
   @motions[id] = Motion.new(nominee, @today, closes, @roll())
-  @open.push(id)
+  @open.push_back(id)
 }
 
 fn Foundation.cast(edit self, ballot: Ballot) -> Refusal? {

@@ -22,7 +22,7 @@ test "a motion takes ballots through its last day" {
   var foundation = founded_by("ann bo")
   foundation.on(1, motion("m"))
   foundation.on(3, ballot("m", "ann"))
-  expect foundation.open == [name("m")]
+  expect foundation.open == Deque.of([name("m")])
   expect foundation.attempt(4, ballot("m", "bo")) == :too_late
   expect foundation.attempt(4, ballot("other", "bo")) == :no_such_motion
   expect foundation.open.is_empty()

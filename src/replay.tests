@@ -11,7 +11,7 @@ fn replay_until(today: Int, lines: [Str]) -> History {
 }
 
 test "a motion closes when its days are up, even if nothing else happens" {
-  expect replay_until(4, [founding, opening]).foundation.open == [name("m")]
+  expect replay_until(4, [founding, opening]).foundation.open == Deque.of([name("m")])
   expect replay_until(5, [founding, opening]).foundation.open.is_empty()
 }
 
