@@ -21,7 +21,9 @@ pub type Foundation {
   // The dates of everyone's contributions, in order, whether or not they're a member.
   contributions: Map<Name, List<Date>> = Map(),
 }
+  claim every name, _ in @nominees { not @is_member(name) and not @motions.is_empty() }
   claim every method { keeps_history(old self, self) }
+  claim every method { admits_only_by_motion(old self, self) }
 
 // Nothing that happens later changes a motion's roll or its dates, or a closed motion's ballots.
 pub spec fn keeps_history(before: Foundation, after: Foundation) -> Bool {
@@ -33,6 +35,32 @@ pub spec fn keeps_history(before: Foundation, after: Foundation) -> Bool {
         and (now.nominee, now.opened, now.closes) == (was.nominee, was.opened, was.closes)
         and (before.today <= was.closes or identical(now.ballots, was.ballots))
     }
+}
+
+// After the founders, nobody joins unless a motion on their nomination has just closed, and passed.
+pub spec fn admits_only_by_motion(before: Foundation, after: Foundation) -> Bool {
+  after.motions.is_empty() or every name: Name {
+    if after.is_member(name) and not before.is_member(name) {
+      any id in before.open {
+        before.motions.get(id) is some(motion)
+          and motion.nominee == name
+          and motion.closes < after.today
+          and motion.passes(before.bylaws)
+      }
+    }
+  }
+}
+
+spec fn is_excused_from_all(member: Member, foundation: Foundation, date: Date) -> Bool {
+  every id in foundation.open {
+    if foundation.motions.get(id) is some(motion) and motion.closes < date {
+      member.has_leave(motion.opened, motion.closes)
+    }
+  }
+}
+
+spec fn is_spared(was: Member, now: Member) -> Bool {
+  now.misses <= was.misses and now.retired_after == was.retired_after and now.leaves == was.leaves
 }
 
 pub fn Foundation.new(bylaws: Bylaws) -> Foundation { Foundation { bylaws } }
@@ -62,40 +90,103 @@ pub fn Foundation.advance_to(edit self, date: Date) {
   claim fails == (date < old @today)
   claim if succeeds { @today == date } else { identical(self, old self) }
   claim identical(@motions, old @motions)
+  claim if @motions.is_empty() { identical(@members, old @members) }
 
-  // Nobody joins unless a motion on their nomination has just closed, and passed.
-  claim every name: Name {
-    if @is_member(name) and not (old self).is_member(name) {
-      any id in old @open {
-        @motions.get(id) is some(motion)
-          and motion.nominee == name
-          and motion.closes < date
-          and motion.passes(@bylaws)
-      }
+  // Someone who had leave during every motion that closes collects no miss, and isn't retired.
+  claim every name, was in old @members {
+    if was.retired_after is none and is_excused_from_all(was, old self, date) {
+      @members.get(name) is some(now) and is_spared(was, now)
     }
   }
 
   if date < @today { fail Fault.out_of_order }
+  @today = date
   while @open.first() is some(id) and not @motions[id].is_open(date) {
-    motion = @motions[id]
-    for _, edit member in @members { member.record_close(motion, @bylaws) }
-    if motion.nominee is some(nominee) {
-      employer = @nominees.swap_remove(nominee) else panic("an open nomination has a nominee")
-      if motion.outcome(@bylaws) == :passed {
-        joined = motion.closes.plus_days(1) else panic("`date` is later than the closing day")
-        @members[nominee] = Member.new(nominee, employer, joined)
+    invariant @today == date and identical(@motions, old @motions) and @bylaws == old @bylaws
+    invariant every other in @open { (old @open).has(other) }
+    invariant admits_only_by_motion(old self, self)
+    invariant every name, was in old @members {
+      if was.retired_after is none and is_excused_from_all(was, old self, date) {
+        @members.get(name) is some(now) and is_spared(was, now)
       }
     }
 
-    @open.pop_front()
+    @close_oldest()
+  }
+}
+
+// Counts the misses on the oldest open motion, and admits its nominee if it passed.
+fn Foundation.close_oldest(edit self) {
+  proved require @open.size > 0 and @motions.has(@open[0]) and @motions[@open[0]].closes < @today
+
+  spec closing = old @motions[@open[0]]
+  claim every name: Name {
+    if @is_member(name) and not (old self).is_member(name) {
+      closing.nominee == name and closing.passes(@bylaws)
+    }
   }
 
-  @today = date
+  claim every name, was in old @members {
+    if was.retired_after is none and was.has_leave(closing.opened, closing.closes) {
+      @members.get(name) is some(now) and is_spared(was, now)
+    }
+  }
+
+  id = @open.pop_front() else panic("a motion is open")
+  motion = @motions[id]
+  record_attendance(edit @members, motion, @bylaws)
+  nominee = motion.nominee else return
+  employer = @nominees.swap_remove(nominee) else panic("an open nomination has a nominee")
+  if motion.outcome(@bylaws) == :passed {
+    joined = motion.closes.plus_days(1) else panic("today is later than the closing day")
+    @members[nominee] = Member.new(nominee, employer, joined)
+  }
+}
+
+fn record_attendance(edit everyone: Map<Name, Member>, motion: Motion, bylaws: Bylaws) {
+  claim every name: Name { everyone.has(name) == (old everyone).has(name) }
+  claim every name, was in old everyone {
+    if was.retired_after is not none or was.has_leave(motion.opened, motion.closes) {
+      is_spared(was, everyone[name])
+    }
+  }
+
+  for _, edit member in everyone { member.record_close(motion, bylaws) }
 }
 
 // Moves on to the event's date and carries it out, or else returns why it has no effect.
 pub fn Foundation.apply(edit self, event: Event) -> Refusal? {
   claim if fails { identical(self, old self) }
+
+  // A new motion's roll is exactly the members who are active as it opens.
+  claim every id, motion in @motions {
+    (old @motions).has(id) or every name: Name { motion.roll.seats.has(name) == @is_active(name) }
+  }
+
+  // A ballot that's in time and from the motion's roll becomes that member's ballot. Any other is
+  // refused.
+  claim if succeeds and event.action is :ballot(ballot) {
+    (result is none)
+      == (@motions.get(ballot.motion) is some(motion)
+        and event.date <= motion.closes
+        and motion.roll.seats.has(ballot.member))
+  }
+
+  claim if succeeds and result is none and event.action is :ballot(ballot) {
+    @motions[ballot.motion].ballots.get(ballot.member) == ballot.vote
+  }
+
+  // Nothing else changes anyone's ballot.
+  claim every id, was in old @motions {
+    every name: Name {
+      @motions[id].ballots.get(name) == was.ballots.get(name)
+        or (event.action is :ballot(ballot)
+          and ballot.motion == id
+          and ballot.member == name
+          and succeeds
+          and result is none)
+    }
+  }
 
   if @fault_in(event) is some(fault) { fail fault }
   @advance_to(event.date)
@@ -130,7 +221,7 @@ fn Foundation.fault_in_opening(self, id: Name, date: Date) -> Fault? {
 
 fn closing_day(bylaws: Bylaws, opened: Date) -> Date? { opened.plus_days(bylaws.voting_days - 1) }
 
-fn Foundation.is_member(self, name: Name) -> Bool {
+pub fn Foundation.is_member(self, name: Name) -> Bool {
   @members.get(name) is some(member) and member.retired_after is none
 }
 
@@ -164,8 +255,8 @@ fn Foundation.nominate(edit self, nomination: Nomination) -> Refusal? {
   if @is_member(nomination.nominee) { return :already_a_member }
   if @nominees.has(nomination.nominee) { return :already_nominated }
   if not @has_track_record(nomination.nominee) { return :too_few_contributions }
-  @nominees[nomination.nominee] = nomination.employer
   @open_motion(nomination.motion, nomination.nominee)
+  @nominees[nomination.nominee] = nomination.employer
   none
 }
 
@@ -177,6 +268,7 @@ fn Foundation.has_track_record(self, nominee: Name) -> Bool {
 
 fn Foundation.open_motion(edit self, id: Name, nominee: Name?) {
   proved require not @motions.has(id)
+  claim identical(self, Foundation { ..old self, motions: @motions, open: @open })
 
   closes = closing_day(@bylaws, @today) else panic("the closing day was checked")
   @motions[id] = Motion.new(nominee, @today, closes, @roll())
