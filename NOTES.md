@@ -30,3 +30,28 @@ SPEC.md is a brief, so each of these was decided here. The owner may want anothe
    voters for that to be possible.
 7. A motion passes exactly when it has its quorum and its majority, with no rounding, and nobody
    joins after the founders except by a motion that passed.
+
+## Other rules
+- Names of people, employers and motions ignore case and outer spaces, and are shown in lower case.
+- Events on one day happen in the order of their lines. Those after today are counted and left out,
+  but have to be well formed and in order.
+- A motion closes at the end of its last day, and motions that close together do so in the order
+  that they opened. Admissions and retirements take effect the next day.
+- An open motion shows its ballots so far, and no result.
+- A member who retires or becomes inactive keeps their vote on motions that are already open.
+- One day of leave while a motion is open excuses the whole motion, which then neither adds to a
+  streak of misses nor ends it. Any ballot ends a streak when its motion closes, even an abstention.
+- A later leave never shortens an earlier one. To end a leave early, or to approve one after the
+  fact, correct the log at the day that it began.
+- A leave that begins after a member has become inactive doesn't make them active again, unless it
+  begins on their first inactive day. A ballot isn't a contribution.
+- A retired member comes back only by a new nomination, and starts with no misses.
+- A nomination is set aside if the nominee is a member, even an inactive one, or is already being
+  voted on. Its motion's name stays free, and ballots on it are set aside.
+- A leave for someone who isn't a member is set aside. So is a change of employer, unless they're a
+  nominee.
+- A member with no employer counts as an employer of one, for the cap.
+- Whatever `warning_misses` is, a member is warned if the open motions would retire them. Inactive
+  members get warnings about missed votes too, since they can still be retired.
+- An unknown field, a motion's name that's used twice, a repeated or late founder, or a leave that
+  ends before it begins stops the replay, and there's no report.

@@ -1,4 +1,100 @@
 # Active Voter Roll
 
-Replays an open-source foundation's nominations, ballots and inactivity to determine who could vote
-on each motion and whether it passed. SPEC.md has the brief, and NOTES.md has the rules.
+A library, with a small command, that replays an open-source foundation's nominations, ballots and
+inactivity. It reports today's roll, who could vote on each motion and whether it passed, and the
+members who are close to losing active status.
+
+## Running it
+    stet build
+    tmp/main example/bylaws.json example/events.jsonl --today 2026-03-20
+
+That prints [example/report.txt](example/report.txt). Add `--json` for the same report as JSON, in
+the shape of src/report.stet. With no events file it reads standard input, and with no `--today` it
+uses today's date in UTC. It exits with 1 for a mistake in the bylaws or the events, 2 for a wrong
+option or a file that can't be read, and 3 if output was lost. A million ballots take about 2 s and
+400 MB.
+
+## The bylaws
+One JSON object, as in [example/bylaws.json](example/bylaws.json). A share is written as `"2/3"` or
+`"75%"`, and a threshold as `{"at_least": SHARE}` or `{"more_than": SHARE}`.
+
+| Field | Meaning |
+|-|-|
+| `voting_days` | How many days a motion is open, counting the day that it opens. |
+| `quorum` | The threshold of the roll's votes that have to be cast, abstentions included. |
+| `majority` | The threshold of the yes and no votes that have to be yes. |
+| `employer_cap` | The largest share of a roll's votes that one employer may hold. `"100%"` is no cap. |
+| `misses_to_retire` | How many missed votes in a row retire a member. |
+| `warning_misses` | Optional, 1 by default. Warns a member whose streak is this close to that. |
+| `nominee_needs` | Optional. A nominee needs `contributions` in the last `within_days` days. |
+| `inactivity` | Optional. A member stays active for `idle_days` after joining or contributing, not counting leave, and is warned in the last `warning_days`. Then they're off the roll until they contribute. |
+
+Each active member has one vote, unless their employer is capped. The most that an employer holds is
+the largest whole number of votes that's within the cap, and its members share those equally. So
+under a cap of 1/3, three colleagues on a roll with four other people have 2/3 of a vote each.
+
+## The events
+One JSON object on each line, in order of date, as in [example/events.jsonl](example/events.jsonl).
+Each has a `date` and a `type`. An `employer` that's null or left out means none.
+
+| `type` | Other fields | Meaning |
+|-|-|-|
+| `founder` | `member`, `employer` | Joins with no vote taken. Founders come before the first motion. |
+| `contribution` | `member` | A contribution by anyone, member or not. |
+| `employer` | `member`, `employer` | A member or a nominee changes employer. |
+| `leave` | `member`, `through` | An approved leave, from `date` through `through`. |
+| `nomination` | `motion`, `nominee`, `employer`, `by` | An active member opens a motion to admit someone. |
+| `motion` | `motion` | Opens a motion on anything else. |
+| `ballot` | `motion`, `member`, `vote` | `yes`, `no` or `abstain`. |
+
+An event that the bylaws give no effect, such as a late ballot, is set aside and listed in the
+report. A mistake in the records, such as a date out of order, stops the replay with its line number.
+
+## Using the library
+Only src/main.stet reads or prints anything. Beside it in src/, this is a whole program:
+
+```stet
+import io
+import time { Date }
+import ./bylaws
+import ./replay { Replay }
+import ./report { Report }
+
+fn main() {
+  rules = bylaws.parse(io.read("example/bylaws.json"))
+  var log = Replay.new(rules, Date { year: 2026, month: 3, day: 20 })
+  io.reader("example/events.jsonl").each_line(line => log.add_line(line))
+  for motion in Report.of(log.finish()).motions {
+    Console.print("{motion.motion}: {motion.outcome?.name else "open"}")
+  }
+}
+```
+
+If your events aren't JSON, give them to `Foundation.apply` (src/foundation.stet), and end with
+`Foundation.advance_to(today)`.
+
+## What's proved
+For every history:
+- A motion's roll is exactly the members who are active when it opens, and it never changes. Only
+  people on it have a ballot, so someone who's admitted later has none.
+- A ballot that's in time and from the roll replaces that member's earlier one. Nothing else changes
+  a ballot.
+- A motion passes exactly when the weights of the last ballots meet the quorum and the majority, and
+  some of them are yes. Nothing is rounded.
+- After the first motion, nobody joins unless a motion on their nomination has closed and passed.
+- When a motion closes, it gives no miss to someone who voted, wasn't on its roll or has a leave on
+  record for any of its days. It retires a member exactly when it gives them a miss that takes their
+  streak to the bylaws' number.
+- Given each employer's headcount, the limit on votes keeps them all within the cap if there are
+  enough of them, and is no lower than it has to be.
+
+## What's only tested
+- Counting the employers' members, and sharing a capped employer's votes among them. That the shares
+  divide evenly is checked on every roll.
+- Recording leaves, contributions and changes of employer, and working out who's inactive.
+- Which nominations may open, that each motion closes once and on time, and that its nominee then
+  joins if it passed.
+- The warnings, reading the input, and building and printing the report.
+
+src/model.tests compares each day's report with a slow, independent model on 300 random histories,
+and checks that nobody leaves the roll without a warning the evening before.
