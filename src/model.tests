@@ -2,10 +2,14 @@
 // goes a day at a time, counts in sixtieths of a vote, and calls none of the library's code.
 import random
 import ./bylaws { Bylaws, Inactivity, TrackRecord }
-import ./fixtures { day }
-import ./replay { Replay }
-import ./report { Report, RollReport }
+import ./events { Refusal }
+import ./fixtures { day, name }
+import ./motions { Outcome, Vote }
+import ./names { Name }
+import ./replay { Replay, SetAside }
+import ./report { CappedEmployer, MotionReport, Report, RollReport, Voter }
 import ./shares { Share, Threshold }
+import ./warnings { Countdown, Deadline, Risk, Streak, Warning }
 
 // With at most six people, every capped member's weight is a whole number of sixtieths.
 const people: List<Text> = ["a", "b", "c", "d", "e", "f"]
@@ -17,14 +21,18 @@ data Person {
   employer: Text = "",
   idle_days: Int = 0,
   leave_through: Int = 0,
-  misses: Int = 0,
+  misses: Size = 0,
+  // The number of the poll that retired them.
+  retired_by: Int? = none,
   contributed_on: List<Int> = [],
 }
 
 data Poll {
   nominee: Text,
+  opened: Int,
   closes: Int,
   weights: Map<Text, Int>,
+  employers: Map<Text, Text>,
   ballots: List<(Text, Text)> = [],
   excused: Set<Text> = Set(),
   outcome: Text = "open",
@@ -32,11 +40,13 @@ data Poll {
 
 data Model { rules: Bylaws, today: Int = 1, persons: Map<Text, Person>, polls: List<Poll> = [] }
 
-fn Model.is_active(self, who: Str) -> Bool {
+fn Model.is_idle(self, who: Str) -> Bool {
   person = @persons[who]
   idle_days = person.idle_days + if person.leave_through < @today { 1 } else { 0 }
-  person.state == "member" and idle_days <= (@rules.inactivity?.idle_days else 1_000_000)
+  idle_days > (@rules.inactivity?.idle_days else 1_000_000)
 }
+
+fn Model.is_active(self, who: Str) -> Bool { @persons[who].state == "member" and not @is_idle(who) }
 
 fn Model.weights(self) -> Map<Text, Int> {
   voters = people.filter(who => @is_active(who))
@@ -70,7 +80,7 @@ fn Model.end_day(edit self) {
     if person.leave_through < @today { person.idle_days += 1 }
   }
 
-  for edit poll in @polls {
+  for number, edit poll in @polls {
     if poll.outcome != "open" { continue }
     poll.excused.extend(people.filter(who => @persons[who].leave_through >= @today))
     if poll.closes > @today { continue }
@@ -82,7 +92,10 @@ fn Model.end_day(edit self) {
         person.misses += 1
       }
 
-      if person.misses >= @rules.misses_to_retire { person.state = "retired" }
+      if person.state == "member" and person.misses >= @rules.misses_to_retire {
+        person.state = "retired"
+        person.retired_by = number
+      }
     }
 
     (yes, no, everyone) = (poll.total("yes"), poll.total("no"), poll.weights.values().sum())
@@ -96,7 +109,13 @@ fn Model.end_day(edit self) {
 
     if poll.outcome == "passed" and poll.nominee != "" {
       was = @persons[poll.nominee]
-      @persons[poll.nominee] = Person { ..was, state: "member", misses: 0, idle_days: -1 }
+      @persons[poll.nominee] = Person {
+        ..was,
+        state: "member",
+        misses: 0,
+        retired_by: none,
+        idle_days: -1,
+      }
     }
   }
 
@@ -107,8 +126,23 @@ fn Model.is_nominated(self, who: Str) -> Bool {
   @polls.any(poll => poll.outcome == "open" and poll.nominee == who)
 }
 
-fn Model.open_poll(edit self, nominee: Str) {
-  @polls.push(Poll { nominee, closes: @today + @rules.voting_days - 1, weights: @weights() })
+fn Model.new_poll(self, nominee: Str) -> Poll {
+  Poll {
+    nominee,
+    opened: @today,
+    closes: @today + @rules.voting_days - 1,
+    weights: @weights(),
+    employers: Map.of(people, who => (who, @persons[who].employer)),
+  }
+}
+
+fn Model.nomination_refusal(self, nominee: Str, by: Str) -> Refusal? {
+  if not @is_active(by) { return :sponsor_not_active }
+  if @persons[nominee].state == "member" { return :already_a_member }
+  if @is_nominated(nominee) { return :already_nominated }
+  needs = try @rules.nominee_needs
+  recent = @persons[nominee].contributed_on.count(on => on > @today - needs.within_days)
+  if recent < needs.contributions { :too_few_contributions } else { none }
 }
 
 fn employer_field(employer: Str) -> Text {
@@ -119,8 +153,8 @@ fn pick(edit rng: random.Rng, words: [Text]) -> Text { words[rng.below(words.siz
 
 const employers: List<Text> = ["", "x", "x", "y"]
 
-// Makes up an event and carries it out. Returns its JSON fields, and whether it had any effect.
-fn Model.random_event(edit self, edit rng: random.Rng) -> (Text, Bool) {
+// Makes up an event and carries it out. Returns its JSON fields, and why it had no effect.
+fn Model.random_event(edit self, edit rng: random.Rng) -> (Text, Refusal?) {
   (who, employer) = (pick(edit rng, people), pick(edit rng, employers))
   member = "\"member\":\"{who}\""
   is_member = @persons[who].state == "member"
@@ -129,12 +163,13 @@ fn Model.random_event(edit self, edit rng: random.Rng) -> (Text, Bool) {
       edit person = @persons[who]
       person.contributed_on.push(@today)
       person.idle_days = if person.leave_through < @today { -1 } else { 0 }
-      (`"type":"contribution",` + member, true)
+      (`"type":"contribution",` + member, none)
     }
     4 => {
       counts = is_member or @is_nominated(who)
       if counts { @persons[who].employer = employer }
-      (`"type":"employer",` + "{member},{employer_field(employer)}", counts)
+      fields = `"type":"employer",` + "{member},{employer_field(employer)}"
+      (fields, if counts { none } else { :not_a_member })
     }
     5 => {
       through = @today + rng.below(4)
@@ -144,64 +179,129 @@ fn Model.random_event(edit self, edit rng: random.Rng) -> (Text, Bool) {
         person.idle_days = max(person.idle_days, 0)
       }
 
-      (`"type":"leave",` + "{member},\"through\":\"{day(through)}\"", is_member)
+      fields = `"type":"leave",` + "{member},\"through\":\"{day(through)}\""
+      (fields, if is_member { none } else { :not_a_member })
     }
     6 => {
-      @open_poll("")
-      (`"type":"motion",` + "\"motion\":\"{@polls.size - 1}\"", true)
+      @polls.push(@new_poll(""))
+      (`"type":"motion",` + "\"motion\":\"{@polls.size - 1}\"", none)
     }
     7..=9 => {
-      (id, by) = (@polls.size, pick(edit rng, people))
-      needs = @rules.nominee_needs else TrackRecord { contributions: 1, within_days: 1 }
-      recent = @persons[who].contributed_on.count(on => on > @today - needs.within_days)
-      counts = @is_active(by)
-        and not is_member
-        and not @is_nominated(who)
-        and (@rules.nominee_needs is none or recent >= needs.contributions)
-      if counts {
+      by = pick(edit rng, people)
+      refusal = @nomination_refusal(who, by)
+      id = if refusal is none { @polls.size } else { -1 }
+      if refusal is none {
         @persons[who].employer = employer
-        @open_poll(who)
+        @polls.push(@new_poll(who))
       }
 
-      fields = "\"motion\":\"{if counts { id } else { -1 }}\",\"nominee\":\"{who}\",\"by\":\"{by}\""
-      (`"type":"nomination",` + "{fields},{employer_field(employer)}", counts)
+      fields = "\"motion\":\"{id}\",\"nominee\":\"{who}\",\"by\":\"{by}\""
+      (`"type":"nomination",` + "{fields},{employer_field(employer)}", refusal)
     }
     else => {
       id = @polls.size - 1 - rng.below(3)
       vote = pick(edit rng, ["yes", "yes", "yes", "no", "abstain"])
-      counts = id >= 0 and @polls[id].outcome == "open" and @polls[id].weights.has(who)
-      if counts { @polls[id].ballots.push((who, vote)) }
-      (`"type":"ballot",` + "{member},\"motion\":\"{id}\",\"vote\":\"{vote}\"", counts)
+      fields = `"type":"ballot",` + "{member},\"motion\":\"{id}\",\"vote\":\"{vote}\""
+      if id < 0 { return (fields, :no_such_motion) }
+      if @polls[id].outcome != "open" { return (fields, :too_late) }
+      if not @polls[id].weights.has(who) { return (fields, :not_on_roll) }
+      @polls[id].ballots.push((who, vote))
+      (fields, none)
     }
   }
 }
 
-fn sixtieths(votes: Str) -> Int {
-  (above, below) = votes.cut('/')
-  numerator = above.to_int() else panic("votes are a fraction")
-  one_vote * numerator / ((below else "1").to_int() else panic("votes are a fraction"))
-}
-
-fn weights_in(roll: RollReport) -> Map<Text, Int> {
-  Map.of(roll.voters, voter => ("{voter.member}", sixtieths(voter.votes)))
-}
-
-fn Model.expect_matches(self, report: Report) {
-  expect weights_in(report.roll) == @weights()
-  expect report.retired.map(who => "{who}")
-    == people.filter(who => @persons[who].state == "retired")
-  expect report.inactive.map(who => "{who}")
-    == people.filter(who => @persons[who].state == "member" and not @is_active(who))
-  expect report.motions.size == @polls.size
-  for at, motion in report.motions {
-    poll = @polls[at]
-    expect (motion.outcome?.name else "open") == poll.outcome
-    expect weights_in(motion.roll) == poll.weights
-    expect [motion.yes, motion.no, motion.abstain, motion.absent].map(votes => sixtieths(votes))
-      == ["yes", "no", "abstain", ""].map(vote => poll.total(vote))
-    for voter in motion.roll.voters {
-      expect (voter.ballot?.name else "") == poll.ballot_of("{voter.member}")
+// Finds the warnings by living through the days ahead, with nobody voting or contributing.
+fn Model.warnings(self) -> List<Warning> {
+  warning_days = @rules.inactivity?.warning_days else 0
+  var future = copy self, days_left = Map<Text, Size>()
+  for days in 0..max(@rules.voting_days, warning_days) {
+    not_yet_idle = people.filter(who => not future.is_idle(who))
+    future.end_day()
+    for who in not_yet_idle {
+      if future.is_idle(who) and days < warning_days { days_left[who] = days }
     }
+  }
+
+  var found = List<Warning>()
+  for who in people.filter(who => @persons[who].state == "member") {
+    var risks = List<Risk>()
+    (misses, misses_to_retire) = (@persons[who].misses, @rules.misses_to_retire)
+    if future.persons[who].retired_by is some(id) {
+      risks.push(:must_vote(Deadline { motion: name("{id}"), closes: day(@polls[id].closes) }))
+    } else if misses > 0
+        and misses + @rules.warning_misses >= misses_to_retire
+        and not @polls.any(poll => poll.outcome == "open" and poll.ballot_of(who) != "") {
+      risks.push(:missing_votes(Streak { misses, misses_to_retire }))
+    }
+
+    if days_left.get(who) is some(days) { risks.push(:going_idle(Countdown { days_left: days })) }
+    for risk in risks { found.push(Warning { member: name(who), risk }) }
+  }
+
+  found
+}
+
+fn as_votes(sixtieths: Int) -> Text {
+  divisor = sixtieths.gcd(one_vote)
+  if divisor == one_vote { return "{sixtieths / one_vote}" }
+  "{sixtieths / divisor}/{one_vote / divisor}"
+}
+
+fn name_if_any(text: Str) -> Name? {
+  if text == "" { none } else { name(text) }
+}
+
+fn Poll.roll_report(self, cap: Share) -> RollReport {
+  voters = @weights.map((who, weight) => Voter {
+    member: name(who),
+    employer: name_if_any(@employers[who]),
+    votes: as_votes(weight),
+    ballot: Vote.from_name(@ballot_of(who)),
+  })
+
+  // The cap is judged by the weights that were given out, and not by how they were worked out.
+  var capped = List<CappedEmployer>(), largest = @weights.values().max() else 0
+  for employer in ["x", "y"] {
+    staff = @weights.filter((who, _) => @employers[who] == employer).values()
+    largest = max(largest, staff.sum())
+    if staff.sum() < staff.size * one_vote {
+      votes = staff.sum() / one_vote
+      capped.push(CappedEmployer { employer: name(employer), members: staff.size, votes })
+    }
+  }
+
+  meets_cap = largest * cap.whole <= @weights.values().sum() * cap.part
+  RollReport { voters, capped, meets_cap }
+}
+
+fn Poll.motion_report(self, id: Int, cap: Share) -> MotionReport {
+  MotionReport {
+    motion: name("{id}"),
+    nominee: name_if_any(@nominee),
+    opened: day(@opened),
+    closes: day(@closes),
+    outcome: Outcome.from_name(@outcome),
+    yes: as_votes(@total("yes")),
+    no: as_votes(@total("no")),
+    abstain: as_votes(@total("abstain")),
+    absent: as_votes(@total("")),
+    roll: @roll_report(cap),
+  }
+}
+
+fn Model.report(self, set_aside: [SetAside]) -> Report {
+  cap = @rules.employer_cap
+  inactive = people.filter(who => @persons[who].state == "member" and @is_idle(who))
+  Report {
+    today: day(@today),
+    roll: @new_poll("").roll_report(cap),
+    inactive: inactive.map(who => name(who)),
+    retired: people.filter(who => @persons[who].state == "retired").map(who => name(who)),
+    motions: List.filled_by(@polls.size, id => @polls[id].motion_report(id, cap)),
+    at_risk: @warnings(),
+    set_aside,
+    later_events: 0,
   }
 }
 
@@ -213,6 +313,7 @@ fn random_bylaws(edit rng: random.Rng) -> Bylaws {
     majority: if rng.below(2) == 0 { :at_least(half) } else { :more_than(half) },
     employer_cap: Share { part: u32(2 + rng.below(5)), whole: 6 },
     misses_to_retire: u32(1 + rng.below(5)),
+    warning_misses: u32(rng.below(4)),
     nominee_needs: if rng.below(2) == 0 {
       none
     } else {
@@ -221,7 +322,7 @@ fn random_bylaws(edit rng: random.Rng) -> Bylaws {
     inactivity: if rng.below(2) == 0 {
       none
     } else {
-      Inactivity { idle_days: u32(rng.below(9)), warning_days: 1 }
+      Inactivity { idle_days: u32(rng.below(9)), warning_days: u32(rng.below(6)) }
     },
   }
 }
@@ -233,7 +334,7 @@ fn report_on(rules: Bylaws, today: Int, lines: [Text]) -> Report {
 }
 
 fn check_history(seed: u64) {
-  var rng = random.new(seed), lines = List<Text>(), set_aside = List<Int>()
+  var rng = random.new(seed), lines = List<Text>(), set_aside = List<SetAside>()
   rules = random_bylaws(edit rng)
   var model = Model { rules, persons: Map.of(people, who => (who, Person {})) }
   for who in people[..4] {
@@ -245,20 +346,25 @@ fn check_history(seed: u64) {
 
   for today in 1..=20 {
     for _ in 0..rng.below(24) {
-      (fields, counts) = model.random_event(edit rng)
+      (fields, refusal) = model.random_event(edit rng)
       lines.push("\{\"date\":\"{day(today)}\",{fields}}")
-      if not counts { set_aside.push(lines.size) }
+      if refusal is some(reason) { set_aside.push(SetAside { line: lines.size, reason }) }
     }
 
     evening = report_on(rules, today, lines)
-    model.expect_matches(evening)
-    expect evening.set_aside.map(event => event.line) == set_aside
+    expect evening == model.report(set_aside)
 
-    // Nobody leaves the roll overnight without having been warned.
+    // Nobody leaves the roll overnight without having been warned, unless they go idle under bylaws
+    // that give no days of warning.
     model.end_day()
     for voter in evening.roll.voters {
-      is_warned = evening.at_risk.any(warning => warning.member == voter.member)
-      expect model.is_active("{voter.member}") or is_warned
+      who = "{voter.member}"
+      risks = evening.at_risk.filter(warning => warning.member == voter.member)
+      if model.persons[who].state == "retired" {
+        expect risks.any(warning => warning.risk is :must_vote(_))
+      } else if model.is_idle(who) and rules.inactivity?.warning_days != 0 {
+        expect risks.any(warning => warning.risk == :going_idle(Countdown { days_left: 0 }))
+      }
     }
 
     // Anyone who's told that a motion will retire them tonight is retired by it.
