@@ -96,5 +96,6 @@ For every history:
   joins if it passed.
 - The warnings, reading the input, and building and printing the report.
 
-src/model.tests compares each day's report with a slow, independent model on 300 random histories,
-and checks that nobody leaves the roll without a warning the evening before.
+src/model.tests compares whole reports with a slow, independent model, on 300 random histories of 20
+days and 100 of over two years. It also checks that nobody leaves the roll without a warning the
+evening before.

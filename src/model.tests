@@ -154,7 +154,7 @@ fn pick(edit rng: random.Rng, words: [Text]) -> Text { words[rng.below(words.siz
 const employers: List<Text> = ["", "x", "x", "y"]
 
 // Makes up an event and carries it out. Returns its JSON fields, and why it had no effect.
-fn Model.random_event(edit self, edit rng: random.Rng) -> (Text, Refusal?) {
+fn Model.random_event(edit self, edit rng: random.Rng, pace: Int) -> (Text, Refusal?) {
   (who, employer) = (pick(edit rng, people), pick(edit rng, employers))
   member = "\"member\":\"{who}\""
   is_member = @persons[who].state == "member"
@@ -172,7 +172,7 @@ fn Model.random_event(edit self, edit rng: random.Rng) -> (Text, Refusal?) {
       (fields, if counts { none } else { :not_a_member })
     }
     5 => {
-      through = @today + rng.below(4)
+      through = @today + rng.below(pace * if rng.below(4) == 0 { 20 } else { 4 })
       edit person = @persons[who]
       if is_member {
         person.leave_through = max(person.leave_through, through)
@@ -305,24 +305,30 @@ fn Model.report(self, set_aside: [SetAside]) -> Report {
   }
 }
 
-fn random_bylaws(edit rng: random.Rng) -> Bylaws {
-  half = Share { part: 1, whole: 2 }
+fn random_threshold(edit rng: random.Rng, share: Share) -> Threshold {
+  if rng.below(2) == 0 { :at_least(share) } else { :more_than(share) }
+}
+
+fn random_bylaws(edit rng: random.Rng, pace: Int) -> Bylaws {
+  quorum = Share { part: u32(rng.below(3)), whole: 4 }
+  majority = Share { part: u32(3 + rng.below(2)), whole: 6 }
   Bylaws {
-    voting_days: u32(1 + rng.below(4)),
-    quorum: :at_least(Share { part: u32(rng.below(3)), whole: 4 }),
-    majority: if rng.below(2) == 0 { :at_least(half) } else { :more_than(half) },
+    voting_days: u32(1 + rng.below(4 * pace)),
+    quorum: random_threshold(edit rng, quorum),
+    majority: random_threshold(edit rng, majority),
     employer_cap: Share { part: u32(2 + rng.below(5)), whole: 6 },
     misses_to_retire: u32(1 + rng.below(5)),
     warning_misses: u32(rng.below(4)),
     nominee_needs: if rng.below(2) == 0 {
       none
     } else {
-      TrackRecord { contributions: 2, within_days: 9 }
+      within_days = u32(1 + rng.below(12 * pace))
+      TrackRecord { contributions: u32(1 + rng.below(3)), within_days }
     },
     inactivity: if rng.below(2) == 0 {
       none
     } else {
-      Inactivity { idle_days: u32(rng.below(9)), warning_days: u32(rng.below(6)) }
+      Inactivity { idle_days: u32(rng.below(9 * pace)), warning_days: u32(rng.below(6 * pace)) }
     },
   }
 }
@@ -333,9 +339,33 @@ fn report_on(rules: Bylaws, today: Int, lines: [Text]) -> Report {
   Report.of(replay.finish())
 }
 
-fn check_history(seed: u64) {
+// Checks what an evening's warnings said against the model, once it has ended that day.
+fn Model.expect_warned(self, evening: Report) {
+  // Nobody leaves the roll overnight without having been warned, unless they go idle under bylaws
+  // that give no days of warning.
+  for voter in evening.roll.voters {
+    who = "{voter.member}"
+    risks = evening.at_risk.filter(warning => warning.member == voter.member)
+    if @persons[who].state == "retired" {
+      expect risks.any(warning => warning.risk is :must_vote(_))
+    } else if @is_idle(who) and @rules.inactivity?.warning_days != 0 {
+      expect risks.any(warning => warning.risk == :going_idle(Countdown { days_left: 0 }))
+    }
+  }
+
+  // Anyone who's told that a motion will retire them tonight is retired by it.
+  for warning in evening.at_risk {
+    if warning.risk is :must_vote(deadline) and deadline.closes == evening.today {
+      expect @persons["{warning.member}"].state == "retired"
+    }
+  }
+}
+
+// A history has about 20 busy days, which are `pace` days apart on average. Its leaves and its
+// bylaws' periods are stretched to match.
+fn check_history(seed: u64, pace: Int) {
   var rng = random.new(seed), lines = List<Text>(), set_aside = List<SetAside>()
-  rules = random_bylaws(edit rng)
+  rules = random_bylaws(edit rng, pace)
   var model = Model { rules, persons: Map.of(people, who => (who, Person {})) }
   for who in people[..4] {
     employer = pick(edit rng, employers)
@@ -344,39 +374,41 @@ fn check_history(seed: u64) {
     lines.push("\{\"date\":\"{day(1)}\",{fields}}")
   }
 
-  for today in 1..=20 {
-    for _ in 0..rng.below(24) {
-      (fields, refusal) = model.random_event(edit rng)
+  var halfway = model.report([]), lines_by_halfway = 0
+  for today in 1..=20 * pace {
+    is_busy = rng.below(pace) == 0
+    for _ in 0..if is_busy { rng.below(24) } else { 0 } {
+      (fields, refusal) = model.random_event(edit rng, pace)
       lines.push("\{\"date\":\"{day(today)}\",{fields}}")
       if refusal is some(reason) { set_aside.push(SetAside { line: lines.size, reason }) }
     }
 
-    evening = report_on(rules, today, lines)
-    expect evening == model.report(set_aside)
+    if today == 10 * pace {
+      halfway = model.report(set_aside)
+      lines_by_halfway = lines.size
+    }
 
-    // Nobody leaves the roll overnight without having been warned, unless they go idle under bylaws
-    // that give no days of warning.
+    // A quiet day is compared if someone is about to join or leave the roll, and now and then.
+    before = model
     model.end_day()
-    for voter in evening.roll.voters {
-      who = "{voter.member}"
-      risks = evening.at_risk.filter(warning => warning.member == voter.member)
-      if model.persons[who].state == "retired" {
-        expect risks.any(warning => warning.risk is :must_vote(_))
-      } else if model.is_idle(who) and rules.inactivity?.warning_days != 0 {
-        expect risks.any(warning => warning.risk == :going_idle(Countdown { days_left: 0 }))
-      }
-    }
-
-    // Anyone who's told that a motion will retire them tonight is retired by it.
-    for warning in evening.at_risk {
-      if warning.risk is :must_vote(deadline) and deadline.closes == day(today) {
-        expect model.persons["{warning.member}"].state == "retired"
-      }
-    }
+    is_turning = people.any(who => model.is_active(who) != before.is_active(who))
+    if not is_busy and not is_turning and rng.below(pace) > 0 { continue }
+    evening = report_on(rules, today, lines)
+    expect evening == before.report(set_aside)
+    model.expect_warned(evening)
   }
+
+  // Later events make no difference to a report on an earlier day.
+  expect report_on(rules, 10 * pace, lines)
+    == Report { ..halfway, later_events: lines.size - lines_by_halfway }
 }
 
 test "each day's report matches the model's" {
   set_time_limit(120s)
-  check_history(u64(each(0..300)))
+  check_history(u64(each(0..300)), pace: 1)
+}
+
+test "reports match the model's over years, with long leaves and quiet spells" {
+  set_time_limit(120s)
+  check_history(u64(each(0..100)), pace: 40)
 }
