@@ -57,6 +57,20 @@ test "bad input is explained, and gives no report" with scenarios {
   })
 }
 
+test "each mistake in the records is named" with scenarios {
+  (fields, message) = each(
+    (`"type":"founder","member":"cy"`, "founders have to come before the first motion"),
+    (`"type":"motion","motion":"M"`, "another motion has that name"),
+    (`"type":"nomination","motion":"m","nominee":"cy","by":"bo"`, "another motion has that name"),
+    (`"type":"leave","member":"bo","through":"2026-01-02"`, "the leave ends before it begins"),
+  )
+
+  with_tool(() => {
+    expect run_command("bylaws", input: log + "\n" + `{"date":"2026-01-03",` + fields + "}")
+      == failure(1, "line 6: {message}")
+  })
+}
+
 const example_bylaws: [u8] = embed "../example/bylaws.json"
 const example_events: [u8] = embed "../example/events.jsonl"
 const example_report: [u8] = embed "../example/report.txt"
@@ -67,6 +81,19 @@ test "the example's report" with scenarios {
     scenarios.write_file("log", example_events)
     expect run_command("bylaws log --today 2026-03-20")
       == CommandResult { stdout: example_report.utf8_lossy() }
+  })
+}
+
+test "the JSON report has the capped employers and the other kinds of warning" with scenarios {
+  with_tool(() => {
+    scenarios.write_file("bylaws", example_bylaws)
+    scenarios.write_file("log", example_events)
+    printed = run_command("bylaws log --json --today 2026-03-20").stdout
+    expect printed.contains(`"capped":[{"employer":"acme","members":3,"votes":2}]`)
+    expect printed.contains(
+      `"at_risk":[{"member":"cy","risk":{"type":"must_vote","motion":"m3","closes":"2026-03-24"}},`
+        + `{"member":"cy","risk":{"type":"going_idle","days_left":12}}]`
+    )
   })
 }
 
