@@ -85,12 +85,13 @@ For every history:
 - When a motion closes, it gives no miss to someone who voted, wasn't on its roll or has a leave on
   record for any of its days. It retires a member exactly when it gives them a miss that takes their
   streak to the bylaws' number.
-- Given each employer's headcount, the limit on votes keeps them all within the cap if there are
-  enough of them, and is no lower than it has to be.
+- No employer's seats on a roll add up to more than the cap. The one exception is a roll that says
+  that it can't meet the cap, where every employer holds exactly one vote and even that is too much.
+- Everyone on a roll has one vote, except that a capped employer's members share the limit equally.
+  With a limit of one more vote, the capped employers would be over the cap.
 
 ## What's only tested
-- Counting the employers' members, and sharing a capped employer's votes among them. That the shares
-  divide evenly is checked on every roll.
+- That a capped employer's votes divide evenly among its members is checked on every roll.
 - Recording leaves, contributions and changes of employer, and working out who's inactive.
 - Which nominations may open, that each motion closes once and on time, and that its nominee then
   joins if it passed.

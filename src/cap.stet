@@ -19,6 +19,9 @@ pub fn vote_limit(headcounts: [Size], cap: Share) -> Size {
     every headcount in headcounts { is_within(cap, min(headcount, result), headcounts, result) }
   }
 
+  // With fewer, they're all equal.
+  claim if headcounts.count(headcount => headcount > 0) * cap.part < cap.whole { result == 1 }
+
   // Nobody loses a vote needlessly: a higher limit would put some bloc over the cap.
   claim every higher: Size {
     if higher > result and headcounts.any(headcount => headcount >= higher) {
@@ -30,6 +33,7 @@ pub fn vote_limit(headcounts: [Size], cap: Share) -> Size {
   var limit: Size = max(headcounts.max() else 1, 1)
   while limit > 1 {
     allowed = strength(headcounts, limit) * cap.part / cap.whole
+    proof at_most_limit_each(headcounts, limit)
     if allowed >= limit { break }
     limit = max(allowed, 1)
   }
@@ -40,4 +44,9 @@ pub fn vote_limit(headcounts: [Size], cap: Share) -> Size {
 // Returns the votes that all the blocs hold together.
 pub fn strength(headcounts: [Size], limit: Size) -> Int {
   headcounts.sum(headcount => min(headcount, limit))
+}
+
+proof fn at_most_limit_each(headcounts: [Size], limit: Size) {
+  claim headcounts.sum(headcount => min(headcount, limit))
+    <= limit * headcounts.count(headcount => headcount > 0)
 }
