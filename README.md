@@ -77,6 +77,7 @@ If your events aren't JSON, give them to `Foundation.apply` (src/foundation.stet
 For every history:
 - A motion's roll is exactly the members who are active when it opens, and it never changes. Only
   people on it have a ballot, so someone who's admitted later has none.
+- A motion runs from the day of its event for the bylaws' number of days, and closes once, on time.
 - A ballot that's in time and from the roll replaces that member's earlier one. Nothing else changes
   a ballot.
 - A motion passes exactly when the weights of the last ballots meet the quorum and the majority, and
@@ -93,8 +94,7 @@ For every history:
 ## What's only tested
 - That a capped employer's votes divide evenly among its members is checked on every roll.
 - Recording leaves, contributions and changes of employer, and working out who's inactive.
-- Which nominations may open, that each motion closes once and on time, and that its nominee then
-  joins if it passed.
+- Which nominations may open, and that a nominee joins if their motion passed.
 - The warnings, reading the input, and building and printing the report.
 
 src/model.tests compares whole reports with a slow, independent model, on 300 random histories of 20

@@ -1,4 +1,6 @@
 // A foundation's members and motions, as they stand after the events so far.
+part foundation_rules, proofs/foundation
+
 import time { Date }
 import ./bylaws { Bylaws }
 import ./events { Action, Ballot, Event, Fault, Job, Nomination, Refusal }
@@ -22,48 +24,19 @@ pub type Foundation {
   contributions: Map<Name, List<Date>> = Map(),
 }
   claim every name, _ in @nominees { not @is_member(name) and not @motions.is_empty() }
+  claim @has_motions_in_order()
+  claim @tracks_nominees()
+  claim every pub method {
+    if (old self).is_up_to_date() { @is_up_to_date() }
+  }
   claim every method { keeps_history(old self, self) }
   claim every method { admits_only_by_motion(old self, self) }
 
-// Nothing that happens later changes a motion's roll or its dates, or a closed motion's ballots.
-pub spec fn keeps_history(before: Foundation, after: Foundation) -> Bool {
-  after.bylaws == before.bylaws
-    and after.today >= before.today
-    and every id, was in before.motions {
-      after.motions.get(id) is some(now)
-        and identical(now.roll, was.roll)
-        and (now.nominee, now.opened, now.closes) == (was.nominee, was.opened, was.closes)
-        and (before.today <= was.closes or identical(now.ballots, was.ballots))
-    }
-}
+pub fn Foundation.new(bylaws: Bylaws) -> Foundation {
+  claim result.is_up_to_date() and result.members.is_empty() and result.motions.is_empty()
 
-// After the founders, nobody joins unless a motion on their nomination has just closed, and passed.
-pub spec fn admits_only_by_motion(before: Foundation, after: Foundation) -> Bool {
-  after.motions.is_empty() or every name: Name {
-    if after.is_member(name) and not before.is_member(name) {
-      any id in before.open {
-        before.motions.get(id) is some(motion)
-          and motion.nominee == name
-          and motion.closes < after.today
-          and motion.passes(before.bylaws)
-      }
-    }
-  }
+  Foundation { bylaws }
 }
-
-spec fn is_excused_from_all(member: Member, foundation: Foundation, date: Date) -> Bool {
-  every id in foundation.open {
-    if foundation.motions.get(id) is some(motion) and motion.closes < date {
-      member.has_leave(motion.opened, motion.closes)
-    }
-  }
-}
-
-spec fn is_spared(was: Member, now: Member) -> Bool {
-  now.misses <= was.misses and now.retired_after == was.retired_after and now.leaves == was.leaves
-}
-
-pub fn Foundation.new(bylaws: Bylaws) -> Foundation { Foundation { bylaws } }
 
 pub fn Foundation.is_active(self, name: Name) -> Bool {
   @members.get(name) is some(member) and member.status(@bylaws, @today) == :active
@@ -88,7 +61,7 @@ pub fn Foundation.roll(self) -> Roll {
 // Moves on to `date`, and closes the motions whose last day is before it.
 pub fn Foundation.advance_to(edit self, date: Date) {
   claim fails == (date < old @today)
-  claim if succeeds { @today == date } else { identical(self, old self) }
+  claim if succeeds { @today == date and @is_up_to_date() } else { identical(self, old self) }
   claim identical(@motions, old @motions)
   claim if @motions.is_empty() { identical(@members, old @members) }
 
@@ -111,8 +84,11 @@ pub fn Foundation.advance_to(edit self, date: Date) {
       }
     }
 
+    prove (old @open).has(id)
     @close_oldest()
   }
+
+  proof oldest_closes_first(self)
 }
 
 // Counts the misses on the oldest open motion, and admits its nominee if it passed.
@@ -120,6 +96,14 @@ fn Foundation.close_oldest(edit self) {
   proved require @open.size > 0 and @motions.has(@open[0]) and @motions[@open[0]].closes < @today
 
   spec closing = old @motions[@open[0]]
+  claim @open.items() == (old @open).items()[1..]
+  claim identical(self, Foundation {
+    ..old self,
+    members: @members,
+    open: @open,
+    nominees: @nominees,
+  })
+
   claim every name: Name {
     if @is_member(name) and not (old self).is_member(name) {
       closing.nominee == name and closing.passes(@bylaws)
@@ -156,11 +140,20 @@ fn record_attendance(edit everyone: Map<Name, Member>, motion: Motion, bylaws: B
 
 // Moves on to the event's date and carries it out, or else returns why it has no effect.
 pub fn Foundation.apply(edit self, event: Event) -> Refusal? {
-  claim if fails { identical(self, old self) }
+  claim if succeeds { @today == event.date and @is_up_to_date() } else { identical(self, old self) }
 
   // A new motion's roll is exactly the members who are active as it opens.
   claim every id, motion in @motions {
     (old @motions).has(id) or every name: Name { motion.roll.seats.has(name) == @is_active(name) }
+  }
+
+  // A motion that's proposed, or a nomination that's accepted, opens that day. No other does.
+  claim if succeeds and result is none and proposed_by(event.action) is some((id, nominee)) {
+    @motions.keys() == (old @motions).keys() + [id]
+      and (@motions[id].nominee, @motions[id].opened) == (nominee, event.date)
+      and @motions[id].ballots.is_empty()
+  } else {
+    @motions.keys() == (old @motions).keys()
   }
 
   // A ballot that's in time and from the motion's roll becomes that member's ballot. Any other is
@@ -219,7 +212,11 @@ fn Foundation.fault_in_opening(self, id: Name, date: Date) -> Fault? {
   if closing_day(@bylaws, date) is none { :closes_too_late } else { none }
 }
 
-fn closing_day(bylaws: Bylaws, opened: Date) -> Date? { opened.plus_days(bylaws.voting_days - 1) }
+fn closing_day(bylaws: Bylaws, opened: Date) -> Date? {
+  claim if result is some(closes) { time.days_between(opened, closes) == bylaws.voting_days - 1 }
+
+  opened.plus_days(bylaws.voting_days - 1)
+}
 
 pub fn Foundation.is_member(self, name: Name) -> Bool {
   @members.get(name) is some(member) and member.retired_after is none
@@ -255,8 +252,7 @@ fn Foundation.nominate(edit self, nomination: Nomination) -> Refusal? {
   if @is_member(nomination.nominee) { return :already_a_member }
   if @nominees.has(nomination.nominee) { return :already_nominated }
   if not @has_track_record(nomination.nominee) { return :too_few_contributions }
-  @open_motion(nomination.motion, nomination.nominee)
-  @nominees[nomination.nominee] = nomination.employer
+  @open_motion(nomination.motion, Job { member: nomination.nominee, employer: nomination.employer })
   none
 }
 
@@ -266,13 +262,23 @@ fn Foundation.has_track_record(self, nominee: Name) -> Bool {
   dates.count(date => time.days_between(date, @today) < needs.within_days) >= needs.contributions
 }
 
-fn Foundation.open_motion(edit self, id: Name, nominee: Name?) {
+fn Foundation.open_motion(edit self, id: Name, nominee: Job?) {
   proved require not @motions.has(id)
-  claim identical(self, Foundation { ..old self, motions: @motions, open: @open })
+  proved require if nominee is some(job) {
+    not @is_member(job.member) and not @nominees.has(job.member)
+  }
+
+  claim identical(self, Foundation {
+    ..old self,
+    motions: @motions,
+    open: @open,
+    nominees: @nominees,
+  })
 
   closes = closing_day(@bylaws, @today) else panic("the closing day was checked")
-  @motions[id] = Motion.new(nominee, @today, closes, @roll())
+  @motions[id] = Motion.new(nominee?.member, @today, closes, @roll())
   @open.push_back(id)
+  if nominee is some(job) { @nominees[job.member] = job.employer }
 }
 
 fn Foundation.cast(edit self, ballot: Ballot) -> Refusal? {
