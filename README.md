@@ -82,10 +82,11 @@ For every history:
   a ballot.
 - A motion passes exactly when the weights of the last ballots meet the quorum and the majority, and
   some of them are yes. Nothing is rounded.
-- After the first motion, nobody joins unless a motion on their nomination has closed and passed.
-- When a motion closes, it gives no miss to someone who voted, wasn't on its roll or has a leave on
-  record for any of its days. It retires a member exactly when it gives them a miss that takes their
-  streak to the bylaws' number.
+- After the first motion, someone joins exactly when a motion on their nomination closes and has
+  passed. They start with no misses, and are on the roll of no motion that's still open.
+- A member's streak of misses changes only as motions close, in order. A ballot ends it. A motion
+  leaves it alone if they weren't on its roll, or have a leave on record for any of its days. Any
+  other adds one. They're retired exactly when it reaches the bylaws' number.
 - No employer's seats on a roll add up to more than the cap. The one exception is a roll that says
   that it can't meet the cap, where every employer holds exactly one vote and even that is too much.
 - Everyone on a roll has one vote, except that a capped employer's members share the limit equally.
@@ -94,7 +95,7 @@ For every history:
 ## What's only tested
 - That a capped employer's votes divide evenly among its members is checked on every roll.
 - Recording leaves, contributions and changes of employer, and working out who's inactive.
-- Which nominations may open, and that a nominee joins if their motion passed.
+- Which nominations may open.
 - The warnings, reading the input, and building and printing the report.
 
 src/model.tests compares whole reports with a slow, independent model, on 300 random histories of 20

@@ -24,6 +24,12 @@ pub type Foundation {
   contributions: Map<Name, List<Date>> = Map(),
 }
   claim every name, _ in @nominees { not @is_member(name) and not @motions.is_empty() }
+  claim every name, member in @members { member.name == name }
+  // A member is retired exactly when their streak has reached the bylaws' number.
+  claim every _, member in @members {
+    member.misses <= @bylaws.misses_to_retire
+      and (member.retired_after is not none) == (member.misses == @bylaws.misses_to_retire)
+  }
   claim @has_motions_in_order()
   claim @tracks_nominees()
   claim every pub method {
@@ -31,6 +37,9 @@ pub type Foundation {
   }
   claim every method { keeps_history(old self, self) }
   claim every method { admits_only_by_motion(old self, self) }
+  claim every method { admits_every_winner(old self, self) }
+  claim every method { keeps_newcomers_off_open_rolls(old self, self) }
+  claim every method { counts_misses(old self, self) }
 
 pub fn Foundation.new(bylaws: Bylaws) -> Foundation {
   claim result.is_up_to_date() and result.members.is_empty() and result.motions.is_empty()
@@ -64,6 +73,7 @@ pub fn Foundation.advance_to(edit self, date: Date) {
   claim if succeeds { @today == date and @is_up_to_date() } else { identical(self, old self) }
   claim identical(@motions, old @motions)
   claim if @motions.is_empty() { identical(@members, old @members) }
+  claim only_settles_motions(old self, self)
 
   // Someone who had leave during every motion that closes collects no miss, and isn't retired.
   claim every name, was in old @members {
@@ -77,7 +87,12 @@ pub fn Foundation.advance_to(edit self, date: Date) {
   while @open.first() is some(id) and not @motions[id].is_open(date) {
     invariant @today == date and identical(@motions, old @motions) and @bylaws == old @bylaws
     invariant every other in @open { (old @open).has(other) }
+    invariant @open.size <= old @open.size
     invariant admits_only_by_motion(old self, self)
+    invariant admits_every_winner(old self, self)
+    invariant keeps_newcomers_off_open_rolls(old self, self)
+    invariant only_settles_motions(old self, self)
+    invariant counts_misses(old self, self)
     invariant every name, was in old @members {
       if was.retired_after is none and is_excused_from_all(was, old self, date) {
         @members.get(name) is some(now) and is_spared(was, now)
@@ -85,7 +100,12 @@ pub fn Foundation.advance_to(edit self, date: Date) {
     }
 
     prove (old @open).has(id)
+    spec so_far = self
     @close_oldest()
+    proof newcomers_stay(old self, so_far, self)
+    proof settles_one_more(old self, so_far, self)
+    proof admits_one_more(old self, so_far, self)
+    proof counts_one_more(old self, so_far, self)
   }
 
   proof oldest_closes_first(self)
@@ -97,6 +117,8 @@ fn Foundation.close_oldest(edit self) {
 
   spec closing = old @motions[@open[0]]
   claim @open.items() == (old @open).items()[1..]
+  claim only_settles_motions(old self, self)
+  claim identical(just_closed(old self, self), [closing])
   claim identical(self, Foundation {
     ..old self,
     members: @members,
@@ -116,19 +138,53 @@ fn Foundation.close_oldest(edit self) {
     }
   }
 
+  prove identical(closing, @motions.entry_list()[@closed_count()].value)
   id = @open.pop_front() else panic("a motion is open")
   motion = @motions[id]
   record_attendance(edit @members, motion, @bylaws)
+  settle_nomination(edit @members, edit @nominees, motion, @bylaws)
+  prove has_standings_after(old @members, @members, [closing], @bylaws)
+}
+
+fn settle_nomination(
+  edit everyone: Map<Name, Member>,
+  edit nominees: Map<Name, Name?>,
+  motion: Motion,
+  bylaws: Bylaws,
+) {
+  claim if motion.nominee is some(nominee) { (old nominees).has(nominee) }
+  claim every name: Name {
+    nominees.get(name) == if motion.nominee == name { none } else { (old nominees).get(name) }
+  }
+
+  claim every name: Name {
+    if motion.nominee == name and motion.passes(bylaws) {
+      everyone.get(name) is some(now)
+        and now.name == name
+        and (old nominees).get(name) == some(now.employer)
+        and now.leaves.is_empty()
+        and now.misses == 0
+        and now.retired_after is none
+    } else {
+      identical(everyone.get(name), (old everyone).get(name))
+    }
+  }
+
   nominee = motion.nominee else return
-  employer = @nominees.swap_remove(nominee) else panic("an open nomination has a nominee")
-  if motion.outcome(@bylaws) == :passed {
+  employer = nominees.swap_remove(nominee) else panic("an open nomination has a nominee")
+  if motion.outcome(bylaws) == :passed {
     joined = motion.closes.plus_days(1) else panic("today is later than the closing day")
-    @members[nominee] = Member.new(nominee, employer, joined)
+    everyone[nominee] = Member.new(nominee, employer, joined)
   }
 }
 
 fn record_attendance(edit everyone: Map<Name, Member>, motion: Motion, bylaws: Bylaws) {
   claim every name: Name { everyone.has(name) == (old everyone).has(name) }
+  claim every name, was in old everyone {
+    now = everyone[name]
+    now.standing() == was.standing_after([motion], bylaws) and has_same_record(was, now)
+  }
+
   claim every name, was in old everyone {
     if was.retired_after is not none or was.has_leave(motion.opened, motion.closes) {
       is_spared(was, everyone[name])

@@ -4,6 +4,16 @@ part of foundation
 // The motions that have closed come first in `motions`.
 pub spec fn Foundation.closed_count(self) -> Int { @motions.size - @open.size }
 
+pub spec fn Foundation.open_motions(self) -> [Motion] {
+  @motions.values()[max(@closed_count(), 0)..]
+}
+
+// The motions that closed on the way from one state to the other.
+pub spec fn just_closed(before: Foundation, after: Foundation) -> [Motion] {
+  open = before.open_motions()
+  open[..max(min(after.closed_count() - before.closed_count(), open.size), 0)]
+}
+
 // Each motion runs for the bylaws' number of days, and none is closed before its last day is over.
 // `open` has the rest, once each and in order.
 pub spec fn Foundation.has_motions_in_order(self) -> Bool {
@@ -50,6 +60,7 @@ pub spec fn proposed_by(action: Action) -> (Name, Name?)? {
 // Nothing that happens later changes a motion's roll or its dates, or a closed motion's ballots.
 pub spec fn keeps_history(before: Foundation, after: Foundation) -> Bool {
   after.bylaws == before.bylaws
+    and after.closed_count() >= before.closed_count()
     and after.today >= before.today
     and every id, was in before.motions {
       after.motions.get(id) is some(now)
@@ -73,6 +84,46 @@ pub spec fn admits_only_by_motion(before: Foundation, after: Foundation) -> Bool
   }
 }
 
+// Nobody's streak or retirement changes except as the motions that closed decide, and a newcomer
+// starts with no misses.
+pub spec fn counts_misses(before: Foundation, after: Foundation) -> Bool {
+  has_standings_after(before.members, after.members, just_closed(before, after), before.bylaws)
+}
+
+spec fn has_standings_after(
+  before: Map<Name, Member>,
+  after: Map<Name, Member>,
+  closing: [Motion],
+  bylaws: Bylaws,
+) -> Bool {
+  (every name, _ in before { after.has(name) }) and every name, now in after {
+    if before.get(name) is some(was)
+        and (was.retired_after is none or now.retired_after is not none) {
+      now.standing() == was.standing_after(closing, bylaws)
+    } else {
+      now.misses == 0 and now.retired_after is none
+    }
+  }
+}
+
+// The nominee of a motion that passed is a member as soon as it has closed.
+pub spec fn admits_every_winner(before: Foundation, after: Foundation) -> Bool {
+  every motion in just_closed(before, after) {
+    if motion.nominee is some(name) and motion.passes(before.bylaws) { after.is_member(name) }
+  }
+}
+
+// A newcomer isn't on the roll of any motion that was open before they joined.
+pub spec fn keeps_newcomers_off_open_rolls(before: Foundation, after: Foundation) -> Bool {
+  every name: Name {
+    if after.is_member(name) and not before.is_member(name) {
+      every at in max(after.closed_count(), 0)..before.motions.size {
+        not before.motions.entry_list()[at].value.roll.seats.has(name)
+      }
+    }
+  }
+}
+
 spec fn is_excused_from_all(member: Member, foundation: Foundation, date: Date) -> Bool {
   every id in foundation.open {
     if foundation.motions.get(id) is some(motion) and motion.closes < date {
@@ -83,4 +134,23 @@ spec fn is_excused_from_all(member: Member, foundation: Foundation, date: Date) 
 
 spec fn is_spared(was: Member, now: Member) -> Bool {
   now.misses <= was.misses and now.retired_after == was.retired_after and now.leaves == was.leaves
+}
+
+// Says that only their standing has changed.
+pub spec fn has_same_record(was: Member, now: Member) -> Bool {
+  (now.name, now.employer, now.idle_since) == (was.name, was.employer, was.idle_since)
+    and now.leaves == was.leaves
+}
+
+// Closing motions changes nobody's employer, leaves or contributions. A newcomer has no leaves, and
+// the employer that they had as a nominee.
+pub spec fn only_settles_motions(before: Foundation, after: Foundation) -> Bool {
+  (every name, employer in after.nominees { before.nominees.get(name) == some(employer) })
+    and every name, now in after.members {
+      if after.is_member(name) and not before.is_member(name) {
+        before.nominees.get(name) == some(now.employer) and now.leaves.is_empty()
+      } else {
+        before.members.get(name) is some(was) and has_same_record(was, now)
+      }
+    }
 }

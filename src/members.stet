@@ -60,6 +60,44 @@ pub fn Member.attendance(self, motion: Motion) -> Attendance {
   if @has_leave(motion.opened, motion.closes) { :excused } else { :missed }
 }
 
+pub spec data Standing { misses: Int, retired_after: Date? }
+
+pub spec fn Member.standing(self) -> Standing {
+  Standing { misses: @misses, retired_after: @retired_after }
+}
+
+// The rule on misses, apart from the code that follows it: where a member stands once these motions
+// have closed, in this order.
+pub spec fn Member.standing_after(self, closing: [Motion], bylaws: Bylaws) -> Standing {
+  motion = closing.last() else return @standing()
+  so_far = @standing_after(closing[..closing.size - 1], bylaws)
+  if so_far.retired_after is not none or not motion.roll.seats.has(@name) { return so_far }
+  if motion.ballots.has(@name) { return Standing { misses: 0, retired_after: none } }
+  if @leaves.any(leave => leave.from <= motion.closes and motion.opened <= leave.through) {
+    return so_far
+  }
+
+  misses = so_far.misses + 1
+  Standing {
+    misses,
+    retired_after: if misses >= bylaws.misses_to_retire { motion.closes } else { none },
+  }
+}
+
+// Closing the motions one at a time follows the rule for all of them together.
+pub proof fn closes_one_more(
+  was: Member,
+  now: Member,
+  closing: [Motion],
+  count: Int,
+  bylaws: Bylaws,
+) {
+  require 0 <= count < closing.size, now.name == was.name, now.leaves == was.leaves
+  require now.standing() == was.standing_after(closing[..count], bylaws)
+  claim now.standing_after([closing[count]], bylaws)
+    == was.standing_after(closing[..count + 1], bylaws)
+}
+
 // Updates their streak of misses for a motion that has just closed, and retires them if it's too
 // long.
 pub fn Member.record_close(edit self, motion: Motion, bylaws: Bylaws) {
@@ -89,6 +127,7 @@ pub fn Member.record_close(edit self, motion: Motion, bylaws: Bylaws) {
     (@retired_after is not none) == (@misses > old @misses and @misses >= bylaws.misses_to_retire)
   }
 
+  claim @standing() == (old self).standing_after([motion], bylaws)
   claim if old @retired_after is not none { self == old self }
   claim self == Member { ..old self, misses: @misses, retired_after: @retired_after }
 

@@ -1,6 +1,16 @@
 // Lemmas for the claims in foundation.stet.
 part of foundation
 
+proof fn open_ids_name_open_motions(foundation: Foundation) {
+  require foundation.has_motions_in_order()
+  claim every at in 0..foundation.open.size {
+    identical(
+      foundation.motions.get(foundation.open[at]),
+      some(foundation.motions.entry_list()[foundation.closed_count() + at].value),
+    )
+  }
+}
+
 proof fn oldest_closes_first(foundation: Foundation) {
   require foundation.has_motions_in_order()
   claim if foundation.open.is_empty()
@@ -8,11 +18,88 @@ proof fn oldest_closes_first(foundation: Foundation) {
     foundation.is_up_to_date()
   }
 
-  spec all = foundation.motions.entry_list()
-  prove every at in 0..foundation.open.size {
-    identical(
-      foundation.motions.get(foundation.open[at]),
-      some(all[foundation.closed_count() + at].value),
+  open_ids_name_open_motions(foundation)
+}
+
+// `advance_to` began at `first`, has got to `before`, and closes one more motion to reach `after`.
+spec fn is_next_close(first: Foundation, before: Foundation, after: Foundation) -> Bool {
+  identical(before.motions, first.motions)
+    and identical(after.motions, first.motions)
+    and before.bylaws == first.bylaws
+    and before.open.size <= first.open.size
+    and before.open.size > 0
+    and after.open.items() == before.open.items()[1..]
+    and only_settles_motions(first, before)
+    and only_settles_motions(before, after)
+    and counts_misses(first, before)
+    and counts_misses(before, after)
+    and keeps_newcomers_off_open_rolls(first, before)
+}
+
+proof fn one_more_closed(first: Foundation, before: Foundation, after: Foundation) {
+  require is_next_close(first, before, after)
+
+  spec count = first.open.size - before.open.size
+  claim 0 <= count < first.open_motions().size
+  claim identical(just_closed(first, before), first.open_motions()[..count])
+  claim identical(just_closed(first, after), first.open_motions()[..count + 1])
+  claim identical(just_closed(before, after), [first.open_motions()[count]])
+  claim identical(first.motions.get(before.open[0]), some(first.open_motions()[count]))
+}
+
+// A newcomer is on no roll that's left to close, and nobody who was a member is admitted again.
+proof fn newcomers_stay(first: Foundation, before: Foundation, after: Foundation) {
+  require is_next_close(first, before, after)
+  claim every name: Name {
+    if before.is_member(name) and not first.is_member(name) {
+      after.is_member(name) and after.members[name].misses == 0
+    }
+  }
+
+  claim every name: Name {
+    if after.is_member(name) and not before.is_member(name) { not first.is_member(name) }
+  }
+
+  one_more_closed(first, before, after)
+}
+
+proof fn settles_one_more(first: Foundation, before: Foundation, after: Foundation) {
+  require is_next_close(first, before, after)
+  claim only_settles_motions(first, after)
+
+  newcomers_stay(first, before, after)
+}
+
+proof fn admits_one_more(first: Foundation, before: Foundation, after: Foundation) {
+  require is_next_close(first, before, after)
+  require admits_every_winner(first, before), admits_every_winner(before, after)
+  claim admits_every_winner(first, after)
+
+  one_more_closed(first, before, after)
+  newcomers_stay(first, before, after)
+  prove every motion in first.open_motions() {
+    if motion.nominee is some(name) { not first.is_member(name) }
+  }
+}
+
+proof fn counts_one_more(first: Foundation, before: Foundation, after: Foundation) {
+  require is_next_close(first, before, after)
+  claim counts_misses(first, after)
+
+  one_more_closed(first, before, after)
+  newcomers_stay(first, before, after)
+  prove every name, now in after.members {
+    if not after.is_member(name) or first.is_member(name) {
+      first.members.get(name) is some(was)
+        and now.standing() == was.standing_after(just_closed(first, after), first.bylaws)
+    }
+  } by {
+    members.closes_one_more(
+      first.members[name],
+      before.members[name],
+      first.open_motions(),
+      first.open.size - before.open.size,
+      first.bylaws,
     )
   }
 }
