@@ -87,6 +87,8 @@ For every history:
 - A member's streak of misses changes only as motions close, in order. A ballot ends it. A motion
   leaves it alone if they weren't on its roll, or have a leave on record for any of its days. Any
   other adds one. They're retired exactly when it reaches the bylaws' number.
+- A member's `leave` event goes on record with all of its days, and stays there while they're a
+  member. Nothing else adds a leave. They collect no miss and aren't retired while it lasts.
 - No employer's seats on a roll add up to more than the cap. The one exception is a roll that says
   that it can't meet the cap, where every employer holds exactly one vote and even that is too much.
 - Everyone on a roll has one vote, except that a capped employer's members share the limit equally.
@@ -94,7 +96,7 @@ For every history:
 
 ## What's only tested
 - That a capped employer's votes divide evenly among its members is checked on every roll.
-- Recording leaves, contributions and changes of employer, and working out who's inactive.
+- Recording contributions and changes of employer, and working out who's inactive.
 - Which nominations may open.
 - The warnings, reading the input, and building and printing the report.
 

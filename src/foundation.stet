@@ -40,6 +40,10 @@ pub type Foundation {
   claim every method { admits_every_winner(old self, self) }
   claim every method { keeps_newcomers_off_open_rolls(old self, self) }
   claim every method { counts_misses(old self, self) }
+  claim every method { keeps_leaves(old self, self) }
+  claim every pub method {
+    if (old self).is_up_to_date() { spares_those_away(old self, self) }
+  }
 
 pub fn Foundation.new(bylaws: Bylaws) -> Foundation {
   claim result.is_up_to_date() and result.members.is_empty() and result.motions.is_empty()
@@ -109,6 +113,7 @@ pub fn Foundation.advance_to(edit self, date: Date) {
   }
 
   proof oldest_closes_first(self)
+  proof closes_while_away(old self, date)
 }
 
 // Counts the misses on the oldest open motion, and admits its nominee if it passed.
@@ -236,6 +241,13 @@ pub fn Foundation.apply(edit self, event: Event) -> Refusal? {
           and result is none)
     }
   }
+
+  // A member's leave goes on record, from that day through the day that was approved.
+  claim if succeeds and event.action is :leave(grant) {
+    (result is none) == @is_member(grant.member)
+  }
+
+  claim if succeeds { records_leaves(old self, self, event) }
 
   if @fault_in(event) is some(fault) { fail fault }
   @advance_to(event.date)

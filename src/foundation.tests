@@ -61,6 +61,19 @@ test "a member on leave stays on the roll, and misses nothing" {
   expect voters(foundation.roll()) == "ann"
 }
 
+test "a long leave spares a member to its last day, and no longer" {
+  last_day = each(31, 181, 3_650)
+  var foundation = founded_by("ann", Bylaws { ..plain_bylaws, misses_to_retire: 1 })
+  foundation.on(1, leave("ann", through: last_day))
+  foundation.on(2, leave("ann", through: 3))
+  foundation.on(last_day, motion("excused"))
+  foundation.on(last_day + 1, motion("missed"))
+  foundation.advance_to(day(last_day + 3))
+  expect voters(foundation.roll()) == "ann"
+  foundation.advance_to(day(last_day + 4))
+  expect foundation.members[name("ann")].retired_after == day(last_day + 3)
+}
+
 test "an idle member gets their vote back by contributing, but not on open motions" {
   inactivity = Inactivity { idle_days: 5, warning_days: 1 }
   var foundation = founded_by("ann bo", Bylaws { ..plain_bylaws, inactivity })

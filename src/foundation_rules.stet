@@ -124,6 +124,50 @@ pub spec fn keeps_newcomers_off_open_rolls(before: Foundation, after: Foundation
   }
 }
 
+// Only a `leave` event adds to anyone's leaves, and it adds all the days that were approved.
+pub spec fn records_leaves(before: Foundation, after: Foundation, event: Event) -> Bool {
+  every name, now in after.members {
+    earlier = if after.is_member(name) and not before.is_member(name) {
+      []
+    } else {
+      before.members.get(name)?.leaves else []
+    }
+
+    if event.action is :leave(grant) and grant.member == name and after.is_member(name) {
+      now.leaves == earlier + [Leave { from: event.date, through: grant.through }]
+    } else {
+      now.leaves == earlier
+    }
+  }
+}
+
+// A member's leave is never dropped or cut short.
+pub spec fn keeps_leaves(before: Foundation, after: Foundation) -> Bool {
+  every name, was in before.members {
+    if was.retired_after is none {
+      after.members.get(name) is some(now) and was.leaves.is_prefix_of(now.leaves)
+    }
+  }
+}
+
+// The harm to rule out: a member comes back, the morning after their leave, to more misses than
+// they left with, or to find that they've been retired.
+pub spec fn spares_those_away(before: Foundation, after: Foundation) -> Bool {
+  every name, was in before.members {
+    if was.retired_after is none and is_away(was, before.today, until: after.today) {
+      after.members.get(name) is some(now)
+        and now.misses <= was.misses
+        and now.retired_after is none
+    }
+  }
+}
+
+spec fn is_away(member: Member, from: Date, until: Date) -> Bool {
+  any leave in member.leaves {
+    leave.from <= from and time.days_between(leave.through, until) <= 1
+  }
+}
+
 spec fn is_excused_from_all(member: Member, foundation: Foundation, date: Date) -> Bool {
   every id in foundation.open {
     if foundation.motions.get(id) is some(motion) and motion.closes < date {

@@ -21,6 +21,15 @@ proof fn oldest_closes_first(foundation: Foundation) {
   open_ids_name_open_motions(foundation)
 }
 
+proof fn closes_while_away(foundation: Foundation, date: Date) {
+  require foundation.has_motions_in_order()
+  claim every _, member in foundation.members {
+    if foundation.is_up_to_date() and is_away(member, foundation.today, until: date) {
+      is_excused_from_all(member, foundation, date)
+    }
+  }
+}
+
 // `advance_to` began at `first`, has got to `before`, and closes one more motion to reach `after`.
 spec fn is_next_close(first: Foundation, before: Foundation, after: Foundation) -> Bool {
   identical(before.motions, first.motions)
