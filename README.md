@@ -89,6 +89,8 @@ For every history:
   other adds one. They're retired exactly when it reaches the bylaws' number.
 - A member's `leave` event goes on record with all of its days, and stays there while they're a
   member. Nothing else adds a leave. They collect no miss and aren't retired while it lasts.
+- Each seat on a roll has the employer that was last given for that member, as a founder, as a
+  nominee or by an `employer` event, when the roll was made.
 - No employer's seats on a roll add up to more than the cap. The one exception is a roll that says
   that it can't meet the cap, where every employer holds exactly one vote and even that is too much.
 - Everyone on a roll has one vote, except that a capped employer's members share the limit equally.
@@ -96,7 +98,7 @@ For every history:
 
 ## What's only tested
 - That a capped employer's votes divide evenly among its members is checked on every roll.
-- Recording contributions and changes of employer, and working out who's inactive.
+- Recording contributions, and working out who's inactive.
 - Which nominations may open.
 - The warnings, reading the input, and building and printing the report.
 

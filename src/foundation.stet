@@ -30,6 +30,7 @@ pub type Foundation {
     member.misses <= @bylaws.misses_to_retire
       and (member.retired_after is not none) == (member.misses == @bylaws.misses_to_retire)
   }
+  claim every _, motion in @motions { motion.roll.follows_cap(@bylaws.employer_cap) }
   claim @has_motions_in_order()
   claim @tracks_nominees()
   claim every pub method {
@@ -58,11 +59,16 @@ pub fn Foundation.is_active(self, name: Name) -> Bool {
 // Returns the roll that a motion would get if it opened now.
 pub fn Foundation.roll(self) -> Roll {
   claim every name: Name { result.seats.has(name) == @is_active(name) }
+  claim @has_employers_of_today(result) and result.follows_cap(@bylaws.employer_cap)
 
   var employers = Map<Name, Name?>()
   for name, member in @members {
     invariant every other: Name {
       employers.has(other) == (@is_active(other) and not _rest.has(other))
+    }
+
+    invariant every other, employer in employers {
+      @members.get(other) is some(voter) and voter.employer == employer
     }
 
     if @is_active(name) { employers[name] = member.employer }
@@ -206,6 +212,19 @@ pub fn Foundation.apply(edit self, event: Event) -> Refusal? {
   // A new motion's roll is exactly the members who are active as it opens.
   claim every id, motion in @motions {
     (old @motions).has(id) or every name: Name { motion.roll.seats.has(name) == @is_active(name) }
+  }
+
+  // Its seats carry the employers that they have then, as the latest events gave them.
+  claim every id, motion in @motions {
+    (old @motions).has(id) or @has_employers_of_today(motion.roll)
+  }
+
+  claim if succeeds {
+    records_employers(old self, self, if result is none { job_in(event.action) } else { none })
+  }
+
+  claim if succeeds and event.action is :employer(job) {
+    (result is none) == @is_member_or_nominee(job.member)
   }
 
   // A motion that's proposed, or a nomination that's accepted, opens that day. No other does.

@@ -124,6 +124,43 @@ pub spec fn keeps_newcomers_off_open_rolls(before: Foundation, after: Foundation
   }
 }
 
+pub spec fn Foundation.has_employers_of_today(self, roll: Roll) -> Bool {
+  every name, seat in roll.seats {
+    @members.get(name) is some(member) and seat.employer == member.employer
+  }
+}
+
+pub spec fn Foundation.is_member_or_nominee(self, name: Name) -> Bool {
+  @is_member(name) or @nominees.has(name)
+}
+
+spec fn Foundation.employer_of(self, name: Name) -> Name? {
+  if @nominees.get(name) is some(employer) { employer } else { @members.get(name)?.employer }
+}
+
+// Whose employer an event gives, and what it is.
+pub spec fn job_in(action: Action) -> Job? {
+  match action {
+    :founder(job) | :employer(job) => job
+    :nomination(nomination) => Job { member: nomination.nominee, employer: nomination.employer }
+    :contribution(_) | :leave(_) | :motion(_) | :ballot(_) => none
+  }
+}
+
+// Members and nominees keep their employers, even as they're admitted, apart from the one who's
+// given a job.
+pub spec fn records_employers(before: Foundation, after: Foundation, given: Job?) -> Bool {
+  every name: Name {
+    if given is some(job) and job.member == name {
+      after.is_member_or_nominee(name) and after.employer_of(name) == job.employer
+    } else if after.is_member_or_nominee(name) {
+      before.is_member_or_nominee(name) and after.employer_of(name) == before.employer_of(name)
+    } else {
+      true
+    }
+  }
+}
+
 // Only a `leave` event adds to anyone's leaves, and it adds all the days that were approved.
 pub spec fn records_leaves(before: Foundation, after: Foundation, event: Event) -> Bool {
   every name, now in after.members {

@@ -76,13 +76,16 @@ pub spec fn Roll.needs_its_limit(self, share: Share) -> Bool {
     or (@vote_limit + 1) * vote * share.whole > (@strength() + @capped.size * vote) * share.part
 }
 
+pub spec fn Roll.follows_cap(self, share: Share) -> Bool {
+  opaque
+  @is_shared_out() and @keeps_cap(share) and @needs_its_limit(share)
+}
+
 // `employers` has an entry for each voter.
 pub fn Roll.new(employers: Map<Name, Name?>, employer_cap: Share) -> Roll {
   claim every member: Name { result.seats.has(member) == employers.has(member) }
   claim every member, seat in result.seats { employers.get(member) == some(seat.employer) }
-  claim result.is_shared_out()
-  claim result.keeps_cap(employer_cap)
-  claim result.needs_its_limit(employer_cap)
+  claim result.follows_cap(employer_cap)
 
   headcounts = count_by_employer(employers)
   independents = employers.count((_, employer) => employer is none)
