@@ -89,6 +89,9 @@ For every history:
   other adds one. They're retired exactly when it reaches the bylaws' number.
 - A member's `leave` event goes on record with all of its days, and stays there while they're a
   member. Nothing else adds a leave. They collect no miss and aren't retired while it lasts.
+- The warnings are exactly those that the bylaws call for, with the right numbers. So nobody is
+  retired unless they'd been warned of that closing day, and nobody goes idle within `warning_days`
+  unwarned.
 - Each seat on a roll has the employer that was last given for that member, as a founder, as a
   nominee or by an `employer` event, when the roll was made.
 - No employer's seats on a roll add up to more than the cap. The one exception is a roll that says
@@ -100,7 +103,7 @@ For every history:
 - That a capped employer's votes divide evenly among its members is checked on every roll.
 - Recording contributions, and working out who's inactive.
 - Which nominations may open.
-- The warnings, reading the input, and building and printing the report.
+- Reading the input, and building and printing the report.
 
 src/model.tests compares whole reports with a slow, independent model, on 300 random histories of 20
 days and 100 of over two years. It also checks that nobody leaves the roll without a warning the

@@ -98,6 +98,17 @@ pub proof fn closes_one_more(
     == was.standing_after(closing[..count + 1], bylaws)
 }
 
+pub proof fn stays_retired(member: Member, closing: [Motion], count: Int, bylaws: Bylaws) {
+  require 0 <= count <= closing.size
+  claim if member.standing_after(closing[..count], bylaws).retired_after is not none {
+    member.standing_after(closing, bylaws) == member.standing_after(closing[..count], bylaws)
+  }
+
+  if count < closing.size {
+    stays_retired(member, closing[..closing.size - 1], count, bylaws)
+  }
+}
+
 // Updates their streak of misses for a motion that has just closed, and retires them if it's too
 // long.
 pub fn Member.record_close(edit self, motion: Motion, bylaws: Bylaws) {

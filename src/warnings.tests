@@ -44,3 +44,12 @@ test "a member is warned in their last active days" {
   expect risks([], today: 12, bylaws: bylaws) == []
   expect risks([(11, contribution("ann"))], today: 11, bylaws: bylaws) == []
 }
+
+test "a member who has had a leave is warned like any other" {
+  away = (1, leave("ann", through: 4))
+  expect risks([away, (5, motion("a")), (5, motion("b"))], today: 9)
+    == [:missing_votes(Streak { misses: 2, misses_to_retire: 3 })]
+  bylaws = Bylaws { ..plain_bylaws, inactivity: Inactivity { idle_days: 10, warning_days: 3 } }
+  expect risks([away], today: 11, bylaws: bylaws) == []
+  expect risks([away], today: 12, bylaws: bylaws) == [:going_idle(Countdown { days_left: 2 })]
+}
