@@ -98,6 +98,9 @@ For every history:
   that it can't meet the cap, where every employer holds exactly one vote and even that is too much.
 - Everyone on a roll has one vote, except that a capped employer's members share the limit equally.
   With a limit of one more vote, the capped employers would be over the cap.
+- Where the report describes a roll, it lists each seat with its employer and last ballot, and the
+  votes that a capped employer is said to share are what its seats add up to. Where it describes a
+  motion, the dates, the nominee and the outcome are that motion's.
 
 ## What's only tested
 - That a capped employer's votes divide evenly among its members is checked on every roll.

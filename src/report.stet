@@ -68,6 +68,29 @@ fn members_who_are(status: Status, foundation: Foundation) -> List<Name> {
 }
 
 fn describe_roll(roll: Roll, ballots: Map<Name, Vote>) -> RollReport {
+  proved require roll.is_shared_out()
+
+  // It lists each seat, and nobody else.
+  claim result.voters.size == roll.seats.size
+  claim every member, _ in roll.seats { result.voters.any(voter => voter.member == member) }
+  claim every voter in result.voters {
+    roll.seats.get(voter.member) is some(seat)
+      and voter.employer == seat.employer
+      and voter.votes == roll.as_votes(seat.weight)
+      and voter.ballot == ballots.get(voter.member)
+  }
+
+  // The votes that an employer is said to share are what its seats add up to.
+  claim every name, _ in roll.capped { result.capped.any(entry => entry.employer == name) }
+  claim every entry in result.capped {
+    entry.members == roll.headcount(entry.employer)
+      and entry.votes < entry.members
+      and entry.votes * roll.one_vote.value() == roll.held_by(entry.employer)
+  }
+
+  claim result.meets_cap == roll.meets_cap
+
+  proof rolls.capped_employers_hold_the_limit(roll)
   voters = roll.seats.map((member, seat) => Voter {
     member,
     employer: seat.employer,
@@ -87,9 +110,13 @@ fn describe_roll(roll: Roll, ballots: Map<Name, Vote>) -> RollReport {
 }
 
 fn describe_motion(id: Name, motion: Motion, foundation: Foundation) -> MotionReport {
+  proved require motion.roll.is_shared_out()
+  claim (result.motion, result.nominee) == (id, motion.nominee)
+  claim (result.opened, result.closes) == (motion.opened, motion.closes)
   claim (result.outcome is none) == (foundation.today <= motion.closes)
   claim if result.outcome is some(outcome) {
     (outcome == :passed) == motion.passes(foundation.bylaws)
+      and (outcome == :no_quorum) == not motion.has_quorum(foundation.bylaws)
   }
 
   tally = motion.tally()

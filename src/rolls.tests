@@ -29,6 +29,14 @@ test "weights stay exact when one vote has more parts than an Int can count" {
   expect roll.as_votes(roll.seats[name("m37-0")].weight) == "1/37"
 }
 
+test "a weight is written as votes in lowest terms" (parts: u16) {
+  roll = roll_of("a@acme b@acme c@acme d@acme e@bolt f@bolt g@bolt h", cap: "1/3")
+  expect roll.one_vote == Nat.from_u64(12)
+  (above, below) = (Int(parts) / Int(parts).gcd(12), 12 / Int(parts).gcd(12))
+  expect roll.as_votes(Nat.from_u64(parts))
+    == if below == 1 { "{above}" } else { "{above}/{below}" }
+}
+
 type Employer = acme | bolt | core | dyne
 
 test "no employer's seats add up to more than the cap" (employers: List<Employer?>) {

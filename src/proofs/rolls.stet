@@ -36,6 +36,17 @@ proof fn employer_holds_its_votes(roll: Roll, employer: Name) {
   }
 }
 
+pub proof fn capped_employers_hold_the_limit(roll: Roll) {
+  require roll.is_shared_out()
+  claim every name, headcount in roll.capped {
+    headcount == roll.headcount(name)
+      and headcount > roll.vote_limit
+      and roll.held_by(name) == roll.vote_limit * roll.one_vote.value()
+  } by {
+    employer_holds_its_votes(roll, name)
+  }
+}
+
 proof fn strength_by_employers(roll: Roll, headcounts: Map<Name, Size>) {
   require every _, seat in roll.seats {
     if seat.employer is some(name) { headcounts.has(name) }
