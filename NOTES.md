@@ -53,5 +53,6 @@ SPEC.md is a brief, so each of these was decided here. The owner may want anothe
 - A member with no employer counts as an employer of one, for the cap.
 - Whatever `warning_misses` is, a member is warned if the open motions would retire them. Inactive
   members get warnings about missed votes too, since they can still be retired.
-- An unknown field, a motion's name that's used twice, a repeated or late founder, or a leave that
-  ends before it begins stops the replay, and there's no report.
+- An unknown field, a motion's name that's used twice, a repeated or late founder, a leave that ends
+  before it begins, or a motion that would close after the year 9999 stops the replay, and there's
+  no report.

@@ -77,6 +77,8 @@ If your events aren't JSON, give them to `Foundation.apply` (src/foundation.stet
 For every history:
 - A motion's roll is exactly the members who are active when it opens, and it never changes. Only
   people on it have a ballot, so someone who's admitted later has none.
+- `Foundation.apply` fails exactly when an event is a mistake in the records, and then changes
+  nothing.
 - A motion runs from the day of its event for the bylaws' number of days, and closes once, on time.
 - A ballot that's in time and from the roll replaces that member's earlier one. Nothing else changes
   a ballot.

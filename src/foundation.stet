@@ -207,6 +207,7 @@ fn record_attendance(edit everyone: Map<Name, Member>, motion: Motion, bylaws: B
 
 // Moves on to the event's date and carries it out, or else returns why it has no effect.
 pub fn Foundation.apply(edit self, event: Event) -> Refusal? {
+  claim fails == is_mistake(old self, event)
   claim if succeeds { @today == event.date and @is_up_to_date() } else { identical(self, old self) }
 
   // A new motion's roll is exactly the members who are active as it opens.
@@ -225,6 +226,11 @@ pub fn Foundation.apply(edit self, event: Event) -> Refusal? {
 
   claim if succeeds and event.action is :employer(job) {
     (result is none) == @is_member_or_nominee(job.member)
+  }
+
+  // These are never set aside.
+  claim if succeeds and event.action is :founder(_) | :contribution(_) | :motion(_) {
+    result is none
   }
 
   // A motion that's proposed, or a nomination that's accepted, opens that day. No other does.

@@ -96,6 +96,14 @@ test "a mistake in the records is a fault" {
   expect foundation.apply(Event { date: last_day, action: motion("n") }) fails :closes_too_late
 }
 
+test "a late founder or a repeated name is still a fault once every motion has closed" {
+  var foundation = founded_by("ann")
+  foundation.on(1, motion("m"))
+  foundation.advance_to(day(9))
+  expect foundation.attempt(9, :founder(job("bo"))) fails :late_founder
+  expect foundation.attempt(9, each(motion("m"), nomination("m", "bo"))) fails :repeated_motion
+}
+
 test "a new member has no vote on motions that are already open, and doesn't miss them" {
   var foundation = founded_by("ann")
   foundation.on(1, nomination("admit", "bo"))
@@ -149,4 +157,17 @@ test "a nominee needs enough recent contributions" {
   foundation.on(10, nomination("a", "bo"))
   expect foundation.attempt(11, nomination("b", "cy")) == :too_few_contributions
   expect foundation.attempt(11, nomination("b", "di")) == :too_few_contributions
+}
+
+test "the bylaws' periods may be years long" {
+  nominee_needs = TrackRecord { contributions: 1, within_days: 1_000 }
+  inactivity = Inactivity { idle_days: 2_000, warning_days: 0 }
+  var foundation = founded_by("ann", Bylaws { ..plain_bylaws, nominee_needs, inactivity })
+  for contributor in ["bo", "cy"] { foundation.on(1, contribution(contributor)) }
+  foundation.on(1_000, nomination("a", "bo"))
+  expect foundation.attempt(1_001, nomination("b", "cy")) == :too_few_contributions
+  foundation.advance_to(day(2_001))
+  expect voters(foundation.roll()) == "ann"
+  foundation.advance_to(day(2_002))
+  expect voters(foundation.roll()) == ""
 }

@@ -57,6 +57,21 @@ pub spec fn proposed_by(action: Action) -> (Name, Name?)? {
   }
 }
 
+// Says whether an event is a mistake in the records.
+pub spec fn is_mistake(before: Foundation, event: Event) -> Bool {
+  if event.date < before.today { return true }
+  if proposed_by(event.action) is some((id, _)) {
+    days_to_the_end = time.days_between(event.date, Date { year: 9999, month: 12, day: 31 })
+    return before.motions.has(id) or days_to_the_end < before.bylaws.voting_days - 1
+  }
+
+  match event.action {
+    :founder(job) => not before.motions.is_empty() or before.members.has(job.member)
+    :leave(grant) => grant.through < event.date
+    else => false
+  }
+}
+
 // Nothing that happens later changes a motion's roll or its dates, or a closed motion's ballots.
 pub spec fn keeps_history(before: Foundation, after: Foundation) -> Bool {
   after.bylaws == before.bylaws
