@@ -19,6 +19,17 @@ test "a threshold that makes no sense is refused" {
   expect parse(shortest.replace("50%", "150%")) fails json.Error { path: "quorum.at_least", .. }
 }
 
+test "a count that has to be positive can't be 0" {
+  (ending, field) = each(
+    ("0}", "misses_to_retire"),
+    (`3, "nominee_needs": {"contributions": 0, "within_days": 9}}`, "nominee_needs.contributions"),
+    (`3, "nominee_needs": {"contributions": 1, "within_days": 0}}`, "nominee_needs.within_days"),
+  )
+
+  expect parse(shortest.replace("3}", ending)) fails json.Error { .. }
+  _ = parse(shortest.replace("3}", ending)) catch e { expect e.path == field }
+}
+
 test "a misspelled threshold is refused" {
   expect parse(shortest.replace("3}", `3, "inactivty": null}`)) fails json.Error { .. }
 }

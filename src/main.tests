@@ -71,6 +71,16 @@ test "each mistake in the records is named" with scenarios {
   })
 }
 
+test "a repeated founder, and a motion that would never close, are named too" with scenarios {
+  last_motion = `{"date":"9999-12-30","type":"motion","motion":"last"}`
+  with_tool(() => {
+    expect run_command("bylaws", input: log.lines()[0] + "\n" + log)
+      == failure(1, "line 2: that founder is already listed")
+    expect run_command("bylaws --today 9999-12-31", input: last_motion)
+      == failure(1, "line 1: voting would close after the year 9999")
+  })
+}
+
 const example_bylaws: [u8] = embed "../example/bylaws.json"
 const example_events: [u8] = embed "../example/events.jsonl"
 const example_report: [u8] = embed "../example/report.txt"

@@ -5,6 +5,10 @@ test "a share is a fraction or a percentage" {
     is none
 }
 
+test "a number that's too large for a share doesn't wrap around to a small one" {
+  expect Share.read(each("4294967297/2", "1/4294967298", "4294967346%")) is none
+}
+
 test "the two kinds of threshold differ only at the line" {
   share = Share { part: 2, whole: 3 }
   amount = each(0..=9)
