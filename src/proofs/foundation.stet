@@ -1,24 +1,12 @@
 // Lemmas for the claims in foundation.stet.
 part of foundation
 
-proof fn open_ids_name_open_motions(foundation: Foundation) {
-  require foundation.has_motions_in_order()
-  claim every at in 0..foundation.open.size {
-    identical(
-      foundation.motions.get(foundation.open[at]),
-      some(foundation.motions.entry_list()[foundation.closed_count() + at].value),
-    )
-  }
-}
-
 proof fn oldest_closes_first(foundation: Foundation) {
   require foundation.has_motions_in_order()
   claim if foundation.open.is_empty()
       or foundation.today <= foundation.motions[foundation.open[0]].closes {
     foundation.is_up_to_date()
   }
-
-  open_ids_name_open_motions(foundation)
 }
 
 proof fn closes_while_away(foundation: Foundation, date: Date) {
@@ -84,7 +72,6 @@ proof fn admits_one_more(first: Foundation, before: Foundation, after: Foundatio
   require admits_every_winner(first, before), admits_every_winner(before, after)
   claim admits_every_winner(first, after)
 
-  one_more_closed(first, before, after)
   newcomers_stay(first, before, after)
   prove every motion in first.open_motions() {
     if motion.nominee is some(name) { not first.is_member(name) }

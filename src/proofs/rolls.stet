@@ -32,7 +32,6 @@ proof fn employer_holds_its_votes(roll: Roll, employer: Name) {
       seat => if seat.value.employer == employer { 1 } else { 0 },
       seat => if seat.value.employer == employer { seat.value.weight.value() } else { 0 },
     )
-    prove roll.held_by(employer) == weight * roll.headcount(employer)
   }
 }
 
@@ -56,14 +55,6 @@ proof fn strength_by_employers(roll: Roll, headcounts: Map<Name, Size>) {
       .sum(seat => if seat.value.employer is none { 0 } else { seat.value.weight.value() })
     == headcounts.entry_list().sum(entry => roll.held_by(entry.key))
 
-  prove every seat in roll.seats.entry_list() {
-    (if seat.value.employer is none { 0 } else { seat.value.weight.value() })
-      == headcounts.entry_list()
-        .sum(entry => if seat.value.employer == entry.key { seat.value.weight.value() } else { 0 })
-  } by {
-    counted_once(headcounts, seat.value.employer, seat.value.weight.value())
-  }
-
   sum_by_rows_or_columns(
     roll.seats.entry_list(),
     headcounts.entry_list(),
@@ -71,20 +62,6 @@ proof fn strength_by_employers(roll: Roll, headcounts: Map<Name, Size>) {
     seat => if seat.value.employer is none { 0 } else { seat.value.weight.value() },
     entry => roll.held_by(entry.key),
   )
-}
-
-proof fn counted_once(headcounts: Map<Name, Size>, employer: Name?, weight: Int) {
-  claim headcounts.entry_list().sum(entry => if employer == entry.key { weight } else { 0 })
-    == if employer is some(name) and headcounts.has(name) { weight } else { 0 }
-
-  if employer is some(name) and headcounts.position(name) is some(at) {
-    sum_differs_at(
-      headcounts.entry_list(),
-      at,
-      entry => if employer == entry.key { weight } else { 0 },
-      _ => 0,
-    )
-  }
 }
 
 proof fn strength_by_blocs(roll: Roll, headcounts: Map<Name, Size>, blocs: [Size]) {
@@ -132,23 +109,11 @@ proof fn seat_is_in_a_bloc(roll: Roll, headcounts: Map<Name, Size>, blocs: [Size
     roll.held_with(roll.seats[member]) == min(size, roll.vote_limit) * roll.one_vote.value()
   }
 
-  spec independents = roll.seats.entry_list().count(seat => seat.value.employer is none)
   if roll.seats[member].employer is some(name) {
     employer_holds_its_votes(roll, name)
-    prove roll.headcount(name) > 0
-    if headcounts.position(name) is some(at) {
-      prove blocs[independents + at] == roll.headcount(name)
-    }
   } else {
-    prove independents > 0
     prove blocs[0] == 1
   }
-}
-
-proof fn compares_in_parts(held: Int, total: Int, vote: Int, share: Share) {
-  require vote > 0
-  claim (held * vote * share.whole <= total * vote * share.part)
-    == (held * share.whole <= share.part * total)
 }
 
 proof fn cap_by_blocs(roll: Roll, headcounts: Map<Name, Size>, blocs: [Size], share: Share) {
@@ -160,19 +125,6 @@ proof fn cap_by_blocs(roll: Roll, headcounts: Map<Name, Size>, blocs: [Size], sh
   }
 
   claim roll.keeps_cap(share)
-
-  prove every size in blocs {
-    (min(size, roll.vote_limit) * roll.one_vote.value() * share.whole
-        <= roll.strength() * share.part)
-      == roll.meets_cap
-  } by {
-    compares_in_parts(
-      min(size, roll.vote_limit),
-      votes_of(blocs, roll.vote_limit),
-      roll.one_vote.value(),
-      share,
-    )
-  }
 
   prove every member, seat in roll.seats {
     (roll.held_with(seat) * share.whole <= roll.strength() * share.part) == roll.meets_cap
@@ -191,11 +143,4 @@ proof fn limit_by_blocs(roll: Roll, headcounts: Map<Name, Size>, blocs: [Size], 
   claim roll.needs_its_limit(share)
 
   prove votes_of(blocs, roll.vote_limit + 1) == votes_of(blocs, roll.vote_limit) + roll.capped.size
-
-  compares_in_parts(
-    roll.vote_limit + 1,
-    votes_of(blocs, roll.vote_limit + 1),
-    roll.one_vote.value(),
-    share,
-  )
 }
