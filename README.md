@@ -74,42 +74,58 @@ If your events aren't JSON, give them to `Foundation.apply` (src/foundation.stet
 `Foundation.advance_to(today)`.
 
 ## What's proved
-For every history:
-- A motion's roll is exactly the members who are active when it opens, and it never changes. Only
-  people on it have a ballot, so someone who's admitted later has none.
-- `Foundation.apply` fails exactly when an event is a mistake in the records, and then changes
-  nothing.
+For every history that's given to a `Foundation`. The rules themselves are in
+src/foundation_rules.stet, src/members.stet, src/rolls.stet and src/warnings.stet.
+
+**Motions and ballots**
 - A motion runs from the day of its event for the bylaws' number of days, and closes once, on time.
-- A ballot that's in time and from the roll replaces that member's earlier one. Nothing else changes
-  a ballot.
+- Its roll is exactly the members who are active when it opens, and never changes. Nobody who has
+  retired by then is on it. Working out who's inactive is only tested.
+- A ballot that's in time and from the roll replaces that member's earlier one. Any other is set
+  aside, and nothing else changes a ballot.
 - A motion passes exactly when the weights of the last ballots meet the quorum and the majority, and
   some of them are yes. Nothing is rounded.
 - After the first motion, someone joins exactly when a motion on their nomination closes and has
-  passed. They start with no misses, and are on the roll of no motion that's still open.
-- A member's streak of misses changes only as motions close, in order. A ballot ends it. A motion
-  leaves it alone if they weren't on its roll, or have a leave on record for any of its days. Any
-  other adds one. They're retired exactly when it reaches the bylaws' number.
+  passed. They start with no misses, and are on the roll of no motion that was already open. Which
+  nominations may open is only tested.
+- `Foundation.apply` fails exactly when an event is a mistake in the records, and then changes
+  nothing.
+
+**Leave, misses and warnings**
 - A member's `leave` event goes on record with all of its days, and stays there while they're a
   member. Nothing else adds a leave. They collect no miss and aren't retired while it lasts.
-- The warnings are exactly those that the bylaws call for, with the right numbers. So nobody is
-  retired unless they'd been warned of that closing day, and nobody goes idle within `warning_days`
-  unwarned.
-- Each seat on a roll has the employer that was last given for that member, as a founder, as a
-  nominee or by an `employer` event, when the roll was made.
+- A member's streak of misses changes only as motions close, in order. A motion that they voted on
+  ends it. One leaves it alone if they weren't on its roll, or had leave on any of its days. Any
+  other adds a miss. They're retired exactly when the streak reaches the bylaws' number.
+- Every warning that the bylaws call for is found, and no other. So before a motion retires anyone,
+  the warnings name its closing day. Nobody goes idle within `warning_days` without a warning
+  either, but the count of days left is only tested, as is the warnings' order.
+
+**The employer cap**
+- Each seat has the employer that was last given for that member when the roll was made, whether as
+  a founder, as a nominee or by an `employer` event.
 - No employer's seats on a roll add up to more than the cap. The one exception is a roll that says
   that it can't meet the cap, where every employer holds exactly one vote and even that is too much.
-- Everyone on a roll has one vote, except that a capped employer's members share the limit equally.
-  With a limit of one more vote, the capped employers would be over the cap.
-- Where the report describes a roll, it lists each seat with its employer and last ballot, and the
-  votes that a capped employer is said to share are what its seats add up to. Where it describes a
-  motion, the dates, the nominee and the outcome are that motion's.
+- Everyone has one vote, except that a capped employer's members share the limit equally. With one
+  more vote each, the capped employers would be over the cap.
+
+**The report**
+- The description of a roll lists each seat with its employer and last ballot. The votes that it
+  says a capped employer shares are what that employer's seats add up to.
+- The description of a motion has its dates, its nominee and, once it has closed, its outcome.
+
+The proofs are about calls that return, and don't rule out a panic.
+
+## What's checked at run time
+That a capped employer's votes divide evenly among its members is checked on every roll.
 
 ## What's only tested
-- That a capped employer's votes divide evenly among its members is checked on every roll.
-- Recording contributions, and working out who's inactive.
-- Which nominations may open.
-- Reading the input, and building and printing the report.
+- Recording contributions, and working out who's inactive and how many days they have left.
+- Which nominations may open, and the reason that's given for setting an event aside.
+- Reading the bylaws and the events, and stopping at today.
+- Putting the report together, its totals and its lists of inactive and retired members, writing
+  votes as fractions, and printing it as text or JSON.
 
-src/model.tests compares whole reports with a slow, independent model, on 300 random histories of 20
-days and 100 of over two years. It also checks that nobody leaves the roll without a warning the
-evening before.
+src/model.tests compares whole reports, warnings included, with a slow, independent model, on 300
+random histories of 20 days and 100 of over two years. src/render.tests checks every kind of line
+in the printed report.

@@ -53,6 +53,10 @@ pub fn Foundation.new(bylaws: Bylaws) -> Foundation {
 }
 
 pub fn Foundation.is_active(self, name: Name) -> Bool {
+  // Only members are active, and all of them are unless the bylaws have a rule on inactivity.
+  spec is_current = @members.has(name) and @members[name].retired_after is none
+  claim if @bylaws.inactivity is none { result == is_current } else { is_current or not result }
+
   @members.get(name) is some(member) and member.status(@bylaws, @today) == :active
 }
 
