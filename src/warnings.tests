@@ -53,3 +53,11 @@ test "a member who has had a leave is warned like any other" {
   expect risks([away], today: 11, bylaws: bylaws) == []
   expect risks([away], today: 12, bylaws: bylaws) == [:going_idle(Countdown { days_left: 2 })]
 }
+
+test "a member who has to vote on several open motions is told of each" {
+  history = ["a", "b", "c", "d", "e", "f"].map(id => (1, motion(id)))
+  expect risks(history, today: 3) == [
+    :must_vote(Deadline { motion: name("c"), closes: day(3) }),
+    :must_vote(Deadline { motion: name("f"), closes: day(3) }),
+  ]
+}
