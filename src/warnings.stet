@@ -3,6 +3,7 @@ import json { Json }
 import time { Date }
 import ./foundation { Foundation }
 import ./members { Member }
+import ./motions { Motion }
 import ./names { Name }
 
 pub data Warning { member: Name, risk: Risk }
@@ -156,6 +157,28 @@ pub proof fn retirement_is_foretold(before: Foundation, after: Foundation, name:
     foundation.just_closed(before, after).size,
     before.bylaws,
   )
+}
+
+// Says whether `now` is the same motion as `was`, with any ballots that have come in since.
+pub spec fn is_continued(was: Motion, now: Motion) -> Bool {
+  identical(now.roll, was.roll)
+    and (now.opened, now.closes) == (was.opened, was.closes)
+    and every member, _ in was.ballots { now.ballots.has(member) }
+}
+
+// The harm to rule out: a member votes on every motion that their warnings name, and the motions
+// that were open retire them anyway. `closing` has those motions as they stand when they close.
+pub proof fn heeding_is_enough(now: Foundation, name: Name, closing: [Motion]) {
+  require now.is_member(name), closing.size == now.open.size
+  require every at in 0..closing.size { is_continued(now.open_motions()[at], closing[at]) }
+  require every at in 0..closing.size {
+    deadline = Deadline { motion: now.open[at], closes: closing[at].closes }
+    if warnings(now).has(Warning { member: name, risk: :must_vote(deadline) }) {
+      closing[at].ballots.has(name)
+    }
+  }
+
+  claim now.members[name].standing_after(closing, now.bylaws).retired_after is none
 }
 
 // Nobody who's active today goes idle within the days of warning, without having been warned.

@@ -61,3 +61,37 @@ test "a member who has to vote on several open motions is told of each" {
     :must_vote(Deadline { motion: name("f"), closes: day(3) }),
   ]
 }
+
+type Step = open | vote | leave | next_day
+
+test "voting on the motions that the warnings name keeps a member from retiring" (
+  steps: List<Step>,
+  limit: u8,
+) {
+  bylaws = Bylaws { ..plain_bylaws, misses_to_retire: 1 + limit % 3 }
+  var foundation = Foundation.new(bylaws), today = 1, newest = 0
+  _ = foundation.apply(Event { date: day(today), action: :founder(job("ann")) })
+  for step in steps {
+    if step == :open { newest += 1 }
+    if step == :next_day { today += 1 }
+    action = match step {
+      :open => motion("{newest}")
+      :vote => ballot("{newest}", "ann")
+      :leave => leave("ann", through: today)
+      :next_day => contribution("ann")
+    }
+
+    _ = foundation.apply(Event { date: day(today), action })
+    if not foundation.is_member(name("ann")) { return }
+
+    var heeded = copy foundation
+    for warning in warnings(foundation) {
+      :must_vote(deadline) = warning.risk else continue
+      vote = Event { date: day(today), action: ballot("{deadline.motion}", "ann") }
+      expect heeded.apply(vote) is none
+    }
+
+    heeded.advance_to(day(today + bylaws.voting_days))
+    expect heeded.is_member(name("ann"))
+  }
+}
