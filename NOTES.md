@@ -25,7 +25,7 @@ SPEC.md is a brief, so each of these was decided here. The owner may want anothe
 3. Only my last ballot counts, and it counts once.
 4. I never collect a missed vote while I'm on approved leave.
 5. I'm retired only when I've missed as many votes in a row as the bylaws say, and the report warns
-   me first.
+   me first. If I vote on the motions that it names, no motion that's open then retires me.
 6. No employer holds more of a roll's strength than the cap allows, if there are enough other
    voters for that to be possible.
 7. A motion passes exactly when it has its quorum and its majority, with no rounding, and nobody
@@ -51,8 +51,10 @@ SPEC.md is a brief, so each of these was decided here. The owner may want anothe
 - A leave for someone who isn't a member is set aside. So is a change of employer, unless they're a
   nominee.
 - A member with no employer counts as an employer of one, for the cap.
-- Whatever `warning_misses` is, a member is warned if the open motions would retire them. Inactive
-  members get warnings about missed votes too, since they can still be retired.
+- Whatever `warning_misses` is, a member is warned if the open motions would retire them, once for
+  each motion that they have to vote on. Each is the latest that will do, so a ballot on an earlier
+  one may serve too. Inactive members get warnings about missed votes as well, since they can still
+  be retired.
 - An unknown field, a motion's name that's used twice, a repeated or late founder, a leave that ends
   before it begins, or a motion that would close after the year 9999 stops the replay, and there's
   no report.

@@ -99,7 +99,10 @@ src/foundation_rules.stet, src/members.stet, src/rolls.stet and src/warnings.ste
   other adds a miss. They're retired exactly when the streak reaches the bylaws' number.
 - Every warning that the bylaws call for is found, and no other. So before a motion retires anyone,
   the warnings name its closing day. Nobody goes idle within `warning_days` without a warning
-  either, but the count of days left is only tested, as is the warnings' order.
+  either, but the count of days left is only tested, as are the warnings' order and that none is
+  repeated.
+- A member who votes on each motion that their warnings name isn't retired by the motions that were
+  open then.
 
 **The employer cap**
 - Each seat has the employer that was last given for that member when the roll was made, whether as

@@ -211,6 +211,18 @@ fn Model.random_event(edit self, edit rng: random.Rng, pace: Int) -> (Text, Refu
   }
 }
 
+// Lives through the open polls again and again, adding a ballot to each one that retires them.
+fn Model.deadlines(self, who: Str) -> List<Risk> {
+  var found = List<Risk>(), heeded = copy self
+  loop {
+    var future = copy heeded
+    while future.polls.any(poll => poll.outcome == "open") { future.end_day() }
+    id = future.persons[who].retired_by else return found
+    found.push(:must_vote(Deadline { motion: name("{id}"), closes: day(@polls[id].closes) }))
+    heeded.polls[id].ballots.push((who, "abstain"))
+  }
+}
+
 // Finds the warnings by living through the days ahead, with nobody voting or contributing.
 fn Model.warnings(self) -> List<Warning> {
   warning_days = @rules.inactivity?.warning_days else 0
@@ -225,11 +237,10 @@ fn Model.warnings(self) -> List<Warning> {
 
   var found = List<Warning>()
   for who in people.filter(who => @persons[who].state == "member") {
-    var risks = List<Risk>()
+    var risks = if future.persons[who].retired_by is none { List<Risk>() } else { @deadlines(who) }
     (misses, misses_to_retire) = (@persons[who].misses, @rules.misses_to_retire)
-    if future.persons[who].retired_by is some(id) {
-      risks.push(:must_vote(Deadline { motion: name("{id}"), closes: day(@polls[id].closes) }))
-    } else if misses > 0
+    if risks.is_empty()
+        and misses > 0
         and misses + @rules.warning_misses >= misses_to_retire
         and not @polls.any(poll => poll.outcome == "open" and poll.ballot_of(who) != "") {
       risks.push(:missing_votes(Streak { misses, misses_to_retire }))

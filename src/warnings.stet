@@ -1,6 +1,9 @@
 // Finds the members who are close to losing active status.
+part proofs/warnings
+
 import json { Json }
 import time { Date }
+import ./bylaws { Bylaws }
 import ./foundation { Foundation }
 import ./members { Member }
 import ./motions { Motion }
@@ -12,7 +15,8 @@ pub type Risk = must_vote(Deadline) | missing_votes(Streak) | going_idle(Countdo
 
 pub Risk is Json { tag = :member("type") }
 
-// The member retires when this open motion closes, unless they vote.
+// The member retires when this open motion closes, unless they vote. If they have several
+// deadlines, each takes it that they met the ones before.
 pub data Deadline { motion: Name, closes: Date }
 
 pub data Streak { misses: Size, misses_to_retire: u32 }
@@ -25,14 +29,33 @@ pub spec fn would_retire(foundation: Foundation, member: Member) -> Date? {
   member.standing_after(foundation.open_motions(), foundation.bylaws).retired_after
 }
 
+// A member's streak after these motions, if they vote only where a miss would retire them.
+pub spec fn streak_if_heeded(member: Member, closing: [Motion], bylaws: Bylaws) -> Int {
+  motion = closing.last() else return member.misses
+  so_far = streak_if_heeded(member, closing[..closing.size - 1], bylaws)
+  match member.attendance(motion) {
+    :voted => 0
+    :missed => if so_far + 1 >= bylaws.misses_to_retire { 0 } else { so_far + 1 }
+    :not_on_roll | :excused => so_far
+  }
+}
+
+// Says whether missing `open[at]` would retire a member who has met their earlier deadlines.
+pub spec fn is_last_chance(member: Member, open: [Motion], at: Int, bylaws: Bylaws) -> Bool {
+  0 <= at < open.size
+    and member.attendance(open[at]) == :missed
+    and streak_if_heeded(member, open[..at], bylaws) + 1 >= bylaws.misses_to_retire
+}
+
 // Says whether a warning of this risk is called for, and has its facts right.
 pub spec fn is_due(foundation: Foundation, member: Member, risk: Risk) -> Bool {
   bylaws = foundation.bylaws
   member.retired_after is none and match risk {
-    :must_vote(deadline) => would_retire(foundation, member) == deadline.closes
-      and foundation.motions.get(deadline.motion) is some(motion)
-      and motion.closes == deadline.closes
-      and member.attendance(motion) == :missed
+    :must_vote(deadline) => any at in 0..foundation.open.size {
+      is_last_chance(member, foundation.open_motions(), at, bylaws)
+        and deadline.motion == foundation.open[at]
+        and deadline.closes == foundation.open_motions()[at].closes
+    }
     :missing_votes(streak) => would_retire(foundation, member) is none
       and streak == Streak { misses: member.misses, misses_to_retire: bylaws.misses_to_retire }
       and member.misses > 0
@@ -44,25 +67,15 @@ pub spec fn is_due(foundation: Foundation, member: Member, risk: Risk) -> Bool {
   }
 }
 
-// Several open motions may close on the day that retires a member, and a warning names just one.
 pub spec fn has_all_due(
   found: [Warning],
   foundation: Foundation,
   name: Name,
   member: Member,
 ) -> Bool {
-  (every risk: Risk {
-    if is_due(foundation, member, risk) and risk is not :must_vote(_) {
-      found.has(Warning { member: name, risk })
-    }
-  })
-    and if member.retired_after is none and would_retire(foundation, member) is some(closes) {
-      any warning in found {
-        warning.member == name
-          and warning.risk is :must_vote(deadline)
-          and deadline.closes == closes
-      }
-    }
+  every risk: Risk {
+    if is_due(foundation, member, risk) { found.has(Warning { member: name, risk }) }
+  }
 }
 
 // A member can be warned about both their votes and their contributions.
@@ -86,47 +99,79 @@ pub fn warnings(foundation: Foundation) -> List<Warning> {
     }
 
     if member.retired_after is not none { continue }
-    for each_risk in [voting_risk(foundation, member), idle_risk(foundation, member)] {
-      if each_risk is some(risk) { found.push(Warning { member: name, risk }) }
-    }
+    found.append(risks_to(foundation, member).map(risk => Warning { member: name, risk }))
   }
 
   found.sorted_by(warning => warning.member)
 }
 
-fn voting_risk(foundation: Foundation, member: Member) -> Risk? {
+fn risks_to(foundation: Foundation, member: Member) -> List<Risk> {
   proved require member.retired_after is none
+  claim every risk: Risk { result.has(risk) == is_due(foundation, member, risk) }
+
+  var risks = deadlines(foundation, member)
+  proof retires_at_a_last_chance(member, foundation.open_motions(), foundation.bylaws)
+  if risks.is_empty() and streak_risk(foundation, member) is some(risk) { risks.push(risk) }
+  if idle_risk(foundation, member) is some(risk) { risks.push(risk) }
+  risks
+}
+
+// Several motions can close together, and retire someone who hasn't yet missed any. So this looks
+// ahead to what the open ones would do if the member voted only where they had to.
+fn deadlines(foundation: Foundation, member: Member) -> List<Risk> {
+  proved require member.retired_after is none
+  spec open = foundation.open_motions()
+  claim every risk: Risk {
+    result.has(risk) == (risk is :must_vote(_) and is_due(foundation, member, risk))
+  }
+
+  claim result.is_empty()
+    == every at in 0..open.size { not is_last_chance(member, open, at, foundation.bylaws) }
+
+  var found = List<Risk>(), streak = member.misses
+  for at, id in foundation.open {
+    invariant streak == streak_if_heeded(member, open[..at], foundation.bylaws)
+    invariant every risk in found { risk is :must_vote(_) and is_due(foundation, member, risk) }
+    invariant every earlier in 0..at {
+      if is_last_chance(member, open, earlier, foundation.bylaws) {
+        found.has(:must_vote(Deadline {
+          motion: foundation.open[earlier],
+          closes: open[earlier].closes,
+        }))
+      }
+    }
+
+    motion = foundation.motions[id]
+    prove identical(motion, open[at])
+    match member.attendance(motion) {
+      :voted => streak = 0
+      :missed => {
+        streak += 1
+        if streak >= foundation.bylaws.misses_to_retire {
+          found.push(:must_vote(Deadline { motion: id, closes: motion.closes }))
+          streak = 0
+        }
+      }
+      :not_on_roll | :excused => {}
+    }
+  }
+
+  found
+}
+
+fn streak_risk(foundation: Foundation, member: Member) -> Risk? {
+  proved require member.retired_after is none and would_retire(foundation, member) is none
   claim if result is some(risk) { is_due(foundation, member, risk) }
-  claim if would_retire(foundation, member) is not none { result is some(:must_vote(_)) }
   claim every streak: Streak {
     if is_due(foundation, member, :missing_votes(streak)) { result == :missing_votes(streak) }
   }
 
   bylaws = foundation.bylaws
-
-  // Several motions can close together, and retire someone who hasn't yet missed any. So look ahead
-  // to what the open ones would do if no more ballots came in.
-  var future = copy member, has_voted = false
-  spec open = foundation.open_motions()
-  for at, id in foundation.open {
-    invariant future.name == member.name
-      and future.leaves == member.leaves
-      and future.retired_after is none
-    invariant future.standing() == member.standing_after(open[..at], bylaws)
-    invariant has_voted == open[..at].any(earlier => earlier.ballots.has(member.name))
-
-    motion = foundation.motions[id]
-    prove identical(motion, open[at])
-    proof members.closes_one_more(member, future, open, at, bylaws)
-    future.record_close(motion, bylaws)
-    proof members.stays_retired(member, open, at + 1, bylaws)
-    if future.retired_after is some(closes) { return :must_vote(Deadline { motion: id, closes }) }
-    if member.attendance(motion) == :voted { has_voted = true }
-  }
+  if member.misses == 0 { return none }
+  if bylaws.misses_to_retire - member.misses > bylaws.warning_misses { return none }
 
   // A ballot on an open motion will end their streak.
-  if has_voted or member.misses == 0 { return none }
-  if bylaws.misses_to_retire - member.misses > bylaws.warning_misses { return none }
+  if foundation.open.any(id => foundation.motions[id].ballots.has(member.name)) { return none }
   :missing_votes(Streak { misses: member.misses, misses_to_retire: bylaws.misses_to_retire })
 }
 
@@ -157,6 +202,16 @@ pub proof fn retirement_is_foretold(before: Foundation, after: Foundation, name:
     foundation.just_closed(before, after).size,
     before.bylaws,
   )
+
+  retires_at_a_last_chance(before.members[name], before.open_motions(), before.bylaws)
+  (member, open) = (before.members[name], before.open_motions())
+  prove would_retire(before, member) == after.members[name].retired_after
+  prove every at in 0..open.size {
+    deadline = Deadline { motion: before.open[at], closes: open[at].closes }
+    if is_last_chance(member, open, at, before.bylaws) {
+      is_due(before, member, :must_vote(deadline))
+    }
+  }
 }
 
 // Says whether `now` is the same motion as `was`, with any ballots that have come in since.
@@ -168,17 +223,27 @@ pub spec fn is_continued(was: Motion, now: Motion) -> Bool {
 
 // The harm to rule out: a member votes on every motion that their warnings name, and the motions
 // that were open retire them anyway. `closing` has those motions as they stand when they close.
-pub proof fn heeding_is_enough(now: Foundation, name: Name, closing: [Motion]) {
-  require now.is_member(name), closing.size == now.open.size
+pub proof fn heeding_is_enough(now: Foundation, name: Name, told: [Warning], closing: [Motion]) {
+  require now.is_member(name), told == warnings(now), closing.size == now.open.size
   require every at in 0..closing.size { is_continued(now.open_motions()[at], closing[at]) }
   require every at in 0..closing.size {
     deadline = Deadline { motion: now.open[at], closes: closing[at].closes }
-    if warnings(now).has(Warning { member: name, risk: :must_vote(deadline) }) {
+    if told.has(Warning { member: name, risk: :must_vote(deadline) }) {
       closing[at].ballots.has(name)
     }
   }
 
   claim now.members[name].standing_after(closing, now.bylaws).retired_after is none
+
+  member = now.members[name]
+  prove every at in 0..closing.size {
+    deadline = Deadline { motion: now.open[at], closes: closing[at].closes }
+    if is_last_chance(member, now.open_motions(), at, now.bylaws) {
+      is_due(now, member, :must_vote(deadline)) and closing[at].ballots.has(name)
+    }
+  }
+
+  stays_if_heeded(member, now.open_motions(), closing, closing.size, now.bylaws)
 }
 
 // Nobody who's active today goes idle within the days of warning, without having been warned.
