@@ -1,4 +1,4 @@
-import ./fixtures { name, roll_of }
+import ./fixtures { name, roll_of, share }
 
 fn Roll.weights(self) -> Text { @seats.map((_, seat) => @as_votes(seat.weight)).join(" ") }
 
@@ -56,4 +56,16 @@ test "no employer's seats add up to more than the cap" (employers: List<Employer
 
   expect roll.meets_cap == held.all((_, parts) => parts * whole <= held.values().sum())
   expect roll.meets_cap or held.size < whole
+}
+
+test "an employer can't leave the cap by a space or a character that nobody can see" {
+  spelling = each("Acme  Corp", "Acme\u{a0}Corp", "Acme Corp\u{200b}", "\u{feff}Ac\u{ad}me Corp")
+  employers = Map<Name, Name?>.of_pairs([
+    (name("ann"), name("Acme Corp")),
+    (name("bo"), name(spelling)),
+    (name("cy"), none),
+    (name("di"), none),
+  ])
+
+  expect Roll.new(employers, share("1/3")).capped.keys() == [name("acme corp")]
 }
