@@ -32,7 +32,8 @@ SPEC.md is a brief, so each of these was decided here. The owner may want anothe
    joins after the founders except by a motion that passed.
 
 ## Other rules
-- Names of people, employers and motions ignore case and outer spaces, and are shown in lower case.
+- Names of people, employers and motions ignore case, outer spaces, invisible characters, and which
+  or how many spaces are between words. They're shown that way, with case folded: Strauß is strauss.
 - Events on one day happen in the order of their lines. Those after today are counted and left out,
   but have to be well formed and in order.
 - A motion closes at the end of its last day, and motions that close together do so in the order

@@ -15,8 +15,19 @@ pub Name is FromText {
   misfit = "must be a name that isn't blank and has no control characters"
 
   fn read(text: Str) -> Name? {
-    key = unicode.name_key(text)
-    if key.is_empty() or key.chars.any(char => char.is_unsafe_to_print()) { return none }
-    Name { key }
+    if unicode.trim(text).chars.any(char => char.is_unsafe_to_print()) { return none }
+    key = unicode.name_key(as_seen(text))
+    if key.is_empty() { none } else { Name { key } }
   }
+}
+
+// Drops the characters that can't be seen, and puts one plain space between words. Nobody could
+// find such a difference by reading the log or the report.
+fn as_seen(text: Str) -> Text {
+  var visible = ""
+  for char in text.chars {
+    if not unicode.is_default_ignorable(char) { visible.push_char(char) }
+  }
+
+  unicode.words(visible).join(" ")
 }
