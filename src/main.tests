@@ -142,3 +142,11 @@ test "the report says what it left out, and when time is nearly up" with scenari
       .contains("ann has to contribute today")
   })
 }
+
+test "a misspelled field is reported at its own line, and no other" with scenarios {
+  misspelled = `{"date":"2026-01-03","type":"employer","member":"bo","employeer":"Acme"}`
+  with_tool(() => {
+    expect run_command("bylaws", input: log + "\n" + misspelled)
+      == failure(1, "line 6: employeer isn't allowed here. Did you mean employer?")
+  })
+}
