@@ -40,3 +40,13 @@ test "a damaged line is refused or read, and never crashes" (position: u8, byte:
   replay.add_line(line) catch e { expect e.line == 1 }
   expect replay.finish().foundation.today == day(9)
 }
+
+test "however a line is damaged, its message gives that line's number and no other" {
+  var line = copy late_ballot.bytes
+  line[each(0..late_ballot.size)] = each('x', '"', ' ', '\r', 0xff)
+  var replay = Replay.new(plain_bylaws, day(9))
+  replay.add_line(founding)
+  replay.add_line(line) catch e {
+    expect "{e}".starts_with("line 2: ") and "{e}".count("line ") == 1
+  }
+}
