@@ -18,9 +18,10 @@ pub type Problem = malformed(json.Error) | fault(Fault)
 pub data BadLine { line: Size, problem: Problem }
 
 pub BadLine is Shown {
-  fn text(self) -> LogLine {
+  fn text(self) -> Text {
     match @problem {
-      :malformed(error) => "line {@line}: {error}"
+      // The JSON reader is given one line at a time, so where it names a line, that's always 1.
+      :malformed(error) => "line {@line}: " + "{error}".trim_prefix("line 1: ")
       :fault(fault) => "line {@line}: {fault.message}"
     }
   }
