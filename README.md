@@ -51,17 +51,17 @@ An event that the bylaws give no effect, such as a late ballot, is set aside and
 report. A mistake in the records, such as a date out of order, stops the replay with its line number.
 
 ## Using the library
-Only src/main.stet reads or prints anything. Beside it in src/, this is a whole program:
+In your own project, run `stet add DIR foundation/voter_roll`, where DIR is this folder. The library
+reads and prints nothing, so it needs no grants. voter_roll.stet lists what it offers. This is a
+whole program:
 
 ```stet
 import io
 import time { Date }
-import ./bylaws
-import ./replay { Replay }
-import ./report { Report }
+import foundation/voter_roll { Replay, Report }
 
 fn main() {
-  rules = bylaws.parse(io.read("example/bylaws.json"))
+  rules = voter_roll.parse_bylaws(io.read("example/bylaws.json"))
   var log = Replay.new(rules, Date { year: 2026, month: 3, day: 20 })
   io.reader("example/events.jsonl").each_line(line => log.add_line(line))
   for motion in Report.of(log.finish()).motions {

@@ -6,3 +6,29 @@ project=$(cd "$(dirname "$0")/.." && pwd)
 stet new user tool empty
 cd user
 stet add "$project" foundation/voter_roll
+
+# The program in README.md, as it's written there.
+cp -R "$project/example" example
+awk '/^```$/ { inside = 0 } inside; /^```stet$/ { inside = 1 }' "$project/README.md" > src/main.stet
+stet needs --fix
+stet run src/main.stet > printed.txt
+printf 'm1: passed\nm2: rejected\nm3: open\n' | diff - printed.txt
+
+# Events that aren't JSON.
+cat > src/main.stet <<'END'
+import time { Date }
+import foundation/voter_roll { Event, Foundation, History, Job, Name, Report }
+
+const bylaws_json: [u8] = embed "../example/bylaws.json"
+
+fn main() {
+  var state = Foundation.new(voter_roll.parse_bylaws(bylaws_json))
+  job = Job { member: Name.read("Ann") else panic("it's a name"), employer: none }
+  _ = state.apply(Event { date: Date { year: 2026, month: 1, day: 1 }, action: :founder(job) })
+  state.advance_to(Date { year: 2026, month: 1, day: 2 })
+  Console.print(voter_roll.report_text(Report.of(History { foundation: state })))
+}
+END
+stet needs --fix
+stet run src/main.stet > printed.txt
+grep -qx '  ann  -  1 vote' printed.txt
