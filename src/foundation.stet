@@ -82,7 +82,7 @@ pub fn Foundation.roll(self) -> Roll {
 }
 
 // Moves on to `date`, and closes the motions whose last day is before it.
-pub fn Foundation.advance_to(edit self, date: Date) {
+pub fn Foundation.advance_to(edit self, date: Date) fails Fault {
   claim fails == (date < old @today)
   claim if succeeds { @today == date and @is_up_to_date() } else { identical(self, old self) }
   claim identical(@motions, old @motions)
@@ -210,7 +210,7 @@ fn record_attendance(edit everyone: Map<Name, Member>, motion: Motion, bylaws: B
 }
 
 // Moves on to the event's date and carries it out, or else returns why it has no effect.
-pub fn Foundation.apply(edit self, event: Event) -> Refusal? {
+pub fn Foundation.apply(edit self, event: Event) -> Refusal? fails Fault {
   claim fails == is_mistake(old self, event)
   claim if succeeds { @today == event.date and @is_up_to_date() } else { identical(self, old self) }
 

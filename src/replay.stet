@@ -34,7 +34,7 @@ pub fn Replay.new(bylaws: Bylaws, today: Date) -> Replay {
 }
 
 // Takes the log's next line. A blank one is skipped.
-pub fn Replay.add_line(edit self, text: [u8]) {
+pub fn Replay.add_line(edit self, text: [u8]) fails BadLine {
   @line += 1
   if text.trim().is_empty() { return }
   @add_event(text) catch e {
