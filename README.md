@@ -115,7 +115,8 @@ src/foundation_rules.stet, src/members.stet, src/rolls.stet and src/warnings.ste
 **The report**
 - The description of a roll lists each seat with its employer and last ballot. The votes that it
   says a capped employer shares are what that employer's seats add up to.
-- The description of a motion has its dates, its nominee and, once it has closed, its outcome.
+- The description of a motion has its dates, its nominee, its own roll, the total of each kind of
+  ballot and, once it has closed, its outcome.
 
 The proofs are about calls that return, and don't rule out a panic.
 
@@ -126,8 +127,8 @@ That a capped employer's votes divide evenly among its members is checked on eve
 - Recording contributions, and working out who's inactive and how many days they have left.
 - Which nominations may open, and the reason that's given for setting an event aside.
 - Reading the bylaws and the events, and stopping at today.
-- Putting the report together, its totals and its lists of inactive and retired members, writing
-  votes as fractions, and printing it as text or JSON.
+- Putting the report together, its lists of inactive and retired members, writing votes as
+  fractions, and printing it as text or JSON.
 
 src/model.tests compares whole reports, warnings included, with a slow, independent model, on 300
 random histories of 20 days and 100 of over two years. src/render.tests checks every kind of line

@@ -119,6 +119,14 @@ fn describe_motion(id: Name, motion: Motion, foundation: Foundation) -> MotionRe
       and (outcome == :no_quorum) == not motion.has_quorum(foundation.bylaws)
   }
 
+  // Who could vote is shown from the motion's own roll, and each total is under its own heading.
+  claim result.roll == describe_roll(motion.roll, motion.ballots)
+  spec weights = motion.tally()
+  claim result.yes == motion.roll.as_votes(weights.yes)
+  claim result.no == motion.roll.as_votes(weights.no)
+  claim result.abstain == motion.roll.as_votes(weights.abstain)
+  claim result.absent == motion.roll.as_votes(weights.absent)
+
   tally = motion.tally()
   MotionReport {
     motion: id,
