@@ -80,7 +80,10 @@ src/foundation_rules.stet, src/members.stet, src/rolls.stet and src/warnings.ste
 **Motions and ballots**
 - A motion runs from the day of its event for the bylaws' number of days, and closes once, on time.
 - Its roll is exactly the members who are active when it opens, and never changes. Nobody who has
-  retired by then is on it. Working out who's inactive is only tested.
+  retired by then is on it.
+- A member's idle days start again with each contribution of theirs, and no other event moves them.
+  They stay active for at least `idle_days`, and for exactly that long if they've had no leave
+  since. How much a leave adds, and that a newcomer's days start as they join, is only tested.
 - A ballot that's in time and from the roll replaces that member's earlier one. Any other is set
   aside, and nothing else changes a ballot.
 - A motion passes exactly when the weights of the last ballots meet the quorum and the majority, and
@@ -124,7 +127,7 @@ The proofs are about calls that return, and don't rule out a panic.
 That a capped employer's votes divide evenly among its members is checked on every roll.
 
 ## What's only tested
-- Recording contributions, and working out who's inactive and how many days they have left.
+- How a leave puts off going idle, when a newcomer's idle days start, and the days left in a warning.
 - Which nominations may open, and the reason that's given for setting an event aside.
 - Reading the bylaws and the events, and stopping at today.
 - Putting the report together, its lists of inactive and retired members, writing votes as

@@ -56,6 +56,7 @@ pub fn Foundation.is_active(self, name: Name) -> Bool {
   // Only members are active, and all of them are unless the bylaws have a rule on inactivity.
   spec is_current = @members.has(name) and @members[name].retired_after is none
   claim if @bylaws.inactivity is none { result == is_current } else { is_current or not result }
+  claim result == (is_current and @members[name].status(@bylaws, @today) == :active)
 
   @members.get(name) is some(member) and member.status(@bylaws, @today) == :active
 }
@@ -277,6 +278,7 @@ pub fn Foundation.apply(edit self, event: Event) -> Refusal? fails Fault {
   }
 
   claim if succeeds { records_leaves(old self, self, event) }
+  claim if succeeds { restarts_idle_days(old self, self, event) }
 
   if @fault_in(event) is some(fault) { fail fault }
   @advance_to(event.date)

@@ -193,6 +193,19 @@ pub spec fn records_leaves(before: Foundation, after: Foundation, event: Event) 
   }
 }
 
+// A member's idle days start again from their contribution, and no other event moves them.
+pub spec fn restarts_idle_days(before: Foundation, after: Foundation, event: Event) -> Bool {
+  every name, now in after.members {
+    if not after.is_member(name) {
+      true
+    } else if event.action is :contribution(contribution) and contribution.member == name {
+      now.idle_since == event.date
+    } else {
+      not before.is_member(name) or now.idle_since == before.members[name].idle_since
+    }
+  }
+}
+
 // A member's leave is never dropped or cut short.
 pub spec fn keeps_leaves(before: Foundation, after: Foundation) -> Bool {
   every name, was in before.members {

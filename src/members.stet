@@ -35,8 +35,21 @@ pub fn Member.status(self, bylaws: Bylaws, today: Date) -> Status {
 // Returns how many days after today they stay active if they don't contribute. It's negative if
 // they're already inactive. Days on leave aren't idle days.
 pub fn Member.days_left(self, rule: Inactivity, today: Date) -> Int {
+  @days_allowed(rule) - time.days_between(@idle_since, today)
+}
+
+// Returns how many days after `idle_since` they stay active.
+fn Member.days_allowed(self, rule: Inactivity) -> Int {
+  spec is_in_order = every leave in @leaves { leave.from <= leave.through }
+  claim if is_in_order { result >= rule.idle_days }
+  claim if every leave in @leaves { leave.through <= @idle_since } { result == rule.idle_days }
+
   var counted_to = @idle_since, allowance = Int(rule.idle_days)
   for leave in @leaves {
+    invariant if is_in_order {
+      allowance + time.days_between(@idle_since, counted_to) >= rule.idle_days
+    }
+
     if leave.through <= counted_to { continue }
     idle_days = max(time.days_between(counted_to, leave.from) - 1, 0)
     if idle_days > allowance { break }  // They were inactive before this leave began.
@@ -44,7 +57,20 @@ pub fn Member.days_left(self, rule: Inactivity, today: Date) -> Int {
     counted_to = leave.through
   }
 
-  allowance - time.days_between(counted_to, today)
+  time.days_between(@idle_since, counted_to) + allowance
+}
+
+// Nobody loses their vote before the bylaws' days are up, and only a leave lets them keep it
+// longer.
+pub proof fn idles_on_time(member: Member, bylaws: Bylaws, today: Date) {
+  require member.retired_after is none, every leave in member.leaves { leave.from <= leave.through }
+
+  spec is_overdue =
+    bylaws.inactivity is some(rule) and time.days_between(member.idle_since, today) > rule.idle_days
+  claim if not is_overdue { member.status(bylaws, today) == :active }
+  claim if is_overdue and every leave in member.leaves { leave.through <= member.idle_since } {
+    member.status(bylaws, today) == :inactive
+  }
 }
 
 // Says whether they're on leave for at least one of these days.
