@@ -89,8 +89,10 @@ src/foundation_rules.stet, src/members.stet, src/rolls.stet and src/warnings.ste
 - A motion passes exactly when the weights of the last ballots meet the quorum and the majority, and
   some of them are yes. Nothing is rounded.
 - After the first motion, someone joins exactly when a motion on their nomination closes and has
-  passed. They start with no misses, and are on the roll of no motion that was already open. Which
-  nominations may open is only tested.
+  passed. They start with no misses, and are on the roll of no motion that was already open.
+- A nomination opens only if it's by an active member, for someone who isn't a member and has the
+  contributions that the bylaws ask for. Then it does open, unless they're listed as a nominee
+  already. That only someone with an open motion is listed so is only tested.
 - `Foundation.apply` fails exactly when an event is a mistake in the records, and then changes
   nothing.
 
@@ -128,7 +130,7 @@ That a capped employer's votes divide evenly among its members is checked on eve
 
 ## What's only tested
 - How a leave puts off going idle, when a newcomer's idle days start, and the days left in a warning.
-- Which nominations may open, and the reason that's given for setting an event aside.
+- Who's listed as a nominee, and the reason that's given for setting an event aside.
 - Reading the bylaws and the events, and stopping at today.
 - Putting the report together, its lists of inactive and retired members, writing votes as
   fractions, and printing it as text or JSON.

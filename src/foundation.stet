@@ -48,6 +48,7 @@ pub type Foundation {
 
 pub fn Foundation.new(bylaws: Bylaws) -> Foundation {
   claim result.is_up_to_date() and result.members.is_empty() and result.motions.is_empty()
+  claim result.bylaws == bylaws
 
   Foundation { bylaws }
 }
@@ -86,7 +87,7 @@ pub fn Foundation.roll(self) -> Roll {
 pub fn Foundation.advance_to(edit self, date: Date) fails Fault {
   claim fails == (date < old @today)
   claim if succeeds { @today == date and @is_up_to_date() } else { identical(self, old self) }
-  claim identical(@motions, old @motions)
+  claim identical(@motions, old @motions) and identical(@contributions, old @contributions)
   claim if @motions.is_empty() { identical(@members, old @members) }
   claim only_settles_motions(old self, self)
 
@@ -101,6 +102,7 @@ pub fn Foundation.advance_to(edit self, date: Date) fails Fault {
   @today = date
   while @open.first() is some(id) and not @motions[id].is_open(date) {
     invariant @today == date and identical(@motions, old @motions) and @bylaws == old @bylaws
+    invariant identical(@contributions, old @contributions)
     invariant every other in @open { (old @open).has(other) }
     invariant @open.size <= old @open.size
     invariant admits_only_by_motion(old self, self)
@@ -237,6 +239,18 @@ pub fn Foundation.apply(edit self, event: Event) -> Refusal? fails Fault {
   claim if succeeds and event.action is :founder(_) | :contribution(_) | :motion(_) {
     result is none
   }
+
+  // A nomination that the bylaws allow is accepted, unless a vote on the nominee is open. No other
+  // is.
+  claim if succeeds and event.action is :nomination(nomination) {
+    if result is none {
+      @allows(nomination)
+    } else {
+      not @allows(nomination) or @is_member_or_nominee(nomination.nominee)
+    }
+  }
+
+  claim if succeeds { records_contributions(old self, self, event) }
 
   // A motion that's proposed, or a nomination that's accepted, opens that day. No other does.
   claim if succeeds and result is none and proposed_by(event.action) is some((id, nominee)) {

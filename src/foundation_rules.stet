@@ -206,6 +206,30 @@ pub spec fn restarts_idle_days(before: Foundation, after: Foundation, event: Eve
   }
 }
 
+spec fn Foundation.contributed_on(self, name: Name) -> [Date] { @contributions.get(name) else [] }
+
+// Every contribution goes on record, whoever makes it, and nothing else does.
+pub spec fn records_contributions(before: Foundation, after: Foundation, event: Event) -> Bool {
+  every name: Name {
+    if event.action is :contribution(contribution) and contribution.member == name {
+      after.contributed_on(name) == before.contributed_on(name) + [event.date]
+    } else {
+      after.contributed_on(name) == before.contributed_on(name)
+    }
+  }
+}
+
+// An active member may nominate someone who isn't a member, and has contributed enough lately.
+pub spec fn Foundation.allows(self, nomination: Nomination) -> Bool {
+  @is_active(nomination.by)
+    and not @is_member(nomination.nominee)
+    and if @bylaws.nominee_needs is some(needs) {
+      @contributed_on(nomination.nominee)
+          .count(date => time.days_between(date, @today) < needs.within_days)
+        >= needs.contributions
+    }
+}
+
 // A member's leave is never dropped or cut short.
 pub spec fn keeps_leaves(before: Foundation, after: Foundation) -> Bool {
   every name, was in before.members {
