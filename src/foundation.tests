@@ -134,6 +134,16 @@ test "a nominee joins with the employer that they have by then" {
   expect foundation.members[name("bo")].employer == name("bolt")
 }
 
+test "a leave that's approved during someone's nomination spares them once they've joined" {
+  var foundation = founded_by("ann", Bylaws { ..plain_bylaws, misses_to_retire: 1 })
+  foundation.on(1, nomination("admit", "bo"))
+  foundation.on(1, ballot("admit", "ann"))
+  _ = foundation.attempt(2, leave("bo", through: 30))
+  foundation.on(10, motion("m"))
+  foundation.advance_to(day(20))
+  expect voters(foundation.roll()) == "bo"
+}
+
 test "a retired member comes back only by a new nomination, with a clean record" {
   var foundation = founded_by("ann bo", Bylaws { ..plain_bylaws, misses_to_retire: 1 })
   expect foundation.attempt(1, nomination("early", "bo")) == :already_a_member
