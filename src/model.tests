@@ -114,7 +114,7 @@ fn Model.end_day(edit self) {
         state: "member",
         misses: 0,
         retired_by: none,
-        idle_days: -1,
+        idle_days: if was.leave_through <= @today { -1 } else { 0 },
       }
     }
   }
@@ -173,14 +173,15 @@ fn Model.random_event(edit self, edit rng: random.Rng, pace: Int) -> (Text, Refu
     }
     5 => {
       through = @today + rng.below(pace * if rng.below(4) == 0 { 20 } else { 4 })
+      counts = is_member or @is_nominated(who)
       edit person = @persons[who]
-      if is_member {
+      if counts {
         person.leave_through = max(person.leave_through, through)
         person.idle_days = max(person.idle_days, 0)
       }
 
       fields = `"type":"leave",` + "{member},\"through\":\"{day(through)}\""
-      (fields, if is_member { none } else { :not_a_member })
+      (fields, if counts { none } else { :not_a_member })
     }
     6 => {
       @polls.push(@new_poll(""))
