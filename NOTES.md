@@ -49,8 +49,8 @@ SPEC.md is a brief, so each of these was decided here. The owner may want anothe
 - A retired member comes back only by a new nomination, and starts with no misses.
 - A nomination is set aside if the nominee is a member, even an inactive one, or is already being
   voted on. Its motion's name stays free, and ballots on it are set aside.
-- A leave for someone who isn't a member is set aside. So is a change of employer, unless they're a
-  nominee.
+- A leave or a change of employer is set aside unless it's for a member or a nominee. A nominee's
+  leave holds once they've joined, even if that takes a second nomination.
 - A member with no employer counts as an employer of one, for the cap.
 - Whatever `warning_misses` is, a member is warned if the open motions would retire them, once for
   each motion that they have to vote on. Each is the latest that will do, so a ballot on an earlier

@@ -42,7 +42,7 @@ Each has a `date` and a `type`. An `employer` that's null or left out means none
 | `founder` | `member`, `employer` | Joins with no vote taken. Founders come before the first motion. |
 | `contribution` | `member` | A contribution by anyone, member or not. |
 | `employer` | `member`, `employer` | A member or a nominee changes employer. |
-| `leave` | `member`, `through` | An approved leave, from `date` through `through`. |
+| `leave` | `member`, `through` | A member's or a nominee's approved leave, from `date` through `through`. |
 | `nomination` | `motion`, `nominee`, `employer`, `by` | An active member opens a motion to admit someone. |
 | `motion` | `motion` | Opens a motion on anything else. |
 | `ballot` | `motion`, `member`, `vote` | `yes`, `no` or `abstain`. |
@@ -98,7 +98,8 @@ src/foundation_rules.stet, src/members.stet, src/rolls.stet and src/warnings.ste
 
 **Leave, misses and warnings**
 - A member's `leave` event goes on record with all of its days, and stays there while they're a
-  member. Nothing else adds a leave. They collect no miss and aren't retired while it lasts.
+  member. A nominee's does too, and they join with it. Nothing else adds a leave. A member collects
+  no miss and isn't retired while it lasts.
 - A member's streak of misses changes only as motions close, in order. A motion that they voted on
   ends it. One leaves it alone if they weren't on its roll, or had leave on any of its days. Any
   other adds a miss. They're retired exactly when the streak reaches the bylaws' number.

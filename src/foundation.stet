@@ -20,6 +20,8 @@ pub type Foundation {
   pub readonly open: Deque<Name> = Deque(),
   // The nominees of the open motions, each with their employer.
   nominees: Map<Name, Name?> = Map(),
+  // The leaves that people were granted as nominees. They join with these, by whichever nomination.
+  nominee_leaves: Map<Name, List<Leave>> = Map(),
   // The dates of everyone's contributions, in order, whether or not they're a member.
   contributions: Map<Name, List<Date>> = Map(),
 }
@@ -160,13 +162,14 @@ fn Foundation.close_oldest(edit self) {
   id = @open.pop_front() else panic("a motion is open")
   motion = @motions[id]
   record_attendance(edit @members, motion, @bylaws)
-  settle_nomination(edit @members, edit @nominees, motion, @bylaws)
+  settle_nomination(edit @members, edit @nominees, @nominee_leaves, motion, @bylaws)
   prove has_standings_after(old @members, @members, [closing], @bylaws)
 }
 
 fn settle_nomination(
   edit everyone: Map<Name, Member>,
   edit nominees: Map<Name, Name?>,
+  leaves: Map<Name, List<Leave>>,
   motion: Motion,
   bylaws: Bylaws,
 ) {
@@ -180,7 +183,7 @@ fn settle_nomination(
       everyone.get(name) is some(now)
         and now.name == name
         and (old nominees).get(name) == some(now.employer)
-        and now.leaves.is_empty()
+        and now.leaves == (leaves.get(name) else [])
         and now.misses == 0
         and now.retired_after is none
     } else {
@@ -192,7 +195,9 @@ fn settle_nomination(
   employer = nominees.swap_remove(nominee) else panic("an open nomination has a nominee")
   if motion.outcome(bylaws) == :passed {
     joined = motion.closes.plus_days(1) else panic("today is later than the closing day")
-    everyone[nominee] = Member.new(nominee, employer, joined)
+    var newcomer = Member.new(nominee, employer, joined)
+    newcomer.leaves = leaves.get(nominee) else []
+    everyone[nominee] = newcomer
   }
 }
 
@@ -286,9 +291,10 @@ pub fn Foundation.apply(edit self, event: Event) -> Refusal? fails Fault {
     }
   }
 
-  // A member's leave goes on record, from that day through the day that was approved.
+  // A member's or a nominee's leave goes on record, from that day through the day that was
+  // approved.
   claim if succeeds and event.action is :leave(grant) {
-    (result is none) == @is_member(grant.member)
+    (result is none) == @is_member_or_nominee(grant.member)
   }
 
   claim if succeeds { records_leaves(old self, self, event) }
@@ -353,8 +359,15 @@ fn Foundation.change_employer(edit self, job: Job) -> Refusal? {
 }
 
 fn Foundation.grant_leave(edit self, name: Name, through: Date) -> Refusal? {
-  if not @is_member(name) { return :not_a_member }
-  @members[name].leaves.push(Leave { from: @today, through })
+  leave = Leave { from: @today, through }
+  if @is_member(name) {
+    @members[name].leaves.push(leave)
+  } else if @nominees.has(name) {
+    @nominee_leaves.get_or_insert(name, []).push(leave)
+  } else {
+    return :not_a_member
+  }
+
   none
 }
 

@@ -138,7 +138,7 @@ test "a leave that's approved during someone's nomination spares them once they'
   var foundation = founded_by("ann", Bylaws { ..plain_bylaws, misses_to_retire: 1 })
   foundation.on(1, nomination("admit", "bo"))
   foundation.on(1, ballot("admit", "ann"))
-  _ = foundation.attempt(2, leave("bo", through: 30))
+  foundation.on(2, leave("bo", through: 30))
   foundation.on(10, motion("m"))
   foundation.advance_to(day(20))
   expect voters(foundation.roll()) == "bo"

@@ -176,21 +176,38 @@ pub spec fn records_employers(before: Foundation, after: Foundation, given: Job?
   }
 }
 
-// Only a `leave` event adds to anyone's leaves, and it adds all the days that were approved.
-pub spec fn records_leaves(before: Foundation, after: Foundation, event: Event) -> Bool {
-  every name, now in after.members {
-    earlier = if after.is_member(name) and not before.is_member(name) {
-      []
-    } else {
-      before.members.get(name)?.leaves else []
-    }
+spec fn Foundation.leaves_as_nominee(self, name: Name) -> [Leave] {
+  @nominee_leaves.get(name) else []
+}
 
-    if event.action is :leave(grant) and grant.member == name and after.is_member(name) {
-      now.leaves == earlier + [Leave { from: event.date, through: grant.through }]
-    } else {
-      now.leaves == earlier
-    }
+// The leave that an event grants to this person, if any.
+spec fn granted_to(name: Name, event: Event) -> [Leave] {
+  if event.action is :leave(grant) and grant.member == name {
+    [Leave { from: event.date, through: grant.through }]
+  } else {
+    []
   }
+}
+
+// Only a `leave` event adds to anyone's leaves, and it adds all the days that were approved.
+// Someone who's admitted brings the leaves that they had as a nominee.
+pub spec fn records_leaves(before: Foundation, after: Foundation, event: Event) -> Bool {
+  (every name: Name {
+    after.leaves_as_nominee(name)
+      == before.leaves_as_nominee(name)
+        + if after.nominees.has(name) { granted_to(name, event) } else { [] }
+  })
+    and every name, now in after.members {
+      earlier = if event.action is :founder(job) and job.member == name {
+        []
+      } else if after.is_member(name) and not before.is_member(name) {
+        before.leaves_as_nominee(name)
+      } else {
+        before.members.get(name)?.leaves else []
+      }
+
+      now.leaves == earlier + if after.is_member(name) { granted_to(name, event) } else { [] }
+    }
 }
 
 // A member's idle days start again from their contribution, and no other event moves them.
@@ -275,13 +292,15 @@ pub spec fn has_same_record(was: Member, now: Member) -> Bool {
     and now.leaves == was.leaves
 }
 
-// Closing motions changes nobody's employer, leaves or contributions. A newcomer has no leaves, and
-// the employer that they had as a nominee.
+// Closing motions changes nobody's employer, leaves or contributions. A newcomer has the employer
+// and the leaves that they had as a nominee.
 pub spec fn only_settles_motions(before: Foundation, after: Foundation) -> Bool {
-  (every name, employer in after.nominees { before.nominees.get(name) == some(employer) })
+  identical(after.nominee_leaves, before.nominee_leaves)
+    and (every name, employer in after.nominees { before.nominees.get(name) == some(employer) })
     and every name, now in after.members {
       if after.is_member(name) and not before.is_member(name) {
-        before.nominees.get(name) == some(now.employer) and now.leaves.is_empty()
+        before.nominees.get(name) == some(now.employer)
+          and now.leaves == before.leaves_as_nominee(name)
       } else {
         before.members.get(name) is some(was) and has_same_record(was, now)
       }
