@@ -221,87 +221,25 @@ fn record_attendance(edit everyone: Map<Name, Member>, motion: Motion, bylaws: B
 pub fn Foundation.apply(edit self, event: Event) -> Refusal? fails Fault {
   claim fails == is_mistake(old self, event)
   claim if succeeds { @today == event.date and @is_up_to_date() } else { identical(self, old self) }
-
-  // A new motion's roll is exactly the members who are active as it opens.
-  claim every id, motion in @motions {
-    (old @motions).has(id) or every name: Name { motion.roll.seats.has(name) == @is_active(name) }
-  }
-
-  // Its seats carry the employers that they have then, as the latest events gave them.
-  claim every id, motion in @motions {
-    (old @motions).has(id) or @has_employers_of_today(motion.roll)
-  }
-
-  claim if succeeds {
-    records_employers(old self, self, if result is none { job_in(event.action) } else { none })
-  }
-
-  claim if succeeds and event.action is :employer(job) {
-    (result is none) == @is_member_or_nominee(job.member)
-  }
-
-  // These are never set aside.
-  claim if succeeds and event.action is :founder(_) | :contribution(_) | :motion(_) {
-    result is none
-  }
-
-  // A nomination that the bylaws allow is accepted, unless a vote on the nominee is open. No other
-  // is.
-  claim if succeeds and event.action is :nomination(nomination) {
-    if result is none {
-      @allows(nomination)
-    } else {
-      not @allows(nomination) or @is_member_or_nominee(nomination.nominee)
-    }
-  }
-
-  claim if succeeds { records_contributions(old self, self, event) }
-
-  // A motion that's proposed, or a nomination that's accepted, opens that day. No other does.
-  claim if succeeds and result is none and proposed_by(event.action) is some((id, nominee)) {
-    @motions.keys() == (old @motions).keys() + [id]
-      and (@motions[id].nominee, @motions[id].opened) == (nominee, event.date)
-      and @motions[id].ballots.is_empty()
-  } else {
-    @motions.keys() == (old @motions).keys()
-  }
-
-  // A ballot that's in time and from the motion's roll becomes that member's ballot. Any other is
-  // refused.
-  claim if succeeds and event.action is :ballot(ballot) {
-    (result is none)
-      == (@motions.get(ballot.motion) is some(motion)
-        and event.date <= motion.closes
-        and motion.roll.seats.has(ballot.member))
-  }
-
-  claim if succeeds and result is none and event.action is :ballot(ballot) {
-    @motions[ballot.motion].ballots.get(ballot.member) == ballot.vote
-  }
-
-  // Nothing else changes anyone's ballot.
-  claim every id, was in old @motions {
-    every name: Name {
-      @motions[id].ballots.get(name) == was.ballots.get(name)
-        or (event.action is :ballot(ballot)
-          and ballot.motion == id
-          and ballot.member == name
-          and succeeds
-          and result is none)
-    }
-  }
-
-  // A member's or a nominee's leave goes on record, from that day through the day that was
-  // approved.
-  claim if succeeds and event.action is :leave(grant) {
-    (result is none) == @is_member_or_nominee(grant.member)
-  }
-
-  claim if succeeds { records_leaves(old self, self, event) }
-  claim if succeeds { restarts_idle_days(old self, self, event) }
+  claim if succeeds { has_taken_effect(old self, self, event, result) }
 
   if @fault_in(event) is some(fault) { fail fault }
   @advance_to(event.date)
+  @carry_out(event)
+}
+
+fn Foundation.carry_out(edit self, event: Event) -> Refusal? {
+  proved require @today == event.date and @is_up_to_date() and not is_mistake(self, event)
+  claim @today == event.date and @is_up_to_date()
+  claim has_taken_effect(old self, self, event, result)
+
+  // No motion closes, so only a founder joins, and nobody's standing changes.
+  claim @closed_count() == (old self).closed_count()
+  claim every name: Name {
+    (event.action is :founder(job) and job.member == name)
+      or @members.get(name)?.standing() == (old @members).get(name)?.standing()
+  }
+
   match event.action {
     :founder(job) => @members[job.member] = Member.new(job.member, job.employer, @today)
     :contribution(contribution) => @credit(contribution.member)

@@ -72,6 +72,81 @@ pub spec fn is_mistake(before: Foundation, event: Event) -> Bool {
   }
 }
 
+// All that an event does, given the reason for which it was set aside, if any.
+pub spec fn has_taken_effect(
+  before: Foundation,
+  after: Foundation,
+  event: Event,
+  refusal: Refusal?,
+) -> Bool {
+  is_rightly_judged(after, event, refusal is none)
+    and opens_motion(before, after, event, refusal is none)
+    and records_ballot(before, after, event, refusal is none)
+    and records_employers(before, after, if refusal is none { job_in(event.action) } else { none })
+    and records_leaves(before, after, event)
+    and records_contributions(before, after, event)
+    and restarts_idle_days(before, after, event)
+}
+
+// Says which events are accepted, and which are set aside.
+pub spec fn is_rightly_judged(after: Foundation, event: Event, is_accepted: Bool) -> Bool {
+  match event.action {
+    :founder(_) | :contribution(_) | :motion(_) => is_accepted
+    :employer(job) => is_accepted == after.is_member_or_nominee(job.member)
+    :leave(grant) => is_accepted == after.is_member_or_nominee(grant.member)
+    :nomination(nomination) => if is_accepted {
+      after.allows(nomination)
+    } else {
+      not after.allows(nomination) or after.is_member_or_nominee(nomination.nominee)
+    }
+    :ballot(ballot) => is_accepted
+      == (after.motions.get(ballot.motion) is some(motion)
+        and event.date <= motion.closes
+        and motion.roll.seats.has(ballot.member))
+  }
+}
+
+// A motion that's proposed, or a nomination that's accepted, opens that day, and no other does. Its
+// roll is exactly the members who are active then, with the employers that they have then.
+pub spec fn opens_motion(
+  before: Foundation,
+  after: Foundation,
+  event: Event,
+  is_accepted: Bool,
+) -> Bool {
+  if is_accepted and proposed_by(event.action) is some((id, nominee)) {
+    after.motions.keys() == before.motions.keys() + [id]
+      and after.motions.get(id) is some(motion)
+      and (motion.nominee, motion.opened) == (nominee, event.date)
+      and motion.ballots.is_empty()
+      and after.has_employers_of_today(motion.roll)
+      and every name: Name { motion.roll.seats.has(name) == after.is_active(name) }
+  } else {
+    after.motions.keys() == before.motions.keys()
+  }
+}
+
+// A ballot that's accepted becomes that member's ballot, and nothing else changes anyone's.
+pub spec fn records_ballot(
+  before: Foundation,
+  after: Foundation,
+  event: Event,
+  is_accepted: Bool,
+) -> Bool {
+  every id, was in before.motions {
+    after.motions.get(id) is some(now) and every name: Name {
+      if is_accepted
+          and event.action is :ballot(ballot)
+          and ballot.motion == id
+          and ballot.member == name {
+        now.ballots.get(name) == ballot.vote
+      } else {
+        now.ballots.get(name) == was.ballots.get(name)
+      }
+    }
+  }
+}
+
 // Nothing that happens later changes a motion's roll or its dates, or a closed motion's ballots.
 pub spec fn keeps_history(before: Foundation, after: Foundation) -> Bool {
   after.bylaws == before.bylaws
