@@ -9,6 +9,8 @@ SPEC.md is a brief, so each of these was decided here. The owner may want anothe
 2. **What is the employer cap a share of?** Here, of the roll's strength *after* capping. As a share
    of the headcount, a cap of a third would leave an employer of 8 members in 10 with 62% of the
    votes. A capped employer's members share its votes equally, so that none of them is silenced.
+   It isn't a share of the votes that are cast, so an employer with a third of the roll can carry a
+   motion alone when only half of the roll votes.
 3. **What if the cap can't be met,** as with a cap of a third and only two employers? Here each
    employer gets one vote, which is as near as it can get, and the report says so.
 4. **Is "too many" missed votes a streak or a total?** Here a streak, so that old lapses don't
@@ -17,6 +19,17 @@ SPEC.md is a brief, so each of these was decided here. The owner may want anothe
    spec only spares them missed votes. So many leaves at once can cost a motion its quorum.
 6. **Can the bylaws change partway through?** Not here. One set judges the whole history, so
    editing them can change past results.
+7. **Should a leave be recorded when it's approved, ahead of its first day?** Here it's dated by its
+   first day, so earlier events have to go in above it, and until that day the report leaves it out
+   and may warn of a vote that it will excuse. A `from` field would allow both.
+8. **Can someone who's neither a member nor a nominee be granted leave?** Here it's set aside and
+   listed, which shows up a misspelled name. So it doesn't spare them if they join while it lasts.
+9. **Should events after today be checked for every mistake?** Here only for form and order, since
+   they can't change today's report. A motion's name that's used again, a late founder or a leave
+   that ends before it begins is reported once its day comes.
+10. **Is there a list of employers?** Here any name is taken, so "Acme" and "Acme Inc", or a name
+    with a look-alike letter from another alphabet, each get a cap of their own. With a list in the
+    bylaws, any other name could be refused.
 
 ## Rules that must always hold
 1. A motion is judged against the roll as it stood when voting opened, whatever happens later.
@@ -28,8 +41,8 @@ SPEC.md is a brief, so each of these was decided here. The owner may want anothe
    me first. If I vote on the motions that it names, no motion that's open then retires me.
 6. No employer holds more of a roll's strength than the cap allows, if there are enough other
    voters for that to be possible.
-7. A motion passes exactly when it has its quorum and its majority, with no rounding, and nobody
-   joins after the founders except by a motion that passed.
+7. A motion passes exactly when it has its quorum, its majority and at least one yes, with no
+   rounding, and nobody joins after the founders except by a motion that passed.
 
 ## Other rules
 - Names of people, employers and motions ignore case, outer spaces, invisible characters, and which
@@ -38,6 +51,7 @@ SPEC.md is a brief, so each of these was decided here. The owner may want anothe
   but have to be well formed and in order.
 - A motion closes at the end of its last day, and motions that close together do so in the order
   that they opened. Admissions and retirements take effect the next day.
+- A motion with nobody on its roll meets an `at_least` quorum, and is shown as rejected.
 - An open motion shows its ballots so far, and no result.
 - A member who retires or becomes inactive keeps their vote on motions that are already open.
 - One day of leave while a motion is open excuses the whole motion, which then neither adds to a

@@ -11,8 +11,8 @@ members who are close to losing active status.
 That prints [example/report.txt](example/report.txt). Add `--json` for the same report as JSON, in
 the shape of src/report.stet. With no events file it reads standard input, and with no `--today` it
 uses today's date in UTC. It exits with 1 for a mistake in the bylaws or the events, 2 for a wrong
-option or a file that can't be read, and 3 if output was lost. A million ballots take about 2 s and
-400 MB.
+option or a file that can't be read, and 3 if output was lost (141 if its reader closed the pipe). A
+million ballots take about 2 s and 400 MB.
 
 ## The bylaws
 One JSON object, as in [example/bylaws.json](example/bylaws.json). A share is written as `"2/3"` or
@@ -138,4 +138,4 @@ That a capped employer's votes divide evenly among its members is checked on eve
 
 src/model.tests compares whole reports, warnings included, with a slow, independent model, on 300
 random histories of 20 days and 100 of over two years. src/render.tests checks every kind of line
-in the printed report.
+in the printed report. test/library.sh runs the program above from another project.
