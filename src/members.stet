@@ -46,10 +46,6 @@ fn Member.days_allowed(self, rule: Inactivity) -> Int {
 
   var counted_to = @idle_since, allowance = Int(rule.idle_days)
   for leave in @leaves {
-    invariant if is_in_order {
-      allowance + time.days_between(@idle_since, counted_to) >= rule.idle_days
-    }
-
     if leave.through <= counted_to { continue }
     idle_days = max(time.days_between(counted_to, leave.from) - 1, 0)
     if idle_days > allowance { break }  // They were inactive before this leave began.

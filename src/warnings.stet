@@ -235,15 +235,7 @@ pub proof fn heeding_is_enough(now: Foundation, name: Name, told: [Warning], clo
 
   claim now.members[name].standing_after(closing, now.bylaws).retired_after is none
 
-  member = now.members[name]
-  prove every at in 0..closing.size {
-    deadline = Deadline { motion: now.open[at], closes: closing[at].closes }
-    if is_last_chance(member, now.open_motions(), at, now.bylaws) {
-      is_due(now, member, :must_vote(deadline)) and closing[at].ballots.has(name)
-    }
-  }
-
-  stays_if_heeded(member, now.open_motions(), closing, closing.size, now.bylaws)
+  stays_if_heeded(now.members[name], now.open_motions(), closing, closing.size, now.bylaws)
 }
 
 // Nobody who's active today goes idle within the days of warning, without having been warned.
@@ -255,8 +247,6 @@ pub proof fn going_idle_is_foretold(now: Foundation, name: Name, later: Date) {
 
   member = now.members[name]
   if now.bylaws.inactivity is some(rule) {
-    prove member.days_left(rule, later)
-      == member.days_left(rule, now.today) - time.days_between(now.today, later)
     prove is_due(now, member, :going_idle(Countdown {
       days_left: member.days_left(rule, now.today),
     }))

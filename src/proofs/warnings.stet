@@ -26,6 +26,7 @@ spec fn is_retired_at_a_last_chance(
   }
 }
 
+// By induction: up to the first last chance, the real streak and the heeded one are the same.
 proof fn retires_so_far(member: Member, open: [Motion], count: Int, bylaws: Bylaws) {
   require member.retired_after is none, 0 <= count <= open.size
   claim is_retired_at_a_last_chance(member, open, count, bylaws)
