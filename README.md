@@ -108,7 +108,7 @@ src/foundation_rules.stet, src/members.stet, src/rolls.stet and src/warnings.ste
   either, but the count of days left is only tested, as are the warnings' order and that none is
   repeated.
 - A member who votes on each motion that their warnings name isn't retired by the motions that were
-  open then.
+  open then. That's proved whatever other ballots come in, but not for a leave that's granted later.
 
 **The employer cap**
 - Each seat has the employer that was last given for that member when the roll was made, whether as
@@ -130,7 +130,7 @@ The proofs are about calls that return, and don't rule out a panic.
 That a capped employer's votes divide evenly among its members is checked on every roll.
 
 ## What's only tested
-- How a leave puts off going idle, when a newcomer's idle days start, and the days left in a warning.
+- How a leave puts off going idle, when a newcomer's idle days start, and a warning's days left.
 - Who's listed as a nominee, and the reason that's given for setting an event aside.
 - Reading the bylaws and the events, and stopping at today.
 - Putting the report together, its lists of inactive and retired members, writing votes as
