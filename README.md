@@ -28,10 +28,14 @@ One JSON object, as in [example/bylaws.json](example/bylaws.json). A share is wr
 | `warning_misses` | Optional, 1 by default. Warns a member whose streak is this close to that. |
 | `nominee_needs` | Optional. A nominee needs `contributions` in the last `within_days` days. |
 | `inactivity` | Optional. A member stays active for `idle_days` after joining or contributing, not counting leave, and is warned in the last `warning_days`. Then they're off the roll until they contribute. |
+| `employers` | Optional. A list of names, such as `["Acme", "Bolt"]`. An event that names any other employer is a mistake in the records. Having no employer is always allowed. |
 
 Each active member has one vote, unless their employer is capped. The most that an employer holds is
 the largest whole number of votes that's within the cap, and its members share those equally. So
 under a cap of 1/3, three colleagues on a roll with four other people have 2/3 of a vote each.
+
+If `employers` is left out or null, any name is taken. Two names for one company, such as "Acme" and
+"Acme Inc", then get a cap each. To stop that, list each company under one name.
 
 ## The events
 One JSON object on each line, in order of date, as in [example/events.jsonl](example/events.jsonl).

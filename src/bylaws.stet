@@ -1,5 +1,6 @@
 // The thresholds that a foundation's bylaws set.
 import json { Json }
+import ./names { Name }
 import ./shares { Share, Threshold }
 
 pub type Positive = u32 where it >= 1, "must be at least 1"
@@ -20,6 +21,15 @@ pub data Bylaws {
   warning_misses: u32 = 1,
   nominee_needs: TrackRecord? = none,
   inactivity: Inactivity? = none,
+  // The only employers that an event may name, so that no company gets two caps by two names.
+  employers: List<Name>? = none,
+}
+
+// Having no employer is always allowed, and so is any name if there's no list.
+pub fn Bylaws.allows_employer(self, employer: Name?) -> Bool {
+  name = employer else return true
+  listed = @employers else return true
+  listed.has(name)
 }
 
 // A nominee needs this many contributions in the days up to and including that of the nomination.

@@ -1,3 +1,5 @@
+import ./fixtures { name }
+
 const shortest = """
   \{"voting_days": 7, "quorum": \{"at_least": "50%"}, "majority": \{"more_than": "1/2"},
   "employer_cap": "1/3", "misses_to_retire": 3}
@@ -32,4 +34,25 @@ test "a count that has to be positive can't be 0" {
 
 test "a misspelled threshold is refused" {
   expect parse(shortest.replace("3}", `3, "inactivty": null}`)) fails json.Error { .. }
+}
+
+fn with_employers(list: Str) -> Bylaws {
+  parse(shortest.replace("3}", "3, \"employers\": {list}}"))
+}
+
+test "listed employers are matched as other names are, and may be repeated" {
+  bylaws = with_employers(`["Acme  Corp", "Bolt", "ACME CORP"]`)
+  expect bylaws.allows_employer(each(name(" acme corp"), name("BOLT")))
+  expect not bylaws.allows_employer(name("Acme"))
+  expect bylaws.allows_employer(none)
+}
+
+test "an empty list of employers allows only none, and a null list allows any" {
+  expect not with_employers("[]").allows_employer(name("acme"))
+  expect with_employers("[]").allows_employer(none)
+  expect with_employers("null").allows_employer(name("acme"))
+}
+
+test "a list of employers has to be a list of names" {
+  expect with_employers(each(`"Acme"`, `[" "]`, `[null]`, `[1]`)) fails json.Error { .. }
 }

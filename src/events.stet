@@ -45,6 +45,7 @@ pub table Fault       | message: LogLine {
   repeated_motion     | "another motion has that name"
   leave_ends_too_soon | "the leave ends before it begins"
   closes_too_late     | "voting would close after the year 9999"
+  unlisted_employer   | "the bylaws don't list that employer"
 }
 
 // Something that people really do, but that the bylaws give no effect. A replay goes on without it.

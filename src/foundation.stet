@@ -257,11 +257,17 @@ fn Foundation.fault_in(self, event: Event) -> Fault? {
   match event.action {
     :founder(_) if not @motions.is_empty() => :late_founder
     :founder(job) if @members.has(job.member) => :repeated_founder
+    :founder(job) | :employer(job) => @fault_in_employer(job.employer)
     :leave(grant) if grant.through < event.date => :leave_ends_too_soon
     :motion(proposal) => @fault_in_opening(proposal.motion, event.date)
-    :nomination(nomination) => @fault_in_opening(nomination.motion, event.date)
-    :founder(_) | :leave(_) | :contribution(_) | :employer(_) | :ballot(_) => none
+    :nomination(nomination) =>
+      @fault_in_opening(nomination.motion, event.date) else @fault_in_employer(nomination.employer)
+    :leave(_) | :contribution(_) | :ballot(_) => none
   }
+}
+
+fn Foundation.fault_in_employer(self, employer: Name?) -> Fault? {
+  if @bylaws.allows_employer(employer) { none } else { :unlisted_employer }
 }
 
 fn Foundation.fault_in_opening(self, id: Name, date: Date) -> Fault? {

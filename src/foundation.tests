@@ -104,6 +104,24 @@ test "a late founder or a repeated name is still a fault once every motion has c
   expect foundation.attempt(9, each(motion("m"), nomination("m", "bo"))) fails :repeated_motion
 }
 
+test "an unlisted employer is a fault, even in an event that would be set aside" {
+  var foundation = founded_by("ann@acme bo", Bylaws { ..plain_bylaws, employers: [name("acme")] })
+  action = each(
+    Action.founder(job("cy@bolt")),
+    Action.employer(job("ann@bolt")),
+    Action.employer(job("stranger@bolt")),
+    nomination("m", "cy@bolt"),
+    nomination("m", "cy@bolt", by: "stranger"),
+    nomination("m", "bo@bolt"),
+  )
+
+  expect foundation.attempt(2, action) fails :unlisted_employer
+  expect foundation.today == day(1) and voters(foundation.roll()) == "ann bo"
+  foundation.on(2, :employer(job("ann")))
+  foundation.on(2, nomination("m", "cy@acme"))
+  expect foundation.attempt(2, :employer(job("cy@bolt"))) fails :unlisted_employer
+}
+
 test "a new member has no vote on motions that are already open, and doesn't miss them" {
   var foundation = founded_by("ann")
   foundation.on(1, nomination("admit", "bo"))

@@ -57,9 +57,14 @@ pub spec fn proposed_by(action: Action) -> (Name, Name?)? {
   }
 }
 
+pub spec fn is_unlisted(employer: Name?, bylaws: Bylaws) -> Bool {
+  employer is some(name) and bylaws.employers is some(listed) and not listed.has(name)
+}
+
 // Says whether an event is a mistake in the records.
 pub spec fn is_mistake(before: Foundation, event: Event) -> Bool {
   if event.date < before.today { return true }
+  if job_in(event.action) is some(job) and is_unlisted(job.employer, before.bylaws) { return true }
   if proposed_by(event.action) is some((id, _)) {
     days_to_the_end = time.days_between(event.date, Date { year: 9999, month: 12, day: 31 })
     return before.motions.has(id) or days_to_the_end < before.bylaws.voting_days - 1

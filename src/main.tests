@@ -150,3 +150,45 @@ test "a misspelled field is reported at its own line, and no other" with scenari
       == failure(1, "line 6: employeer isn't allowed here. Did you mean employer?")
   })
 }
+
+// Runs the command on a log, under weekly votes that retire a member at their first miss.
+fn run_strictly(more_rules: Str, lines: [Str], today: Str) -> CommandResult {
+  weekly = `{"voting_days": 7, "quorum": {"at_least": "1/2"}, "majority": {"more_than": "1/2"},`
+  scenarios.write_file("bylaws", weekly + `"misses_to_retire": 1, ` + more_rules + "}")
+  run_command("bylaws --today {today}", input: lines.join("\n"))
+}
+
+test "an unlisted employer stops the replay, once its event's day has come" with scenarios {
+  listing = `"employer_cap": "1/3", "employers": ["Acme Corp", "Bolt"]`
+  lines = [
+    `{"date":"2026-01-01","type":"founder","member":"ann","employer":"Acme Corp"}`,
+    `{"date":"2026-01-01","type":"founder","member":"bo","employer":"ACME CORP"}`,
+    `{"date":"2026-01-01","type":"founder","member":"cy","employer":" acme  corp"}`,
+    `{"date":"2026-01-01","type":"founder","member":"di","employer":"Bolt"}`,
+    `{"date":"2026-01-01","type":"founder","member":"ed"}`,
+    `{"date":"2026-02-01","type":"employer","member":"ed","employer":null}`,
+    `{"date":"2026-03-02","type":"nomination","motion":"m1","nominee":"gus",`
+      + `"employer":"Acme Inc","by":"zed"}`,
+  ]
+
+  report = """
+    Roll on 2026-03-01
+      ann  acme corp  1/3 votes
+      bo   acme corp  1/3 votes
+      cy   acme corp  1/3 votes
+      di   bolt       1 vote
+      ed   -          1 vote
+      Capped: the 3 members at acme corp share 1 vote.
+
+    Close to losing active status
+      nobody
+
+    Left out 1 event after 2026-03-01.
+
+    """
+  with_tool(() => {
+    expect run_strictly(listing, lines, today: "2026-03-01") == CommandResult { stdout: report }
+    expect run_strictly(listing, lines, today: "2026-03-02")
+      == failure(1, "line 7: the bylaws don't list that employer")
+  })
+}
