@@ -46,7 +46,7 @@ Each has a `date` and a `type`. An `employer` that's null or left out means none
 | `founder` | `member`, `employer` | Joins with no vote taken. Founders come before the first motion. |
 | `contribution` | `member` | A contribution by anyone, member or not. |
 | `employer` | `member`, `employer` | A member or a nominee changes employer. |
-| `leave` | `member`, `through` | A member's or a nominee's approved leave, from `date` through `through`. |
+| `leave` | `member`, `from`, `through` | A member's or a nominee's leave, approved on `date`. Its first day is `from`, which can't be earlier, and its last is `through`. If `from` is null or left out, it begins on `date`. |
 | `nomination` | `motion`, `nominee`, `employer`, `by` | An active member opens a motion to admit someone. |
 | `motion` | `motion` | Opens a motion on anything else. |
 | `ballot` | `motion`, `member`, `vote` | `yes`, `no` or `abstain`. |

@@ -19,8 +19,10 @@ pub type Action =
 pub data Job { member: Name, employer: Name? }
 pub data Contribution { member: Name }
 
-// The leave begins on the event's date.
-pub data LeaveGrant { member: Name, through: Date }
+// The event's date is the day that the leave was approved.
+pub data LeaveGrant { member: Name, from: Date? = none, through: Date }
+
+pub fn LeaveGrant.first_day(self, approved: Date) -> Date { @from else approved }
 
 pub data Proposal { motion: Name }
 pub data Nomination { motion: Name, nominee: Name, employer: Name?, by: Name }
@@ -46,6 +48,7 @@ pub table Fault       | message: LogLine {
   leave_ends_too_soon | "the leave ends before it begins"
   closes_too_late     | "voting would close after the year 9999"
   unlisted_employer   | "the bylaws don't list that employer"
+  backdated_leave     | "the leave begins before the day that it was approved"
 }
 
 // Something that people really do, but that the bylaws give no effect. A replay goes on without it.

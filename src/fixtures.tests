@@ -56,3 +56,7 @@ pub fn nomination(id: Str, nominee: Str, by: Str = "ann") -> Action {
 pub fn leave(member: Str, through: Int) -> Action {
   :leave(LeaveGrant { member: name(member), through: day(through) })
 }
+
+pub fn leave_ahead(member: Str, from: Int, through: Int) -> Action {
+  :leave(LeaveGrant { member: name(member), from: day(from), through: day(through) })
+}

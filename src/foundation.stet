@@ -3,7 +3,7 @@ part foundation_rules, proofs/foundation
 
 import time { Date }
 import ./bylaws { Bylaws }
-import ./events { Action, Ballot, Event, Fault, Job, Nomination, Refusal }
+import ./events { Action, Ballot, Event, Fault, Job, LeaveGrant, Nomination, Refusal }
 import ./members { Leave, Member }
 import ./motions { Motion }
 import ./names { Name }
@@ -244,7 +244,7 @@ fn Foundation.carry_out(edit self, event: Event) -> Refusal? {
     :founder(job) => @members[job.member] = Member.new(job.member, job.employer, @today)
     :contribution(contribution) => @credit(contribution.member)
     :employer(job) => return @change_employer(job)
-    :leave(grant) => return @grant_leave(grant.member, grant.through)
+    :leave(grant) => return @grant_leave(grant)
     :motion(proposal) => @open_motion(proposal.motion, nominee: none)
     :nomination(nomination) => return @nominate(nomination)
     :ballot(ballot) => return @cast(ballot)
@@ -258,7 +258,8 @@ fn Foundation.fault_in(self, event: Event) -> Fault? {
     :founder(_) if not @motions.is_empty() => :late_founder
     :founder(job) if @members.has(job.member) => :repeated_founder
     :founder(job) | :employer(job) => @fault_in_employer(job.employer)
-    :leave(grant) if grant.through < event.date => :leave_ends_too_soon
+    :leave(grant) if grant.first_day(event.date) < event.date => :backdated_leave
+    :leave(grant) if grant.through < grant.first_day(event.date) => :leave_ends_too_soon
     :motion(proposal) => @fault_in_opening(proposal.motion, event.date)
     :nomination(nomination) =>
       @fault_in_opening(nomination.motion, event.date) else @fault_in_employer(nomination.employer)
@@ -302,12 +303,13 @@ fn Foundation.change_employer(edit self, job: Job) -> Refusal? {
   none
 }
 
-fn Foundation.grant_leave(edit self, name: Name, through: Date) -> Refusal? {
-  leave = Leave { from: @today, through }
+fn Foundation.grant_leave(edit self, grant: LeaveGrant) -> Refusal? {
+  name = grant.member
+  leave = Leave { from: grant.first_day(@today), through: grant.through }
   if @is_member(name) {
-    @members[name].leaves.push(leave)
+    members.insert_leave(edit @members[name].leaves, leave)
   } else if @nominees.has(name) {
-    @nominee_leaves.get_or_insert(name, []).push(leave)
+    members.insert_leave(edit @nominee_leaves.get_or_insert(name, []), leave)
   } else {
     return :not_a_member
   }

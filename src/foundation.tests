@@ -1,6 +1,6 @@
 import ./bylaws { Inactivity, TrackRecord }
 import ./fixtures {
-  ballot, contribution, day, job, leave, motion, name, nomination, plain_bylaws, share,
+  ballot, contribution, day, job, leave, leave_ahead, motion, name, nomination, plain_bylaws, share,
 }
 
 fn founded_by(founders: Str, bylaws: Bylaws = plain_bylaws) -> Foundation {
@@ -72,6 +72,36 @@ test "a long leave spares a member to its last day, and no longer" {
   expect voters(foundation.roll()) == "ann"
   foundation.advance_to(day(last_day + 4))
   expect foundation.members[name("ann")].retired_after == day(last_day + 3)
+}
+
+test "a leave that's approved ahead excuses a motion that's open on its first day, and none before" {
+  (from, roll) = each((4, "ann"), (5, ""))
+  var foundation = founded_by("ann", Bylaws { ..plain_bylaws, misses_to_retire: 1 })
+  foundation.on(1, leave_ahead("ann", from, through: 30))
+  foundation.on(2, motion("m"))
+  foundation.advance_to(day(9))
+  expect voters(foundation.roll()) == roll
+}
+
+test "a leave is for whoever is a member or a nominee on the day that it's approved" {
+  var foundation = founded_by("ann", Bylaws { ..plain_bylaws, misses_to_retire: 1 })
+  expect foundation.attempt(1, leave_ahead("bo", from: 10, through: 30)) == :not_a_member
+  for nominee in ["bo", "cy"] {
+    foundation.on(1, nomination(nominee, nominee))
+    foundation.on(1, ballot(nominee, "ann"))
+  }
+
+  foundation.on(2, leave_ahead("cy", from: 10, through: 30))
+  foundation.on(10, motion("m"))
+  foundation.advance_to(day(20))
+  expect voters(foundation.roll()) == "cy"
+}
+
+test "a leave's days have to be in order, even if it would be set aside" {
+  var foundation = founded_by("ann")
+  member = each("ann", "stranger")
+  expect foundation.attempt(5, leave_ahead(member, from: 4, through: 9)) fails :backdated_leave
+  expect foundation.attempt(5, leave_ahead(member, from: 9, through: 8)) fails :leave_ends_too_soon
 }
 
 test "an idle member gets their vote back by contributing, but not on open motions" {

@@ -72,7 +72,7 @@ pub spec fn is_mistake(before: Foundation, event: Event) -> Bool {
 
   match event.action {
     :founder(job) => not before.motions.is_empty() or before.members.has(job.member)
-    :leave(grant) => grant.through < event.date
+    :leave(grant) => not (event.date <= (grant.from else event.date) <= grant.through)
     else => false
   }
 }
@@ -263,7 +263,7 @@ spec fn Foundation.leaves_as_nominee(self, name: Name) -> [Leave] {
 // The leave that an event grants to this person, if any.
 spec fn granted_to(name: Name, event: Event) -> [Leave] {
   if event.action is :leave(grant) and grant.member == name {
-    [Leave { from: event.date, through: grant.through }]
+    [Leave { from: grant.from else event.date, through: grant.through }]
   } else {
     []
   }
@@ -273,9 +273,8 @@ spec fn granted_to(name: Name, event: Event) -> [Leave] {
 // Someone who's admitted brings the leaves that they had as a nominee.
 pub spec fn records_leaves(before: Foundation, after: Foundation, event: Event) -> Bool {
   (every name: Name {
-    after.leaves_as_nominee(name)
-      == before.leaves_as_nominee(name)
-        + if after.nominees.has(name) { granted_to(name, event) } else { [] }
+    granted = if after.nominees.has(name) { granted_to(name, event) } else { [] }
+    is_permutation(after.leaves_as_nominee(name), before.leaves_as_nominee(name) + granted)
   })
     and every name, now in after.members {
       earlier = if event.action is :founder(job) and job.member == name {
@@ -286,7 +285,8 @@ pub spec fn records_leaves(before: Foundation, after: Foundation, event: Event) 
         before.members.get(name)?.leaves else []
       }
 
-      now.leaves == earlier + if after.is_member(name) { granted_to(name, event) } else { [] }
+      granted = if after.is_member(name) { granted_to(name, event) } else { [] }
+      is_permutation(now.leaves, earlier + granted)
     }
 }
 
@@ -331,7 +331,7 @@ pub spec fn Foundation.allows(self, nomination: Nomination) -> Bool {
 pub spec fn keeps_leaves(before: Foundation, after: Foundation) -> Bool {
   every name, was in before.members {
     if was.retired_after is none {
-      after.members.get(name) is some(now) and was.leaves.is_prefix_of(now.leaves)
+      after.members.get(name) is some(now) and every leave in was.leaves { now.leaves.has(leave) }
     }
   }
 }

@@ -192,3 +192,110 @@ test "an unlisted employer stops the replay, once its event's day has come" with
       == failure(1, "line 7: the bylaws don't list that employer")
   })
 }
+
+const uncapped = `"employer_cap": "100%"`
+
+fn founders(members: Str) -> List<Text> {
+  members.words().map(member => `{"date":"2026-01-01","type":"founder","member":"` + member + `"}`)
+}
+
+// The dates are in 2026.
+fn leave_line(member: Str, approved: Str, from: Str, through: Str) -> Text {
+  "\{\"date\":\"2026-{approved}\",\"type\":\"leave\",\"member\":\"{member}\","
+    + "\"from\":\"2026-{from}\",\"through\":\"2026-{through}\"}"
+}
+
+test "nobody is told to vote on a motion that an approved leave will excuse" with scenarios {
+  lines = founders("ann bo cy di ed") + [
+    leave_line("ann", approved: "02-20", from: "03-08", through: "03-31"),
+    leave_line("cy", approved: "02-20", from: "03-09", through: "03-31"),
+    `{"date":"2026-02-20","type":"leave","member":"ed","from":null,"through":"2026-03-02"}`,
+    leave_line("zed", approved: "02-21", from: "03-08", through: "03-31"),
+    `{"date":"2026-03-02","type":"motion","motion":"m1"}`,
+    `{"date":"2026-03-03","type":"ballot","motion":"m1","member":"bo","vote":"yes"}`,
+  ]
+
+  report = """
+    Roll on 2026-03-03
+      ann  -  1 vote
+      bo   -  1 vote
+      cy   -  1 vote
+      di   -  1 vote
+      ed   -  1 vote
+
+    Motion m1, 2026-03-02 to 2026-03-08: still open
+      yes, 1 vote: bo
+      no ballot, 4 votes: ann, cy, di, ed
+
+    Close to losing active status
+      cy will retire unless they vote on m1 by 2026-03-08
+      di will retire unless they vote on m1 by 2026-03-08
+
+    Events set aside
+      line 9: they weren't a member
+
+    """
+  with_tool(() => {
+    expect run_strictly(uncapped, lines, today: "2026-03-03") == CommandResult { stdout: report }
+  })
+}
+
+test "the days left allow for leaves in any order, unless they begin too late" with scenarios {
+  idling = uncapped + `, "inactivity": {"idle_days": 10, "warning_days": 30}`
+  lines = founders("ann bo cy") + [
+    leave_line("ann", approved: "01-02", from: "01-15", through: "01-19"),
+    leave_line("ann", approved: "01-03", from: "01-08", through: "01-12"),
+    leave_line("bo", approved: "01-03", from: "01-12", through: "01-20"),
+    leave_line("cy", approved: "01-03", from: "01-13", through: "01-20"),
+  ]
+
+  earlier = """
+    Roll on 2026-01-05
+      ann  -  1 vote
+      bo   -  1 vote
+      cy   -  1 vote
+
+    Close to losing active status
+      ann has 16 days left to contribute
+      bo has 15 days left to contribute
+      cy has 6 days left to contribute
+
+    """
+  later = """
+    Roll on 2026-01-14
+      ann  -  1 vote
+      bo   -  1 vote
+      Inactive: cy
+
+    Motion m1, 2026-01-14 to 2026-01-20: still open
+      no ballot, 2 votes: ann, bo
+
+    Close to losing active status
+      ann has 7 days left to contribute
+      bo has 6 days left to contribute
+
+    """
+  opening = `{"date":"2026-01-14","type":"motion","motion":"m1"}`
+  with_tool(() => {
+    expect run_strictly(idling, lines, today: "2026-01-05") == CommandResult { stdout: earlier }
+    expect run_strictly(idling, lines + [opening], today: "2026-01-14")
+      == CommandResult { stdout: later }
+  })
+}
+
+test "a leave's days out of order stop the replay, from the day that it's approved" with scenarios {
+  (one_day, from, through, message) = each(
+    ("03-02", "03-01", "03-31", "the leave begins before the day that it was approved"),
+    ("03-10", "03-10", "03-09", "the leave ends before it begins"),
+  )
+
+  lines = founders("ann bo") + [
+    leave_line("ann", approved: "03-02", from: one_day, through: one_day),
+    leave_line("bo", approved: "03-02", from: from, through: through),
+  ]
+
+  with_tool(() => {
+    expect run_strictly(uncapped, lines, today: "2026-03-01").exit_code == 0
+    expect run_strictly(uncapped, lines, today: "2026-03-02") == failure(1, "line 4: {message}")
+  })
+}

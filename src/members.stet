@@ -7,12 +7,19 @@ import ./names { Name }
 // Both days are part of the leave.
 pub data Leave { from: Date, through: Date }
 
+// Leaves are approved in any order, but idle days are counted by going through them as they begin.
+pub fn insert_leave(edit leaves: List<Leave>, leave: Leave) {
+  claim is_permutation(leaves, old leaves + [leave])
+
+  leaves.insert(leaves.partition_point(other => other.from <= leave.from), leave)
+}
+
 pub type Member {
   pub readonly name: Name,
   pub employer: Name?,
   // The day of their last contribution, or the day that they joined if that's later.
   pub idle_since: Date,
-  // In the order that they began. They may overlap.
+  // In order of their first days, which may be still to come. They may overlap.
   pub leaves: List<Leave> = [],
   // Missed votes in a row, among the motions that have closed.
   pub readonly misses: Size = 0,
@@ -48,7 +55,7 @@ fn Member.days_allowed(self, rule: Inactivity) -> Int {
   for leave in @leaves {
     if leave.through <= counted_to { continue }
     idle_days = max(time.days_between(counted_to, leave.from) - 1, 0)
-    if idle_days > allowance { break }  // They were inactive before this leave began.
+    if idle_days > allowance { break }  // They're inactive before this leave begins.
     allowance -= idle_days
     counted_to = leave.through
   }
