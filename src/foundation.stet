@@ -20,8 +20,9 @@ pub type Foundation {
   pub readonly open: Deque<Name> = Deque(),
   // The nominees of the open motions, each with their employer.
   nominees: Map<Name, Name?> = Map(),
-  // The leaves that people were granted as nominees. They join with these, by whichever nomination.
-  nominee_leaves: Map<Name, List<Leave>> = Map(),
+  // Every leave that anyone was granted, as a member or as a nominee. Whoever is admitted joins
+  // with theirs, even after a failed nomination or a retirement.
+  approved_leaves: Map<Name, List<Leave>> = Map(),
   // The dates of everyone's contributions, in order, whether or not they're a member.
   contributions: Map<Name, List<Date>> = Map(),
 }
@@ -35,6 +36,7 @@ pub type Foundation {
   claim every _, motion in @motions { motion.roll.follows_cap(@bylaws.employer_cap) }
   claim @has_motions_in_order()
   claim @tracks_nominees()
+  claim @tracks_leaves()
   claim every pub method {
     if (old self).is_up_to_date() { @is_up_to_date() }
   }
@@ -162,7 +164,7 @@ fn Foundation.close_oldest(edit self) {
   id = @open.pop_front() else panic("a motion is open")
   motion = @motions[id]
   record_attendance(edit @members, motion, @bylaws)
-  settle_nomination(edit @members, edit @nominees, @nominee_leaves, motion, @bylaws)
+  settle_nomination(edit @members, edit @nominees, @approved_leaves, motion, @bylaws)
   prove has_standings_after(old @members, @members, [closing], @bylaws)
 }
 
@@ -305,15 +307,10 @@ fn Foundation.change_employer(edit self, job: Job) -> Refusal? {
 
 fn Foundation.grant_leave(edit self, grant: LeaveGrant) -> Refusal? {
   name = grant.member
+  if not @is_member(name) and not @nominees.has(name) { return :not_a_member }
   leave = Leave { from: grant.first_day(@today), through: grant.through }
-  if @is_member(name) {
-    members.insert_leave(edit @members[name].leaves, leave)
-  } else if @nominees.has(name) {
-    members.insert_leave(edit @nominee_leaves.get_or_insert(name, []), leave)
-  } else {
-    return :not_a_member
-  }
-
+  if @is_member(name) { members.insert_leave(edit @members[name].leaves, leave) }
+  members.insert_leave(edit @approved_leaves.get_or_insert(name, []), leave)
   none
 }
 

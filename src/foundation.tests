@@ -205,6 +205,19 @@ test "a retired member comes back only by a new nomination, with a clean record"
   expect foundation.members[name("bo")] == Member.new(name("bo"), none, day(7))
 }
 
+test "someone who's admitted again has the leave from before they retired, and from since" {
+  var foundation = founded_by("ann bo", Bylaws { ..plain_bylaws, misses_to_retire: 1 })
+  foundation.on(1, leave_ahead("bo", from: 20, through: 22))
+  foundation.on(1, leave("ann", through: 30))
+  foundation.on(1, motion("missed"))
+  foundation.on(4, nomination("back", "bo"))
+  foundation.on(4, ballot("back", "ann"))
+  foundation.on(4, leave_ahead("bo", from: 10, through: 12))
+  for number in [12, 22, 23] { foundation.on(number, motion("{number}")) }
+  foundation.advance_to(day(30))
+  expect foundation.members[name("bo")].retired_after == day(25)
+}
+
 test "a nominee needs enough recent contributions" {
   nominee_needs = TrackRecord { contributions: 2, within_days: 10 }
   var foundation = founded_by("ann", Bylaws { ..plain_bylaws, nominee_needs })

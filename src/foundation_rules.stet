@@ -256,9 +256,7 @@ pub spec fn records_employers(before: Foundation, after: Foundation, given: Job?
   }
 }
 
-spec fn Foundation.leaves_as_nominee(self, name: Name) -> [Leave] {
-  @nominee_leaves.get(name) else []
-}
+spec fn Foundation.leaves_of(self, name: Name) -> [Leave] { @approved_leaves.get(name) else [] }
 
 // The leave that an event grants to this person, if any.
 spec fn granted_to(name: Name, event: Event) -> [Leave] {
@@ -269,24 +267,21 @@ spec fn granted_to(name: Name, event: Event) -> [Leave] {
   }
 }
 
+// A member has every leave that was ever approved for them, and no other. A founder has none yet.
+pub spec fn Foundation.tracks_leaves(self) -> Bool {
+  (every name, member in @members {
+    member.retired_after is not none or member.leaves == @leaves_of(name)
+  }) and every name, _ in @approved_leaves { @members.has(name) or not @motions.is_empty() }
+}
+
 // Only a `leave` event adds to anyone's leaves, and it adds all the days that were approved.
-// Someone who's admitted brings the leaves that they had as a nominee.
 pub spec fn records_leaves(before: Foundation, after: Foundation, event: Event) -> Bool {
   (every name: Name {
-    granted = if after.nominees.has(name) { granted_to(name, event) } else { [] }
-    is_permutation(after.leaves_as_nominee(name), before.leaves_as_nominee(name) + granted)
+    granted = if after.is_member_or_nominee(name) { granted_to(name, event) } else { [] }
+    is_permutation(after.leaves_of(name), before.leaves_of(name) + granted)
   })
     and every name, now in after.members {
-      earlier = if event.action is :founder(job) and job.member == name {
-        []
-      } else if after.is_member(name) and not before.is_member(name) {
-        before.leaves_as_nominee(name)
-      } else {
-        before.members.get(name)?.leaves else []
-      }
-
-      granted = if after.is_member(name) { granted_to(name, event) } else { [] }
-      is_permutation(now.leaves, earlier + granted)
+      after.is_member(name) or before.members.get(name)?.leaves == now.leaves
     }
 }
 
@@ -373,14 +368,13 @@ pub spec fn has_same_record(was: Member, now: Member) -> Bool {
 }
 
 // Closing motions changes nobody's employer, leaves or contributions. A newcomer has the employer
-// and the leaves that they had as a nominee.
+// that they had as a nominee, and every leave that was approved for them.
 pub spec fn only_settles_motions(before: Foundation, after: Foundation) -> Bool {
-  identical(after.nominee_leaves, before.nominee_leaves)
+  identical(after.approved_leaves, before.approved_leaves)
     and (every name, employer in after.nominees { before.nominees.get(name) == some(employer) })
     and every name, now in after.members {
       if after.is_member(name) and not before.is_member(name) {
-        before.nominees.get(name) == some(now.employer)
-          and now.leaves == before.leaves_as_nominee(name)
+        before.nominees.get(name) == some(now.employer) and now.leaves == before.leaves_of(name)
       } else {
         before.members.get(name) is some(was) and has_same_record(was, now)
       }

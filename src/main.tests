@@ -299,3 +299,43 @@ test "a leave's days out of order stop the replay, from the day that it's approv
     expect run_strictly(uncapped, lines, today: "2026-03-02") == failure(1, "line 4: {message}")
   })
 }
+
+test "someone who's retired before their leave, and returns, has what remains of it"
+    with scenarios {
+  lines = founders("ann bo cy") + [
+    leave_line("ann", approved: "02-20", from: "03-08", through: "03-08"),
+    leave_line("cy", approved: "02-20", from: "03-09", through: "04-30"),
+    `{"date":"2026-03-02","type":"motion","motion":"m1"}`,
+    `{"date":"2026-03-03","type":"ballot","motion":"m1","member":"bo","vote":"yes"}`,
+    `{"date":"2026-03-10","type":"nomination","motion":"m2","nominee":"cy","by":"bo"}`,
+    `{"date":"2026-03-11","type":"ballot","motion":"m2","member":"ann","vote":"yes"}`,
+    `{"date":"2026-03-11","type":"ballot","motion":"m2","member":"bo","vote":"yes"}`,
+    `{"date":"2026-03-20","type":"motion","motion":"m3"}`,
+    `{"date":"2026-03-21","type":"ballot","motion":"m3","member":"bo","vote":"yes"}`,
+  ]
+
+  report = """
+    Roll on 2026-03-27
+      bo  -  1 vote
+      cy  -  1 vote
+      Retired: ann
+
+    Motion m1, 2026-03-02 to 2026-03-08: failed for lack of a quorum
+      yes, 1 vote: bo
+      no ballot, 2 votes: ann, cy
+
+    Motion m2 (admit cy), 2026-03-10 to 2026-03-16: passed
+      yes, 2 votes: ann, bo
+
+    Motion m3, 2026-03-20 to 2026-03-26: failed for lack of a quorum
+      yes, 1 vote: bo
+      no ballot, 2 votes: ann, cy
+
+    Close to losing active status
+      nobody
+
+    """
+  with_tool(() => {
+    expect run_strictly(uncapped, lines, today: "2026-03-27") == CommandResult { stdout: report }
+  })
+}
