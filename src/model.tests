@@ -1,12 +1,13 @@
 // Compares whole reports with a slow model of README.md's rules, on random histories. The model
 // goes a day at a time, counts in sixtieths of a vote, and calls none of the library's code.
 import random
+import time { Date }
 import ./bylaws { Bylaws, Inactivity, TrackRecord }
 import ./events { Refusal }
 import ./fixtures { day, name }
 import ./motions { Outcome, Vote }
 import ./names { Name }
-import ./replay { Replay, SetAside }
+import ./replay { History, Replay, SetAside }
 import ./report { CappedEmployer, MotionReport, Report, RollReport, Voter }
 import ./shares { Share, Threshold }
 import ./warnings { Countdown, Deadline, Risk, Streak, Warning }
@@ -19,13 +20,19 @@ const one_vote = 60
 data Person {
   state: Text = "outsider",
   employer: Text = "",
+  // The day that they joined or last contributed, and the idle days that have ended since.
+  idle_since: Int = 1,
   idle_days: Int = 0,
-  leave_through: Int = 0,
+  // The first and last days of each leave, as they were approved.
+  leaves: List<(Int, Int)> = [],
   misses: Size = 0,
   // The number of the poll that retired them.
   retired_by: Int? = none,
   contributed_on: List<Int> = [],
 }
+
+fn Person.is_away(self, on: Int) -> Bool { @leaves.any(((first, last)) => first <= on <= last) }
+fn Person.idles(self, on: Int) -> Bool { on > @idle_since and not @is_away(on) }
 
 data Poll {
   nominee: Text,
@@ -42,7 +49,7 @@ data Model { rules: Bylaws, today: Int = 1, persons: Map<Text, Person>, polls: L
 
 fn Model.is_idle(self, who: Str) -> Bool {
   person = @persons[who]
-  idle_days = person.idle_days + if person.leave_through < @today { 1 } else { 0 }
+  idle_days = person.idle_days + if person.idles(@today) { 1 } else { 0 }
   idle_days > (@rules.inactivity?.idle_days else 1_000_000)
 }
 
@@ -77,12 +84,12 @@ fn reaches(threshold: Threshold, amount: Int, total: Int) -> Bool {
 
 fn Model.end_day(edit self) {
   for _, edit person in @persons {
-    if person.leave_through < @today { person.idle_days += 1 }
+    if person.idles(@today) { person.idle_days += 1 }
   }
 
   for number, edit poll in @polls {
     if poll.outcome != "open" { continue }
-    poll.excused.extend(people.filter(who => @persons[who].leave_through >= @today))
+    poll.excused.extend(people.filter(who => @persons[who].is_away(@today)))
     if poll.closes > @today { continue }
     for who, _ in poll.weights {
       edit person = @persons[who]
@@ -114,7 +121,8 @@ fn Model.end_day(edit self) {
         state: "member",
         misses: 0,
         retired_by: none,
-        idle_days: if was.leave_through <= @today { -1 } else { 0 },
+        idle_since: @today + 1,
+        idle_days: 0,
       }
     }
   }
@@ -158,11 +166,12 @@ fn Model.random_event(edit self, edit rng: random.Rng, pace: Int) -> (Text, Refu
   (who, employer) = (pick(edit rng, people), pick(edit rng, employers))
   member = "\"member\":\"{who}\""
   is_member = @persons[who].state == "member"
-  match rng.below(24) {
+  match rng.below(25) {
     0..=3 => {
       edit person = @persons[who]
       person.contributed_on.push(@today)
-      person.idle_days = if person.leave_through < @today { -1 } else { 0 }
+      person.idle_since = @today
+      person.idle_days = 0
       (`"type":"contribution",` + member, none)
     }
     4 => {
@@ -171,16 +180,14 @@ fn Model.random_event(edit self, edit rng: random.Rng, pace: Int) -> (Text, Refu
       fields = `"type":"employer",` + "{member},{employer_field(employer)}"
       (fields, if counts { none } else { :not_a_member })
     }
-    5 => {
-      through = @today + rng.below(pace * if rng.below(4) == 0 { 20 } else { 4 })
+    5 | 24 => {
+      is_ahead = rng.below(2) == 0
+      from = @today + if is_ahead { rng.below(12 * pace) } else { 0 }
+      through = from + rng.below(pace * if rng.below(4) == 0 { 20 } else { 4 })
       counts = is_member or @is_nominated(who)
-      edit person = @persons[who]
-      if counts {
-        person.leave_through = max(person.leave_through, through)
-        person.idle_days = max(person.idle_days, 0)
-      }
-
-      fields = `"type":"leave",` + "{member},\"through\":\"{day(through)}\""
+      if counts { @persons[who].leaves.push((from, through)) }
+      var fields = `"type":"leave",` + "{member},\"through\":\"{day(through)}\""
+      if is_ahead { fields.add(",\"from\":\"{day(from)}\"") }
       (fields, if counts { none } else { :not_a_member })
     }
     6 => {
@@ -342,13 +349,38 @@ fn random_bylaws(edit rng: random.Rng, pace: Int) -> Bylaws {
     } else {
       Inactivity { idle_days: u32(rng.below(9 * pace)), warning_days: u32(rng.below(6 * pace)) }
     },
+    employers: if rng.below(2) == 0 { none } else { [name("y"), name("x")] },
   }
 }
 
-fn report_on(rules: Bylaws, today: Int, lines: [Text]) -> Report {
-  var replay = Replay.new(rules, day(today))
+fn replay_until(rules: Bylaws, today: Date, lines: [Text]) -> History {
+  var replay = Replay.new(rules, today)
   for line in lines { replay.add_line(line) }
-  Report.of(replay.finish())
+  replay.finish()
+}
+
+fn report_on(rules: Bylaws, today: Int, lines: [Text]) -> Report {
+  Report.of(replay_until(rules, day(today), lines))
+}
+
+// Strikes each leave that was approved ahead out of the log. On the morning of its first day, the
+// motions and everyone's misses have to be the same without it.
+fn expect_no_leave_reaches_back(rules: Bylaws, lines: [Text]) {
+  log = lines.map(line => events.parse(line))
+  for at, event in log {
+    :leave(grant) = event.action else continue
+    from = grant.from else continue
+    if from == event.date { continue }
+    earlier = lines[..log.count(other => other.date < from)]
+    granted = replay_until(rules, from, earlier)
+    struck = replay_until(rules, from, earlier[..at] + earlier[at + 1..])
+    expect Report.of(granted).motions == Report.of(struck).motions
+    expect standings(granted) == standings(struck)
+  }
+}
+
+fn standings(history: History) -> List<(Name, Size, Date?)> {
+  history.foundation.members.map((who, member) => (who, member.misses, member.retired_after))
 }
 
 // Checks what an evening's warnings said against the model, once it has ended that day.
@@ -381,7 +413,7 @@ fn check_history(seed: u64, pace: Int) {
   var model = Model { rules, persons: Map.of(people, who => (who, Person {})) }
   for who in people[..4] {
     employer = pick(edit rng, employers)
-    model.persons[who] = Person { state: "member", employer, idle_days: -1 }
+    model.persons[who] = Person { state: "member", employer }
     fields = "\"type\":\"founder\",\"member\":\"{who}\",{employer_field(employer)}"
     lines.push("\{\"date\":\"{day(1)}\",{fields}}")
   }
@@ -413,6 +445,7 @@ fn check_history(seed: u64, pace: Int) {
   // Later events make no difference to a report on an earlier day.
   expect report_on(rules, 10 * pace, lines)
     == Report { ..halfway, later_events: lines.size - lines_by_halfway }
+  expect_no_leave_reaches_back(rules, lines)
 }
 
 test "each day's report matches the model's" {
