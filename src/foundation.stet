@@ -34,6 +34,7 @@ pub type Foundation {
       and (member.retired_after is not none) == (member.misses == @bylaws.misses_to_retire)
   }
   claim every _, motion in @motions { motion.roll.follows_cap(@bylaws.employer_cap) }
+  claim @has_only_listed_employers()
   claim @has_motions_in_order()
   claim @tracks_nominees()
   claim @tracks_leaves()
@@ -70,6 +71,7 @@ pub fn Foundation.is_active(self, name: Name) -> Bool {
 pub fn Foundation.roll(self) -> Roll {
   claim every name: Name { result.seats.has(name) == @is_active(name) }
   claim @has_employers_of_today(result) and result.follows_cap(@bylaws.employer_cap)
+  claim every _, seat in result.seats { not is_unlisted(seat.employer, @bylaws) }
 
   var employers = Map<Name, Name?>()
   for name, member in @members {
@@ -294,6 +296,8 @@ fn Foundation.credit(edit self, contributor: Name) {
 }
 
 fn Foundation.change_employer(edit self, job: Job) -> Refusal? {
+  proved require not is_unlisted(job.employer, @bylaws)
+
   if @is_member(job.member) {
     @members[job.member].employer = job.employer
   } else if @nominees.has(job.member) {
@@ -316,6 +320,7 @@ fn Foundation.grant_leave(edit self, grant: LeaveGrant) -> Refusal? {
 
 fn Foundation.nominate(edit self, nomination: Nomination) -> Refusal? {
   proved require not @motions.has(nomination.motion)
+  proved require not is_unlisted(nomination.employer, @bylaws)
 
   if not @is_active(nomination.by) { return :sponsor_not_active }
   if @is_member(nomination.nominee) { return :already_a_member }
@@ -334,7 +339,9 @@ fn Foundation.has_track_record(self, nominee: Name) -> Bool {
 fn Foundation.open_motion(edit self, id: Name, nominee: Job?) {
   proved require not @motions.has(id)
   proved require if nominee is some(job) {
-    not @is_member(job.member) and not @nominees.has(job.member)
+    not @is_member(job.member)
+      and not @nominees.has(job.member)
+      and not is_unlisted(job.employer, @bylaws)
   }
 
   claim identical(self, Foundation {

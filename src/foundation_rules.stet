@@ -61,6 +61,15 @@ pub spec fn is_unlisted(employer: Name?, bylaws: Bylaws) -> Bool {
   employer is some(name) and bylaws.employers is some(listed) and not listed.has(name)
 }
 
+// The harm to rule out: a company's members are seated under a second name, outside its cap.
+pub spec fn Foundation.has_only_listed_employers(self) -> Bool {
+  (every _, member in @members { not is_unlisted(member.employer, @bylaws) })
+    and (every _, employer in @nominees { not is_unlisted(employer, @bylaws) })
+    and every _, motion in @motions {
+      every _, seat in motion.roll.seats { not is_unlisted(seat.employer, @bylaws) }
+    }
+}
+
 // Says whether an event is a mistake in the records.
 pub spec fn is_mistake(before: Foundation, event: Event) -> Bool {
   if event.date < before.today { return true }
