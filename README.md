@@ -86,8 +86,9 @@ src/foundation_rules.stet, src/members.stet, src/rolls.stet and src/warnings.ste
 - Its roll is exactly the members who are active when it opens, and never changes. Nobody who has
   retired by then is on it.
 - A member's idle days start again with each contribution of theirs, and no other event moves them.
-  They stay active for at least `idle_days`, and for exactly that long if they've had no leave
-  since. How much a leave adds, and that a newcomer's days start as they join, is only tested.
+  They're active exactly until they've had more than `idle_days` days without leave since then,
+  however their leaves overlap, and in whatever order those were approved. That a newcomer's days
+  start as they join is only tested.
 - A ballot that's in time and from the roll replaces that member's earlier one. Any other is set
   aside, and nothing else changes a ballot.
 - A motion passes exactly when the weights of the last ballots meet the quorum and the majority, and
@@ -101,22 +102,27 @@ src/foundation_rules.stet, src/members.stet, src/rolls.stet and src/warnings.ste
   nothing.
 
 **Leave, misses and warnings**
-- A member's `leave` event goes on record with all of its days, and stays there while they're a
-  member. A nominee's does too, and they join with it. Nothing else adds a leave. A member collects
-  no miss and isn't retired while it lasts.
+- A member's or a nominee's `leave` event goes on record with all of its days, and stays there.
+  Nothing else adds a leave. A member has every leave that's on record for them, even from before
+  they joined or were admitted again. They collect no miss and aren't retired while one lasts, or by
+  a motion that's open during one, however far ahead it was approved.
+- One more leave doesn't change whether a member is active on any day before it begins, or what the
+  motions that close before then do to their streak. That the whole history up to then is the same
+  without it is only tested.
 - A member's streak of misses changes only as motions close, in order. A motion that they voted on
   ends it. One leaves it alone if they weren't on its roll, or had leave on any of its days. Any
   other adds a miss. They're retired exactly when the streak reaches the bylaws' number.
 - Every warning that the bylaws call for is found, and no other. So before a motion retires anyone,
   the warnings name its closing day. Nobody goes idle within `warning_days` without a warning
-  either, but the count of days left is only tested, as are the warnings' order and that none is
-  repeated.
+  either, and the days left run exactly to their last active day, given every leave approved so far.
+  The warnings' order, and that none is repeated, are only tested.
 - A member who votes on each motion that their warnings name isn't retired by the motions that were
   open then. That's proved whatever other ballots come in, but not for a leave that's granted later.
 
 **The employer cap**
 - Each seat has the employer that was last given for that member when the roll was made, whether as
   a founder, as a nominee or by an `employer` event.
+- If the bylaws list employers, nobody on any roll has one that isn't listed.
 - No employer's seats on a roll add up to more than the cap. The one exception is a roll that says
   that it can't meet the cap, where every employer holds exactly one vote and even that is too much.
 - Everyone has one vote, except that a capped employer's members share the limit equally. With one
@@ -134,8 +140,9 @@ The proofs are about calls that return, and don't rule out a panic.
 That a capped employer's votes divide evenly among its members is checked on every roll.
 
 ## What's only tested
-- How a leave puts off going idle, when a newcomer's idle days start, and a warning's days left.
-- Who's listed as a nominee, and the reason that's given for setting an event aside.
+- When a newcomer's idle days start.
+- That striking a leave out of the log leaves every motion before its first day as it was.
+- Who's listed as a nominee, and the reason that's given for a mistake or an event set aside.
 - Reading the bylaws and the events, and stopping at today.
 - Putting the report together, its lists of inactive and retired members, writing votes as
   fractions, and printing it as text or JSON.

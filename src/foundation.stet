@@ -38,6 +38,7 @@ pub type Foundation {
   claim @has_motions_in_order()
   claim @tracks_nominees()
   claim @tracks_leaves()
+  claim every _, leaves in @approved_leaves { members.are_in_order(leaves) }
   claim every pub method {
     if (old self).is_up_to_date() { @is_up_to_date() }
   }
@@ -310,6 +311,8 @@ fn Foundation.change_employer(edit self, job: Job) -> Refusal? {
 }
 
 fn Foundation.grant_leave(edit self, grant: LeaveGrant) -> Refusal? {
+  proved require grant.first_day(@today) <= grant.through
+
   name = grant.member
   if not @is_member(name) and not @nominees.has(name) { return :not_a_member }
   leave = Leave { from: grant.first_day(@today), through: grant.through }

@@ -294,6 +294,22 @@ pub spec fn records_leaves(before: Foundation, after: Foundation, event: Event) 
     }
 }
 
+// A member is active exactly while their days without leave are within the bylaws' number.
+pub proof fn activity_follows_idle_days(now: Foundation, name: Name) {
+  require now.is_member(name)
+
+  spec member = now.members[name]
+  claim members.are_in_order(member.leaves)
+  claim if now.bylaws.inactivity is some(rule) {
+    now.is_active(name)
+      == (member.idle_days_in(time.days_between(member.idle_since, now.today)) <= rule.idle_days)
+  }
+
+  if now.bylaws.inactivity is some(rule) {
+    members.idles_only_without_leave(member, rule, now.today, 0)
+  }
+}
+
 // A member's idle days start again from their contribution, and no other event moves them.
 pub spec fn restarts_idle_days(before: Foundation, after: Foundation, event: Event) -> Bool {
   every name, now in after.members {

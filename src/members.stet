@@ -1,4 +1,6 @@
 // One member's standing: their leaves, their missed votes and how long they've been idle.
+part proofs/members
+
 import time { Date }
 import ./bylaws { Bylaws, Inactivity }
 import ./motions { Motion }
@@ -7,9 +9,17 @@ import ./names { Name }
 // Both days are part of the leave.
 pub data Leave { from: Date, through: Date }
 
+// No leave ends before it begins, or begins before one that's ahead of it in the list.
+pub spec fn are_in_order(leaves: [Leave]) -> Bool {
+  (every leave in leaves { leave.from <= leave.through }) and every later in 0..leaves.size {
+    every earlier in 0..later { leaves[earlier].from <= leaves[later].from }
+  }
+}
+
 // Leaves are approved in any order, but idle days are counted by going through them as they begin.
 pub fn insert_leave(edit leaves: List<Leave>, leave: Leave) {
   claim is_permutation(leaves, old leaves + [leave])
+  claim if are_in_order(old leaves) and leave.from <= leave.through { are_in_order(leaves) }
 
   leaves.insert(leaves.partition_point(other => other.from <= leave.from), leave)
 }
@@ -45,21 +55,45 @@ pub fn Member.days_left(self, rule: Inactivity, today: Date) -> Int {
   @days_allowed(rule) - time.days_between(@idle_since, today)
 }
 
+// Says whether they're on leave on the day that's this many days after `idle_since`.
+pub spec fn Member.is_away_after(self, days: Int) -> Bool {
+  any leave in @leaves {
+    time.days_between(@idle_since, leave.from) <= days
+      and days <= time.days_between(@idle_since, leave.through)
+  }
+}
+
+// The rule on idleness, a day at a time: how many of this many days after `idle_since` they're not
+// on leave.
+pub spec fn Member.idle_days_in(self, days: Int) -> Int {
+  if days <= 0 { return 0 }
+  @idle_days_in(days - 1) + if @is_away_after(days) { 0 } else { 1 }
+}
+
 // Returns how many days after `idle_since` they stay active.
 fn Member.days_allowed(self, rule: Inactivity) -> Int {
   spec is_in_order = every leave in @leaves { leave.from <= leave.through }
   claim if is_in_order { result >= rule.idle_days }
   claim if every leave in @leaves { leave.through <= @idle_since } { result == rule.idle_days }
+  claim if are_in_order(@leaves) {
+    @idle_days_in(result) == rule.idle_days and not @is_away_after(result + 1)
+  }
 
   var counted_to = @idle_since, allowance = Int(rule.idle_days)
-  for leave in @leaves {
+  for at, leave in @leaves {
+    invariant if are_in_order(@leaves) { @has_counted(at, counted_to, rule.idle_days - allowance) }
+    invariant allowance >= 0
+
     if leave.through <= counted_to { continue }
     idle_days = max(time.days_between(counted_to, leave.from) - 1, 0)
     if idle_days > allowance { break }  // They're inactive before this leave begins.
+    proof counts_one_more_leave(self, at, counted_to, rule.idle_days - allowance)
     allowance -= idle_days
     counted_to = leave.through
   }
 
+  spec counted = time.days_between(@idle_since, counted_to)
+  proof counts_days_at_work(self, counted, counted + allowance)
   time.days_between(@idle_since, counted_to) + allowance
 }
 
@@ -73,6 +107,60 @@ pub proof fn idles_on_time(member: Member, bylaws: Bylaws, today: Date) {
   claim if not is_overdue { member.status(bylaws, today) == :active }
   claim if is_overdue and every leave in member.leaves { leave.through <= member.idle_since } {
     member.status(bylaws, today) == :inactive
+  }
+}
+
+// A member is active exactly until their days without leave outnumber the bylaws', and their days
+// left run up to then.
+pub proof fn idles_only_without_leave(member: Member, rule: Inactivity, today: Date, ahead: Int) {
+  require are_in_order(member.leaves)
+
+  spec days = time.days_between(member.idle_since, today) + ahead
+  claim (ahead <= member.days_left(rule, today)) == (member.idle_days_in(days) <= rule.idle_days)
+
+  idle_days_only_grow(member, days, member.days_allowed(rule))
+  idle_days_only_grow(member, member.days_allowed(rule) + 1, days)
+}
+
+// Says whether `granted` is the same member as `was`, with one more leave.
+pub spec fn has_one_more_leave(was: Member, granted: Member, leave: Leave) -> Bool {
+  granted == Member { ..was, leaves: granted.leaves }
+    and is_permutation(granted.leaves, was.leaves + [leave])
+}
+
+// The harm to rule out: a leave that's still to come puts someone on a roll, or takes them off it.
+pub proof fn leave_changes_no_earlier_status(
+  was: Member,
+  granted: Member,
+  leave: Leave,
+  bylaws: Bylaws,
+  today: Date,
+) {
+  require has_one_more_leave(was, granted, leave), today < leave.from
+  require are_in_order(was.leaves), are_in_order(granted.leaves)
+  claim granted.status(bylaws, today) == was.status(bylaws, today)
+
+  if bylaws.inactivity is some(rule) {
+    idles_only_without_leave(was, rule, today, 0)
+    idles_only_without_leave(granted, rule, today, 0)
+    idles_alike(was, granted, leave, time.days_between(was.idle_since, today))
+  }
+}
+
+// Nor does it change what the motions that close before it do to their streak.
+pub proof fn leave_changes_no_earlier_miss(
+  was: Member,
+  granted: Member,
+  leave: Leave,
+  closing: [Motion],
+  bylaws: Bylaws,
+) {
+  require has_one_more_leave(was, granted, leave)
+  require every motion in closing { motion.closes < leave.from }
+  claim granted.standing_after(closing, bylaws) == was.standing_after(closing, bylaws)
+
+  if closing.size > 0 {
+    leave_changes_no_earlier_miss(was, granted, leave, closing[..closing.size - 1], bylaws)
   }
 }
 
