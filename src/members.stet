@@ -117,9 +117,6 @@ pub proof fn idles_only_without_leave(member: Member, rule: Inactivity, today: D
 
   spec days = time.days_between(member.idle_since, today) + ahead
   claim (ahead <= member.days_left(rule, today)) == (member.idle_days_in(days) <= rule.idle_days)
-
-  idle_days_only_grow(member, days, member.days_allowed(rule))
-  idle_days_only_grow(member, member.days_allowed(rule) + 1, days)
 }
 
 // Says whether `granted` is the same member as `was`, with one more leave.

@@ -42,13 +42,6 @@ proof fn skips_days_away(member: Member, after: Int, through: Int) {
   if after < through { skips_days_away(member, after, through - 1) }
 }
 
-proof fn idle_days_only_grow(member: Member, fewer: Int, more: Int) {
-  decreases max(more - fewer, 0)
-  claim if fewer <= more { member.idle_days_in(fewer) <= member.idle_days_in(more) }
-
-  if fewer < more { idle_days_only_grow(member, fewer, more - 1) }
-}
-
 proof fn idles_alike(was: Member, granted: Member, leave: Leave, days: Int) {
   require has_one_more_leave(was, granted, leave)
   require days < time.days_between(was.idle_since, leave.from)

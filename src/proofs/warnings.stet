@@ -6,6 +6,7 @@ proof fn retires_at_a_last_chance(member: Member, open: [Motion], bylaws: Bylaws
   require member.retired_after is none
   claim is_retired_at_a_last_chance(member, open, open.size, bylaws)
 
+  // This follows the open motions one at a time.
   retires_so_far(member, open, open.size, bylaws)
 }
 
