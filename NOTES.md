@@ -1,7 +1,10 @@
 # Notes
 
 ## Open questions about the spec
-None.
+- If one amendment removes `inactivity`, and another that closes on the same day adds it back, do
+  the members who were inactive that day stay so? For now they're active, and their idle days start
+  again. The amendments take effect one after the other, and the second mustn't take off the roll
+  someone whom the first put back.
 
 ## Rules that must always hold
 1. A motion is judged against the roll as it stood when voting opened, whatever happens later.
@@ -10,17 +13,41 @@ None.
 3. Only my last ballot counts, and it counts once.
 4. I never collect a missed vote while I'm on approved leave, or on a motion that's open during it,
    however far ahead it was approved.
-5. I'm retired only when I've missed as many votes in a row as the bylaws say, and the report warns
-   me first. If I vote on the motions that it names, no motion that's open then retires me.
+5. I'm retired only by missing a motion, when I've then missed at least as many votes in a row as
+   the bylaws of its opening day say, and the report warns me first. If I vote on the motions that
+   it names, no motion that's open then retires me.
 6. No employer holds more of a roll's strength than the cap allows, if there are enough other
    voters for that to be possible.
 7. A motion passes exactly when it has its quorum, its majority and at least one yes, with no
    rounding, and nobody joins after the founders except by a motion that passed.
 8. A leave never changes a motion that closed before its first day, or anyone's misses on it.
 9. If the bylaws list employers, nobody on any roll has an employer that isn't listed.
+10. An amendment never changes a motion that opened before it took effect: not its dates, its roll,
+    its result or whom it retires.
+11. The bylaws change only by an amendment that passed, and only in the fields that it names.
+12. An amendment's taking effect never itself retires me or takes me off the roll.
 
 ## Other rules
-- One set of bylaws judges the whole history, so editing them can change past results.
+- The file holds the founding bylaws, so editing it can change past results. `employers` is still
+  kept that way, and no amendment may name it.
+- An amendment that passes takes effect the day after it closes, and several do so in the order that
+  they opened. Until then, warnings ignore it.
+- Every motion, even an amendment, keeps the bylaws of its opening day: its length, cap and
+  thresholds, what its nominee needs, and the number of misses at which missing it retires someone.
+  Today's roll follows today's bylaws.
+- A motion that would close before an earlier one stays open through that one's last day. The extra
+  days count like any others, for ballots and for leave.
+- Streaks carry over an amendment. Lowering `misses_to_retire` retires nobody until they miss a
+  motion that opened under it, and raising it brings nobody back.
+- The warning about a streak uses today's `warning_misses`. It takes the member to retire at today's
+  `misses_to_retire`, or at their streak plus one if that's more.
+- When an amendment changes `idle_days` or adds `inactivity`, members who were active on its closing
+  day start their idle days again on the day that it takes effect. That isn't a contribution for
+  `nominee_needs`. Inactive members stay so until they contribute or `inactivity` is removed, even if
+  `idle_days` grew. An amendment that leaves `idle_days` as it is by then restarts nothing.
+- "Bylaws amended" names the latest amendment to set each field, even to the value that it had.
+- A share out of 100 is written as a percentage, in JSON too, and any other as its fraction,
+  unreduced.
 - The bylaws may ask a nominee for recent contributions, and may suspend the vote of a member who
   stops contributing until they contribute again. If they set neither, contributions have no effect.
 - The employer cap is a share of the roll's strength *after* capping, and a capped employer's
