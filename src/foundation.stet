@@ -33,7 +33,7 @@ pub type Foundation {
     member.misses <= @bylaws.misses_to_retire
       and (member.retired_after is not none) == (member.misses == @bylaws.misses_to_retire)
   }
-  claim every _, motion in @motions { motion.roll.follows_cap(@bylaws.employer_cap) }
+  claim every _, motion in @motions { motion.roll.follows_cap(motion.bylaws.employer_cap) }
   claim @has_only_listed_employers()
   claim @has_motions_in_order()
   claim @tracks_nominees()
@@ -153,7 +153,7 @@ fn Foundation.close_oldest(edit self) {
 
   claim every name: Name {
     if @is_member(name) and not (old self).is_member(name) {
-      closing.nominee == name and closing.passes(@bylaws)
+      closing.nominee == name and closing.passes()
     }
   }
 
@@ -166,9 +166,9 @@ fn Foundation.close_oldest(edit self) {
   prove identical(closing, @motions.entry_list()[@closed_count()].value)
   id = @open.pop_front() else panic("a motion is open")
   motion = @motions[id]
-  record_attendance(edit @members, motion, @bylaws)
-  settle_nomination(edit @members, edit @nominees, @approved_leaves, motion, @bylaws)
-  prove has_standings_after(old @members, @members, [closing], @bylaws)
+  record_attendance(edit @members, motion)
+  settle_nomination(edit @members, edit @nominees, @approved_leaves, motion)
+  prove has_standings_after(old @members, @members, [closing])
 }
 
 fn settle_nomination(
@@ -176,7 +176,6 @@ fn settle_nomination(
   edit nominees: Map<Name, Name?>,
   leaves: Map<Name, List<Leave>>,
   motion: Motion,
-  bylaws: Bylaws,
 ) {
   claim if motion.nominee is some(nominee) { (old nominees).has(nominee) }
   claim every name: Name {
@@ -184,7 +183,7 @@ fn settle_nomination(
   }
 
   claim every name: Name {
-    if motion.nominee == name and motion.passes(bylaws) {
+    if motion.nominee == name and motion.passes() {
       everyone.get(name) is some(now)
         and now.name == name
         and (old nominees).get(name) == some(now.employer)
@@ -198,7 +197,7 @@ fn settle_nomination(
 
   nominee = motion.nominee else return
   employer = nominees.swap_remove(nominee) else panic("an open nomination has a nominee")
-  if motion.outcome(bylaws) == :passed {
+  if motion.outcome() == :passed {
     joined = motion.closes.plus_days(1) else panic("today is later than the closing day")
     var newcomer = Member.new(nominee, employer, joined)
     newcomer.leaves = leaves.get(nominee) else []
@@ -206,11 +205,11 @@ fn settle_nomination(
   }
 }
 
-fn record_attendance(edit everyone: Map<Name, Member>, motion: Motion, bylaws: Bylaws) {
+fn record_attendance(edit everyone: Map<Name, Member>, motion: Motion) {
   claim every name: Name { everyone.has(name) == (old everyone).has(name) }
   claim every name, was in old everyone {
     now = everyone[name]
-    now.standing() == was.standing_after([motion], bylaws) and has_same_record(was, now)
+    now.standing() == was.standing_after([motion]) and has_same_record(was, now)
   }
 
   claim every name, was in old everyone {
@@ -219,7 +218,7 @@ fn record_attendance(edit everyone: Map<Name, Member>, motion: Motion, bylaws: B
     }
   }
 
-  for _, edit member in everyone { member.record_close(motion, bylaws) }
+  for _, edit member in everyone { member.record_close(motion) }
 }
 
 // Moves on to the event's date and carries it out, or else returns why it has no effect.
@@ -355,7 +354,7 @@ fn Foundation.open_motion(edit self, id: Name, nominee: Job?) {
   })
 
   closes = closing_day(@bylaws, @today) else panic("the closing day was checked")
-  @motions[id] = Motion.new(nominee?.member, @today, closes, @roll())
+  @motions[id] = Motion.new(nominee?.member, @today, closes, @bylaws, @roll())
   @open.push_back(id)
   if nominee is some(job) { @nominees[job.member] = job.employer }
 }

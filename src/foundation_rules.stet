@@ -121,7 +121,8 @@ pub spec fn is_rightly_judged(after: Foundation, event: Event, is_accepted: Bool
 }
 
 // A motion that's proposed, or a nomination that's accepted, opens that day, and no other does. Its
-// roll is exactly the members who are active then, with the employers that they have then.
+// bylaws are that day's, and its roll is exactly the members who are active then, with the
+// employers that they have then.
 pub spec fn opens_motion(
   before: Foundation,
   after: Foundation,
@@ -132,6 +133,7 @@ pub spec fn opens_motion(
     after.motions.keys() == before.motions.keys() + [id]
       and after.motions.get(id) is some(motion)
       and (motion.nominee, motion.opened) == (nominee, event.date)
+      and motion.bylaws == after.bylaws
       and motion.ballots.is_empty()
       and after.has_employers_of_today(motion.roll)
       and every name: Name { motion.roll.seats.has(name) == after.is_active(name) }
@@ -161,7 +163,7 @@ pub spec fn records_ballot(
   }
 }
 
-// Nothing that happens later changes a motion's roll or its dates, or a closed motion's ballots.
+// Nothing that happens later changes a motion's roll, bylaws or dates, or a closed one's ballots.
 pub spec fn keeps_history(before: Foundation, after: Foundation) -> Bool {
   after.bylaws == before.bylaws
     and after.closed_count() >= before.closed_count()
@@ -169,6 +171,7 @@ pub spec fn keeps_history(before: Foundation, after: Foundation) -> Bool {
     and every id, was in before.motions {
       after.motions.get(id) is some(now)
         and identical(now.roll, was.roll)
+        and now.bylaws == was.bylaws
         and (now.nominee, now.opened, now.closes) == (was.nominee, was.opened, was.closes)
         and (before.today <= was.closes or identical(now.ballots, was.ballots))
     }
@@ -182,7 +185,7 @@ pub spec fn admits_only_by_motion(before: Foundation, after: Foundation) -> Bool
         before.motions.get(id) is some(motion)
           and motion.nominee == name
           and motion.closes < after.today
-          and motion.passes(before.bylaws)
+          and motion.passes()
       }
     }
   }
@@ -191,19 +194,18 @@ pub spec fn admits_only_by_motion(before: Foundation, after: Foundation) -> Bool
 // Nobody's streak or retirement changes except as the motions that closed decide, and a newcomer
 // starts with no misses.
 pub spec fn counts_misses(before: Foundation, after: Foundation) -> Bool {
-  has_standings_after(before.members, after.members, just_closed(before, after), before.bylaws)
+  has_standings_after(before.members, after.members, just_closed(before, after))
 }
 
 spec fn has_standings_after(
   before: Map<Name, Member>,
   after: Map<Name, Member>,
   closing: [Motion],
-  bylaws: Bylaws,
 ) -> Bool {
   (every name, _ in before { after.has(name) }) and every name, now in after {
     if before.get(name) is some(was)
         and (was.retired_after is none or now.retired_after is not none) {
-      now.standing() == was.standing_after(closing, bylaws)
+      now.standing() == was.standing_after(closing)
     } else {
       now.misses == 0 and now.retired_after is none
     }
@@ -213,7 +215,7 @@ spec fn has_standings_after(
 // The nominee of a motion that passed is a member as soon as it has closed.
 pub spec fn admits_every_winner(before: Foundation, after: Foundation) -> Bool {
   every motion in just_closed(before, after) {
-    if motion.nominee is some(name) and motion.passes(before.bylaws) { after.is_member(name) }
+    if motion.nominee is some(name) and motion.passes() { after.is_member(name) }
   }
 }
 

@@ -150,14 +150,13 @@ pub proof fn leave_changes_no_earlier_miss(
   granted: Member,
   leave: Leave,
   closing: [Motion],
-  bylaws: Bylaws,
 ) {
   require has_one_more_leave(was, granted, leave)
   require every motion in closing { motion.closes < leave.from }
-  claim granted.standing_after(closing, bylaws) == was.standing_after(closing, bylaws)
+  claim granted.standing_after(closing) == was.standing_after(closing)
 
   if closing.size > 0 {
-    leave_changes_no_earlier_miss(was, granted, leave, closing[..closing.size - 1], bylaws)
+    leave_changes_no_earlier_miss(was, granted, leave, closing[..closing.size - 1])
   }
 }
 
@@ -182,9 +181,9 @@ pub spec fn Member.standing(self) -> Standing {
 
 // The rule on misses, apart from the code that follows it: where a member stands once these motions
 // have closed, in this order.
-pub spec fn Member.standing_after(self, closing: [Motion], bylaws: Bylaws) -> Standing {
+pub spec fn Member.standing_after(self, closing: [Motion]) -> Standing {
   motion = closing.last() else return @standing()
-  so_far = @standing_after(closing[..closing.size - 1], bylaws)
+  so_far = @standing_after(closing[..closing.size - 1])
   if so_far.retired_after is not none or not motion.roll.seats.has(@name) { return so_far }
   if motion.ballots.has(@name) { return Standing { misses: 0, retired_after: none } }
   if @leaves.any(leave => leave.from <= motion.closes and motion.opened <= leave.through) {
@@ -194,38 +193,29 @@ pub spec fn Member.standing_after(self, closing: [Motion], bylaws: Bylaws) -> St
   misses = so_far.misses + 1
   Standing {
     misses,
-    retired_after: if misses >= bylaws.misses_to_retire { motion.closes } else { none },
+    retired_after: if misses >= motion.bylaws.misses_to_retire { motion.closes } else { none },
   }
 }
 
 // Closing the motions one at a time follows the rule for all of them together.
-pub proof fn closes_one_more(
-  was: Member,
-  now: Member,
-  closing: [Motion],
-  count: Int,
-  bylaws: Bylaws,
-) {
+pub proof fn closes_one_more(was: Member, now: Member, closing: [Motion], count: Int) {
   require 0 <= count < closing.size, now.name == was.name, now.leaves == was.leaves
-  require now.standing() == was.standing_after(closing[..count], bylaws)
-  claim now.standing_after([closing[count]], bylaws)
-    == was.standing_after(closing[..count + 1], bylaws)
+  require now.standing() == was.standing_after(closing[..count])
+  claim now.standing_after([closing[count]]) == was.standing_after(closing[..count + 1])
 }
 
-pub proof fn stays_retired(member: Member, closing: [Motion], count: Int, bylaws: Bylaws) {
+pub proof fn stays_retired(member: Member, closing: [Motion], count: Int) {
   require 0 <= count <= closing.size
-  claim if member.standing_after(closing[..count], bylaws).retired_after is not none {
-    member.standing_after(closing, bylaws) == member.standing_after(closing[..count], bylaws)
+  claim if member.standing_after(closing[..count]).retired_after is not none {
+    member.standing_after(closing) == member.standing_after(closing[..count])
   }
 
-  if count < closing.size {
-    stays_retired(member, closing[..closing.size - 1], count, bylaws)
-  }
+  if count < closing.size { stays_retired(member, closing[..closing.size - 1], count) }
 }
 
 // Updates their streak of misses for a motion that has just closed, and retires them if it's too
 // long.
-pub fn Member.record_close(edit self, motion: Motion, bylaws: Bylaws) {
+pub fn Member.record_close(edit self, motion: Motion) {
   // A single day of leave while the motion was open is enough to spare them.
   claim every day: Date {
     if motion.opened <= day <= motion.closes
@@ -247,12 +237,13 @@ pub fn Member.record_close(edit self, motion: Motion, bylaws: Bylaws) {
     }
   }
 
-  // They're retired exactly when a miss takes their streak to the bylaws' number.
+  // They're retired exactly when a miss takes their streak to the motion's number, or past it.
   claim if old @retired_after is none {
-    (@retired_after is not none) == (@misses > old @misses and @misses >= bylaws.misses_to_retire)
+    (@retired_after is not none)
+      == (@misses > old @misses and @misses >= motion.bylaws.misses_to_retire)
   }
 
-  claim @standing() == (old self).standing_after([motion], bylaws)
+  claim @standing() == (old self).standing_after([motion])
   claim if old @retired_after is not none { self == old self }
   claim self == Member { ..old self, misses: @misses, retired_after: @retired_after }
 
@@ -261,7 +252,7 @@ pub fn Member.record_close(edit self, motion: Motion, bylaws: Bylaws) {
     :voted => @misses = 0
     :missed => {
       @misses += 1
-      if @misses >= bylaws.misses_to_retire { @retired_after = motion.closes }
+      if @misses >= motion.bylaws.misses_to_retire { @retired_after = motion.closes }
     }
     :not_on_roll | :excused => {}
   }

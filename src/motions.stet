@@ -16,14 +16,22 @@ pub type Motion {
   pub readonly opened: Date,
   // The last day on which ballots are taken.
   pub readonly closes: Date,
+  // Those of its opening day, by which it's judged.
+  pub readonly bylaws: Bylaws,
   pub readonly roll: Roll,
   pub readonly ballots: Map<Name, Vote>,
 }
   // Only people on the roll have a say.
   claim every member, _ in @ballots { @roll.seats.has(member) }
 
-pub fn Motion.new(take nominee: Name?, opened: Date, closes: Date, take roll: Roll) -> Motion {
-  Motion { nominee, opened, closes, roll, ballots: Map() }
+pub fn Motion.new(
+  take nominee: Name?,
+  opened: Date,
+  closes: Date,
+  take bylaws: Bylaws,
+  take roll: Roll,
+) -> Motion {
+  Motion { nominee, opened, closes, bylaws, roll, ballots: Map() }
 }
 
 pub fn Motion.is_open(self, today: Date) -> Bool { today <= @closes }
@@ -77,20 +85,20 @@ fn Motion.add_up(self, vote: Vote?) -> Nat {
 
 pub type Outcome = passed | rejected | no_quorum
 
-pub spec fn Motion.has_quorum(self, bylaws: Bylaws) -> Bool {
+pub spec fn Motion.has_quorum(self) -> Bool {
   present = @weight_of(:yes) + @weight_of(:no) + @weight_of(:abstain)
-  bylaws.quorum.holds(present, present + @weight_of(none))
+  @bylaws.quorum.holds(present, present + @weight_of(none))
 }
 
-pub spec fn Motion.passes(self, bylaws: Bylaws) -> Bool {
+pub spec fn Motion.passes(self) -> Bool {
   yes = @weight_of(:yes)
-  @has_quorum(bylaws) and yes > 0 and bylaws.majority.holds(yes, yes + @weight_of(:no))
+  @has_quorum() and yes > 0 and @bylaws.majority.holds(yes, yes + @weight_of(:no))
 }
 
 // Returns the result on the ballots so far, which is final once the motion has closed.
-pub fn Motion.outcome(self, bylaws: Bylaws) -> Outcome {
-  claim (result == :no_quorum) == not @has_quorum(bylaws)
-  claim (result == :passed) == @passes(bylaws)
+pub fn Motion.outcome(self) -> Outcome {
+  claim (result == :no_quorum) == not @has_quorum()
+  claim (result == :passed) == @passes()
 
   // Whatever the bylaws say, nothing passes unless somebody on the roll voted for it.
   claim if result == :passed {
@@ -100,9 +108,9 @@ pub fn Motion.outcome(self, bylaws: Bylaws) -> Outcome {
   tally = @tally()
   decisive = tally.yes.add(tally.no)
   turnout = decisive.add(tally.abstain)
-  if not bylaws.quorum.is_met(turnout, turnout.add(tally.absent)) { return :no_quorum }
+  if not @bylaws.quorum.is_met(turnout, turnout.add(tally.absent)) { return :no_quorum }
 
   // If everyone abstains, 0 is "at least" any share of 0.
   if tally.yes.is_zero() { return :rejected }
-  if bylaws.majority.is_met(tally.yes, decisive) { :passed } else { :rejected }
+  if @bylaws.majority.is_met(tally.yes, decisive) { :passed } else { :rejected }
 }

@@ -115,8 +115,7 @@ fn describe_motion(id: Name, motion: Motion, foundation: Foundation) -> MotionRe
   claim (result.opened, result.closes) == (motion.opened, motion.closes)
   claim (result.outcome is none) == (foundation.today <= motion.closes)
   claim if result.outcome is some(outcome) {
-    (outcome == :passed) == motion.passes(foundation.bylaws)
-      and (outcome == :no_quorum) == not motion.has_quorum(foundation.bylaws)
+    (outcome == :passed) == motion.passes() and (outcome == :no_quorum) == not motion.has_quorum()
   }
 
   // Who could vote is shown from the motion's own roll, and each total is under its own heading.
@@ -133,11 +132,7 @@ fn describe_motion(id: Name, motion: Motion, foundation: Foundation) -> MotionRe
     nominee: motion.nominee,
     opened: motion.opened,
     closes: motion.closes,
-    outcome: if motion.is_open(foundation.today) {
-      none
-    } else {
-      motion.outcome(foundation.bylaws)
-    },
+    outcome: if motion.is_open(foundation.today) { none } else { motion.outcome() },
     yes: motion.roll.as_votes(tally.yes),
     no: motion.roll.as_votes(tally.no),
     abstain: motion.roll.as_votes(tally.abstain),

@@ -3,7 +3,6 @@ part proofs/warnings
 
 import json { Json }
 import time { Date }
-import ./bylaws { Bylaws }
 import ./foundation { Foundation }
 import ./members { Member }
 import ./motions { Motion }
@@ -26,25 +25,25 @@ pub data Countdown { days_left: Size }
 
 // The day after which the open motions would retire a member, if no more ballots came in.
 pub spec fn would_retire(foundation: Foundation, member: Member) -> Date? {
-  member.standing_after(foundation.open_motions(), foundation.bylaws).retired_after
+  member.standing_after(foundation.open_motions()).retired_after
 }
 
 // A member's streak after these motions, if they vote only where a miss would retire them.
-pub spec fn streak_if_heeded(member: Member, closing: [Motion], bylaws: Bylaws) -> Int {
+pub spec fn streak_if_heeded(member: Member, closing: [Motion]) -> Int {
   motion = closing.last() else return member.misses
-  so_far = streak_if_heeded(member, closing[..closing.size - 1], bylaws)
+  so_far = streak_if_heeded(member, closing[..closing.size - 1])
   match member.attendance(motion) {
     :voted => 0
-    :missed => if so_far + 1 >= bylaws.misses_to_retire { 0 } else { so_far + 1 }
+    :missed => if so_far + 1 >= motion.bylaws.misses_to_retire { 0 } else { so_far + 1 }
     :not_on_roll | :excused => so_far
   }
 }
 
 // Says whether missing `open[at]` would retire a member who has met their earlier deadlines.
-pub spec fn is_last_chance(member: Member, open: [Motion], at: Int, bylaws: Bylaws) -> Bool {
+pub spec fn is_last_chance(member: Member, open: [Motion], at: Int) -> Bool {
   0 <= at < open.size
     and member.attendance(open[at]) == :missed
-    and streak_if_heeded(member, open[..at], bylaws) + 1 >= bylaws.misses_to_retire
+    and streak_if_heeded(member, open[..at]) + 1 >= open[at].bylaws.misses_to_retire
 }
 
 // Says whether a warning of this risk is called for, and has its facts right.
@@ -52,7 +51,7 @@ pub spec fn is_due(foundation: Foundation, member: Member, risk: Risk) -> Bool {
   bylaws = foundation.bylaws
   member.retired_after is none and match risk {
     :must_vote(deadline) => any at in 0..foundation.open.size {
-      is_last_chance(member, foundation.open_motions(), at, bylaws)
+      is_last_chance(member, foundation.open_motions(), at)
         and deadline.motion == foundation.open[at]
         and deadline.closes == foundation.open_motions()[at].closes
     }
@@ -110,7 +109,7 @@ fn risks_to(foundation: Foundation, member: Member) -> List<Risk> {
   claim every risk: Risk { result.has(risk) == is_due(foundation, member, risk) }
 
   var risks = deadlines(foundation, member)
-  proof retires_at_a_last_chance(member, foundation.open_motions(), foundation.bylaws)
+  proof retires_at_a_last_chance(member, foundation.open_motions())
   if risks.is_empty() and streak_risk(foundation, member) is some(risk) { risks.push(risk) }
   if idle_risk(foundation, member) is some(risk) { risks.push(risk) }
   risks
@@ -125,15 +124,14 @@ fn deadlines(foundation: Foundation, member: Member) -> List<Risk> {
     result.has(risk) == (risk is :must_vote(_) and is_due(foundation, member, risk))
   }
 
-  claim result.is_empty()
-    == every at in 0..open.size { not is_last_chance(member, open, at, foundation.bylaws) }
+  claim result.is_empty() == every at in 0..open.size { not is_last_chance(member, open, at) }
 
   var found = List<Risk>(), streak = member.misses
   for at, id in foundation.open {
-    invariant streak == streak_if_heeded(member, open[..at], foundation.bylaws)
+    invariant streak == streak_if_heeded(member, open[..at])
     invariant every risk in found { risk is :must_vote(_) and is_due(foundation, member, risk) }
     invariant every earlier in 0..at {
-      if is_last_chance(member, open, earlier, foundation.bylaws) {
+      if is_last_chance(member, open, earlier) {
         found.has(:must_vote(Deadline {
           motion: foundation.open[earlier],
           closes: open[earlier].closes,
@@ -147,7 +145,7 @@ fn deadlines(foundation: Foundation, member: Member) -> List<Risk> {
       :voted => streak = 0
       :missed => {
         streak += 1
-        if streak >= foundation.bylaws.misses_to_retire {
+        if streak >= motion.bylaws.misses_to_retire {
           found.push(:must_vote(Deadline { motion: id, closes: motion.closes }))
           streak = 0
         }
@@ -200,23 +198,21 @@ pub proof fn retirement_is_foretold(before: Foundation, after: Foundation, name:
     before.members[name],
     before.open_motions(),
     foundation.just_closed(before, after).size,
-    before.bylaws,
   )
 
-  retires_at_a_last_chance(before.members[name], before.open_motions(), before.bylaws)
+  retires_at_a_last_chance(before.members[name], before.open_motions())
   (member, open) = (before.members[name], before.open_motions())
   prove would_retire(before, member) == after.members[name].retired_after
   prove every at in 0..open.size {
     deadline = Deadline { motion: before.open[at], closes: open[at].closes }
-    if is_last_chance(member, open, at, before.bylaws) {
-      is_due(before, member, :must_vote(deadline))
-    }
+    if is_last_chance(member, open, at) { is_due(before, member, :must_vote(deadline)) }
   }
 }
 
 // Says whether `now` is the same motion as `was`, with any ballots that have come in since.
 pub spec fn is_continued(was: Motion, now: Motion) -> Bool {
   identical(now.roll, was.roll)
+    and now.bylaws == was.bylaws
     and (now.opened, now.closes) == (was.opened, was.closes)
     and every member, _ in was.ballots { now.ballots.has(member) }
 }
@@ -233,9 +229,9 @@ pub proof fn heeding_is_enough(now: Foundation, name: Name, told: [Warning], clo
     }
   }
 
-  claim now.members[name].standing_after(closing, now.bylaws).retired_after is none
+  claim now.members[name].standing_after(closing).retired_after is none
 
-  stays_if_heeded(now.members[name], now.open_motions(), closing, closing.size, now.bylaws)
+  stays_if_heeded(now.members[name], now.open_motions(), closing, closing.size)
 }
 
 // Nobody who's active today goes idle within the days of warning, without having been warned.

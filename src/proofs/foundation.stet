@@ -87,7 +87,7 @@ proof fn counts_one_more(first: Foundation, before: Foundation, after: Foundatio
   prove every name, now in after.members {
     if not after.is_member(name) or first.is_member(name) {
       first.members.get(name) is some(was)
-        and now.standing() == was.standing_after(just_closed(first, after), first.bylaws)
+        and now.standing() == was.standing_after(just_closed(first, after))
     }
   } by {
     members.closes_one_more(
@@ -95,7 +95,6 @@ proof fn counts_one_more(first: Foundation, before: Foundation, after: Foundatio
       before.members[name],
       first.open_motions(),
       first.open.size - before.open.size,
-      first.bylaws,
     )
   }
 }
