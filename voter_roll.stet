@@ -24,9 +24,12 @@ pub fn report_text(findings: Report) -> Text { render.render(findings) }
 
 // The bylaws.
 pub type Bylaws = bylaws.Bylaws
+pub type Changes = bylaws.Changes
+pub type SomeChanges = bylaws.SomeChanges
 pub type EmployerCap = bylaws.EmployerCap
 pub type Inactivity = bylaws.Inactivity
 pub type Positive = bylaws.Positive
+pub type Thresholds = bylaws.Thresholds
 pub type TrackRecord = bylaws.TrackRecord
 pub type Share = shares.Share
 pub type Threshold = shares.Threshold
@@ -41,6 +44,7 @@ pub type Problem = replay.Problem
 // Events that aren't JSON.
 pub type Event = events.Event
 pub type Action = events.Action
+pub type Amendment = events.Amendment
 pub type Ballot = events.Ballot
 pub type Contribution = events.Contribution
 pub type Job = events.Job

@@ -1,4 +1,4 @@
-// The thresholds that a foundation's bylaws set.
+// The thresholds that a foundation's bylaws set, and the changes that an amendment makes to them.
 import json { Json }
 import ./names { Name }
 import ./shares { Share, Threshold }
@@ -21,6 +21,8 @@ pub data Bylaws {
   warning_misses: u32 = 1,
   nominee_needs: TrackRecord? = none,
   inactivity: Inactivity? = none,
+  // What an amendment needs, in place of `quorum` and `majority`.
+  amendment_needs: Thresholds? = none,
   // The only employers that an event may name, so that no company gets two caps by two names.
   employers: List<Name>? = none,
 }
@@ -39,7 +41,27 @@ pub data TrackRecord { contributions: Positive, within_days: Positive }
 // `warning_days` of those.
 pub data Inactivity { idle_days: u32, warning_days: u32 }
 
+pub data Thresholds { quorum: Threshold, majority: Threshold }
+
 pub Bylaws is Json
 
 // A misspelled threshold is an error, since skipping it would silently turn a rule off.
 pub fn parse(source: [u8]) -> Bylaws { json.decode_strict<Bylaws>(source) }
+
+// The fields that an amendment replaces. One that's none is left alone, and `some(none)` removes a
+// rule. `employers` isn't here, since that list is kept by editing the file.
+pub data Changes {
+  amendment_needs: Thresholds?? = none,
+  employer_cap: EmployerCap? = none,
+  inactivity: Inactivity?? = none,
+  majority: Threshold? = none,
+  misses_to_retire: Positive? = none,
+  nominee_needs: TrackRecord?? = none,
+  quorum: Threshold? = none,
+  voting_days: Positive? = none,
+  warning_misses: u32? = none,
+}
+
+pub Changes is Json { null_is_none = false }
+
+pub type SomeChanges = Changes where it != Changes {}, "must name at least one field"

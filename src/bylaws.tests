@@ -56,3 +56,18 @@ test "an empty list of employers allows only none, and a null list allows any" {
 test "a list of employers has to be a list of names" {
   expect with_employers(each(`"Acme"`, `[" "]`, `[null]`, `[1]`)) fails json.Error { .. }
 }
+
+test "amendment_needs has both a quorum and a majority, or is null" {
+  (quorum, majority) = (`"quorum": {"at_least": "4/5"}`, `"majority": {"more_than": "2/3"}`)
+  expect with_amendment_needs("\{{quorum}, {majority}}").amendment_needs == Thresholds {
+    quorum: :at_least(Share { part: 4, whole: 5 }),
+    majority: :more_than(Share { part: 2, whole: 3 }),
+  }
+
+  expect with_amendment_needs("null") == parse(shortest)
+  expect with_amendment_needs("\{{each(quorum, majority)}}") fails json.Error { .. }
+}
+
+fn with_amendment_needs(needs: Str) -> Bylaws {
+  parse(shortest.replace("3}", "3, \"amendment_needs\": {needs}}"))
+}

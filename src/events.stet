@@ -2,6 +2,7 @@
 import format { Flat }
 import json { Json }
 import time { Date }
+import ./bylaws { SomeChanges }
 import ./motions { Vote }
 import ./names { Name }
 
@@ -14,6 +15,7 @@ pub type Action =
   | leave(LeaveGrant)
   | motion(Proposal)
   | nomination(Nomination)
+  | amendment(Amendment)
   | ballot(Ballot)
 
 pub data Job { member: Name, employer: Name? }
@@ -26,6 +28,7 @@ pub fn LeaveGrant.first_day(self, approved: Date) -> Date { @from else approved 
 
 pub data Proposal { motion: Name }
 pub data Nomination { motion: Name, nominee: Name, employer: Name?, by: Name }
+pub data Amendment { motion: Name, changes: SomeChanges }
 pub data Ballot { motion: Name, member: Name, vote: Vote }
 
 Action is Json { tag = :member("type") }

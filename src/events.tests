@@ -1,4 +1,7 @@
-import ./fixtures { ballot, contribution, day, job, leave, leave_ahead, motion, nomination }
+import ./bylaws { Changes }
+import ./fixtures {
+  amendment, ballot, contribution, day, job, leave, leave_ahead, motion, nomination,
+}
 
 fn parse_fields(fields: Str) -> Event { parse(`{"date":"2026-01-02",` + fields + "}") }
 
@@ -35,4 +38,50 @@ test "an event that isn't fully understood is refused" {
   )
 
   expect parse_fields(fields) fails json.Error { .. }
+}
+
+fn parse_changes(changes: Str) -> Action {
+  parse_fields(`"type":"amendment","motion":"a","changes":` + changes).action
+}
+
+test "an amendment tells a rule that it removes from one that it leaves alone" {
+  (written, changes) = each(
+    (`{"warning_misses":0}`, Changes { warning_misses: 0 }),
+    (`{"amendment_needs":null}`, Changes { amendment_needs: some(none) }),
+    (`{"nominee_needs":null}`, Changes { nominee_needs: some(none) }),
+    (`{"voting_days":9,"inactivity":null}`, Changes { inactivity: some(none), voting_days: 9 }),
+  )
+
+  expect parse_changes(written) == amendment("a", changes)
+}
+
+test "an amendment has to change something" {
+  expect parse_changes(each(`{}`, "null", "[]")) fails json.Error { path: "changes", .. }
+  expect parse_fields(`"type":"amendment","motion":"a"`) fails json.Error { path: "changes", .. }
+}
+
+test "an amendment can't remove a field that the bylaws need, or one with a default" {
+  field =
+    each("employer_cap", "majority", "misses_to_retire", "quorum", "voting_days", "warning_misses")
+  expect parse_changes("\{\"inactivity\":null,\"{field}\":null}") fails json.Error { .. }
+}
+
+test "an amendment can't name employers, an unknown field or a value that the bylaws would refuse" {
+  field = each(
+    `"employers":["Acme"]`,
+    `"employers":null`,
+    `"majorty":{"at_least":"2/3"}`,
+    `"warning_misses":2`,
+    `"voting_days":0`,
+    `"misses_to_retire":0`,
+    `"employer_cap":"0%"`,
+    `"quorum":{"at_least":"3/2"}`,
+    `"inactivity":{"idle_days":9}`,
+    `"inactivity":{"idle_days":9,"warning_days":1,"grace_days":1}`,
+    `"nominee_needs":{"contributions":0,"within_days":9}`,
+    `"amendment_needs":{"quorum":{"at_least":"1/2"}}`,
+    `"amendment_needs":{"quorum":null,"majority":{"at_least":"1/2"}}`,
+  )
+
+  expect parse_changes(`{"warning_misses":1,` + field + "}") fails json.Error { .. }
 }

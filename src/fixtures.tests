@@ -1,7 +1,7 @@
 // Helpers that several modules' tests share.
 import time { Date }
-import ./bylaws { Bylaws }
-import ./events { Action, Ballot, Contribution, Job, LeaveGrant, Nomination, Proposal }
+import ./bylaws { Bylaws, SomeChanges }
+import ./events { Action, Amendment, Ballot, Contribution, Job, LeaveGrant, Nomination, Proposal }
 import ./motions { Vote }
 import ./names { Name }
 import ./rolls { Roll }
@@ -51,6 +51,10 @@ pub fn ballot(id: Str, member: Str, vote: Vote = :yes) -> Action {
 pub fn nomination(id: Str, nominee: Str, by: Str = "ann") -> Action {
   Job { member, employer } = job(nominee)
   :nomination(Nomination { motion: name(id), nominee: member, employer, by: name(by) })
+}
+
+pub fn amendment(id: Str, changes: SomeChanges) -> Action {
+  :amendment(Amendment { motion: name(id), changes })
 }
 
 pub fn leave(member: Str, through: Int) -> Action {

@@ -2,7 +2,7 @@
 part foundation_rules, proofs/foundation
 
 import time { Date }
-import ./bylaws { Bylaws }
+import ./bylaws { Bylaws, Changes }
 import ./events { Action, Ballot, Event, Fault, Job, LeaveGrant, Nomination, Refusal }
 import ./members { Leave, Member }
 import ./motions { Motion }
@@ -249,7 +249,8 @@ fn Foundation.carry_out(edit self, event: Event) -> Refusal? {
     :contribution(contribution) => @credit(contribution.member)
     :employer(job) => return @change_employer(job)
     :leave(grant) => return @grant_leave(grant)
-    :motion(proposal) => @open_motion(proposal.motion, nominee: none)
+    :motion(proposal) => @open_motion(proposal.motion)
+    :amendment(amendment) => @open_motion(amendment.motion, changes: amendment.changes)
     :nomination(nomination) => return @nominate(nomination)
     :ballot(ballot) => return @cast(ballot)
   }
@@ -265,6 +266,7 @@ fn Foundation.fault_in(self, event: Event) -> Fault? {
     :leave(grant) if grant.first_day(event.date) < event.date => :backdated_leave
     :leave(grant) if grant.through < grant.first_day(event.date) => :leave_ends_too_soon
     :motion(proposal) => @fault_in_opening(proposal.motion, event.date)
+    :amendment(amendment) => @fault_in_opening(amendment.motion, event.date)
     :nomination(nomination) =>
       @fault_in_opening(nomination.motion, event.date) else @fault_in_employer(nomination.employer)
     :leave(_) | :contribution(_) | :ballot(_) => none
@@ -338,7 +340,7 @@ fn Foundation.has_track_record(self, nominee: Name) -> Bool {
   dates.count(date => time.days_between(date, @today) < needs.within_days) >= needs.contributions
 }
 
-fn Foundation.open_motion(edit self, id: Name, nominee: Job?) {
+fn Foundation.open_motion(edit self, id: Name, nominee: Job? = none, changes: Changes? = none) {
   proved require not @motions.has(id)
   proved require if nominee is some(job) {
     not @is_member(job.member)
@@ -354,7 +356,7 @@ fn Foundation.open_motion(edit self, id: Name, nominee: Job?) {
   })
 
   closes = closing_day(@bylaws, @today) else panic("the closing day was checked")
-  @motions[id] = Motion.new(nominee?.member, @today, closes, @bylaws, @roll())
+  @motions[id] = Motion.new(nominee?.member, changes, @today, closes, @bylaws, @roll())
   @open.push_back(id)
   if nominee is some(job) { @nominees[job.member] = job.employer }
 }

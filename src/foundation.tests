@@ -1,6 +1,7 @@
 import ./bylaws { Inactivity, TrackRecord }
 import ./fixtures {
-  ballot, contribution, day, job, leave, leave_ahead, motion, name, nomination, plain_bylaws, share,
+  amendment, ballot, contribution, day, job, leave, leave_ahead, motion, name, nomination,
+  plain_bylaws, share,
 }
 
 fn founded_by(founders: Str, bylaws: Bylaws = plain_bylaws) -> Foundation {
@@ -131,7 +132,8 @@ test "a late founder or a repeated name is still a fault once every motion has c
   foundation.on(1, motion("m"))
   foundation.advance_to(day(9))
   expect foundation.attempt(9, :founder(job("bo"))) fails :late_founder
-  expect foundation.attempt(9, each(motion("m"), nomination("m", "bo"))) fails :repeated_motion
+  repeat = each(motion("m"), nomination("m", "bo"), amendment("m", Changes { voting_days: 9 }))
+  expect foundation.attempt(9, repeat) fails :repeated_motion
 }
 
 test "an unlisted employer is a fault, even in an event that would be set aside" {

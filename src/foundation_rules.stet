@@ -52,9 +52,14 @@ spec fn Foundation.tracks_nominees(self) -> Bool {
 pub spec fn proposed_by(action: Action) -> (Name, Name?)? {
   match action {
     :motion(proposal) => (proposal.motion, none)
+    :amendment(amendment) => (amendment.motion, none)
     :nomination(nomination) => (nomination.motion, nomination.nominee)
     :founder(_) | :contribution(_) | :employer(_) | :leave(_) | :ballot(_) => none
   }
+}
+
+spec fn changes_in(action: Action) -> Changes? {
+  if action is :amendment(amendment) { amendment.changes } else { none }
 }
 
 pub spec fn is_unlisted(employer: Name?, bylaws: Bylaws) -> Bool {
@@ -105,7 +110,7 @@ pub spec fn has_taken_effect(
 // Says which events are accepted, and which are set aside.
 pub spec fn is_rightly_judged(after: Foundation, event: Event, is_accepted: Bool) -> Bool {
   match event.action {
-    :founder(_) | :contribution(_) | :motion(_) => is_accepted
+    :founder(_) | :contribution(_) | :motion(_) | :amendment(_) => is_accepted
     :employer(job) => is_accepted == after.is_member_or_nominee(job.member)
     :leave(grant) => is_accepted == after.is_member_or_nominee(grant.member)
     :nomination(nomination) => if is_accepted {
@@ -133,6 +138,7 @@ pub spec fn opens_motion(
     after.motions.keys() == before.motions.keys() + [id]
       and after.motions.get(id) is some(motion)
       and (motion.nominee, motion.opened) == (nominee, event.date)
+      and motion.changes == changes_in(event.action)
       and motion.bylaws == after.bylaws
       and motion.ballots.is_empty()
       and after.has_employers_of_today(motion.roll)
@@ -171,7 +177,7 @@ pub spec fn keeps_history(before: Foundation, after: Foundation) -> Bool {
     and every id, was in before.motions {
       after.motions.get(id) is some(now)
         and identical(now.roll, was.roll)
-        and now.bylaws == was.bylaws
+        and (now.bylaws, now.changes) == (was.bylaws, was.changes)
         and (now.nominee, now.opened, now.closes) == (was.nominee, was.opened, was.closes)
         and (before.today <= was.closes or identical(now.ballots, was.ballots))
     }
@@ -249,7 +255,7 @@ pub spec fn job_in(action: Action) -> Job? {
   match action {
     :founder(job) | :employer(job) => job
     :nomination(nomination) => Job { member: nomination.nominee, employer: nomination.employer }
-    :contribution(_) | :leave(_) | :motion(_) | :ballot(_) => none
+    :contribution(_) | :leave(_) | :motion(_) | :amendment(_) | :ballot(_) => none
   }
 }
 

@@ -8,7 +8,7 @@ fn ann(leaves: [(Int, Int)]) -> Member {
 
 // The motion is open on days 10 to 12.
 fn Member.sit_through(edit self, roll: Str, votes: Bool = false) {
-  var motion = Motion.new(none, day(10), day(12), plain_bylaws, roll_of(roll))
+  var motion = Motion.new(none, none, day(10), day(12), plain_bylaws, roll_of(roll))
   if votes { expect motion.cast(@name, :abstain, day(10)) == :counted }
   @record_close(motion)
 }

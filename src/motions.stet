@@ -2,7 +2,7 @@
 import big { Nat }
 import json { Json }
 import time { Date }
-import ./bylaws { Bylaws }
+import ./bylaws { Bylaws, Changes, Thresholds }
 import ./names { Name }
 import ./rolls { Roll }
 
@@ -13,6 +13,8 @@ pub Vote is Json
 pub type Motion {
   // Who joins if it passes. It's none for a motion about anything else.
   pub readonly nominee: Name?,
+  // What it does to the bylaws if it passes. It's none unless it's an amendment.
+  pub readonly changes: Changes?,
   pub readonly opened: Date,
   // The last day on which ballots are taken.
   pub readonly closes: Date,
@@ -26,12 +28,13 @@ pub type Motion {
 
 pub fn Motion.new(
   take nominee: Name?,
+  changes: Changes?,
   opened: Date,
   closes: Date,
   take bylaws: Bylaws,
   take roll: Roll,
 ) -> Motion {
-  Motion { nominee, opened, closes, bylaws, roll, ballots: Map() }
+  Motion { nominee, changes, opened, closes, bylaws, roll, ballots: Map() }
 }
 
 pub fn Motion.is_open(self, today: Date) -> Bool { today <= @closes }
@@ -85,14 +88,21 @@ fn Motion.add_up(self, vote: Vote?) -> Nat {
 
 pub type Outcome = passed | rejected | no_quorum
 
+// Only an amendment is judged by `amendment_needs`, and only if the bylaws have that.
+spec fn Motion.special_needs(self) -> Thresholds? {
+  if @changes is none { none } else { @bylaws.amendment_needs }
+}
+
 pub spec fn Motion.has_quorum(self) -> Bool {
   present = @weight_of(:yes) + @weight_of(:no) + @weight_of(:abstain)
-  @bylaws.quorum.holds(present, present + @weight_of(none))
+  quorum = @special_needs()?.quorum else @bylaws.quorum
+  quorum.holds(present, present + @weight_of(none))
 }
 
 pub spec fn Motion.passes(self) -> Bool {
   yes = @weight_of(:yes)
-  @has_quorum() and yes > 0 and @bylaws.majority.holds(yes, yes + @weight_of(:no))
+  majority = @special_needs()?.majority else @bylaws.majority
+  @has_quorum() and yes > 0 and majority.holds(yes, yes + @weight_of(:no))
 }
 
 // Returns the result on the ballots so far, which is final once the motion has closed.
@@ -105,12 +115,18 @@ pub fn Motion.outcome(self) -> Outcome {
     any member, _ in @roll.seats { @ballots.get(member) == :yes }
   }
 
+  needs = @thresholds()
   tally = @tally()
   decisive = tally.yes.add(tally.no)
   turnout = decisive.add(tally.abstain)
-  if not @bylaws.quorum.is_met(turnout, turnout.add(tally.absent)) { return :no_quorum }
+  if not needs.quorum.is_met(turnout, turnout.add(tally.absent)) { return :no_quorum }
 
   // If everyone abstains, 0 is "at least" any share of 0.
   if tally.yes.is_zero() { return :rejected }
-  if @bylaws.majority.is_met(tally.yes, decisive) { :passed } else { :rejected }
+  if needs.majority.is_met(tally.yes, decisive) { :passed } else { :rejected }
+}
+
+fn Motion.thresholds(self) -> Thresholds {
+  if @changes is not none and @bylaws.amendment_needs is some(needs) { return needs }
+  Thresholds { quorum: @bylaws.quorum, majority: @bylaws.majority }
 }

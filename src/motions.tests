@@ -1,8 +1,13 @@
 import ./fixtures { day, name, plain_bylaws, roll_of, share }
 
 // Opens a motion for days 1 to 3, and casts ballots that are written as "ann:yes".
-fn voted_on(take roll: Roll, ballots: Str, bylaws: Bylaws = plain_bylaws) -> Motion {
-  var motion = Motion.new(none, day(1), day(3), bylaws, roll)
+fn voted_on(
+  take roll: Roll,
+  ballots: Str,
+  bylaws: Bylaws = plain_bylaws,
+  changes: Changes? = none,
+) -> Motion {
+  var motion = Motion.new(none, changes, day(1), day(3), bylaws, roll)
   for word in ballots.words() {
     (member, some(choice)) = word.cut(':') else panic("a ballot has a colon")
     vote = Vote.from_name(choice) else panic("a ballot has a vote")
@@ -48,4 +53,19 @@ test "three thirds of a vote tie with a whole one" {
 test "a capped employer can't make a quorum alone" {
   roll = roll_of("a@acme b@acme c@acme d e", cap: "1/3")
   expect voted_on(roll, "a:yes b:yes c:yes").outcome() == :no_quorum
+}
+
+test "only an amendment is judged by amendment_needs, and by the ordinary ones without that" {
+  (ballots, outcome) = each(
+    ("a:yes b:yes c:yes", Outcome.no_quorum),
+    ("a:yes b:yes c:yes d:no e:no", Outcome.rejected),
+    ("a:yes b:yes c:no d:abstain", Outcome.passed),
+  )
+
+  needs = Thresholds { quorum: :at_least(share("4/5")), majority: :at_least(share("2/3")) }
+  strict = Bylaws { ..plain_bylaws, amendment_needs: needs }
+  (roll, changes) = (roll_of("a b c d e"), Changes { voting_days: 9 })
+  expect voted_on(roll, ballots, strict, changes).outcome() == outcome
+  expect voted_on(roll, ballots, strict).outcome() == :passed
+  expect voted_on(roll, ballots, plain_bylaws, changes).outcome() == :passed
 }
