@@ -65,3 +65,34 @@ pub data Changes {
 pub Changes is Json { null_is_none = false }
 
 pub type SomeChanges = Changes where it != Changes {}, "must name at least one field"
+
+pub fn Bylaws.amended(take self, changes: Changes) -> Bylaws {
+  claim is_replaced(@amendment_needs, changes.amendment_needs, result.amendment_needs)
+  claim is_replaced(@employer_cap, changes.employer_cap, result.employer_cap)
+  claim is_replaced(@inactivity, changes.inactivity, result.inactivity)
+  claim is_replaced(@majority, changes.majority, result.majority)
+  claim is_replaced(@misses_to_retire, changes.misses_to_retire, result.misses_to_retire)
+  claim is_replaced(@nominee_needs, changes.nominee_needs, result.nominee_needs)
+  claim is_replaced(@quorum, changes.quorum, result.quorum)
+  claim is_replaced(@voting_days, changes.voting_days, result.voting_days)
+  claim is_replaced(@warning_misses, changes.warning_misses, result.warning_misses)
+  claim result.employers == @employers
+
+  Bylaws {
+    ..self,
+    amendment_needs: changes.amendment_needs else @amendment_needs,
+    employer_cap: changes.employer_cap else @employer_cap,
+    inactivity: changes.inactivity else @inactivity,
+    majority: changes.majority else @majority,
+    misses_to_retire: changes.misses_to_retire else @misses_to_retire,
+    nominee_needs: changes.nominee_needs else @nominee_needs,
+    quorum: changes.quorum else @quorum,
+    voting_days: changes.voting_days else @voting_days,
+    warning_misses: changes.warning_misses else @warning_misses,
+  }
+}
+
+// A field that's named is replaced whole, and any other stays as it was.
+spec fn is_replaced<T: Exact + Equal>(was: T, change: T?, now: T) -> Bool {
+  if change is some(value) { now == value } else { now == was }
+}

@@ -5,18 +5,19 @@ import time { Date }
 import ./bylaws { Bylaws, Changes }
 import ./events { Action, Ballot, Event, Fault, Job, LeaveGrant, Nomination, Refusal }
 import ./members { Leave, Member }
-import ./motions { Motion }
+import ./motions { Motion, bylaws_after }
 import ./names { Name }
 import ./rolls { Roll }
 
 pub type Foundation {
+  // Those that are in force today: the founding ones, with the amendments that have taken effect.
   pub readonly bylaws: Bylaws,
   pub readonly today: Date = Date { year: 0, month: 1, day: 1 },
   // Everyone who has ever joined, including those who have retired.
   pub readonly members: Map<Name, Member> = Map(),
   // In the order that they opened.
   pub readonly motions: Map<Name, Motion> = Map(),
-  // The motions that are still open. All run for as long, so they close in this order too.
+  // The motions that are still open. They close in this order too.
   pub readonly open: Deque<Name> = Deque(),
   // The nominees of the open motions, each with their employer.
   nominees: Map<Name, Name?> = Map(),
@@ -28,14 +29,11 @@ pub type Foundation {
 }
   claim every name, _ in @nominees { not @is_member(name) and not @motions.is_empty() }
   claim every name, member in @members { member.name == name }
-  // A member is retired exactly when their streak has reached the bylaws' number.
-  claim every _, member in @members {
-    member.misses <= @bylaws.misses_to_retire
-      and (member.retired_after is not none) == (member.misses == @bylaws.misses_to_retire)
-  }
+  claim @retires_only_at_a_motions_number()
   claim every _, motion in @motions { motion.roll.follows_cap(motion.bylaws.employer_cap) }
   claim @has_only_listed_employers()
   claim @has_motions_in_order()
+  claim @has_motions_of_full_length()
   claim @tracks_nominees()
   claim @tracks_leaves()
   claim every _, leaves in @approved_leaves { members.are_in_order(leaves) }
@@ -43,6 +41,7 @@ pub type Foundation {
     if (old self).is_up_to_date() { @is_up_to_date() }
   }
   claim every method { keeps_history(old self, self) }
+  claim every method { amends_only_by_motion(old self, self) }
   claim every method { admits_only_by_motion(old self, self) }
   claim every method { admits_every_winner(old self, self) }
   claim every method { keeps_newcomers_off_open_rolls(old self, self) }
@@ -97,6 +96,9 @@ pub fn Foundation.advance_to(edit self, date: Date) fails Fault {
   claim identical(@motions, old @motions) and identical(@contributions, old @contributions)
   claim if @motions.is_empty() { identical(@members, old @members) }
   claim only_settles_motions(old self, self)
+  claim if succeeds {
+    identical(just_closed(old self, self), (old self).closing_before(date))
+  }
 
   // Someone who had leave during every motion that closes collects no miss, and isn't retired.
   claim every name, was in old @members {
@@ -108,7 +110,8 @@ pub fn Foundation.advance_to(edit self, date: Date) fails Fault {
   if date < @today { fail Fault.out_of_order }
   @today = date
   while @open.first() is some(id) and not @motions[id].is_open(date) {
-    invariant @today == date and identical(@motions, old @motions) and @bylaws == old @bylaws
+    invariant @today == date and identical(@motions, old @motions)
+    invariant amends_only_by_motion(old self, self)
     invariant identical(@contributions, old @contributions)
     invariant every other in @open { (old @open).has(other) }
     invariant @open.size <= old @open.size
@@ -136,7 +139,8 @@ pub fn Foundation.advance_to(edit self, date: Date) fails Fault {
   proof closes_while_away(old self, date)
 }
 
-// Counts the misses on the oldest open motion, and admits its nominee if it passed.
+// Counts the misses on the oldest open motion, and admits its nominee or amends the bylaws if it
+// passed.
 fn Foundation.close_oldest(edit self) {
   proved require @open.size > 0 and @motions.has(@open[0]) and @motions[@open[0]].closes < @today
 
@@ -146,6 +150,7 @@ fn Foundation.close_oldest(edit self) {
   claim identical(just_closed(old self, self), [closing])
   claim identical(self, Foundation {
     ..old self,
+    bylaws: @bylaws,
     members: @members,
     open: @open,
     nominees: @nominees,
@@ -168,6 +173,7 @@ fn Foundation.close_oldest(edit self) {
   motion = @motions[id]
   record_attendance(edit @members, motion)
   settle_nomination(edit @members, edit @nominees, @approved_leaves, motion)
+  if motion.passed_changes() is some(changes) { @bylaws = @bylaws.amended(changes) }
   prove has_standings_after(old @members, @members, [closing])
 }
 
@@ -279,7 +285,22 @@ fn Foundation.fault_in_employer(self, employer: Name?) -> Fault? {
 
 fn Foundation.fault_in_opening(self, id: Name, date: Date) -> Fault? {
   if @motions.has(id) { return :repeated_motion }
-  if closing_day(@bylaws, date) is none { :closes_too_late } else { none }
+  if closing_day(@bylaws_on(date), date) is none { :closes_too_late } else { none }
+}
+
+// Returns the bylaws that moving on to `date` would put in force. An event is checked before that,
+// so that a mistake changes nothing.
+fn Foundation.bylaws_on(self, date: Date) -> Bylaws {
+  claim result == bylaws_after(@bylaws, @closing_before(date))
+
+  var in_force = @bylaws
+  for id in @open {
+    motion = @motions[id]
+    if motion.is_open(date) { break }
+    if motion.passed_changes() is some(changes) { in_force = in_force.amended(changes) }
+  }
+
+  in_force
 }
 
 fn closing_day(bylaws: Bylaws, opened: Date) -> Date? {
@@ -355,7 +376,10 @@ fn Foundation.open_motion(edit self, id: Name, nominee: Job? = none, changes: Ch
     nominees: @nominees,
   })
 
-  closes = closing_day(@bylaws, @today) else panic("the closing day was checked")
+  var closes = closing_day(@bylaws, @today) else panic("the closing day was checked")
+
+  // An earlier motion may have opened under bylaws that gave it longer.
+  if @open.last() is some(earlier) { closes = max(closes, @motions[earlier].closes) }
   @motions[id] = Motion.new(nominee?.member, changes, @today, closes, @bylaws, @roll())
   @open.push_back(id)
   if nominee is some(job) { @nominees[job.member] = job.employer }

@@ -244,3 +244,59 @@ test "the bylaws' periods may be years long" {
   foundation.advance_to(day(2_002))
   expect voters(foundation.roll()) == ""
 }
+
+// Opens an amendment, and has ann vote for it.
+fn Foundation.propose(edit self, number: Int, id: Str, changes: Changes) {
+  @on(number, amendment(id, changes))
+  @on(number, ballot(id, "ann"))
+}
+
+test "amendments that pass take effect the day after they close, in the order that they opened" {
+  nominee_needs = TrackRecord { contributions: 1, within_days: 9 }
+  founding = Bylaws { ..plain_bylaws, nominee_needs, employers: [name("acme")] }
+  var foundation = founded_by("ann", founding)
+  foundation.propose(1, "first", Changes { voting_days: 5, nominee_needs: some(none) })
+  foundation.propose(1, "second", Changes { voting_days: 4 })
+  foundation.on(1, amendment("unvoted", Changes { warning_misses: 9 }))
+  foundation.advance_to(day(3))
+  expect foundation.bylaws == founding
+  foundation.advance_to(day(4))
+  expect foundation.bylaws == Bylaws { ..founding, voting_days: 4, nominee_needs: none }
+}
+
+test "a motion stays open through an earlier one's last day, and a leave then excuses it" {
+  var foundation = founded_by("ann bo")
+  foundation.propose(1, "shorten", Changes { voting_days: 1 })
+  foundation.on(3, motion("long"))
+  foundation.on(4, motion("held"))
+  foundation.on(5, ballot("held", "ann"))
+  foundation.on(5, leave("bo", through: 5))
+  foundation.on(6, motion("short"))
+  expect foundation.motions.values().map(motion => motion.closes) == [3, 5, 5, 6].map(day)
+  expect foundation.members[name("bo")].misses == 1
+}
+
+test "whether a motion would close too late goes by the bylaws of its own day" {
+  var foundation = founded_by("ann")
+  foundation.propose(1, "forever", Changes { voting_days: 4_000_000 })
+  foundation.on(3, motion("in time"))
+  expect foundation.attempt(4, motion("m")) fails :closes_too_late
+  expect foundation.today == day(3) and foundation.bylaws == plain_bylaws
+
+  var shortened = founded_by("ann")
+  shortened.propose(1, "shorten", Changes { voting_days: 1 })
+  last_day = Date { year: 9999, month: 12, day: 31 }
+  expect shortened.apply(Event { date: last_day, action: motion("m") }) is none
+}
+
+test "a lower number of misses retires a member only when they miss a motion that opened under it" {
+  var foundation = founded_by("ann bo")
+  foundation.on(1, leave_ahead("ann", from: 3, through: 9))
+  foundation.propose(1, "lower", Changes { misses_to_retire: 1 })
+  foundation.on(3, motion("before"))
+  foundation.on(4, motion("after"))
+  foundation.advance_to(day(6))
+  expect foundation.members[name("bo")].misses == 2 and voters(foundation.roll()) == "ann bo"
+  foundation.advance_to(day(7))
+  expect foundation.members[name("bo")].retired_after == day(6)
+}

@@ -14,17 +14,31 @@ pub spec fn just_closed(before: Foundation, after: Foundation) -> [Motion] {
   open[..max(min(after.closed_count() - before.closed_count(), open.size), 0)]
 }
 
-// Each motion runs for the bylaws' number of days, and none is closed before its last day is over.
-// `open` has the rest, once each and in order.
+// The open motions whose last day is before `date`.
+pub spec fn Foundation.closing_before(self, date: Date) -> [Motion] {
+  open = @open_motions()
+  open[..open.find_where(motion => date <= motion.closes) else open.size]
+}
+
+// Each motion runs for its own bylaws' number of days, or through the last day of the one before it
+// if that's later.
+pub spec fn Foundation.has_motions_of_full_length(self) -> Bool {
+  all = @motions.entry_list()
+  every at in 0..all.size {
+    motion = all[at].value
+    extra_days = time.days_between(motion.opened, motion.closes) - (motion.bylaws.voting_days - 1)
+    extra_days == 0 or (extra_days > 0 and at > 0 and motion.closes == all[at - 1].value.closes)
+  }
+}
+
+// Motions close in the order that they opened, and none before its last day is over. `open` has the
+// rest, once each and in order.
 pub spec fn Foundation.has_motions_in_order(self) -> Bool {
   all = @motions.entry_list()
   @open.size <= all.size
     and (every at in 0..@open.size { @open[at] == all[@closed_count() + at].key })
     and (every at in 0..@closed_count() { all[at].value.closes < @today })
-    and (every _, motion in @motions {
-      motion.opened <= @today
-        and time.days_between(motion.opened, motion.closes) == @bylaws.voting_days - 1
-    })
+    and (every _, motion in @motions { motion.opened <= @today and motion.opened <= motion.closes })
     and every later in 0..all.size {
       every earlier in 0..later { all[earlier].value.closes <= all[later].value.closes }
     }
@@ -81,7 +95,8 @@ pub spec fn is_mistake(before: Foundation, event: Event) -> Bool {
   if job_in(event.action) is some(job) and is_unlisted(job.employer, before.bylaws) { return true }
   if proposed_by(event.action) is some((id, _)) {
     days_to_the_end = time.days_between(event.date, Date { year: 9999, month: 12, day: 31 })
-    return before.motions.has(id) or days_to_the_end < before.bylaws.voting_days - 1
+    in_force = bylaws_after(before.bylaws, before.closing_before(event.date))
+    return before.motions.has(id) or days_to_the_end < in_force.voting_days - 1
   }
 
   match event.action {
@@ -171,8 +186,7 @@ pub spec fn records_ballot(
 
 // Nothing that happens later changes a motion's roll, bylaws or dates, or a closed one's ballots.
 pub spec fn keeps_history(before: Foundation, after: Foundation) -> Bool {
-  after.bylaws == before.bylaws
-    and after.closed_count() >= before.closed_count()
+  after.closed_count() >= before.closed_count()
     and after.today >= before.today
     and every id, was in before.motions {
       after.motions.get(id) is some(now)
@@ -181,6 +195,22 @@ pub spec fn keeps_history(before: Foundation, after: Foundation) -> Bool {
         and (now.nominee, now.opened, now.closes) == (was.nominee, was.opened, was.closes)
         and (before.today <= was.closes or identical(now.ballots, was.ballots))
     }
+}
+
+// The bylaws change just as the amendments that have closed and passed say, in that order.
+pub spec fn amends_only_by_motion(before: Foundation, after: Foundation) -> Bool {
+  after.bylaws == bylaws_after(before.bylaws, just_closed(before, after))
+}
+
+// Whoever is retired has a streak of at least the number of a motion that closed on that day.
+pub spec fn Foundation.retires_only_at_a_motions_number(self) -> Bool {
+  every _, member in @members {
+    if member.retired_after is some(day) {
+      any _, motion in @motions {
+        motion.closes == day and member.misses >= motion.bylaws.misses_to_retire
+      }
+    }
+  }
 }
 
 // After the founders, nobody joins unless a motion on their nomination has just closed, and passed.

@@ -130,3 +130,20 @@ fn Motion.thresholds(self) -> Thresholds {
   if @changes is not none and @bylaws.amendment_needs is some(needs) { return needs }
   Thresholds { quorum: @bylaws.quorum, majority: @bylaws.majority }
 }
+
+// Returns what it does to the bylaws once it has closed, which is none unless it's an amendment
+// that passes.
+pub fn Motion.passed_changes(self) -> Changes? {
+  claim result == if @passes() { @changes } else { none }
+
+  if @changes is not none and @outcome() == :passed { @changes } else { none }
+}
+
+// The bylaws once these motions have closed, in this order.
+pub spec fn bylaws_after(bylaws: Bylaws, closing: [Motion]) -> Bylaws {
+  claim result.employers == bylaws.employers
+
+  motion = closing.last() else return bylaws
+  so_far = bylaws_after(bylaws, closing[..closing.size - 1])
+  if motion.changes is some(changes) and motion.passes() { so_far.amended(changes) } else { so_far }
+}

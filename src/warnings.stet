@@ -56,9 +56,10 @@ pub spec fn is_due(foundation: Foundation, member: Member, risk: Risk) -> Bool {
         and deadline.closes == foundation.open_motions()[at].closes
     }
     :missing_votes(streak) => would_retire(foundation, member) is none
-      and streak == Streak { misses: member.misses, misses_to_retire: bylaws.misses_to_retire }
+      and streak.misses == member.misses
+      and streak.misses_to_retire == max(bylaws.misses_to_retire, member.misses + 1)
       and member.misses > 0
-      and member.misses + bylaws.warning_misses >= bylaws.misses_to_retire
+      and member.misses + bylaws.warning_misses >= streak.misses_to_retire
       and every motion in foundation.open_motions() { not motion.ballots.has(member.name) }
     :going_idle(countdown) => bylaws.inactivity is some(rule)
       and countdown.days_left == member.days_left(rule, foundation.today)
@@ -166,11 +167,14 @@ fn streak_risk(foundation: Foundation, member: Member) -> Risk? {
 
   bylaws = foundation.bylaws
   if member.misses == 0 { return none }
-  if bylaws.misses_to_retire - member.misses > bylaws.warning_misses { return none }
+
+  // An amendment may have lowered the number to their streak, or below. It still takes a miss.
+  retires_at = max(Int(bylaws.misses_to_retire), member.misses + 1)
+  if retires_at - member.misses > bylaws.warning_misses { return none }
 
   // A ballot on an open motion will end their streak.
   if foundation.open.any(id => foundation.motions[id].ballots.has(member.name)) { return none }
-  :missing_votes(Streak { misses: member.misses, misses_to_retire: bylaws.misses_to_retire })
+  :missing_votes(Streak { misses: member.misses, misses_to_retire: u32(retires_at) })
 }
 
 fn idle_risk(foundation: Foundation, member: Member) -> Risk? {

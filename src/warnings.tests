@@ -1,6 +1,6 @@
-import ./bylaws { Bylaws, Inactivity }
+import ./bylaws { Bylaws, Changes, Inactivity }
 import ./events { Action, Event }
-import ./fixtures { ballot, contribution, day, job, leave, motion, name, plain_bylaws }
+import ./fixtures { amendment, ballot, contribution, day, job, leave, motion, name, plain_bylaws }
 
 // Returns the risks to ann, who founds the foundation on day 1.
 fn risks(history: [(Int, Action)], today: Int, bylaws: Bylaws = plain_bylaws) -> List<Risk> {
@@ -60,6 +60,22 @@ test "a member who has to vote on several open motions is told of each" {
     :must_vote(Deadline { motion: name("c"), closes: day(3) }),
     :must_vote(Deadline { motion: name("f"), closes: day(3) }),
   ]
+}
+
+test "a streak that an amendment left at or above the number is one miss from retiring" {
+  warning_misses: u32 = each(0, 1)
+  history = [
+    (1, amendment("lower", Changes { misses_to_retire: 1, warning_misses })),
+    (1, ballot("lower", "ann")),
+    (1, motion("a")),
+    (1, motion("b")),
+  ]
+
+  streak = Risk.missing_votes(Streak { misses: 2, misses_to_retire: 3 })
+  expect risks(history, today: 3) == []
+  expect risks(history, today: 4) == if warning_misses == 0 { [] } else { [streak] }
+  expect risks(history + [(4, motion("c"))], today: 4)
+    == [:must_vote(Deadline { motion: name("c"), closes: day(6) })]
 }
 
 type Step = open | vote | leave | next_day

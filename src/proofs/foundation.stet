@@ -22,7 +22,6 @@ proof fn closes_while_away(foundation: Foundation, date: Date) {
 spec fn is_next_close(first: Foundation, before: Foundation, after: Foundation) -> Bool {
   identical(before.motions, first.motions)
     and identical(after.motions, first.motions)
-    and before.bylaws == first.bylaws
     and before.open.size <= first.open.size
     and before.open.size > 0
     and after.open.items() == before.open.items()[1..]
