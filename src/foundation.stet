@@ -173,8 +173,17 @@ fn Foundation.close_oldest(edit self) {
   motion = @motions[id]
   record_attendance(edit @members, motion)
   settle_nomination(edit @members, edit @nominees, @approved_leaves, motion)
-  if motion.passed_changes() is some(changes) { @bylaws = @bylaws.amended(changes) }
+  if motion.passed_changes() is some(changes) {
+    amend(edit @bylaws, edit @members, changes, motion.closes)
+  }
+
   prove has_standings_after(old @members, @members, [closing])
+}
+
+fn amend(edit bylaws: Bylaws, edit everyone: Map<Name, Member>, changes: Changes, closed: Date) {
+  before = bylaws.inactivity
+  bylaws = bylaws.amended(changes)
+  for _, edit member in everyone { member.record_amendment(before, bylaws.inactivity, closed) }
 }
 
 fn settle_nomination(
@@ -315,7 +324,7 @@ pub fn Foundation.is_member(self, name: Name) -> Bool {
 
 fn Foundation.credit(edit self, contributor: Name) {
   @contributions.get_or_insert(contributor, []).push(@today)
-  if @is_member(contributor) { @members[contributor].idle_since = @today }
+  if @is_member(contributor) { @members[contributor].restart_idle_days(@today) }
 }
 
 fn Foundation.change_employer(edit self, job: Job) -> Refusal? {

@@ -300,3 +300,66 @@ test "a lower number of misses retires a member only when they miss a motion tha
   foundation.advance_to(day(7))
   expect foundation.members[name("bo")].retired_after == day(6)
 }
+
+fn idling_for(idle_days: u32, warning_days: u32 = 0) -> Changes {
+  Changes { inactivity: Inactivity { idle_days, warning_days } }
+}
+
+// An amendment that opens on day 10 closes on day 12, which is bo's last active day. By then cy has
+// been inactive for a day.
+fn about_to_idle() -> Foundation {
+  inactivity = Inactivity { idle_days: 10, warning_days: 0 }
+  var foundation =
+    founded_by("ann bo cy", Bylaws { ..plain_bylaws, inactivity, misses_to_retire: 9 })
+  foundation.on(2, contribution("bo"))
+  foundation.on(9, contribution("ann"))
+  foundation
+}
+
+fn Foundation.pass(edit self, number: Int, id: Str, changes: Changes) {
+  @propose(number, id, changes)
+  @on(number, ballot(id, "bo"))
+}
+
+fn Foundation.voters_on(edit self, number: Int) -> Text {
+  @advance_to(day(number))
+  voters(@roll())
+}
+
+test "new idle_days start again for whoever was active on the closing day, and nobody else" {
+  idle_days: u32 = each(0, 5, 30)
+  var foundation = about_to_idle()
+  foundation.pass(10, "a", idling_for(idle_days))
+  expect foundation.voters_on(13 + idle_days) == "ann bo"
+  expect foundation.voters_on(14 + idle_days) == ""
+  foundation.on(14 + idle_days, contribution("cy"))
+  expect voters(foundation.roll()) == "cy"
+}
+
+test "changing only warning_days restarts nothing" {
+  var foundation = about_to_idle()
+  foundation.pass(10, "a", idling_for(10, warning_days: 5))
+  expect foundation.voters_on(13) == "ann"
+}
+
+test "removing inactivity brings everyone back, and adding it again starts everyone's days" {
+  var foundation = about_to_idle()
+  foundation.pass(10, "longer", idling_for(30))
+  foundation.pass(11, "removed", Changes { inactivity: some(none) })
+  added = each(11, 12)  // It closes on the same day as the removal, or on the next.
+  foundation.pass(added, "added", idling_for(2))
+  expect foundation.voters_on(13) == "ann bo"
+  for number in 14..=added + 5 { expect foundation.voters_on(number) == "ann bo cy" }
+  expect foundation.voters_on(added + 6) == ""
+}
+
+test "a restart isn't a contribution for a nominee's track record" {
+  nominee_needs = TrackRecord { contributions: 1, within_days: 99 }
+  var foundation =
+    founded_by("ann bo", Bylaws { ..plain_bylaws, nominee_needs, misses_to_retire: 1 })
+  foundation.propose(1, "a", idling_for(30))
+  foundation.on(2, motion("missed"))
+  foundation.on(2, ballot("missed", "ann"))
+  foundation.on(2, ballot("a", "bo"))
+  expect foundation.attempt(5, nomination("back", "bo")) == :too_few_contributions
+}

@@ -332,7 +332,8 @@ pub spec fn records_leaves(before: Foundation, after: Foundation, event: Event) 
     }
 }
 
-// A member is active exactly while their days without leave are within the bylaws' number.
+// A member is active exactly while their days without leave are within the bylaws' number, unless
+// they were inactive when that number was changed.
 pub proof fn activity_follows_idle_days(now: Foundation, name: Name) {
   require now.is_member(name)
 
@@ -340,23 +341,33 @@ pub proof fn activity_follows_idle_days(now: Foundation, name: Name) {
   claim members.are_in_order(member.leaves)
   claim if now.bylaws.inactivity is some(rule) {
     now.is_active(name)
-      == (member.idle_days_in(time.days_between(member.idle_since, now.today)) <= rule.idle_days)
+      == (not member.has_lapsed
+        and member.idle_days_in(time.days_between(member.idle_since, now.today)) <= rule.idle_days)
   }
 
-  if now.bylaws.inactivity is some(rule) {
+  if now.bylaws.inactivity is some(rule) and not member.has_lapsed {
     members.idles_only_without_leave(member, rule, now.today, 0)
   }
 }
 
-// A member's idle days start again from their contribution, and no other event moves them.
+spec fn amends_inactivity(closing: [Motion]) -> Bool {
+  any motion in closing {
+    motion.changes is some(changes) and changes.inactivity is not none and motion.passes()
+  }
+}
+
+// A member's idle days start again from their contribution. No other event moves them, and nor does
+// a motion that closes, unless it amends `inactivity`.
 pub spec fn restarts_idle_days(before: Foundation, after: Foundation, event: Event) -> Bool {
   every name, now in after.members {
     if not after.is_member(name) {
       true
     } else if event.action is :contribution(contribution) and contribution.member == name {
-      now.idle_since == event.date
+      now.idle_since == event.date and not now.has_lapsed
     } else {
-      not before.is_member(name) or now.idle_since == before.members[name].idle_since
+      not before.is_member(name)
+        or amends_inactivity(just_closed(before, after))
+        or has_same_idle_days(before.members[name], now)
     }
   }
 }
@@ -424,10 +435,13 @@ spec fn is_spared(was: Member, now: Member) -> Bool {
   now.misses <= was.misses and now.retired_after == was.retired_after and now.leaves == was.leaves
 }
 
-// Says that only their standing has changed.
+pub spec fn has_same_idle_days(was: Member, now: Member) -> Bool {
+  (now.idle_since, now.has_lapsed) == (was.idle_since, was.has_lapsed)
+}
+
+// Says that only their standing or their idle days have changed.
 pub spec fn has_same_record(was: Member, now: Member) -> Bool {
-  (now.name, now.employer, now.idle_since) == (was.name, was.employer, was.idle_since)
-    and now.leaves == was.leaves
+  (now.name, now.employer) == (was.name, was.employer) and now.leaves == was.leaves
 }
 
 // Closing motions changes nobody's employer, leaves or contributions. A newcomer has the employer

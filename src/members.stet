@@ -27,8 +27,10 @@ pub fn insert_leave(edit leaves: List<Leave>, leave: Leave) {
 pub type Member {
   pub readonly name: Name,
   pub employer: Name?,
-  // The day of their last contribution, or the day that they joined if that's later.
+  // The latest day on which they joined, contributed or had an amendment restart their idle days.
   pub idle_since: Date,
+  // They were inactive when an amendment changed `idle_days`, and stay so even if it grew.
+  pub readonly has_lapsed: Bool = false,
   // In order of their first days, which may be still to come. They may overlap.
   pub leaves: List<Leave> = [],
   // Missed votes in a row, among the motions that have closed.
@@ -52,7 +54,47 @@ pub fn Member.status(self, bylaws: Bylaws, today: Date) -> Status {
 // Returns how many days after today they stay active if they don't contribute. It's negative if
 // they're already inactive. Days on leave aren't idle days.
 pub fn Member.days_left(self, rule: Inactivity, today: Date) -> Int {
-  @days_allowed(rule) - time.days_between(@idle_since, today)
+  if @has_lapsed { -1 } else { @days_allowed(rule) - time.days_between(@idle_since, today) }
+}
+
+pub fn Member.restart_idle_days(edit self, day: Date) {
+  @idle_since = day
+  @has_lapsed = false
+}
+
+// The rule on what becomes of a member's idle days when the bylaws' rule goes from `before` to
+// `after`, by a motion whose last day was `closed`.
+pub spec fn follows_new_rule(
+  was: Member,
+  now: Member,
+  before: Inactivity?,
+  after: Inactivity?,
+  closed: Date,
+) -> Bool {
+  if after?.idle_days == before?.idle_days {
+    (now.idle_since, now.has_lapsed) == (was.idle_since, was.has_lapsed)
+  } else if after is none {
+    now.idle_since == was.idle_since and not now.has_lapsed
+  } else if before is some(rule) and was.days_left(rule, closed) < 0 {
+    now.idle_since == was.idle_since and now.has_lapsed
+  } else {
+    time.days_between(closed, now.idle_since) == 1 and not now.has_lapsed
+  }
+}
+
+// Carries their idle days over an amendment that has just closed, and passed.
+pub fn Member.record_amendment(edit self, before: Inactivity?, after: Inactivity?, closed: Date) {
+  claim follows_new_rule(old self, self, before, after, closed)
+  claim self == Member { ..old self, idle_since: @idle_since, has_lapsed: @has_lapsed }
+
+  if after?.idle_days == before?.idle_days { return }
+  if after is none {
+    @has_lapsed = false
+  } else if before is some(rule) and @days_left(rule, closed) < 0 {
+    @has_lapsed = true
+  } else {
+    @restart_idle_days(closed.plus_days(1) else panic("today is later than the closing day"))
+  }
 }
 
 // Says whether they're on leave on the day that's this many days after `idle_since`.
@@ -100,7 +142,8 @@ fn Member.days_allowed(self, rule: Inactivity) -> Int {
 // Nobody loses their vote before the bylaws' days are up, and only a leave lets them keep it
 // longer.
 pub proof fn idles_on_time(member: Member, bylaws: Bylaws, today: Date) {
-  require member.retired_after is none, every leave in member.leaves { leave.from <= leave.through }
+  require member.retired_after is none, not member.has_lapsed
+  require every leave in member.leaves { leave.from <= leave.through }
 
   spec is_overdue =
     bylaws.inactivity is some(rule) and time.days_between(member.idle_since, today) > rule.idle_days
@@ -113,7 +156,7 @@ pub proof fn idles_on_time(member: Member, bylaws: Bylaws, today: Date) {
 // A member is active exactly until their days without leave outnumber the bylaws', and their days
 // left run up to then.
 pub proof fn idles_only_without_leave(member: Member, rule: Inactivity, today: Date, ahead: Int) {
-  require are_in_order(member.leaves)
+  require are_in_order(member.leaves), not member.has_lapsed
 
   spec days = time.days_between(member.idle_since, today) + ahead
   claim (ahead <= member.days_left(rule, today)) == (member.idle_days_in(days) <= rule.idle_days)
@@ -137,7 +180,7 @@ pub proof fn leave_changes_no_earlier_status(
   require are_in_order(was.leaves), are_in_order(granted.leaves)
   claim granted.status(bylaws, today) == was.status(bylaws, today)
 
-  if bylaws.inactivity is some(rule) {
+  if bylaws.inactivity is some(rule) and not was.has_lapsed {
     idles_only_without_leave(was, rule, today, 0)
     idles_only_without_leave(granted, rule, today, 0)
     idles_alike(was, granted, leave, time.days_between(was.idle_since, today))
