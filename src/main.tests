@@ -339,3 +339,22 @@ test "someone who's retired before their leave, and returns, has what remains of
     expect run_strictly(uncapped, lines, today: "2026-03-27") == CommandResult { stdout: report }
   })
 }
+
+test "the JSON report has an amendment's changes, and today's bylaws once it has passed"
+    with scenarios {
+  changes = `{"employer_cap":"40%","inactivity":null,"majority":{"at_least":"2/3"}}`
+  amending = log.replace(`"type":"motion"`, `"type":"amendment","changes":` + changes)
+  in_force = `{"voting_days":3,"quorum":{"at_least":"1/2"},"majority":{"at_least":"2/3"},`
+    + `"employer_cap":"40%","misses_to_retire":2,"warning_misses":1}`
+  with_tool(() => {
+    open = run_command("bylaws --json --today 2026-01-04", input: amending).stdout
+    expect open.contains(`"retired":[],"motions":[{"motion":"m","changes":` + changes + `,"opened"`)
+    expect not open.contains(`"bylaws"`)
+    passed = run_command("bylaws --json --today 2026-01-05", input: amending).stdout
+    expect passed.contains(
+      `"bylaws":` + in_force + `,"motions":[{"motion":"m","changes":` + changes
+    )
+    scenarios.write_file("bylaws", in_force)
+    expect run_command("bylaws log").exit_code == 0
+  })
+}

@@ -1,8 +1,10 @@
 // Lays a report out for people to read.
 import unicode
+import ./bylaws { Inactivity, Thresholds, TrackRecord }
 import ./motions { Outcome, Vote }
 import ./names { Name }
 import ./report { MotionReport, Report, RollReport, Voter }
+import ./shares { Threshold }
 import ./warnings { Risk }
 
 pub fn render(report: Report) -> Text {
@@ -12,6 +14,9 @@ pub fn render(report: Report) -> Text {
   out.add(cap_notes(report.roll))
   if not report.inactive.is_empty() { out.add("  Inactive: {joined(report.inactive)}\n") }
   if not report.retired.is_empty() { out.add("  Retired: {joined(report.retired)}\n") }
+
+  amended = amended_lines(report.motions)
+  if not amended.is_empty() { out.add("\nBylaws amended\n" + indented(amended)) }
 
   for motion in report.motions { out.add("\n" + motion_text(motion)) }
 
@@ -35,10 +40,68 @@ fn voter_row(voter: Voter) -> List<Text> {
   ["{voter.member}", employer, votes_text(voter.votes)]
 }
 
+// Has a line for each field that an amendment has set, which names the latest to do so.
+fn amended_lines(motions: [MotionReport]) -> List<Text> {
+  var latest = Map<Text, Text>()
+  for motion in motions {
+    if not motion.has_amended() { continue }
+    from = motion.closes.plus_days(1) else panic("today is later than the closing day")
+    for setting in settings_in(motion) {
+      latest[setting.field] = "{setting.field} is {setting.value}, by {motion.motion} from {from}"
+    }
+  }
+
+  latest.keys().sorted().map(field => latest[field])
+}
+
+data Setting { field: Text, value: Text }
+
+// Returns what an amendment sets, in alphabetical order. Any other motion sets nothing.
+fn settings_in(motion: MotionReport) -> List<Setting> {
+  changes = motion.changes else return []
+  values: List<(Text, Text?)> = [
+    ("amendment_needs", changes.amendment_needs.map(rule => rule.map(thresholds_text) else "none")),
+    ("employer_cap", changes.employer_cap.map(share => "{share}")),
+    ("inactivity", changes.inactivity.map(rule => rule.map(inactivity_text) else "none")),
+    ("majority", changes.majority.map(threshold_text)),
+    ("misses_to_retire", changes.misses_to_retire.map(misses => "{misses}")),
+    ("nominee_needs", changes.nominee_needs.map(rule => rule.map(track_record_text) else "none")),
+    ("quorum", changes.quorum.map(threshold_text)),
+    ("voting_days", changes.voting_days.map(days => "{days}")),
+    ("warning_misses", changes.warning_misses.map(misses => "{misses}")),
+  ]
+
+  values.filter_map(((field, value)) => Setting { field, value: try value })
+}
+
+fn threshold_text(threshold: Threshold) -> Text {
+  match threshold {
+    :at_least(share) => "at least {share}"
+    :more_than(share) => "more than {share}"
+  }
+}
+
+fn thresholds_text(needs: Thresholds) -> Text {
+  "quorum {threshold_text(needs.quorum)} and majority {threshold_text(needs.majority)}"
+}
+
+fn inactivity_text(rule: Inactivity) -> Text {
+  "idle_days {rule.idle_days} and warning_days {rule.warning_days}"
+}
+
+fn track_record_text(needs: TrackRecord) -> Text {
+  "contributions {needs.contributions} and within_days {needs.within_days}"
+}
+
+fn subject_text(motion: MotionReport) -> Text {
+  if motion.nominee is some(nominee) { return " (admit {nominee})" }
+  if motion.changes is none { "" } else { " (amend the bylaws)" }
+}
+
 fn motion_text(motion: MotionReport) -> Text {
-  subject = if motion.nominee is some(nominee) { " (admit {nominee})" } else { "" }
-  "Motion {motion.motion}{subject}, {motion.opened} to {motion.closes}: "
+  "Motion {motion.motion}{subject_text(motion)}, {motion.opened} to {motion.closes}: "
     + "{outcome_text(motion.outcome)}\n"
+    + settings_in(motion).map(setting => "  sets {setting.field} to {setting.value}\n").join("")
     + ballot_line("yes", motion.yes, motion.roll, :yes)
     + ballot_line("no", motion.no, motion.roll, :no)
     + ballot_line("abstain", motion.abstain, motion.roll, :abstain)

@@ -1,5 +1,6 @@
+import ./bylaws { Changes }
 import ./events { Refusal }
-import ./fixtures { day, job, name }
+import ./fixtures { day, job, name, share }
 import ./replay { SetAside }
 import ./report { CappedEmployer }
 import ./warnings { Countdown, Deadline, Streak, Warning }
@@ -149,4 +150,56 @@ test "a motion's totals are printed as they are, whatever its outcome" {
       no ballot, {absent.1}: d
 
     """
+}
+
+fn amending(id: Str, closes: Int, outcome: Outcome?, changes: Changes) -> MotionReport {
+  nobody = RollReport { voters: [], capped: [], meets_cap: true }
+  MotionReport { ..motion_with(nobody), motion: name(id), closes: day(closes), outcome, changes }
+}
+
+test "an amendment lists every field that it sets, whatever its outcome" {
+  changes = Changes {
+    amendment_needs: Thresholds {
+      quorum: :at_least(share("2/4")),
+      majority: :more_than(share("60/100")),
+    },
+    employer_cap: share("1/1"),
+    inactivity: Inactivity { idle_days: 5, warning_days: 6 },
+    majority: :more_than(share("100%")),
+    misses_to_retire: 7,
+    nominee_needs: TrackRecord { contributions: 8, within_days: 9 },
+    quorum: :at_least(share("0%")),
+    voting_days: 1_000,
+    warning_misses: 0,
+  }
+
+  outcome: Outcome? = each(none, :passed, :rejected, :no_quorum)
+  expect motion_text(amending("a", closes: 4, outcome, changes)) == """
+    Motion a (amend the bylaws), 2026-01-02 to 2026-01-04: {outcome_text(outcome)}
+      sets amendment_needs to quorum at least 2/4 and majority more than 60%
+      sets employer_cap to 1/1
+      sets inactivity to idle_days 5 and warning_days 6
+      sets majority to more than 100%
+      sets misses_to_retire to 7
+      sets nominee_needs to contributions 8 and within_days 9
+      sets quorum to at least 0%
+      sets voting_days to 1000
+      sets warning_misses to 0
+
+    """
+}
+
+test "each amended field names the latest amendment that passed and set it" {
+  removals = Changes { amendment_needs: some(none), inactivity: some(none), voting_days: 5 }
+  expect amended_lines([
+    amending("a", closes: 4, :passed, Changes { voting_days: 5, warning_misses: 2 }),
+    amending("b", closes: 6, :passed, removals),
+    amending("c", closes: 7, each(none, :rejected, :no_quorum), Changes { voting_days: 9 }),
+  ])
+    == [
+      "amendment_needs is none, by b from 2026-01-07",
+      "inactivity is none, by b from 2026-01-07",
+      "voting_days is 5, by b from 2026-01-07",
+      "warning_misses is 2, by a from 2026-01-05",
+    ]
 }

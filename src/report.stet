@@ -1,6 +1,7 @@
 // What a replay found, as plain data. People are listed by name, and motions as they opened.
 import json { Json }
 import time { Date }
+import ./bylaws { Bylaws, Changes }
 import ./foundation { Foundation }
 import ./members { Status }
 import ./motions { Motion, Outcome, Vote }
@@ -17,6 +18,8 @@ pub data Report {
   roll: RollReport,
   inactive: List<Name>,
   retired: List<Name>,
+  // Today's, once an amendment has passed.
+  bylaws: Bylaws? = none,
   motions: List<MotionReport>,
   at_risk: List<Warning>,
   set_aside: List<SetAside>,
@@ -35,6 +38,7 @@ pub data CappedEmployer { employer: Name, members: Size, votes: Size }
 pub data MotionReport {
   motion: Name,
   nominee: Name?,
+  changes: Changes? = none,
   opened: Date,
   closes: Date,
   // It's none while voting is open.
@@ -46,14 +50,18 @@ pub data MotionReport {
   roll: RollReport,
 }
 
+pub fn MotionReport.has_amended(self) -> Bool { @changes is not none and @outcome == :passed }
+
 pub fn Report.of(history: History) -> Report {
   foundation = history.foundation
+  described = foundation.motions.map((id, motion) => describe_motion(id, motion, foundation))
   Report {
     today: foundation.today,
     roll: describe_roll(foundation.roll(), Map()),
     inactive: members_who_are(:inactive, foundation),
     retired: members_who_are(:retired, foundation),
-    motions: foundation.motions.map((id, motion) => describe_motion(id, motion, foundation)),
+    bylaws: if described.any(motion => motion.has_amended()) { foundation.bylaws } else { none },
+    motions: described,
     at_risk: warnings.warnings(foundation),
     set_aside: history.set_aside,
     later_events: history.later_events,
@@ -111,7 +119,7 @@ fn describe_roll(roll: Roll, ballots: Map<Name, Vote>) -> RollReport {
 
 fn describe_motion(id: Name, motion: Motion, foundation: Foundation) -> MotionReport {
   proved require motion.roll.is_shared_out()
-  claim (result.motion, result.nominee) == (id, motion.nominee)
+  claim (result.motion, result.nominee, result.changes) == (id, motion.nominee, motion.changes)
   claim (result.opened, result.closes) == (motion.opened, motion.closes)
   claim (result.outcome is none) == (foundation.today <= motion.closes)
   claim if result.outcome is some(outcome) {
@@ -130,6 +138,7 @@ fn describe_motion(id: Name, motion: Motion, foundation: Foundation) -> MotionRe
   MotionReport {
     motion: id,
     nominee: motion.nominee,
+    changes: motion.changes,
     opened: motion.opened,
     closes: motion.closes,
     outcome: if motion.is_open(foundation.today) { none } else { motion.outcome() },

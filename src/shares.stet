@@ -6,7 +6,9 @@ import json { Json }
 pub data Share { part: u32, whole: u32 } where part <= whole and whole > 0
 
 pub Share is Shown {
-  fn text(self) -> Text { "{@part}/{@whole}" }
+  fn text(self) -> Text {
+    if @whole == 100 { "{@part}%" } else { "{@part}/{@whole}" }
+  }
 }
 
 pub Share is FromText {

@@ -16,3 +16,5 @@ test "the two kinds of threshold differ only at the line" {
   expect Threshold.at_least(share).is_met(votes, total) == (amount >= 6)
   expect Threshold.more_than(share).is_met(votes, total) == (amount >= 7)
 }
+
+test "a share reads back from its text" (share: Share) { expect Share.read("{share}") == share }
