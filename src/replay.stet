@@ -21,7 +21,7 @@ pub BadLine is Shown {
   fn text(self) -> Text {
     match @problem {
       // The JSON reader is given one line at a time, so where it names a line, that's always 1.
-      :malformed(error) => "line {@line}: " + "{error}".trim_prefix("line 1: ")
+      :malformed(error) => "line {@line}: " + "{error}".replace("line 1: ", "")
       :fault(fault) => "line {@line}: {fault.message}"
     }
   }

@@ -42,8 +42,10 @@ test "a damaged line is refused or read, and never crashes" (position: u8, byte:
 }
 
 test "however a line is damaged, its message gives that line's number and no other" {
-  var line = copy late_ballot.bytes
-  line[each(0..late_ballot.size)] = each('x', '"', ' ', '\r', 0xff)
+  amending = `{"date":"2026-01-02","type":"amendment","motion":"a",`
+    + `"changes":{"inactivity":{"idle_days":9,"warning_days":1}}}`
+  var line = copy each(late_ballot, amending[..]).bytes
+  line[each(0..line.size)] = each('x', '"', ' ', '\r', 0xff)
   var replay = Replay.new(plain_bylaws, day(9))
   replay.add_line(founding)
   replay.add_line(line) catch e {
