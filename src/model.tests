@@ -1,8 +1,9 @@
 // Compares whole reports with a slow model of README.md's rules, on random histories. The model
 // goes a day at a time, counts in sixtieths of a vote, and calls none of the library's code.
+import json
 import random
 import time { Date }
-import ./bylaws { Bylaws, Inactivity, TrackRecord }
+import ./bylaws { Bylaws, Changes, Inactivity, Thresholds, TrackRecord }
 import ./events { Refusal }
 import ./fixtures { day, name }
 import ./motions { Outcome, Vote }
@@ -23,6 +24,8 @@ data Person {
   // The day that they joined or last contributed, and the idle days that have ended since.
   idle_since: Int = 1,
   idle_days: Int = 0,
+  // They've gone a day too long without contributing, and nothing has brought them back since.
+  is_suspended: Bool = false,
   // The first and last days of each leave, as they were approved.
   leaves: List<(Int, Int)> = [],
   misses: Size = 0,
@@ -36,6 +39,8 @@ fn Person.idles(self, on: Int) -> Bool { on > @idle_since and not @is_away(on) }
 
 data Poll {
   nominee: Text,
+  changes: Changes?,
+  rules: Bylaws,
   opened: Int,
   closes: Int,
   weights: Map<Text, Int>,
@@ -45,12 +50,18 @@ data Poll {
   outcome: Text = "open",
 }
 
-data Model { rules: Bylaws, today: Int = 1, persons: Map<Text, Person>, polls: List<Poll> = [] }
+data Model {
+  rules: Bylaws,
+  is_amendable: Bool,
+  today: Int = 1,
+  persons: Map<Text, Person>,
+  polls: List<Poll> = [],
+}
 
 fn Model.is_idle(self, who: Str) -> Bool {
   person = @persons[who]
   idle_days = person.idle_days + if person.idles(@today) { 1 } else { 0 }
-  idle_days > (@rules.inactivity?.idle_days else 1_000_000)
+  person.is_suspended or idle_days > (@rules.inactivity?.idle_days else 1_000_000)
 }
 
 fn Model.is_active(self, who: Str) -> Bool { @persons[who].state == "member" and not @is_idle(who) }
@@ -82,11 +93,35 @@ fn reaches(threshold: Threshold, amount: Int, total: Int) -> Bool {
   }
 }
 
+// Puts an amendment into force for tomorrow.
+fn Model.enact(edit self, changes: Changes) {
+  idle_days = @rules.inactivity?.idle_days
+  if changes.voting_days is some(value) { @rules.voting_days = value }
+  if changes.quorum is some(value) { @rules.quorum = value }
+  if changes.majority is some(value) { @rules.majority = value }
+  if changes.employer_cap is some(value) { @rules.employer_cap = value }
+  if changes.misses_to_retire is some(value) { @rules.misses_to_retire = value }
+  if changes.warning_misses is some(value) { @rules.warning_misses = value }
+  if changes.nominee_needs is some(value) { @rules.nominee_needs = value }
+  if changes.inactivity is some(value) { @rules.inactivity = value }
+  if changes.amendment_needs is some(value) { @rules.amendment_needs = value }
+  for _, edit person in @persons {
+    if @rules.inactivity is none {
+      person.is_suspended = false
+    } else if @rules.inactivity?.idle_days != idle_days and not person.is_suspended {
+      person.idle_since = @today + 1
+      person.idle_days = 0
+    }
+  }
+}
+
 fn Model.end_day(edit self) {
+  for who in people { @persons[who].is_suspended = @is_idle(who) }
   for _, edit person in @persons {
     if person.idles(@today) { person.idle_days += 1 }
   }
 
+  var passed = List<Changes>()
   for number, edit poll in @polls {
     if poll.outcome != "open" { continue }
     poll.excused.extend(people.filter(who => @persons[who].is_away(@today)))
@@ -97,23 +132,28 @@ fn Model.end_day(edit self) {
         person.misses = 0
       } else if not poll.excused.has(who) {
         person.misses += 1
-      }
-
-      if person.state == "member" and person.misses >= @rules.misses_to_retire {
-        person.state = "retired"
-        person.retired_by = number
+        if person.state == "member" and person.misses >= poll.rules.misses_to_retire {
+          person.state = "retired"
+          person.retired_by = number
+        }
       }
     }
 
+    (quorum, majority) = match (poll.changes, poll.rules.amendment_needs) {
+      (some(_), some(needs)) => (needs.quorum, needs.majority)
+      else => (poll.rules.quorum, poll.rules.majority)
+    }
+
     (yes, no, everyone) = (poll.total("yes"), poll.total("no"), poll.weights.values().sum())
-    poll.outcome = if not reaches(@rules.quorum, everyone - poll.total(""), everyone) {
+    poll.outcome = if not reaches(quorum, everyone - poll.total(""), everyone) {
       "no_quorum"
-    } else if yes > 0 and reaches(@rules.majority, yes, yes + no) {
+    } else if yes > 0 and reaches(majority, yes, yes + no) {
       "passed"
     } else {
       "rejected"
     }
 
+    if poll.outcome == "passed" and poll.changes is some(changes) { passed.push(changes) }
     if poll.outcome == "passed" and poll.nominee != "" {
       was = @persons[poll.nominee]
       @persons[poll.nominee] = Person {
@@ -123,10 +163,12 @@ fn Model.end_day(edit self) {
         retired_by: none,
         idle_since: @today + 1,
         idle_days: 0,
+        is_suspended: false,
       }
     }
   }
 
+  for changes in passed { @enact(changes) }
   @today += 1
 }
 
@@ -134,11 +176,13 @@ fn Model.is_nominated(self, who: Str) -> Bool {
   @polls.any(poll => poll.outcome == "open" and poll.nominee == who)
 }
 
-fn Model.new_poll(self, nominee: Str) -> Poll {
+fn Model.new_poll(self, nominee: Str, changes: Changes? = none) -> Poll {
   Poll {
     nominee,
+    changes,
+    rules: @rules,
     opened: @today,
-    closes: @today + @rules.voting_days - 1,
+    closes: max(@today + @rules.voting_days - 1, @polls.map(poll => poll.closes).max() else 0),
     weights: @weights(),
     employers: Map.of(people, who => (who, @persons[who].employer)),
   }
@@ -166,12 +210,13 @@ fn Model.random_event(edit self, edit rng: random.Rng, pace: Int) -> (Text, Refu
   (who, employer) = (pick(edit rng, people), pick(edit rng, employers))
   member = "\"member\":\"{who}\""
   is_member = @persons[who].state == "member"
-  match rng.below(25) {
+  match rng.below(if @is_amendable { 28 } else { 25 }) {
     0..=3 => {
       edit person = @persons[who]
       person.contributed_on.push(@today)
       person.idle_since = @today
       person.idle_days = 0
+      person.is_suspended = false
       (`"type":"contribution",` + member, none)
     }
     4 => {
@@ -193,6 +238,12 @@ fn Model.random_event(edit self, edit rng: random.Rng, pace: Int) -> (Text, Refu
     6 => {
       @polls.push(@new_poll(""))
       (`"type":"motion",` + "\"motion\":\"{@polls.size - 1}\"", none)
+    }
+    25 | 26 => {
+      changes = random_changes(edit rng, @rules, pace)
+      @polls.push(@new_poll("", changes))
+      fields = "\"motion\":\"{@polls.size - 1}\",\"changes\":{json.encode(changes)}"
+      (`"type":"amendment",` + fields, none)
     }
     7..=9 => {
       by = pick(edit rng, people)
@@ -235,7 +286,8 @@ fn Model.deadlines(self, who: Str) -> List<Risk> {
 fn Model.warnings(self) -> List<Warning> {
   warning_days = @rules.inactivity?.warning_days else 0
   var future = copy self, days_left = Map<Text, Size>()
-  for days in 0..max(@rules.voting_days, warning_days) {
+  for edit poll in future.polls { poll.changes = none }  // Warnings ignore open amendments.
+  for days in 0..max(@new_poll("").closes - @today + 1, warning_days) {
     not_yet_idle = people.filter(who => not future.is_idle(who))
     future.end_day()
     for who in not_yet_idle {
@@ -246,7 +298,13 @@ fn Model.warnings(self) -> List<Warning> {
   var found = List<Warning>()
   for who in people.filter(who => @persons[who].state == "member") {
     var risks = if future.persons[who].retired_by is none { List<Risk>() } else { @deadlines(who) }
-    (misses, misses_to_retire) = (@persons[who].misses, @rules.misses_to_retire)
+    misses = @persons[who].misses
+    misses_to_retire = if misses < @rules.misses_to_retire {
+      @rules.misses_to_retire
+    } else {
+      u32(misses + 1)
+    }
+
     if risks.is_empty()
         and misses > 0
         and misses + @rules.warning_misses >= misses_to_retire
@@ -271,7 +329,8 @@ fn name_if_any(text: Str) -> Name? {
   if text == "" { none } else { name(text) }
 }
 
-fn Poll.roll_report(self, cap: Share) -> RollReport {
+fn Poll.roll_report(self) -> RollReport {
+  cap = @rules.employer_cap
   voters = @weights.map((who, weight) => Voter {
     member: name(who),
     employer: name_if_any(@employers[who]),
@@ -294,10 +353,11 @@ fn Poll.roll_report(self, cap: Share) -> RollReport {
   RollReport { voters, capped, meets_cap }
 }
 
-fn Poll.motion_report(self, id: Int, cap: Share) -> MotionReport {
+fn Poll.motion_report(self, id: Int) -> MotionReport {
   MotionReport {
     motion: name("{id}"),
     nominee: name_if_any(@nominee),
+    changes: @changes,
     opened: day(@opened),
     closes: day(@closes),
     outcome: Outcome.from_name(@outcome),
@@ -305,19 +365,20 @@ fn Poll.motion_report(self, id: Int, cap: Share) -> MotionReport {
     no: as_votes(@total("no")),
     abstain: as_votes(@total("abstain")),
     absent: as_votes(@total("")),
-    roll: @roll_report(cap),
+    roll: @roll_report(),
   }
 }
 
 fn Model.report(self, set_aside: [SetAside]) -> Report {
-  cap = @rules.employer_cap
+  is_amended = @polls.any(poll => poll.changes is not none and poll.outcome == "passed")
   inactive = people.filter(who => @persons[who].state == "member" and @is_idle(who))
   Report {
     today: day(@today),
-    roll: @new_poll("").roll_report(cap),
+    roll: @new_poll("").roll_report(),
     inactive: inactive.map(who => name(who)),
     retired: people.filter(who => @persons[who].state == "retired").map(who => name(who)),
-    motions: List.filled_by(@polls.size, id => @polls[id].motion_report(id, cap)),
+    bylaws: if is_amended { @rules } else { none },
+    motions: List.filled_by(@polls.size, id => @polls[id].motion_report(id)),
     at_risk: @warnings(),
     set_aside,
     later_events: 0,
@@ -353,6 +414,39 @@ fn random_bylaws(edit rng: random.Rng, pace: Int) -> Bylaws {
   }
 }
 
+fn random_needs(edit rng: random.Rng, pace: Int) -> Thresholds? {
+  other = random_bylaws(edit rng, pace)
+  if rng.below(2) == 0 {
+    none
+  } else {
+    Thresholds { quorum: other.quorum, majority: other.majority }
+  }
+}
+
+fn random_changes(edit rng: random.Rng, rules: Bylaws, pace: Int) -> Changes {
+  var changes = Changes {}
+  for _ in 0..=rng.below(4) {
+    other = random_bylaws(edit rng, pace)
+    match rng.below(12) {
+      0 => changes.voting_days = other.voting_days
+      1 => changes.quorum = other.quorum
+      2 => changes.majority = other.majority
+      3 => changes.employer_cap = other.employer_cap
+      4 => changes.misses_to_retire = other.misses_to_retire
+      5 => changes.warning_misses = other.warning_misses
+      6 => changes.nominee_needs = some(other.nominee_needs)
+      7 => changes.amendment_needs = some(random_needs(edit rng, pace))
+      8 => {
+        warning_days = u32(rng.below(6 * pace))
+        changes.inactivity = some(rules.inactivity.map(rule => Inactivity { ..rule, warning_days }))
+      }
+      else => changes.inactivity = some(other.inactivity)
+    }
+  }
+
+  changes
+}
+
 fn replay_until(rules: Bylaws, today: Date, lines: [Text]) -> History {
   var replay = Replay.new(rules, today)
   for line in lines { replay.add_line(line) }
@@ -379,12 +473,44 @@ fn expect_no_leave_reaches_back(rules: Bylaws, lines: [Text]) {
   }
 }
 
+// Swaps each amendment that passed for one to `warning_misses`, which no motion reads. The motions
+// that opened before it took effect have to end the same way, and retire the same people. Later
+// motions are left out of both logs.
+fn expect_no_amendment_reaches_back(rules: Bylaws, today: Int, lines: [Text]) {
+  log = lines.map(line => (line, events.parse(line)))
+  motions = report_on(rules, today, lines).motions
+  for passed in motions.filter(motion => motion.outcome == :passed) {
+    changes = passed.changes else continue
+    kept = log.filter(((_, event)) => {
+      event.date <= passed.closes or event.action is not :motion(_) | :nomination(_) | :amendment(_)
+    })
+
+    swapped = kept.map(((line, event)) => {
+      is_it = event.action is :amendment(amendment) and amendment.motion == passed.motion
+      if is_it { line.replace(json.encode(changes), `{"warning_misses":9}`) } else { line }
+    })
+
+    (real, other) = (
+      replay_until(rules, day(2 * today), kept.map(entry => entry.0)),
+      replay_until(rules, day(2 * today), swapped),
+    )
+
+    expect other.foundation.open.is_empty() and results(real) == results(other)
+    expect standings(real) == standings(other)
+  }
+}
+
+fn results(history: History) -> List<MotionReport> {
+  Report.of(history).motions.map(motion => MotionReport { ..motion, changes: none })
+}
+
 fn standings(history: History) -> List<(Name, Size, Date?)> {
   history.foundation.members.map((who, member) => (who, member.misses, member.retired_after))
 }
 
-// Checks what an evening's warnings said against the model, once it has ended that day.
-fn Model.expect_warned(self, evening: Report) {
+// Checks what an evening's warnings said, under that day's `rules`, against the model once it has
+// ended that day.
+fn Model.expect_warned(self, evening: Report, rules: Bylaws) {
   // Nobody leaves the roll overnight without having been warned, unless they go idle under bylaws
   // that give no days of warning.
   for voter in evening.roll.voters {
@@ -392,7 +518,7 @@ fn Model.expect_warned(self, evening: Report) {
     risks = evening.at_risk.filter(warning => warning.member == voter.member)
     if @persons[who].state == "retired" {
       expect risks.any(warning => warning.risk is :must_vote(_))
-    } else if @is_idle(who) and @rules.inactivity?.warning_days != 0 {
+    } else if @is_idle(who) and rules.inactivity?.warning_days != 0 {
       expect risks.any(warning => warning.risk == :going_idle(Countdown { days_left: 0 }))
     }
   }
@@ -407,10 +533,11 @@ fn Model.expect_warned(self, evening: Report) {
 
 // A history has about 20 busy days, which are `pace` days apart on average. Its leaves and its
 // bylaws' periods are stretched to match.
-fn check_history(seed: u64, pace: Int) {
+fn check_history(seed: u64, pace: Int, is_amendable: Bool = false) {
   var rng = random.new(seed), lines = List<Text>(), set_aside = List<SetAside>()
-  rules = random_bylaws(edit rng, pace)
-  var model = Model { rules, persons: Map.of(people, who => (who, Person {})) }
+  var rules = random_bylaws(edit rng, pace)
+  if is_amendable { rules.amendment_needs = random_needs(edit rng, pace) }
+  var model = Model { rules, is_amendable, persons: Map.of(people, who => (who, Person {})) }
   for who in people[..4] {
     employer = pick(edit rng, employers)
     model.persons[who] = Person { state: "member", employer }
@@ -432,20 +559,24 @@ fn check_history(seed: u64, pace: Int) {
       lines_by_halfway = lines.size
     }
 
-    // A quiet day is compared if someone is about to join or leave the roll, and now and then.
+    // A quiet day is compared if the roll or the bylaws are about to change, and now and then.
     before = model
     model.end_day()
     is_turning = people.any(who => model.is_active(who) != before.is_active(who))
-    if not is_busy and not is_turning and rng.below(pace) > 0 { continue }
+    if not is_busy and not is_turning and model.rules == before.rules and rng.below(pace) > 0 {
+      continue
+    }
+
     evening = report_on(rules, today, lines)
     expect evening == before.report(set_aside)
-    model.expect_warned(evening)
+    model.expect_warned(evening, before.rules)
   }
 
   // Later events make no difference to a report on an earlier day.
   expect report_on(rules, 10 * pace, lines)
     == Report { ..halfway, later_events: lines.size - lines_by_halfway }
   expect_no_leave_reaches_back(rules, lines)
+  expect_no_amendment_reaches_back(rules, 20 * pace, lines)
 }
 
 test "each day's report matches the model's" {
@@ -456,4 +587,14 @@ test "each day's report matches the model's" {
 test "reports match the model's over years, with long leaves and quiet spells" {
   set_time_limit(120s)
   check_history(u64(each(0..100)), pace: 40)
+}
+
+test "each day's report matches the model's as the bylaws are amended" {
+  set_time_limit(120s)
+  check_history(u64(each(0..300)), pace: 1, is_amendable: true)
+}
+
+test "reports match the model's over years of amendments" {
+  set_time_limit(120s)
+  check_history(u64(each(0..100)), pace: 40, is_amendable: true)
 }
