@@ -96,6 +96,8 @@ pub fn Foundation.advance_to(edit self, date: Date) fails Fault {
   claim identical(@motions, old @motions) and identical(@contributions, old @contributions)
   claim if @motions.is_empty() { identical(@members, old @members) }
   claim only_settles_motions(old self, self)
+  claim keeps_idle_days(old self, self)
+  claim keeps_voters(old self, self)
   claim if succeeds {
     identical(just_closed(old self, self), (old self).closing_before(date))
   }
@@ -120,6 +122,8 @@ pub fn Foundation.advance_to(edit self, date: Date) fails Fault {
     invariant keeps_newcomers_off_open_rolls(old self, self)
     invariant only_settles_motions(old self, self)
     invariant counts_misses(old self, self)
+    invariant keeps_idle_days(old self, self)
+    invariant keeps_voters(old self, self)
     invariant every name, was in old @members {
       if was.retired_after is none and is_excused_from_all(was, old self, date) {
         @members.get(name) is some(now) and is_spared(was, now)
@@ -133,6 +137,9 @@ pub fn Foundation.advance_to(edit self, date: Date) fails Fault {
     proof settles_one_more(old self, so_far, self)
     proof admits_one_more(old self, so_far, self)
     proof counts_one_more(old self, so_far, self)
+    proof amends_one_more(old self, so_far, self)
+    proof idles_one_more(old self, so_far, self)
+    proof keeps_one_more(old self, so_far, self)
   }
 
   proof oldest_closes_first(self)
@@ -147,6 +154,7 @@ fn Foundation.close_oldest(edit self) {
   spec closing = old @motions[@open[0]]
   claim @open.items() == (old @open).items()[1..]
   claim only_settles_motions(old self, self)
+  claim carries_idle_days_over(old self, self, closing.closes)
   claim identical(just_closed(old self, self), [closing])
   claim identical(self, Foundation {
     ..old self,
@@ -171,19 +179,52 @@ fn Foundation.close_oldest(edit self) {
   prove identical(closing, @motions.entry_list()[@closed_count()].value)
   id = @open.pop_front() else panic("a motion is open")
   motion = @motions[id]
+  settle_amendment(edit @bylaws, edit @members, motion)
   record_attendance(edit @members, motion)
-  settle_nomination(edit @members, edit @nominees, @approved_leaves, motion)
-  if motion.passed_changes() is some(changes) {
-    amend(edit @bylaws, edit @members, changes, motion.closes)
+  prove every name: Name { @members.has(name) == (old @members).has(name) }
+  prove every name, was in old @members {
+    @members[name].standing() == was.standing_after([motion])
+      and has_same_record(was, @members[name])
   }
 
+  prove every name, was in old @members {
+    members.follows_new_rule(
+      was,
+      @members[name],
+      (old @bylaws).inactivity,
+      @bylaws.inactivity,
+      motion.closes,
+    )
+  }
+
+  settle_nomination(edit @members, edit @nominees, @approved_leaves, motion)
   prove has_standings_after(old @members, @members, [closing])
+  prove every _, member in @members { not is_unlisted(member.employer, old @bylaws) }
 }
 
-fn amend(edit bylaws: Bylaws, edit everyone: Map<Name, Member>, changes: Changes, closed: Date) {
+fn settle_amendment(edit bylaws: Bylaws, edit everyone: Map<Name, Member>, motion: Motion) {
+  claim bylaws == bylaws_after(old bylaws, [motion]) and bylaws.employers == (old bylaws).employers
+  claim every name: Name { everyone.has(name) == (old everyone).has(name) }
+  claim every name, was in old everyone {
+    now = everyone[name]
+    now.standing() == was.standing()
+      and now.standing_after([motion]) == was.standing_after([motion])
+      and has_same_record(was, now)
+      and members.follows_new_rule(
+        was,
+        now,
+        (old bylaws).inactivity,
+        bylaws.inactivity,
+        motion.closes,
+      )
+  }
+
+  changes = motion.passed_changes() else return
   before = bylaws.inactivity
   bylaws = bylaws.amended(changes)
-  for _, edit member in everyone { member.record_amendment(before, bylaws.inactivity, closed) }
+  for _, edit member in everyone {
+    member.record_amendment(before, bylaws.inactivity, motion.closes)
+  }
 }
 
 fn settle_nomination(
@@ -224,7 +265,9 @@ fn record_attendance(edit everyone: Map<Name, Member>, motion: Motion) {
   claim every name: Name { everyone.has(name) == (old everyone).has(name) }
   claim every name, was in old everyone {
     now = everyone[name]
-    now.standing() == was.standing_after([motion]) and has_same_record(was, now)
+    now.standing() == was.standing_after([motion])
+      and has_same_record(was, now)
+      and has_same_idle_days(was, now)
   }
 
   claim every name, was in old everyone {
@@ -244,7 +287,12 @@ pub fn Foundation.apply(edit self, event: Event) -> Refusal? fails Fault {
 
   if @fault_in(event) is some(fault) { fail fault }
   @advance_to(event.date)
-  @carry_out(event)
+  spec advanced = self
+  refusal = @carry_out(event)
+  proof closes_nothing_more(old self, advanced, self)
+  spec given = if refusal is none { job_in(event.action) } else { none }
+  proof records_across_closing(old self, advanced, self, event, given)
+  refusal
 }
 
 fn Foundation.carry_out(edit self, event: Event) -> Refusal? {
@@ -274,6 +322,8 @@ fn Foundation.carry_out(edit self, event: Event) -> Refusal? {
 }
 
 fn Foundation.fault_in(self, event: Event) -> Fault? {
+  claim event.date < @today or (result is not none) == is_mistake(self, event)
+
   match event.action {
     :founder(_) if not @motions.is_empty() => :late_founder
     :founder(job) if @members.has(job.member) => :repeated_founder
@@ -303,8 +353,12 @@ fn Foundation.bylaws_on(self, date: Date) -> Bylaws {
   claim result == bylaws_after(@bylaws, @closing_before(date))
 
   var in_force = @bylaws
-  for id in @open {
+  for at, id in @open {
+    invariant in_force == bylaws_after(@bylaws, @open_motions()[..at])
+    invariant every earlier in 0..at { @open_motions()[earlier].closes < date }
+
     motion = @motions[id]
+    prove identical(motion, @open_motions()[at])
     if motion.is_open(date) { break }
     if motion.passed_changes() is some(changes) { in_force = in_force.amended(changes) }
   }

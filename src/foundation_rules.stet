@@ -356,6 +356,43 @@ spec fn amends_inactivity(closing: [Motion]) -> Bool {
   }
 }
 
+// As motions close, no member's idle days move unless one of those amends `inactivity`.
+pub spec fn keeps_idle_days(before: Foundation, after: Foundation) -> Bool {
+  amends_inactivity(just_closed(before, after)) or every name: Name {
+    if before.is_member(name) and after.is_member(name) {
+      has_same_idle_days(before.members[name], after.members[name])
+    }
+  }
+}
+
+// As one motion closes, each member's idle days follow what it did to `inactivity`.
+spec fn carries_idle_days_over(before: Foundation, after: Foundation, closed: Date) -> Bool {
+  every name, was in before.members {
+    if was.retired_after is none {
+      after.members.get(name) is some(now)
+        and members.follows_new_rule(
+          was, now, before.bylaws.inactivity, after.bylaws.inactivity, closed,
+        )
+    }
+  }
+}
+
+// The harm to rule out: a member would have been active this morning under yesterday's bylaws, and
+// the amendments that took effect overnight have made them inactive.
+pub spec fn keeps_voters(before: Foundation, after: Foundation) -> Bool {
+  is_overnight = every motion in just_closed(before, after) {
+    motion.changes is none or time.days_between(motion.closes, after.today) == 1
+  }
+
+  if is_overnight {
+    every name, was in before.members {
+      if was.status(before.bylaws, after.today) == :active {
+        after.members.get(name) is some(now) and now.status(after.bylaws, after.today) != :inactive
+      }
+    }
+  }
+}
+
 // A member's idle days start again from their contribution. No other event moves them, and nor does
 // a motion that closes, unless it amends `inactivity`.
 pub spec fn restarts_idle_days(before: Foundation, after: Foundation, event: Event) -> Bool {

@@ -38,6 +38,8 @@ pub type Member {
   // The closing day of the motion that retired them.
   pub readonly retired_after: Date? = none,
 }
+  // No bylaws allow a streak that long.
+  claim @retired_after is not none or @misses < u32.max_value()
 
 pub fn Member.new(take name: Name, take employer: Name?, joined: Date) -> Member {
   Member { name, employer, idle_since: joined }
@@ -160,6 +162,32 @@ pub proof fn idles_only_without_leave(member: Member, rule: Inactivity, today: D
 
   spec days = time.days_between(member.idle_since, today) + ahead
   claim (ahead <= member.days_left(rule, today)) == (member.idle_days_in(days) <= rule.idle_days)
+}
+
+// The harm to rule out: the new rule leaves a member inactive on its first day, and the old one
+// wouldn't have.
+pub proof fn new_rule_keeps_voter(
+  was: Member,
+  now: Member,
+  before: Bylaws,
+  after: Bylaws,
+  closed: Date,
+  today: Date,
+) {
+  require are_in_order(was.leaves), now.leaves == was.leaves
+  require follows_new_rule(was, now, before.inactivity, after.inactivity, closed)
+  require before == after or time.days_between(closed, today) == 1
+  claim if was.status(before, today) == :active { now.status(after, today) != :inactive }
+
+  if before.inactivity is some(rule) and not was.has_lapsed {
+    idles_only_without_leave(was, rule, today, 0)
+  }
+
+  if after.inactivity is some(rule) and not now.has_lapsed {
+    idles_only_without_leave(now, rule, today, 0)
+  }
+
+  idles_the_same(was, now, time.days_between(was.idle_since, today))
 }
 
 // Says whether `granted` is the same member as `was`, with one more leave.

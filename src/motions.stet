@@ -100,6 +100,7 @@ pub spec fn Motion.has_quorum(self) -> Bool {
 }
 
 pub spec fn Motion.passes(self) -> Bool {
+  opaque
   yes = @weight_of(:yes)
   majority = @special_needs()?.majority else @bylaws.majority
   @has_quorum() and yes > 0 and majority.holds(yes, yes + @weight_of(:no))

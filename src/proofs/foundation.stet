@@ -97,3 +97,69 @@ proof fn counts_one_more(first: Foundation, before: Foundation, after: Foundatio
     )
   }
 }
+
+proof fn amends_one_more(first: Foundation, before: Foundation, after: Foundation) {
+  require is_next_close(first, before, after)
+  require amends_only_by_motion(first, before), amends_only_by_motion(before, after)
+  claim amends_only_by_motion(first, after)
+
+  one_more_closed(first, before, after)
+}
+
+proof fn idles_one_more(first: Foundation, before: Foundation, after: Foundation) {
+  require is_next_close(first, before, after), amends_only_by_motion(before, after)
+  require carries_idle_days_over(before, after, before.open_motions()[0].closes)
+  require keeps_idle_days(first, before)
+  claim keeps_idle_days(first, after)
+
+  one_more_closed(first, before, after)
+  newcomers_stay(first, before, after)
+  prove keeps_idle_days(before, after)
+}
+
+proof fn keeps_one_more(first: Foundation, before: Foundation, after: Foundation) {
+  require is_next_close(first, before, after), amends_only_by_motion(before, after)
+  require carries_idle_days_over(before, after, before.open_motions()[0].closes)
+  require keeps_voters(first, before), before.today == after.today
+  claim keeps_voters(first, after)
+
+  one_more_closed(first, before, after)
+  newcomers_stay(first, before, after)
+  closing = before.open_motions()[0]
+  if closing.changes is none or time.days_between(closing.closes, after.today) == 1 {
+    prove every name, was in before.members {
+      if was.status(before.bylaws, after.today) == :active {
+        after.members.get(name) is some(now) and now.status(after.bylaws, after.today) != :inactive
+      }
+    } by {
+      members.new_rule_keeps_voter(
+        was,
+        after.members[name],
+        before.bylaws,
+        after.bylaws,
+        closing.closes,
+        after.today,
+      )
+    }
+  }
+}
+
+// `apply` began at `first`, closed motions to reach `before`, and carried out its event.
+proof fn closes_nothing_more(first: Foundation, before: Foundation, after: Foundation) {
+  require after.closed_count() == before.closed_count()
+  claim identical(just_closed(first, after), just_closed(first, before))
+}
+
+proof fn records_across_closing(
+  first: Foundation,
+  before: Foundation,
+  after: Foundation,
+  event: Event,
+  given: Job?,
+) {
+  require only_settles_motions(first, before)
+  require every name: Name { after.is_member(name) or not before.is_member(name) }
+  require records_employers(before, after, given), records_leaves(before, after, event)
+  claim records_employers(first, after, given)
+  claim records_leaves(first, after, event)
+}
