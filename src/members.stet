@@ -178,16 +178,6 @@ pub proof fn new_rule_keeps_voter(
   require follows_new_rule(was, now, before.inactivity, after.inactivity, closed)
   require before == after or time.days_between(closed, today) == 1
   claim if was.status(before, today) == :active { now.status(after, today) != :inactive }
-
-  if before.inactivity is some(rule) and not was.has_lapsed {
-    idles_only_without_leave(was, rule, today, 0)
-  }
-
-  if after.inactivity is some(rule) and not now.has_lapsed {
-    idles_only_without_leave(now, rule, today, 0)
-  }
-
-  idles_the_same(was, now, time.days_between(was.idle_since, today))
 }
 
 // Says whether `granted` is the same member as `was`, with one more leave.

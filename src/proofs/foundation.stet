@@ -102,8 +102,6 @@ proof fn amends_one_more(first: Foundation, before: Foundation, after: Foundatio
   require is_next_close(first, before, after)
   require amends_only_by_motion(first, before), amends_only_by_motion(before, after)
   claim amends_only_by_motion(first, after)
-
-  one_more_closed(first, before, after)
 }
 
 proof fn idles_one_more(first: Foundation, before: Foundation, after: Foundation) {

@@ -49,11 +49,3 @@ proof fn idles_alike(was: Member, granted: Member, leave: Leave, days: Int) {
 
   if days > 0 { idles_alike(was, granted, leave, days - 1) }
 }
-
-proof fn idles_the_same(was: Member, now: Member, days: Int) {
-  claim if now.idle_since == was.idle_since and now.leaves == was.leaves {
-    now.idle_days_in(days) == was.idle_days_in(days)
-  }
-
-  if days > 0 { idles_the_same(was, now, days - 1) }
-}
