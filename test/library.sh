@@ -32,3 +32,35 @@ END
 stet needs --fix
 stet run src/main.stet > printed.txt
 grep -qx '  ann  -  1 vote' printed.txt
+
+# An amendment that's given directly, and the bylaws that are then in force.
+cat > src/main.stet <<'END'
+import time { Date }
+import foundation/voter_roll { Action, Amendment, Ballot, Changes, Event, Foundation, Job, Name }
+
+const bylaws_json: [u8] = embed "../example/bylaws.json"
+
+fn name(text: Str) -> Name { Name.read(text) else panic("it's a name") }
+
+fn main() {
+  var state = Foundation.new(voter_roll.parse_bylaws(bylaws_json))
+  changes = Changes { voting_days: 14, inactivity: some(none) }
+  actions: List<Action> = [
+    :founder(Job { member: name("ann"), employer: none }),
+    :amendment(Amendment { motion: name("a1"), changes }),
+    :ballot(Ballot { motion: name("a1"), member: name("ann"), vote: :yes }),
+  ]
+
+  for action in actions {
+    _ = state.apply(Event { date: Date { year: 2026, month: 1, day: 1 }, action })
+  }
+
+  for date in [Date { year: 2026, month: 1, day: 7 }, Date { year: 2026, month: 1, day: 8 }] {
+    state.advance_to(date)
+    Console.print("{state.bylaws.voting_days} {state.bylaws.inactivity is none}")
+  }
+}
+END
+stet needs --fix
+stet run src/main.stet > printed.txt
+printf '7 false\n14 true\n' | diff - printed.txt
