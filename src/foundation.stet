@@ -2,7 +2,7 @@
 part foundation_rules, proofs/foundation
 
 import time { Date }
-import ./bylaws { Bylaws, Changes }
+import ./bylaws { Bylaws, Changes, Positive }
 import ./events { Action, Ballot, Event, Fault, Job, LeaveGrant, Nomination, Refusal }
 import ./members { Leave, Member }
 import ./motions { Motion, bylaws_after }
@@ -344,32 +344,32 @@ fn Foundation.fault_in_employer(self, employer: Name?) -> Fault? {
 
 fn Foundation.fault_in_opening(self, id: Name, date: Date) -> Fault? {
   if @motions.has(id) { return :repeated_motion }
-  if closing_day(@bylaws_on(date), date) is none { :closes_too_late } else { none }
+  if closing_day(@voting_days_on(date), date) is none { :closes_too_late } else { none }
 }
 
-// Returns the bylaws that moving on to `date` would put in force. An event is checked before that,
-// so that a mistake changes nothing.
-fn Foundation.bylaws_on(self, date: Date) -> Bylaws {
-  claim result == bylaws_after(@bylaws, @closing_before(date))
+// Returns the `voting_days` that moving on to `date` would put in force. An event is checked before
+// that, so that a mistake changes nothing.
+fn Foundation.voting_days_on(self, date: Date) -> Positive {
+  claim result == bylaws_after(@bylaws, @closing_before(date)).voting_days
 
-  var in_force = @bylaws
+  var days: Positive = @bylaws.voting_days
   for at, id in @open {
-    invariant in_force == bylaws_after(@bylaws, @open_motions()[..at])
+    invariant days == bylaws_after(@bylaws, @open_motions()[..at]).voting_days
     invariant every earlier in 0..at { @open_motions()[earlier].closes < date }
 
     motion = @motions[id]
     prove identical(motion, @open_motions()[at])
     if motion.is_open(date) { break }
-    if motion.passed_changes() is some(changes) { in_force = in_force.amended(changes) }
+    if motion.passed_changes()?.voting_days is some(amended) { days = amended }
   }
 
-  in_force
+  days
 }
 
-fn closing_day(bylaws: Bylaws, opened: Date) -> Date? {
-  claim if result is some(closes) { time.days_between(opened, closes) == bylaws.voting_days - 1 }
+fn closing_day(voting_days: Positive, opened: Date) -> Date? {
+  claim if result is some(closes) { time.days_between(opened, closes) == voting_days - 1 }
 
-  opened.plus_days(bylaws.voting_days - 1)
+  opened.plus_days(voting_days - 1)
 }
 
 pub fn Foundation.is_member(self, name: Name) -> Bool {
@@ -439,11 +439,12 @@ fn Foundation.open_motion(edit self, id: Name, nominee: Job? = none, changes: Ch
     nominees: @nominees,
   })
 
-  var closes = closing_day(@bylaws, @today) else panic("the closing day was checked")
+  var closes = closing_day(@bylaws.voting_days, @today) else panic("the closing day was checked")
 
   // An earlier motion may have opened under bylaws that gave it longer.
   if @open.last() is some(earlier) { closes = max(closes, @motions[earlier].closes) }
-  @motions[id] = Motion.new(nominee?.member, changes, @today, closes, @bylaws, @roll())
+  rules = Bylaws { ..@bylaws, employers: none }
+  @motions[id] = Motion.new(nominee?.member, changes, @today, closes, rules, @roll())
   @open.push_back(id)
   if nominee is some(job) { @nominees[job.member] = job.employer }
 }

@@ -154,7 +154,7 @@ pub spec fn opens_motion(
       and after.motions.get(id) is some(motion)
       and (motion.nominee, motion.opened) == (nominee, event.date)
       and motion.changes == changes_in(event.action)
-      and motion.bylaws == after.bylaws
+      and motion.bylaws == Bylaws { ..after.bylaws, employers: none }
       and motion.ballots.is_empty()
       and after.has_employers_of_today(motion.roll)
       and every name: Name { motion.roll.seats.has(name) == after.is_active(name) }

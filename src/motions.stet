@@ -18,7 +18,8 @@ pub type Motion {
   pub readonly opened: Date,
   // The last day on which ballots are taken.
   pub readonly closes: Date,
-  // Those of its opening day, by which it's judged.
+  // Those of its opening day, by which it's judged. A Foundation leaves out `employers`, which can
+  // be long and has no part in that.
   pub readonly bylaws: Bylaws,
   pub readonly roll: Roll,
   pub readonly ballots: Map<Name, Vote>,
