@@ -15,8 +15,9 @@ option or a file that can't be read, and 3 if output was lost (141 if its reader
 million ballots take about 2 s and 400 MB.
 
 ## The bylaws
-One JSON object, as in [example/bylaws.json](example/bylaws.json). A share is written as `"2/3"` or
-`"75%"`, and a threshold as `{"at_least": SHARE}` or `{"more_than": SHARE}`.
+The file holds the founding bylaws, which members change by [amendments](#amendments). It's one JSON
+object, as in [example/bylaws.json](example/bylaws.json). A share is written as `"2/3"` or `"75%"`,
+and a threshold as `{"at_least": SHARE}` or `{"more_than": SHARE}`.
 
 | Field | Meaning |
 |-|-|
@@ -28,6 +29,7 @@ One JSON object, as in [example/bylaws.json](example/bylaws.json). A share is wr
 | `warning_misses` | Optional, 1 by default. Warns a member whose streak is this close to that. |
 | `nominee_needs` | Optional. A nominee needs `contributions` in the last `within_days` days. |
 | `inactivity` | Optional. A member stays active for `idle_days` after joining or contributing, not counting leave, and is warned in the last `warning_days`. Then they're off the roll until they contribute. |
+| `amendment_needs` | Optional. A `quorum` and a `majority`, which judge amendments in place of the ordinary ones. |
 | `employers` | Optional. A list of names, such as `["Acme", "Bolt"]`. An event that names any other employer is a mistake in the records. Having no employer is always allowed. |
 
 Each active member has one vote, unless their employer is capped. The most that an employer holds is
@@ -48,11 +50,26 @@ Each has a `date` and a `type`. An `employer` that's null or left out means none
 | `employer` | `member`, `employer` | A member or a nominee changes employer. |
 | `leave` | `member`, `from`, `through` | A member's or a nominee's leave, approved on `date`. Its first day is `from`, which can't be earlier, and its last is `through`. If `from` is null or left out, it begins on `date`. |
 | `nomination` | `motion`, `nominee`, `employer`, `by` | An active member opens a motion to admit someone. |
+| `amendment` | `motion`, `changes` | Opens a motion to amend the bylaws. |
 | `motion` | `motion` | Opens a motion on anything else. |
 | `ballot` | `motion`, `member`, `vote` | `yes`, `no` or `abstain`. |
 
 An event that the bylaws give no effect, such as a late ballot, is set aside and listed in the
 report. A mistake in the records, such as a date out of order, stops the replay with its line number.
+
+## Amendments
+    {"date":"2026-03-02","type":"amendment","motion":"a1","changes":{"majority":{"at_least":"2/3"},"inactivity":null}}
+
+`changes` has one or more fields of the bylaws, each replaced whole. Null removes `nominee_needs`,
+`inactivity` or `amendment_needs`. Any other null, an unknown field, a value that the bylaws would
+refuse or `employers` makes the line malformed. That list is still kept by editing the file.
+
+An amendment that passes takes effect the day after it closes, and every motion keeps the bylaws of
+its opening day. NOTES.md says what becomes of streaks, idle days and motions of different lengths.
+
+The report lists what each amendment sets. Once one has passed, "Bylaws amended" gives each amended
+field's value, and the amendment that last set it. With `--json`, an amendment has its `changes`, and
+once one has passed the report has today's `bylaws`. Both are in the form that the program reads.
 
 ## Using the library
 In your own project, run `stet add DIR foundation/voter_roll`, where DIR is this folder. The library
@@ -75,24 +92,27 @@ fn main() {
 ```
 
 If your events aren't JSON, give them to `Foundation.apply` (src/foundation.stet), and end with
-`Foundation.advance_to(today)`.
+`Foundation.advance_to(today)`. A Foundation's `bylaws` are those in force on its `today`, and
+`log.finish().foundation` is the one that a log leads to.
 
 ## What's proved
 For every history that's given to a `Foundation`. The rules themselves are in
-src/foundation_rules.stet, src/members.stet, src/rolls.stet and src/warnings.stet.
+src/foundation_rules.stet, src/members.stet, src/motions.stet, src/rolls.stet and src/warnings.stet.
 
 **Motions and ballots**
-- A motion runs from the day of its event for the bylaws' number of days, and closes once, on time.
+- A motion runs from the day of its event for the number of days in that day's bylaws, or through
+  the last day of the motion before it if that's later. It closes once, on time.
 - Its roll is exactly the members who are active when it opens, and never changes. Nobody who has
   retired by then is on it.
-- A member's idle days start again with each contribution of theirs, and no other event moves them.
-  They're active exactly until they've had more than `idle_days` days without leave since then,
-  however their leaves overlap, and in whatever order those were approved. That a newcomer's days
-  start as they join is only tested.
+- A member's idle days start again with each contribution of theirs, and nothing else moves them but
+  an amendment to `inactivity`. Unless one has left them inactive, they're active exactly until
+  they've had more than `idle_days` days without leave since then, however their leaves overlap, and
+  in whatever order those were approved. That a newcomer's days start as they join is only tested.
 - A ballot that's in time and from the roll replaces that member's earlier one. Any other is set
   aside, and nothing else changes a ballot.
-- A motion passes exactly when the weights of the last ballots meet the quorum and the majority, and
-  some of them are yes. Nothing is rounded.
+- A motion passes exactly when the weights of the last ballots meet the quorum and the majority of
+  its opening day, and some of them are yes. An amendment's are that day's `amendment_needs`, if
+  there are any. Nothing is rounded.
 - After the first motion, someone joins exactly when a motion on their nomination closes and has
   passed. They start with no misses, and are on the roll of no motion that was already open.
 - A nomination opens only if it's by an active member, for someone who isn't a member and has the
@@ -100,6 +120,18 @@ src/foundation_rules.stet, src/members.stet, src/rolls.stet and src/warnings.ste
   already. That only someone with an open motion is listed so is only tested.
 - `Foundation.apply` fails exactly when an event is a mistake in the records, and then changes
   nothing.
+
+**Amendments**
+- The bylaws change only as an amendment closes and has passed, in the order that they opened. Each
+  field that it names gets the value that it gives, and every other stays as it was.
+- A motion's dates, roll and bylaws never change once it has opened. Its result, and whom it
+  retires, are worked out from those bylaws and no others. That the motions from before an amendment
+  took effect would all end the same way if it had changed something else is only tested.
+- An amendment's taking effect changes nobody's streak, and retires nobody. On its first day, it
+  leaves nobody inactive who would have been active under the bylaws of the day before.
+- When one changes `idle_days` or adds `inactivity`, the members who were active on its closing day
+  start their idle days on the next, and the others are kept inactive. Removing `inactivity` ends
+  that. If it leaves `idle_days` as it is, nobody's idle days move.
 
 **Leave, misses and warnings**
 - A member's or a nominee's `leave` event goes on record with all of its days, and stays there.
@@ -111,11 +143,12 @@ src/foundation_rules.stet, src/members.stet, src/rolls.stet and src/warnings.ste
   without it is only tested.
 - A member's streak of misses changes only as motions close, in order. A motion that they voted on
   ends it. One leaves it alone if they weren't on its roll, or had leave on any of its days. Any
-  other adds a miss. They're retired exactly when the streak reaches the bylaws' number.
+  other adds a miss. They're retired exactly when a miss takes the streak to that motion's number,
+  or past it.
 - Every warning that the bylaws call for is found, and no other. So before a motion retires anyone,
-  the warnings name its closing day. Nobody goes idle within `warning_days` without a warning
-  either, and the days left run exactly to their last active day, given every leave approved so far.
-  The warnings' order, and that none is repeated, are only tested.
+  the warnings name its closing day. While today's bylaws stand, nobody goes idle within
+  `warning_days` without a warning either, and the days left run exactly to their last active day,
+  given every leave approved so far. The warnings' order, and that none is repeated, are only tested.
 - A member who votes on each motion that their warnings name isn't retired by the motions that were
   open then. That's proved whatever other ballots come in, but not for a leave that's granted later.
 
@@ -123,16 +156,17 @@ src/foundation_rules.stet, src/members.stet, src/rolls.stet and src/warnings.ste
 - Each seat has the employer that was last given for that member when the roll was made, whether as
   a founder, as a nominee or by an `employer` event.
 - If the bylaws list employers, nobody on any roll has one that isn't listed.
-- No employer's seats on a roll add up to more than the cap. The one exception is a roll that says
-  that it can't meet the cap, where every employer holds exactly one vote and even that is too much.
+- No employer's seats on a roll add up to more than the cap of the day that it was made. The one
+  exception is a roll that says that it can't meet the cap, where every employer holds exactly one
+  vote and even that is too much.
 - Everyone has one vote, except that a capped employer's members share the limit equally. With one
   more vote each, the capped employers would be over the cap.
 
 **The report**
 - The description of a roll lists each seat with its employer and last ballot. The votes that it
   says a capped employer shares are what that employer's seats add up to.
-- The description of a motion has its dates, its nominee, its own roll, the total of each kind of
-  ballot and, once it has closed, its outcome.
+- The description of a motion has its dates, its nominee or its changes, its own roll, the total of
+  each kind of ballot and, once it has closed, its outcome.
 
 The proofs are about calls that return, and don't rule out a panic.
 
@@ -142,11 +176,14 @@ That a capped employer's votes divide evenly among its members is checked on eve
 ## What's only tested
 - When a newcomer's idle days start.
 - That striking a leave out of the log leaves every motion before its first day as it was.
+- That swapping an amendment's changes for others leaves every motion from before it took effect as
+  it was.
 - Who's listed as a nominee, and the reason that's given for a mistake or an event set aside.
 - Reading the bylaws and the events, and stopping at today.
-- Putting the report together, its lists of inactive and retired members, writing votes as
-  fractions, and printing it as text or JSON.
+- Putting the report together, its lists of inactive and retired members, its amended bylaws,
+  writing votes as fractions, and printing it as text or JSON.
 
 src/model.tests compares whole reports, warnings included, with a slow, independent model, on 300
-random histories of 20 days and 100 of over two years. src/render.tests checks every kind of line
-in the printed report. test/library.sh runs the program above from another project.
+random histories of 20 days and 100 of over two years, and on as many again with amendments.
+src/render.tests and src/main.tests check every kind of line in the printed report. test/library.sh
+runs the program above from another project.
