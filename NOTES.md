@@ -43,8 +43,8 @@
   `misses_to_retire`, or at their streak plus one if that's more.
 - When an amendment changes `idle_days` or adds `inactivity`, members who were active on its closing
   day start their idle days again on the day that it takes effect. That isn't a contribution for
-  `nominee_needs`. Inactive members stay so until they contribute or `inactivity` is removed, even if
-  `idle_days` grew. An amendment that leaves `idle_days` as it is by then restarts nothing.
+  `nominee_needs`. Inactive members stay so until they contribute or `inactivity` is removed, even
+  if `idle_days` grew. An amendment that leaves `idle_days` as it is by then restarts nothing.
 - "Bylaws amended" names the latest amendment to set each field, even to the value that it had.
 - A share out of 100 is written as a percentage, in JSON too, and any other as its fraction,
   unreduced.

@@ -68,8 +68,9 @@ An amendment that passes takes effect the day after it closes, and every motion 
 its opening day. NOTES.md says what becomes of streaks, idle days and motions of different lengths.
 
 The report lists what each amendment sets. Once one has passed, "Bylaws amended" gives each amended
-field's value, and the amendment that last set it. With `--json`, an amendment has its `changes`, and
-once one has passed the report has today's `bylaws`. Both are in the form that the program reads.
+field's value, and the amendment that last set it. With `--json`, an amendment has its `changes`,
+and once one has passed the report has today's `bylaws`. Both are in the form that the program
+reads.
 
 ## Using the library
 In your own project, run `stet add DIR foundation/voter_roll`, where DIR is this folder. The library
@@ -148,7 +149,8 @@ src/foundation_rules.stet, src/members.stet, src/motions.stet, src/rolls.stet an
 - Every warning that the bylaws call for is found, and no other. So before a motion retires anyone,
   the warnings name its closing day. While today's bylaws stand, nobody goes idle within
   `warning_days` without a warning either, and the days left run exactly to their last active day,
-  given every leave approved so far. The warnings' order, and that none is repeated, are only tested.
+  given every leave approved so far. The warnings' order, and that none is repeated, are only
+  tested.
 - A member who votes on each motion that their warnings name isn't retired by the motions that were
   open then. That's proved whatever other ballots come in, but not for a leave that's granted later.
 
