@@ -1,10 +1,11 @@
 # Notes
 
 ## Open questions about the spec
-- If one amendment removes `inactivity`, and another that closes on the same day adds it back, do
-  the members who were inactive that day stay so? For now they're active, and their idle days start
-  again. The amendments take effect one after the other, and the second mustn't take off the roll
-  someone whom the first put back.
+- With `one_miss_per_day` true, an amendment that shortens `voting_days` can make a new motion close
+  on the same day as one from before it. Does a ballot on the new one spare a member who missed the
+  old one? For now it does, by rule 13, since the old motion's own bylaws count every such motion
+  with it. Read strictly, rule 10 says no: without the amendment they'd have closed on different
+  days, and the old one might have retired that member.
 
 ## Rules that must always hold
 1. A motion is judged against the roll as it stood when voting opened, whatever happens later.
@@ -26,6 +27,9 @@
     its result or whom it retires.
 11. The bylaws change only by an amendment that passed, and only in the fields that it names.
 12. An amendment's taking effect never itself retires me or takes me off the roll.
+13. Motions that count as one vote add at most one miss to my streak, and none if I voted on any of
+    them.
+14. Where `one_miss_per_day` is never true, every motion counts separately in streaks and warnings.
 
 ## Other rules
 - The file holds the founding bylaws, so editing it can change past results. `employers` is still
@@ -37,6 +41,13 @@
   Today's roll follows today's bylaws.
 - A motion that would close before an earlier one stays open through that one's last day. The extra
   days count like any others, for ballots and for leave.
+- The motions that count as one vote are those that close on one day and opened while
+  `one_miss_per_day` was true. One that opened while it was false counts separately, in its turn,
+  even if it closes that day or the bylaw has become true since (rule 10).
+- Such a vote adds its miss at the first of its motions that the member missed. They retire if their
+  streak then reaches the number of any that they missed. One that they were excused from, or whose
+  roll they weren't on, neither spares nor retires them. With a ballot on any of them, each one that
+  they missed ends their streak as that ballot does.
 - Streaks carry over an amendment. Lowering `misses_to_retire` retires nobody until they miss a
   motion that opened under it, and raising it brings nobody back.
 - The warning about a streak uses today's `warning_misses`. It takes the member to retire at today's
@@ -45,6 +56,8 @@
   day start their idle days again on the day that it takes effect. That isn't a contribution for
   `nominee_needs`. Inactive members stay so until they contribute or `inactivity` is removed, even
   if `idle_days` grew. An amendment that leaves `idle_days` as it is by then restarts nothing.
+- If one amendment removes `inactivity` and another adds it back on the same day, the inactive
+  members become active, and their idle days start again.
 - "Bylaws amended" names the latest amendment to set each field, even to the value that it had.
 - A share out of 100 is written as a percentage, in JSON too, and any other as its fraction,
   unreduced.
@@ -94,9 +107,9 @@
   nominee's leave holds once they've joined, even if that takes a second nomination.
 - A member with no employer counts as an employer of one, for the cap.
 - Whatever `warning_misses` is, a member is warned if the open motions would retire them, once for
-  each motion that they have to vote on. Each is the latest that will do, so a ballot on an earlier
-  one may serve too. Inactive members get warnings about missed votes as well, since they can still
-  be retired.
+  each vote that they have to take part in. Each is the latest that will do, so a ballot on an
+  earlier one may serve too. Of motions that count as one vote, it names the last that they'd miss.
+  Inactive members get warnings about missed votes as well, since they can still be retired.
 - An unknown field, a motion's name that's used twice, a repeated or late founder, a leave that begins
   before its `date` or ends before it begins, an unlisted employer, or a motion that would close
   after the year 9999 stops the replay, and there's no report.
