@@ -19,6 +19,8 @@ pub data Bylaws {
   misses_to_retire: Positive,
   // A member is warned when they're within this many misses of that.
   warning_misses: u32 = 1,
+  // The motions that close on one day count as a single vote in a member's streak.
+  one_miss_per_day: Bool = false,
   nominee_needs: TrackRecord? = none,
   inactivity: Inactivity? = none,
   // What an amendment needs, in place of `quorum` and `majority`.
@@ -57,6 +59,7 @@ pub data Changes {
   majority: Threshold? = none,
   misses_to_retire: Positive? = none,
   nominee_needs: TrackRecord?? = none,
+  one_miss_per_day: Bool? = none,
   quorum: Threshold? = none,
   voting_days: Positive? = none,
   warning_misses: u32? = none,
@@ -73,6 +76,7 @@ pub fn Bylaws.amended(take self, changes: Changes) -> Bylaws {
   claim is_replaced(@majority, changes.majority, result.majority)
   claim is_replaced(@misses_to_retire, changes.misses_to_retire, result.misses_to_retire)
   claim is_replaced(@nominee_needs, changes.nominee_needs, result.nominee_needs)
+  claim is_replaced(@one_miss_per_day, changes.one_miss_per_day, result.one_miss_per_day)
   claim is_replaced(@quorum, changes.quorum, result.quorum)
   claim is_replaced(@voting_days, changes.voting_days, result.voting_days)
   claim is_replaced(@warning_misses, changes.warning_misses, result.warning_misses)
@@ -86,6 +90,7 @@ pub fn Bylaws.amended(take self, changes: Changes) -> Bylaws {
     majority: changes.majority else @majority,
     misses_to_retire: changes.misses_to_retire else @misses_to_retire,
     nominee_needs: changes.nominee_needs else @nominee_needs,
+    one_miss_per_day: changes.one_miss_per_day else @one_miss_per_day,
     quorum: changes.quorum else @quorum,
     voting_days: changes.voting_days else @voting_days,
     warning_misses: changes.warning_misses else @warning_misses,

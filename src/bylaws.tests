@@ -71,3 +71,17 @@ test "amendment_needs has both a quorum and a majority, or is null" {
 fn with_amendment_needs(needs: Str) -> Bylaws {
   parse(shortest.replace("3}", "3, \"amendment_needs\": {needs}}"))
 }
+
+fn with_one_miss_per_day(value: Str) -> Bylaws {
+  parse(shortest.replace("3}", "3, \"one_miss_per_day\": {value}}"))
+}
+
+test "one_miss_per_day is true or false, and false if it's left out" {
+  expect with_one_miss_per_day("true").one_miss_per_day
+  expect not with_one_miss_per_day("false").one_miss_per_day
+  expect not parse(shortest).one_miss_per_day
+  expect with_one_miss_per_day(each("null", "0", "1", `"true"`, "[]", "\{}")) fails json.Error {
+    path: "one_miss_per_day",
+    ..,
+  }
+}

@@ -47,6 +47,8 @@ fn parse_changes(changes: Str) -> Action {
 test "an amendment tells a rule that it removes from one that it leaves alone" {
   (written, changes) = each(
     (`{"warning_misses":0}`, Changes { warning_misses: 0 }),
+    (`{"one_miss_per_day":true}`, Changes { one_miss_per_day: true }),
+    (`{"one_miss_per_day":false}`, Changes { one_miss_per_day: false }),
     (`{"amendment_needs":null}`, Changes { amendment_needs: some(none) }),
     (`{"nominee_needs":null}`, Changes { nominee_needs: some(none) }),
     (`{"voting_days":9,"inactivity":null}`, Changes { inactivity: some(none), voting_days: 9 }),
@@ -74,6 +76,9 @@ test "an amendment can't name employers, an unknown field or a value that the by
     `"warning_misses":2`,
     `"voting_days":0`,
     `"misses_to_retire":0`,
+    `"one_miss_per_day":null`,
+    `"one_miss_per_day":1`,
+    `"one_miss_per_day":"true"`,
     `"employer_cap":"0%"`,
     `"quorum":{"at_least":"3/2"}`,
     `"inactivity":{"idle_days":9}`,

@@ -345,7 +345,7 @@ test "the JSON report has an amendment's changes, and today's bylaws once it has
   changes = `{"employer_cap":"40%","inactivity":null,"majority":{"at_least":"2/3"}}`
   amending = log.replace(`"type":"motion"`, `"type":"amendment","changes":` + changes)
   in_force = `{"voting_days":3,"quorum":{"at_least":"1/2"},"majority":{"at_least":"2/3"},`
-    + `"employer_cap":"40%","misses_to_retire":2,"warning_misses":1}`
+    + `"employer_cap":"40%","misses_to_retire":2,"warning_misses":1,"one_miss_per_day":false}`
   with_tool(() => {
     open = run_command("bylaws --json --today 2026-01-04", input: amending).stdout
     expect open.contains(`"retired":[],"motions":[{"motion":"m","changes":` + changes + `,"opened"`)

@@ -66,6 +66,7 @@ fn settings_in(motion: MotionReport) -> List<Setting> {
     ("majority", changes.majority.map(threshold_text)),
     ("misses_to_retire", changes.misses_to_retire.map(misses => "{misses}")),
     ("nominee_needs", changes.nominee_needs.map(rule => rule.map(track_record_text) else "none")),
+    ("one_miss_per_day", changes.one_miss_per_day.map(is_on => "{is_on}")),
     ("quorum", changes.quorum.map(threshold_text)),
     ("voting_days", changes.voting_days.map(days => "{days}")),
     ("warning_misses", changes.warning_misses.map(misses => "{misses}")),

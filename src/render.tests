@@ -168,6 +168,7 @@ test "an amendment lists every field that it sets, whatever its outcome" {
     majority: :more_than(share("100%")),
     misses_to_retire: 7,
     nominee_needs: TrackRecord { contributions: 8, within_days: 9 },
+    one_miss_per_day: false,
     quorum: :at_least(share("0%")),
     voting_days: 1_000,
     warning_misses: 0,
@@ -182,6 +183,7 @@ test "an amendment lists every field that it sets, whatever its outcome" {
       sets majority to more than 100%
       sets misses_to_retire to 7
       sets nominee_needs to contributions 8 and within_days 9
+      sets one_miss_per_day to false
       sets quorum to at least 0%
       sets voting_days to 1000
       sets warning_misses to 0
