@@ -5,7 +5,7 @@ import time { Date }
 import ./bylaws { Bylaws, Changes, Positive }
 import ./events { Action, Ballot, Event, Fault, Job, LeaveGrant, Nomination, Refusal }
 import ./members { Leave, Member }
-import ./motions { Motion, bylaws_after }
+import ./motions { Motion, bylaws_after, has_ballot_for }
 import ./names { Name }
 import ./rolls { Roll }
 
@@ -26,6 +26,8 @@ pub type Foundation {
   approved_leaves: Map<Name, List<Leave>> = Map(),
   // The dates of everyone's contributions, in order, whether or not they're a member.
   contributions: Map<Name, List<Date>> = Map(),
+  // The closing days of the motions that each person has voted on, under `one_miss_per_day`.
+  days_voted: Map<Name, Set<Date>> = Map(),
 }
   claim every name, _ in @nominees { not @is_member(name) and not @motions.is_empty() }
   claim every name, member in @members { member.name == name }
@@ -36,6 +38,7 @@ pub type Foundation {
   claim @has_motions_of_full_length()
   claim @tracks_nominees()
   claim @tracks_leaves()
+  claim @tracks_days_voted()
   claim every _, leaves in @approved_leaves { members.are_in_order(leaves) }
   claim every pub method {
     if (old self).is_up_to_date() { @is_up_to_date() }
@@ -180,10 +183,10 @@ fn Foundation.close_oldest(edit self) {
   id = @open.pop_front() else panic("a motion is open")
   motion = @motions[id]
   settle_amendment(edit @bylaws, edit @members, motion)
-  record_attendance(edit @members, motion)
+  record_attendance(edit @members, @days_voted, motion)
   prove every name: Name { @members.has(name) == (old @members).has(name) }
   prove every name, was in old @members {
-    @members[name].standing() == was.standing_after([motion])
+    @members[name].standing() == was.standing_after([motion], @all_motions())
       and has_same_record(was, @members[name])
   }
 
@@ -198,7 +201,7 @@ fn Foundation.close_oldest(edit self) {
   }
 
   settle_nomination(edit @members, edit @nominees, @approved_leaves, motion)
-  prove has_standings_after(old @members, @members, [closing])
+  prove has_standings_after(old @members, @members, [closing], @all_motions())
   prove every _, member in @members { not is_unlisted(member.employer, old @bylaws) }
 }
 
@@ -208,7 +211,6 @@ fn settle_amendment(edit bylaws: Bylaws, edit everyone: Map<Name, Member>, motio
   claim every name, was in old everyone {
     now = everyone[name]
     now.standing() == was.standing()
-      and now.standing_after([motion]) == was.standing_after([motion])
       and has_same_record(was, now)
       and members.follows_new_rule(
         was,
@@ -261,11 +263,16 @@ fn settle_nomination(
   }
 }
 
-fn record_attendance(edit everyone: Map<Name, Member>, motion: Motion) {
+fn record_attendance(
+  edit everyone: Map<Name, Member>,
+  days_voted: Map<Name, Set<Date>>,
+  motion: Motion,
+) {
   claim every name: Name { everyone.has(name) == (old everyone).has(name) }
   claim every name, was in old everyone {
     now = everyone[name]
-    now.standing() == was.standing_after([motion])
+    now.standing()
+        == was.next_standing(was.standing(), motion, is_covered(days_voted, was.name, motion))
       and has_same_record(was, now)
       and has_same_idle_days(was, now)
   }
@@ -276,7 +283,14 @@ fn record_attendance(edit everyone: Map<Name, Member>, motion: Motion) {
     }
   }
 
-  for _, edit member in everyone { member.record_close(motion) }
+  for _, edit member in everyone {
+    member.record_close(motion, is_covered(days_voted, member.name, motion))
+  }
+}
+
+// Says whether someone has voted on any of the motions that count as one vote with this one.
+fn is_covered(days_voted: Map<Name, Set<Date>>, name: Name, motion: Motion) -> Bool {
+  motion.bylaws.one_miss_per_day and days_voted.get(name) is some(days) and days.has(motion.closes)
 }
 
 // Moves on to the event's date and carries it out, or else returns why it has no effect.
@@ -452,7 +466,13 @@ fn Foundation.open_motion(edit self, id: Name, nominee: Job? = none, changes: Ch
 fn Foundation.cast(edit self, ballot: Ballot) -> Refusal? {
   edit motion = @motions.get(ballot.motion) else return :no_such_motion
   match motion.cast(ballot.member, ballot.vote, @today) {
-    :counted => none
+    :counted => {
+      if motion.bylaws.one_miss_per_day {
+        @days_voted.get_or_insert(ballot.member, Set()).add(motion.closes)
+      }
+
+      none
+    }
     :too_late => :too_late
     :not_on_roll => :not_on_roll
   }

@@ -363,3 +363,90 @@ test "a restart isn't a contribution for a nominee's track record" {
   foundation.on(2, ballot("a", "bo"))
   expect foundation.attempt(5, nomination("back", "bo")) == :too_few_contributions
 }
+
+const by_the_day = Bylaws { ..plain_bylaws, one_miss_per_day: true }
+
+fn Foundation.misses_on(edit self, number: Int, member: Str) -> Int {
+  @advance_to(day(number))
+  @members[name(member)].misses
+}
+
+test "motions of any kind that close on one day add one miss, and each other day adds its own" {
+  var foundation = founded_by("ann bo", by_the_day)
+  foundation.on(1, motion("m"))
+  foundation.on(1, nomination("n", "cy"))
+  foundation.on(1, amendment("a", Changes { warning_misses: 2 }))
+  for id in ["second", "third"] { foundation.on(2, motion(id)) }
+  foundation.on(3, motion("fourth"))
+  expect foundation.misses_on(4, "bo") == 1
+  expect foundation.misses_on(5, "bo") == 2 and voters(foundation.roll()) == "ann bo"
+  expect foundation.misses_on(6, "bo") == 3 and voters(foundation.roll()) == ""
+}
+
+test "a ballot on any of a day's motions ends the streak, even one miss from retiring" {
+  var foundation = founded_by("ann bo", Bylaws { ..by_the_day, misses_to_retire: 2 })
+  foundation.on(1, motion("earlier"))
+  for id in ["a", "b", "c"] { foundation.on(2, motion(id)) }
+  foundation.on(4, ballot(each("a", "b", "c"), "bo", :abstain))
+  expect foundation.misses_on(5, "bo") == 0 and voters(foundation.roll()) == "bo"
+}
+
+test "motions keep the one_miss_per_day of their opening day" {
+  was_on = each(false, true)
+  var foundation = founded_by("ann bo", Bylaws { ..plain_bylaws, one_miss_per_day: was_on })
+  foundation.pass(1, "switch", Changes { one_miss_per_day: not was_on })
+  for id in ["a", "b"] { foundation.on(3, motion(id)) }
+  expect foundation.misses_on(6, "bo") == if was_on { 1 } else { 2 }
+}
+
+// Motions "old" and "older" open on day 3. "new" and "newer" open on day 4, once these changes are
+// in force. All four close on day 5.
+fn straddling(bylaws: Bylaws, changes: Changes) -> Foundation {
+  var foundation = founded_by("ann bo", bylaws)
+  foundation.pass(1, "shorten", Changes { ..changes, voting_days: 1 })
+  for id in ["older", "old"] { foundation.on(3, motion(id)) }
+  for id in ["new", "newer"] { foundation.on(4, motion(id)) }
+  foundation
+}
+
+test "only the motions that opened under one_miss_per_day count as one, on a day with both kinds" {
+  (was_on, is_on, misses) =
+    each((false, false, 4), (false, true, 3), (true, false, 3), (true, true, 1))
+  bylaws = Bylaws { ..plain_bylaws, one_miss_per_day: was_on, misses_to_retire: 9 }
+  var foundation = straddling(bylaws, Changes { one_miss_per_day: is_on })
+  expect foundation.misses_on(6, "bo") == misses
+}
+
+test "a ballot on a later motion spares nobody an earlier one, unless both opened under the bylaw" {
+  (was_on, is_on) = (each(false, true), each(false, true))
+  bylaws = Bylaws { ..plain_bylaws, one_miss_per_day: was_on, misses_to_retire: 1 }
+  var foundation = straddling(bylaws, Changes { one_miss_per_day: is_on })
+  for id in ["new", "newer"] { foundation.on(5, ballot(id, "bo")) }
+  expect foundation.voters_on(6) == if was_on and is_on { "bo" } else { "" }
+}
+
+test "a day's one miss retires a member at the number of any motion that they missed, and no other" {
+  (was, now): (u32, u32) = each((1, 2), (2, 1))
+  bylaws = Bylaws { ..by_the_day, misses_to_retire: was }
+  var foundation = straddling(bylaws, Changes { misses_to_retire: now })
+  expect foundation.misses_on(6, "bo") == 1 and voters(foundation.roll()) == ""
+
+  // A leave on day 3 excuses only the motion that was open then.
+  var excused = founded_by("ann bo", bylaws)
+  excused.pass(1, "shorten", Changes { misses_to_retire: now, voting_days: 1 })
+  excused.on(3, motion("old"))
+  excused.on(3, leave("bo", through: 3))
+  excused.on(4, motion("new"))
+  expect excused.misses_on(6, "bo") == 1
+  expect voters(excused.roll()) == if now == 1 { "" } else { "bo" }
+}
+
+test "someone who's admitted again gets no miss from a motion that closes on the same day" {
+  var foundation = founded_by("ann bo", Bylaws { ..by_the_day, misses_to_retire: 1 })
+  foundation.propose(1, "shorten", Changes { voting_days: 1 })
+  foundation.on(3, motion("long"))
+  foundation.on(4, nomination("back", "bo"))
+  foundation.on(4, motion("last"))
+  foundation.on(4, ballot("back", "ann"))
+  expect foundation.misses_on(6, "bo") == 0 and voters(foundation.roll()) == "ann bo"
+}

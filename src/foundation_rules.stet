@@ -4,6 +4,8 @@ part of foundation
 // The motions that have closed come first in `motions`.
 pub spec fn Foundation.closed_count(self) -> Int { @motions.size - @open.size }
 
+pub spec fn Foundation.all_motions(self) -> [Motion] { @motions.values() }
+
 pub spec fn Foundation.open_motions(self) -> [Motion] {
   @motions.values()[max(@closed_count(), 0)..]
 }
@@ -58,6 +60,16 @@ spec fn Foundation.tracks_nominees(self) -> Bool {
       @nominees.has(nominee) and every later in at + 1..all.size {
         all[later].value.nominee != nominee and not all[later].value.roll.seats.has(nominee)
       }
+    }
+  }
+}
+
+// `days_voted` says just what the ballots do.
+spec fn Foundation.tracks_days_voted(self) -> Bool {
+  every name: Name {
+    every day: Date {
+      (@days_voted.get(name) is some(days) and days.has(day))
+        == has_ballot_for(day, name, @all_motions())
     }
   }
 }
@@ -230,18 +242,24 @@ pub spec fn admits_only_by_motion(before: Foundation, after: Foundation) -> Bool
 // Nobody's streak or retirement changes except as the motions that closed decide, and a newcomer
 // starts with no misses.
 pub spec fn counts_misses(before: Foundation, after: Foundation) -> Bool {
-  has_standings_after(before.members, after.members, just_closed(before, after))
+  has_standings_after(
+    before.members,
+    after.members,
+    just_closed(before, after),
+    before.all_motions(),
+  )
 }
 
 spec fn has_standings_after(
   before: Map<Name, Member>,
   after: Map<Name, Member>,
   closing: [Motion],
+  all: [Motion],
 ) -> Bool {
   (every name, _ in before { after.has(name) }) and every name, now in after {
     if before.get(name) is some(was)
         and (was.retired_after is none or now.retired_after is not none) {
-      now.standing() == was.standing_after(closing)
+      now.standing() == was.standing_after(closing, all)
     } else {
       now.misses == 0 and now.retired_after is none
     }

@@ -3,7 +3,7 @@ part proofs/members
 
 import time { Date }
 import ./bylaws { Bylaws, Inactivity }
-import ./motions { Motion }
+import ./motions { Motion, has_ballot_for }
 import ./names { Name }
 
 // Both days are part of the leave.
@@ -35,6 +35,8 @@ pub type Member {
   pub leaves: List<Leave> = [],
   // Missed votes in a row, among the motions that have closed.
   pub readonly misses: Size = 0,
+  // The latest closing day whose one miss has been counted, under `one_miss_per_day`.
+  pub readonly missed_day: Date? = none,
   // The closing day of the motion that retired them.
   pub readonly retired_after: Date? = none,
 }
@@ -211,13 +213,14 @@ pub proof fn leave_changes_no_earlier_miss(
   granted: Member,
   leave: Leave,
   closing: [Motion],
+  all: [Motion],
 ) {
   require has_one_more_leave(was, granted, leave)
   require every motion in closing { motion.closes < leave.from }
-  claim granted.standing_after(closing) == was.standing_after(closing)
+  claim granted.standing_after(closing, all) == was.standing_after(closing, all)
 
   if closing.size > 0 {
-    leave_changes_no_earlier_miss(was, granted, leave, closing[..closing.size - 1])
+    leave_changes_no_earlier_miss(was, granted, leave, closing[..closing.size - 1], all)
   }
 }
 
@@ -234,49 +237,74 @@ pub fn Member.attendance(self, motion: Motion) -> Attendance {
   if @has_leave(motion.opened, motion.closes) { :excused } else { :missed }
 }
 
-pub spec data Standing { misses: Int, retired_after: Date? }
+pub spec data Standing { misses: Int, missed_day: Date?, retired_after: Date? }
 
 pub spec fn Member.standing(self) -> Standing {
-  Standing { misses: @misses, retired_after: @retired_after }
+  Standing { misses: @misses, missed_day: @missed_day, retired_after: @retired_after }
 }
 
-// The rule on misses, apart from the code that follows it: where a member stands once these motions
-// have closed, in this order.
-pub spec fn Member.standing_after(self, closing: [Motion]) -> Standing {
-  motion = closing.last() else return @standing()
-  so_far = @standing_after(closing[..closing.size - 1])
+// The rule on misses, apart from the code that follows it: where a member stands once one more
+// motion has closed.
+pub spec fn Member.next_standing(
+  self,
+  so_far: Standing,
+  motion: Motion,
+  has_voted_that_day: Bool,
+) -> Standing {
   if so_far.retired_after is not none or not motion.roll.seats.has(@name) { return so_far }
-  if motion.ballots.has(@name) { return Standing { misses: 0, retired_after: none } }
+  if motion.ballots.has(@name) { return Standing { ..so_far, misses: 0 } }
   if @leaves.any(leave => leave.from <= motion.closes and motion.opened <= leave.through) {
     return so_far
   }
 
-  misses = so_far.misses + 1
+  is_shared = motion.bylaws.one_miss_per_day
+  if is_shared and has_voted_that_day { return Standing { ..so_far, misses: 0 } }
+  misses = so_far.misses + if is_shared and so_far.missed_day == motion.closes { 0 } else { 1 }
   Standing {
     misses,
+    missed_day: if is_shared { motion.closes } else { so_far.missed_day },
     retired_after: if misses >= motion.bylaws.misses_to_retire { motion.closes } else { none },
   }
 }
 
-// Closing the motions one at a time follows the rule for all of them together.
-pub proof fn closes_one_more(was: Member, now: Member, closing: [Motion], count: Int) {
-  require 0 <= count < closing.size, now.name == was.name, now.leaves == was.leaves
-  require now.standing() == was.standing_after(closing[..count])
-  claim now.standing_after([closing[count]]) == was.standing_after(closing[..count + 1])
+// Where they stand once these motions have closed, in this order. `all` has every motion, since a
+// ballot on one may count for another that closes before or after it.
+pub spec fn Member.standing_after(self, closing: [Motion], all: [Motion]) -> Standing {
+  motion = closing.last() else return @standing()
+  so_far = @standing_after(closing[..closing.size - 1], all)
+  @next_standing(so_far, motion, has_ballot_for(motion.closes, @name, all))
 }
 
-pub proof fn stays_retired(member: Member, closing: [Motion], count: Int) {
+// Closing the motions one at a time follows the rule for all of them together.
+pub proof fn closes_one_more(
+  was: Member,
+  now: Member,
+  closing: [Motion],
+  all: [Motion],
+  count: Int,
+) {
+  require 0 <= count < closing.size, now.name == was.name, now.leaves == was.leaves
+  require now.standing() == was.standing_after(closing[..count], all)
+  claim now.standing_after([closing[count]], all) == was.standing_after(closing[..count + 1], all)
+}
+
+pub proof fn stays_retired(member: Member, closing: [Motion], all: [Motion], count: Int) {
   require 0 <= count <= closing.size
-  claim if member.standing_after(closing[..count]).retired_after is not none {
-    member.standing_after(closing) == member.standing_after(closing[..count])
+  claim if member.standing_after(closing[..count], all).retired_after is not none {
+    member.standing_after(closing, all) == member.standing_after(closing[..count], all)
   }
 
-  if count < closing.size { stays_retired(member, closing[..closing.size - 1], count) }
+  if count < closing.size {
+    stays_retired(member, closing[..closing.size - 1], all, count)
+  }
 }
 
 // Updates their streak of misses for a motion that has just closed, and retires them if it's too
-// long.
-pub fn Member.record_close(edit self, motion: Motion) {
+// long. `has_voted_that_day` says whether they voted on any that counts as one vote with it.
+pub fn Member.record_close(edit self, motion: Motion, has_voted_that_day: Bool = false) {
+  spec is_covered = motion.bylaws.one_miss_per_day and has_voted_that_day
+  spec is_counted = motion.bylaws.one_miss_per_day and old @missed_day == motion.closes
+
   // A single day of leave while the motion was open is enough to spare them.
   claim every day: Date {
     if motion.opened <= day <= motion.closes
@@ -285,34 +313,42 @@ pub fn Member.record_close(edit self, motion: Motion) {
     }
   }
 
-  // Nobody is penalized for a motion that they voted on, or couldn't vote on.
-  claim if motion.ballots.has(@name) or not motion.roll.seats.has(@name) {
+  // Nobody is penalized for a vote that they took part in, or a motion that they couldn't vote on.
+  claim if motion.ballots.has(@name) or is_covered or not motion.roll.seats.has(@name) {
     @misses <= old @misses and @retired_after == old @retired_after
   }
 
   claim if old @retired_after is none {
     @misses == match (old self).attendance(motion) {
       :voted => 0
-      :missed => old @misses + 1
+      :missed => if is_covered { 0 } else if is_counted { old @misses } else { old @misses + 1 }
       :not_on_roll | :excused => old @misses
     }
   }
 
-  // They're retired exactly when a miss takes their streak to the motion's number, or past it.
+  // They're retired exactly when they miss it, and their streak is then at its number or past it.
   claim if old @retired_after is none {
     (@retired_after is not none)
-      == (@misses > old @misses and @misses >= motion.bylaws.misses_to_retire)
+      == ((old self).attendance(motion) == :missed and @misses >= motion.bylaws.misses_to_retire)
   }
 
-  claim @standing() == (old self).standing_after([motion])
+  claim @standing() == (old self).next_standing((old self).standing(), motion, has_voted_that_day)
   claim if old @retired_after is not none { self == old self }
-  claim self == Member { ..old self, misses: @misses, retired_after: @retired_after }
+  claim self == Member {
+    ..old self,
+    misses: @misses,
+    missed_day: @missed_day,
+    retired_after: @retired_after,
+  }
 
   if @retired_after is not none { return }
+  is_shared = motion.bylaws.one_miss_per_day
   match @attendance(motion) {
     :voted => @misses = 0
+    :missed if is_shared and has_voted_that_day => @misses = 0
     :missed => {
-      @misses += 1
+      if not is_shared or @missed_day != motion.closes { @misses += 1 }
+      if is_shared { @missed_day = motion.closes }
       if @misses >= motion.bylaws.misses_to_retire { @retired_after = motion.closes }
     }
     :not_on_roll | :excused => {}

@@ -40,6 +40,20 @@ pub fn Motion.new(
 
 pub fn Motion.is_open(self, today: Date) -> Bool { today <= @closes }
 
+// Says whether two motions count as one vote in a streak. Each goes by its own opening day's
+// bylaws.
+pub spec fn are_one_vote(motion: Motion, other: Motion) -> Bool {
+  motion.bylaws.one_miss_per_day and other.bylaws.one_miss_per_day and motion.closes == other.closes
+}
+
+// Says whether someone has a ballot on any of the motions that count as that closing day's one
+// vote.
+pub spec fn has_ballot_for(day: Date, name: Name, all: [Motion]) -> Bool {
+  any motion in all {
+    motion.bylaws.one_miss_per_day and motion.closes == day and motion.ballots.has(name)
+  }
+}
+
 pub type Receipt = counted | too_late | not_on_roll
 
 pub fn Motion.cast(edit self, member: Name, vote: Vote, today: Date) -> Receipt {

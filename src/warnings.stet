@@ -25,7 +25,7 @@ pub data Countdown { days_left: Size }
 
 // The day after which the open motions would retire a member, if no more ballots came in.
 pub spec fn would_retire(foundation: Foundation, member: Member) -> Date? {
-  member.standing_after(foundation.open_motions()).retired_after
+  member.standing_after(foundation.open_motions(), foundation.all_motions()).retired_after
 }
 
 // A member's streak after these motions, if they vote only where a miss would retire them.
@@ -201,6 +201,7 @@ pub proof fn retirement_is_foretold(before: Foundation, after: Foundation, name:
   members.stays_retired(
     before.members[name],
     before.open_motions(),
+    before.all_motions(),
     foundation.just_closed(before, after).size,
   )
 
@@ -233,7 +234,7 @@ pub proof fn heeding_is_enough(now: Foundation, name: Name, told: [Warning], clo
     }
   }
 
-  claim now.members[name].standing_after(closing).retired_after is none
+  claim now.members[name].standing_after(closing, closing).retired_after is none
 
   stays_if_heeded(now.members[name], now.open_motions(), closing, closing.size)
 }

@@ -86,13 +86,14 @@ proof fn counts_one_more(first: Foundation, before: Foundation, after: Foundatio
   prove every name, now in after.members {
     if not after.is_member(name) or first.is_member(name) {
       first.members.get(name) is some(was)
-        and now.standing() == was.standing_after(just_closed(first, after))
+        and now.standing() == was.standing_after(just_closed(first, after), first.all_motions())
     }
   } by {
     members.closes_one_more(
       first.members[name],
       before.members[name],
       first.open_motions(),
+      first.all_motions(),
       first.open.size - before.open.size,
     )
   }

@@ -11,7 +11,7 @@ proof fn retires_at_a_last_chance(member: Member, open: [Motion]) {
 }
 
 spec fn is_retired_at_a_last_chance(member: Member, open: [Motion], count: Int) -> Bool {
-  standing = member.standing_after(open[..count])
+  standing = member.standing_after(open[..count], open)
   if standing.retired_after is some(closes) {
     any at in 0..count {
       is_last_chance(member, open, at) and open[at].closes == closes
@@ -38,7 +38,7 @@ proof fn stays_if_heeded(member: Member, open: [Motion], closing: [Motion], coun
       and if is_last_chance(member, open, at) { closing[at].ballots.has(member.name) }
   }
 
-  spec standing = member.standing_after(closing[..count])
+  spec standing = member.standing_after(closing[..count], closing)
   claim standing.retired_after is none
   claim 0 <= standing.misses <= streak_if_heeded(member, open[..count])
 
