@@ -288,7 +288,6 @@ fn record_attendance(
   }
 }
 
-// Says whether someone has voted on any of the motions that count as one vote with this one.
 fn is_covered(days_voted: Map<Name, Set<Date>>, name: Name, motion: Motion) -> Bool {
   motion.bylaws.one_miss_per_day and days_voted.get(name) is some(days) and days.has(motion.closes)
 }
@@ -388,6 +387,14 @@ fn closing_day(voting_days: Positive, opened: Date) -> Date? {
 
 pub fn Foundation.is_member(self, name: Name) -> Bool {
   @members.get(name) is some(member) and member.retired_after is none
+}
+
+// Says whether someone has voted on any of the motions that count as one vote with this one.
+pub fn Foundation.has_voted_that_day(self, name: Name, motion: Motion) -> Bool {
+  claim result
+    == (motion.bylaws.one_miss_per_day and has_ballot_for(motion.closes, name, @all_motions()))
+
+  is_covered(@days_voted, name, motion)
 }
 
 fn Foundation.credit(edit self, contributor: Name) {

@@ -5,7 +5,7 @@ import json { Json }
 import time { Date }
 import ./foundation { Foundation }
 import ./members { Member }
-import ./motions { Motion }
+import ./motions { Motion, are_one_vote, has_ballot_for }
 import ./names { Name }
 
 pub data Warning { member: Name, risk: Risk }
@@ -28,22 +28,54 @@ pub spec fn would_retire(foundation: Foundation, member: Member) -> Date? {
   member.standing_after(foundation.open_motions(), foundation.all_motions()).retired_after
 }
 
-// A member's streak after these motions, if they vote only where a miss would retire them.
-pub spec fn streak_if_heeded(member: Member, closing: [Motion]) -> Int {
-  motion = closing.last() else return member.misses
-  so_far = streak_if_heeded(member, closing[..closing.size - 1])
+// A member's streak, and the latest closing days whose one vote they've missed and had to vote in.
+pub spec data Outlook { misses: Int, missed_day: Date?, warned_day: Date? }
+
+// What missing one more motion would make their streak.
+pub spec fn Outlook.streak_after(self, name: Name, motion: Motion, all: [Motion]) -> Int {
+  if not motion.bylaws.one_miss_per_day { return @misses + 1 }
+  if @warned_day == motion.closes or has_ballot_for(motion.closes, name, all) { return 0 }
+  if @missed_day == motion.closes { @misses } else { @misses + 1 }
+}
+
+// A member's outlook after these motions, if they vote only where a miss would retire them.
+pub spec fn outlook_if_heeded(member: Member, closing: [Motion], all: [Motion]) -> Outlook {
+  motion = closing.last()
+    else return Outlook { misses: member.misses, missed_day: member.missed_day, warned_day: none }
+
+  so_far = outlook_if_heeded(member, closing[..closing.size - 1], all)
   match member.attendance(motion) {
-    :voted => 0
-    :missed => if so_far + 1 >= motion.bylaws.misses_to_retire { 0 } else { so_far + 1 }
+    :voted => Outlook { ..so_far, misses: 0 }
+    :missed => {
+      misses = so_far.streak_after(member.name, motion, all)
+      must_vote = misses >= motion.bylaws.misses_to_retire
+      is_shared = motion.bylaws.one_miss_per_day
+      Outlook {
+        misses: if must_vote { 0 } else { misses },
+        missed_day: if is_shared and misses > 0 { motion.closes } else { so_far.missed_day },
+        warned_day: if is_shared and must_vote { motion.closes } else { so_far.warned_day },
+      }
+    }
     :not_on_roll | :excused => so_far
   }
 }
 
 // Says whether missing `open[at]` would retire a member who has met their earlier deadlines.
-pub spec fn is_last_chance(member: Member, open: [Motion], at: Int) -> Bool {
+pub spec fn is_last_chance(member: Member, open: [Motion], all: [Motion], at: Int) -> Bool {
   0 <= at < open.size
     and member.attendance(open[at]) == :missed
-    and streak_if_heeded(member, open[..at]) + 1 >= open[at].bylaws.misses_to_retire
+    and outlook_if_heeded(member, open[..at], all).streak_after(member.name, open[at], all)
+      >= open[at].bylaws.misses_to_retire
+}
+
+// Which motion a warning about `open[at]` names: the last that they'd miss of those that count as
+// one vote with it.
+pub spec fn named_for(member: Member, open: [Motion], at: Int) -> Int {
+  require 0 <= at < open.size
+
+  open.find_last_where(other => {
+    are_one_vote(open[at], other) and member.attendance(other) == :missed
+  }) else at
 }
 
 // Says whether a warning of this risk is called for, and has its facts right.
@@ -51,8 +83,8 @@ pub spec fn is_due(foundation: Foundation, member: Member, risk: Risk) -> Bool {
   bylaws = foundation.bylaws
   member.retired_after is none and match risk {
     :must_vote(deadline) => any at in 0..foundation.open.size {
-      is_last_chance(member, foundation.open_motions(), at)
-        and deadline.motion == foundation.open[at]
+      is_last_chance(member, foundation.open_motions(), foundation.all_motions(), at)
+        and deadline.motion == foundation.open[named_for(member, foundation.open_motions(), at)]
         and deadline.closes == foundation.open_motions()[at].closes
     }
     :missing_votes(streak) => would_retire(foundation, member) is none
@@ -110,7 +142,7 @@ fn risks_to(foundation: Foundation, member: Member) -> List<Risk> {
   claim every risk: Risk { result.has(risk) == is_due(foundation, member, risk) }
 
   var risks = deadlines(foundation, member)
-  proof retires_at_a_last_chance(member, foundation.open_motions())
+  proof retires_at_a_last_chance(member, foundation.open_motions(), foundation.all_motions())
   if risks.is_empty() and streak_risk(foundation, member) is some(risk) { risks.push(risk) }
   if idle_risk(foundation, member) is some(risk) { risks.push(risk) }
   risks
@@ -121,20 +153,23 @@ fn risks_to(foundation: Foundation, member: Member) -> List<Risk> {
 fn deadlines(foundation: Foundation, member: Member) -> List<Risk> {
   proved require member.retired_after is none
   spec open = foundation.open_motions()
+  spec all = foundation.all_motions()
   claim every risk: Risk {
     result.has(risk) == (risk is :must_vote(_) and is_due(foundation, member, risk))
   }
 
-  claim result.is_empty() == every at in 0..open.size { not is_last_chance(member, open, at) }
+  claim result.is_empty() == every at in 0..open.size { not is_last_chance(member, open, all, at) }
 
   var found = List<Risk>(), streak = member.misses
+  var missed_day = member.missed_day, warned_day: Date? = none
   for at, id in foundation.open {
-    invariant streak == streak_if_heeded(member, open[..at])
+    invariant outlook_if_heeded(member, open[..at], all)
+      == Outlook { misses: streak, missed_day, warned_day }
     invariant every risk in found { risk is :must_vote(_) and is_due(foundation, member, risk) }
     invariant every earlier in 0..at {
-      if is_last_chance(member, open, earlier) {
+      if is_last_chance(member, open, all, earlier) {
         found.has(:must_vote(Deadline {
-          motion: foundation.open[earlier],
+          motion: foundation.open[named_for(member, open, earlier)],
           closes: open[earlier].closes,
         }))
       }
@@ -142,12 +177,18 @@ fn deadlines(foundation: Foundation, member: Member) -> List<Risk> {
 
     motion = foundation.motions[id]
     prove identical(motion, open[at])
+    is_shared = motion.bylaws.one_miss_per_day
     match member.attendance(motion) {
       :voted => streak = 0
+      :missed if is_shared and warned_day == motion.closes => streak = 0
+      :missed if foundation.has_voted_that_day(member.name, motion) => streak = 0
       :missed => {
-        streak += 1
+        if not is_shared or missed_day != motion.closes { streak += 1 }
+        if is_shared { missed_day = motion.closes }
         if streak >= motion.bylaws.misses_to_retire {
-          found.push(:must_vote(Deadline { motion: id, closes: motion.closes }))
+          named = foundation.open[last_to_miss(foundation, member, at)]
+          found.push(:must_vote(Deadline { motion: named, closes: motion.closes }))
+          if is_shared { warned_day = motion.closes }
           streak = 0
         }
       }
@@ -156,6 +197,25 @@ fn deadlines(foundation: Foundation, member: Member) -> List<Risk> {
   }
 
   found
+}
+
+// Of the open motions that count as one vote with the one at `first`, returns the position of the
+// last that the member would miss.
+fn last_to_miss(foundation: Foundation, member: Member, first: Size) -> Size {
+  proved require first < foundation.open.size
+  claim result == named_for(member, foundation.open_motions(), first)
+
+  missed = foundation.motions[foundation.open[first]]
+  if not missed.bylaws.one_miss_per_day { return first }
+
+  var last = first
+  for at in first + 1..foundation.open.size {
+    motion = foundation.motions[foundation.open[at]]
+    if motion.closes > missed.closes { break }
+    if motion.bylaws.one_miss_per_day and member.attendance(motion) == :missed { last = at }
+  }
+
+  last
 }
 
 fn streak_risk(foundation: Foundation, member: Member) -> Risk? {
@@ -205,12 +265,18 @@ pub proof fn retirement_is_foretold(before: Foundation, after: Foundation, name:
     foundation.just_closed(before, after).size,
   )
 
-  retires_at_a_last_chance(before.members[name], before.open_motions())
+  retires_at_a_last_chance(before.members[name], before.open_motions(), before.all_motions())
   (member, open) = (before.members[name], before.open_motions())
   prove would_retire(before, member) == after.members[name].retired_after
   prove every at in 0..open.size {
-    deadline = Deadline { motion: before.open[at], closes: open[at].closes }
-    if is_last_chance(member, open, at) { is_due(before, member, :must_vote(deadline)) }
+    deadline = Deadline {
+      motion: before.open[named_for(member, open, at)],
+      closes: open[at].closes,
+    }
+
+    if is_last_chance(member, open, before.all_motions(), at) {
+      is_due(before, member, :must_vote(deadline))
+    }
   }
 }
 
@@ -223,10 +289,19 @@ pub spec fn is_continued(was: Motion, now: Motion) -> Bool {
 }
 
 // The harm to rule out: a member votes on every motion that their warnings name, and the motions
-// that were open retire them anyway. `closing` has those motions as they stand when they close.
-pub proof fn heeding_is_enough(now: Foundation, name: Name, told: [Warning], closing: [Motion]) {
-  require now.is_member(name), told == warnings(now), closing.size == now.open.size
-  require every at in 0..closing.size { is_continued(now.open_motions()[at], closing[at]) }
+// that were open retire them anyway. `closing` has those motions as they stand when they close,
+// and `all` has them among every other motion by then.
+pub proof fn heeding_is_enough(
+  now: Foundation,
+  name: Name,
+  told: [Warning],
+  closing: [Motion],
+  all: [Motion],
+) {
+  require now.is_member(name), told == warnings(now)
+  require all.size >= now.motions.size
+  require every at in 0..now.motions.size { is_continued(now.all_motions()[at], all[at]) }
+  require identical(closing, all[now.closed_count()..now.motions.size])
   require every at in 0..closing.size {
     deadline = Deadline { motion: now.open[at], closes: closing[at].closes }
     if told.has(Warning { member: name, risk: :must_vote(deadline) }) {
@@ -234,9 +309,16 @@ pub proof fn heeding_is_enough(now: Foundation, name: Name, told: [Warning], clo
     }
   }
 
-  claim now.members[name].standing_after(closing, closing).retired_after is none
+  claim now.members[name].standing_after(closing, all).retired_after is none
 
-  stays_if_heeded(now.members[name], now.open_motions(), closing, closing.size)
+  stays_if_heeded(
+    now.members[name],
+    now.open_motions(),
+    now.all_motions(),
+    closing,
+    all,
+    closing.size,
+  )
 }
 
 // Nobody who's active today goes idle within the days of warning, without having been warned.

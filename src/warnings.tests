@@ -78,13 +78,61 @@ test "a streak that an amendment left at or above the number is one miss from re
     == [:must_vote(Deadline { motion: name("c"), closes: day(6) })]
 }
 
+const by_the_day = Bylaws { ..plain_bylaws, one_miss_per_day: true }
+
+fn must_vote(id: Str, closes: Int) -> Risk {
+  :must_vote(Deadline { motion: name(id), closes: day(closes) })
+}
+
+test "under one_miss_per_day, a day's motions get one warning, which names the last" {
+  history = [1, 2, 3].flat_map(on => ["a", "b", "c"].map(id => (on, motion("{id}{on}"))))
+  expect risks(history[..6], today: 3, bylaws: by_the_day) == []
+  expect risks(history, today: 3, bylaws: by_the_day) == [must_vote("c3", closes: 5)]
+  expect risks(history, today: 3, bylaws: Bylaws { ..by_the_day, misses_to_retire: 1 })
+    == [must_vote("c1", closes: 3), must_vote("c2", closes: 4), must_vote("c3", closes: 5)]
+
+  vote = (3, ballot(each("a3", "b3", "c3"), "ann"))
+  expect risks(history + [vote], today: 3, bylaws: by_the_day) == []
+}
+
+// Motion "old" opens on day 3, and "new" on day 4 under these changes. Both close on day 5.
+fn straddling(changes: Changes) -> List<(Int, Action)> {
+  [
+    (1, amendment("shorten", Changes { ..changes, voting_days: 1 })),
+    (1, ballot("shorten", "ann")),
+    (3, motion("old")),
+    (4, motion("new")),
+  ]
+}
+
+test "a day's warning names the last motion that they'd miss, whichever would retire them" {
+  (was, now): (u32, u32) = each((1, 2), (2, 1), (1, 1))
+  history = straddling(Changes { misses_to_retire: now })
+  expect risks(history, today: 4, bylaws: Bylaws { ..by_the_day, misses_to_retire: was })
+    == [must_vote("new", closes: 5)]
+}
+
+test "a day's warning doesn't name a motion whose roll they aren't on" {
+  inactivity = Inactivity { idle_days: 2, warning_days: 0 }
+  bylaws = Bylaws { ..by_the_day, misses_to_retire: 1, inactivity }
+  expect risks(straddling(Changes {}), today: 4, bylaws: bylaws) == [must_vote("old", closes: 5)]
+}
+
+test "a motion that opened without one_miss_per_day gets its own warning" {
+  was_on = each(false, true)
+  bylaws = Bylaws { ..plain_bylaws, one_miss_per_day: was_on, misses_to_retire: 1 }
+  expect risks(straddling(Changes { one_miss_per_day: not was_on }), today: 4, bylaws: bylaws)
+    == [must_vote("old", closes: 5), must_vote("new", closes: 5)]
+}
+
 type Step = open | vote | leave | next_day
 
 test "voting on the motions that the warnings name keeps a member from retiring" (
   steps: List<Step>,
   limit: u8,
+  one_miss_per_day: Bool,
 ) {
-  bylaws = Bylaws { ..plain_bylaws, misses_to_retire: 1 + limit % 3 }
+  bylaws = Bylaws { ..plain_bylaws, misses_to_retire: 1 + limit % 3, one_miss_per_day }
   var foundation = Foundation.new(bylaws), today = 1, newest = 0
   _ = foundation.apply(Event { date: day(today), action: :founder(job("ann")) })
   for step in steps {

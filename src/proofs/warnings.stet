@@ -2,45 +2,65 @@
 part of warnings
 
 // With no more ballots, the open motions retire a member if and only if one is a last chance.
-proof fn retires_at_a_last_chance(member: Member, open: [Motion]) {
+proof fn retires_at_a_last_chance(member: Member, open: [Motion], all: [Motion]) {
   require member.retired_after is none
-  claim is_retired_at_a_last_chance(member, open, open.size)
+  claim is_retired_at_a_last_chance(member, open, all, open.size)
 
   // This follows the open motions one at a time.
-  retires_so_far(member, open, open.size)
+  retires_so_far(member, open, all, open.size)
 }
 
-spec fn is_retired_at_a_last_chance(member: Member, open: [Motion], count: Int) -> Bool {
-  standing = member.standing_after(open[..count], open)
+spec fn is_retired_at_a_last_chance(
+  member: Member,
+  open: [Motion],
+  all: [Motion],
+  count: Int,
+) -> Bool {
+  standing = member.standing_after(open[..count], all)
   if standing.retired_after is some(closes) {
     any at in 0..count {
-      is_last_chance(member, open, at) and open[at].closes == closes
+      is_last_chance(member, open, all, at) and open[at].closes == closes
     }
   } else {
-    standing.misses == streak_if_heeded(member, open[..count])
-      and every at in 0..count { not is_last_chance(member, open, at) }
+    outlook_if_heeded(member, open[..count], all)
+        == Outlook { misses: standing.misses, missed_day: standing.missed_day, warned_day: none }
+      and every at in 0..count { not is_last_chance(member, open, all, at) }
   }
 }
 
 // By induction: up to the first last chance, the real streak and the heeded one are the same.
-proof fn retires_so_far(member: Member, open: [Motion], count: Int) {
+proof fn retires_so_far(member: Member, open: [Motion], all: [Motion], count: Int) {
   require member.retired_after is none, 0 <= count <= open.size
-  claim is_retired_at_a_last_chance(member, open, count)
+  claim is_retired_at_a_last_chance(member, open, all, count)
 
-  if count > 0 { retires_so_far(member, open, count - 1) }
+  if count > 0 { retires_so_far(member, open, all, count - 1) }
 }
 
 // More ballots than were asked for can only shorten the streak.
-proof fn stays_if_heeded(member: Member, open: [Motion], closing: [Motion], count: Int) {
+proof fn stays_if_heeded(
+  member: Member,
+  open: [Motion],
+  all_now: [Motion],
+  closing: [Motion],
+  all: [Motion],
+  count: Int,
+) {
   require member.retired_after is none, 0 <= count <= open.size, closing.size == open.size
-  require every at in 0..open.size {
-    is_continued(open[at], closing[at])
-      and if is_last_chance(member, open, at) { closing[at].ballots.has(member.name) }
+  require every day: Date {
+    if has_ballot_for(day, member.name, all_now) { has_ballot_for(day, member.name, all) }
   }
 
-  spec standing = member.standing_after(closing[..count], closing)
-  claim standing.retired_after is none
-  claim 0 <= standing.misses <= streak_if_heeded(member, open[..count])
+  require every at in 0..open.size {
+    is_continued(open[at], closing[at])
+      and if is_last_chance(member, open, all_now, at) { closing[at].ballots.has(member.name) }
+  }
 
-  if count > 0 { stays_if_heeded(member, open, closing, count - 1) }
+  spec standing = member.standing_after(closing[..count], all)
+  spec outlook = outlook_if_heeded(member, open[..count], all_now)
+  claim standing.retired_after is none
+  claim 0 <= standing.misses <= outlook.misses
+
+  if count > 0 {
+    stays_if_heeded(member, open, all_now, closing, all, count - 1)
+  }
 }
