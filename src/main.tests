@@ -195,8 +195,9 @@ test "an unlisted employer stops the replay, once its event's day has come" with
 
 const uncapped = `"employer_cap": "100%"`
 
-fn founders(members: Str) -> List<Text> {
-  members.words().map(member => `{"date":"2026-01-01","type":"founder","member":"` + member + `"}`)
+// The date is in 2026.
+fn founders(members: Str, on: Str = "01-01") -> List<Text> {
+  members.words().map(member => event_line(on, "founder", "\"member\":\"{member}\""))
 }
 
 // The dates are in 2026.
@@ -747,5 +748,323 @@ test "an amendment to employers is malformed, even after today" with scenarios {
   with_tool(() => {
     expect run_weekly(more_rules, lines, today: "2026-03-03")
       == failure(1, `line 5: "changes": the name at column 66 isn't allowed here`)
+  })
+}
+
+// Runs the command on a log, under founding bylaws with votes of three days and no cap.
+fn run_briefly(more_rules: Str, lines: [Text], today: Str) -> CommandResult {
+  scenarios.write_file(
+    "bylaws",
+    rules.replace(`"1/1", "misses_to_retire": 2`, `"100%", ` + more_rules),
+  )
+  run_command("bylaws --today {today}", input: lines.join("\n"))
+}
+
+test "three motions on one day are one miss under one_miss_per_day, and three without"
+    with scenarios {
+  lines = founders("ann bob cat", on: "03-01") + [
+    motion_line("03-02", "m1"),
+    motion_line("03-02", "m2"),
+    event_line("03-02", "nomination", `"motion":"m3","nominee":"dan","by":"ann"`),
+    ballot_lines("03-03", "m1", yes: "ann bob"),
+    ballot_lines("03-03", "m2", yes: "ann bob"),
+    ballot_lines("03-03", "m3", yes: "ann bob"),
+  ]
+
+  motions = """
+    Motion m1, 2026-03-02 to 2026-03-04: passed
+      yes, 2 votes: ann, bob
+      no ballot, 1 vote: cat
+
+    Motion m2, 2026-03-02 to 2026-03-04: passed
+      yes, 2 votes: ann, bob
+      no ballot, 1 vote: cat
+
+    Motion m3 (admit dan), 2026-03-02 to 2026-03-04: passed
+      yes, 2 votes: ann, bob
+      no ballot, 1 vote: cat
+    """
+  as_one = """
+    Roll on 2026-03-05
+      ann  -  1 vote
+      bob  -  1 vote
+      cat  -  1 vote
+      dan  -  1 vote
+
+    {motions}
+
+    Close to losing active status
+      cat has missed 1 in a row, and retires at 3
+
+    """
+  as_three = """
+    Roll on 2026-03-05
+      ann  -  1 vote
+      bob  -  1 vote
+      dan  -  1 vote
+      Retired: cat
+
+    {motions}
+
+    Close to losing active status
+      nobody
+
+    """
+  (is_on, report) = each((true, as_one), (false, as_three))
+  more_rules = `"misses_to_retire": 3, "warning_misses": 2, "one_miss_per_day": ` + "{is_on}"
+  with_tool(() => {
+    expect run_briefly(more_rules, lines, today: "2026-03-05") == CommandResult { stdout: report }
+  })
+}
+
+test "a ballot on any of a day's motions ends the streak" with scenarios {
+  more_rules = `"misses_to_retire": 2, "one_miss_per_day": true`
+  lines = founders("ann bob cat dan eve", on: "03-01") + [
+    motion_line("03-02", "m1"),
+    ballot_lines("03-02", "m1", yes: "eve"),
+    motion_line("03-09", "m2"),
+    motion_line("03-09", "m3"),
+    motion_line("03-09", "m4"),
+    ballot_lines("03-09", "m2", yes: "eve"),
+    ballot_lines("03-09", "m3", yes: "eve"),
+    ballot_lines("03-09", "m4", yes: "eve"),
+    ballot_lines("03-10", "m2", yes: "ann"),
+    event_line("03-10", "ballot", `"motion":"m3","member":"bob","vote":"no"`),
+    event_line("03-11", "ballot", `"motion":"m4","member":"cat","vote":"abstain"`),
+  ]
+
+  report = """
+    Roll on 2026-03-12
+      ann  -  1 vote
+      bob  -  1 vote
+      cat  -  1 vote
+      eve  -  1 vote
+      Retired: dan
+
+    Motion m1, 2026-03-02 to 2026-03-04: failed for lack of a quorum
+      yes, 1 vote: eve
+      no ballot, 4 votes: ann, bob, cat, dan
+
+    Motion m2, 2026-03-09 to 2026-03-11: failed for lack of a quorum
+      yes, 2 votes: ann, eve
+      no ballot, 3 votes: bob, cat, dan
+
+    Motion m3, 2026-03-09 to 2026-03-11: failed for lack of a quorum
+      yes, 1 vote: eve
+      no, 1 vote: bob
+      no ballot, 3 votes: ann, cat, dan
+
+    Motion m4, 2026-03-09 to 2026-03-11: failed for lack of a quorum
+      yes, 1 vote: eve
+      abstain, 1 vote: cat
+      no ballot, 3 votes: ann, bob, dan
+
+    Close to losing active status
+      nobody
+
+    """
+  with_tool(() => {
+    expect run_briefly(more_rules, lines, today: "2026-03-12") == CommandResult { stdout: report }
+  })
+}
+
+test "a day's warning comes once, and names its last motion" with scenarios {
+  more_rules = `"misses_to_retire": 1, "one_miss_per_day": true`
+  lines = founders("ann bob cat", on: "03-01") + [
+    motion_line("03-02", "m1"),
+    motion_line("03-02", "m2"),
+    ballot_lines("03-02", "m1", yes: "ann bob"),
+    motion_line("03-03", "m3"),
+    motion_line("03-03", "m4"),
+    ballot_lines("03-03", "m3", yes: "ann"),
+  ]
+
+  report = """
+    Roll on 2026-03-03
+      ann  -  1 vote
+      bob  -  1 vote
+      cat  -  1 vote
+
+    Motion m1, 2026-03-02 to 2026-03-04: still open
+      yes, 2 votes: ann, bob
+      no ballot, 1 vote: cat
+
+    Motion m2, 2026-03-02 to 2026-03-04: still open
+      no ballot, 3 votes: ann, bob, cat
+
+    Motion m3, 2026-03-03 to 2026-03-05: still open
+      yes, 1 vote: ann
+      no ballot, 2 votes: bob, cat
+
+    Motion m4, 2026-03-03 to 2026-03-05: still open
+      no ballot, 3 votes: ann, bob, cat
+
+    Close to losing active status
+      bob will retire unless they vote on m4 by 2026-03-05
+      cat will retire unless they vote on m2 by 2026-03-04
+      cat will retire unless they vote on m4 by 2026-03-05
+
+    """
+  with_tool(() => {
+    expect run_briefly(more_rules, lines, today: "2026-03-03") == CommandResult { stdout: report }
+  })
+}
+
+test "each closing day adds its own miss, unless a leave excuses it" with scenarios {
+  more_rules = `"misses_to_retire": 3, "one_miss_per_day": true, "warning_misses": 2`
+  lines = founders("ann bob cat dan", on: "03-01") + [
+    motion_line("03-02", "m1"),
+    motion_line("03-02", "m2"),
+    ballot_lines("03-02", "m1", yes: "ann dan"),
+    ballot_lines("03-02", "m2", yes: "ann dan"),
+    motion_line("03-03", "m3"),
+    motion_line("03-03", "m4"),
+    ballot_lines("03-03", "m3", yes: "ann dan"),
+    ballot_lines("03-03", "m4", yes: "ann dan"),
+    leave_line("cat", approved: "03-03", from: "03-05", through: "03-06"),
+  ]
+
+  report = """
+    Roll on 2026-03-06
+      ann  -  1 vote
+      bob  -  1 vote
+      cat  -  1 vote
+      dan  -  1 vote
+
+    Motion m1, 2026-03-02 to 2026-03-04: passed
+      yes, 2 votes: ann, dan
+      no ballot, 2 votes: bob, cat
+
+    Motion m2, 2026-03-02 to 2026-03-04: passed
+      yes, 2 votes: ann, dan
+      no ballot, 2 votes: bob, cat
+
+    Motion m3, 2026-03-03 to 2026-03-05: passed
+      yes, 2 votes: ann, dan
+      no ballot, 2 votes: bob, cat
+
+    Motion m4, 2026-03-03 to 2026-03-05: passed
+      yes, 2 votes: ann, dan
+      no ballot, 2 votes: bob, cat
+
+    Close to losing active status
+      bob has missed 2 in a row, and retires at 3
+      cat has missed 1 in a row, and retires at 3
+
+    """
+  with_tool(() => {
+    expect run_briefly(more_rules, lines, today: "2026-03-06") == CommandResult { stdout: report }
+  })
+}
+
+test "a ballot that's set aside doesn't count for the day's other motions" with scenarios {
+  more_rules = `"misses_to_retire": 1, "one_miss_per_day": true, "inactivity": {"idle_days": 5, "warning_days": 0}`
+  lines = founders("ann bob cat dan", on: "03-01") + [
+    event_line("03-06", "contribution", `"member":"ann"`),
+    event_line("03-06", "contribution", `"member":"bob"`),
+    motion_line("03-08", "m1"),
+    event_line("03-08", "contribution", `"member":"cat"`),
+    motion_line("03-08", "m2"),
+    ballot_lines("03-09", "m1", yes: "ann"),
+    ballot_lines("03-09", "m2", yes: "ann"),
+    ballot_lines("03-09", "m1", yes: "bob cat"),
+  ]
+
+  report = """
+    Roll on 2026-03-11
+      ann  -  1 vote
+      bob  -  1 vote
+      Inactive: dan
+      Retired: cat
+
+    Motion m1, 2026-03-08 to 2026-03-10: passed
+      yes, 2 votes: ann, bob
+
+    Motion m2, 2026-03-08 to 2026-03-10: failed for lack of a quorum
+      yes, 1 vote: ann
+      no ballot, 2 votes: bob, cat
+
+    Close to losing active status
+      nobody
+
+    Events set aside
+      line 13: they weren't on the motion's roll
+
+    """
+  with_tool(() => {
+    expect run_briefly(more_rules, lines, today: "2026-03-11") == CommandResult { stdout: report }
+  })
+}
+
+test "an amendment sets one_miss_per_day for the motions that open later" with scenarios {
+  more_rules = `"misses_to_retire": 4`
+  lines = founders("ann bob cat", on: "03-01") + [
+    amendment_line(
+      "03-02",
+      "a1",
+      `{"quorum":{"at_least":"2/3"},"one_miss_per_day":true,"nominee_needs":null}`,
+    ),
+    ballot_lines("03-02", "a1", yes: "ann bob"),
+    motion_line("03-02", "m1"),
+    ballot_lines("03-03", "m1", yes: "ann bob"),
+    motion_line("03-09", "m2"),
+    motion_line("03-09", "m3"),
+    motion_line("03-09", "m4"),
+    ballot_lines("03-10", "m2", yes: "ann bob"),
+    ballot_lines("03-10", "m3", yes: "ann bob"),
+    ballot_lines("03-10", "m4", yes: "ann bob"),
+  ]
+
+  report = """
+    Roll on 2026-03-12
+      ann  -  1 vote
+      bob  -  1 vote
+      cat  -  1 vote
+
+    Bylaws amended
+      nominee_needs is none, by a1 from 2026-03-05
+      one_miss_per_day is true, by a1 from 2026-03-05
+      quorum is at least 2/3, by a1 from 2026-03-05
+
+    Motion a1 (amend the bylaws), 2026-03-02 to 2026-03-04: passed
+      sets nominee_needs to none
+      sets one_miss_per_day to true
+      sets quorum to at least 2/3
+      yes, 2 votes: ann, bob
+      no ballot, 1 vote: cat
+
+    Motion m1, 2026-03-02 to 2026-03-04: passed
+      yes, 2 votes: ann, bob
+      no ballot, 1 vote: cat
+
+    Motion m2, 2026-03-09 to 2026-03-11: passed
+      yes, 2 votes: ann, bob
+      no ballot, 1 vote: cat
+
+    Motion m3, 2026-03-09 to 2026-03-11: passed
+      yes, 2 votes: ann, bob
+      no ballot, 1 vote: cat
+
+    Motion m4, 2026-03-09 to 2026-03-11: passed
+      yes, 2 votes: ann, bob
+      no ballot, 1 vote: cat
+
+    Close to losing active status
+      cat has missed 3 in a row, and retires at 4
+
+    """
+  with_tool(() => {
+    expect run_briefly(more_rules, lines, today: "2026-03-12") == CommandResult { stdout: report }
+  })
+}
+
+test "an amendment can't set one_miss_per_day to null" with scenarios {
+  more_rules = `"misses_to_retire": 3, "one_miss_per_day": true`
+  lines =
+    founders("ann bob", on: "03-01") + [amendment_line("03-02", "a1", `{"one_miss_per_day":null}`)]
+
+  with_tool(() => {
+    expect run_briefly(more_rules, lines, today: "2026-03-05")
+      == failure(1, `line 3: "changes.one_miss_per_day": is null`)
   })
 }
