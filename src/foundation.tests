@@ -425,6 +425,16 @@ test "a ballot on a later motion spares nobody an earlier one, unless both opene
   expect foundation.voters_on(6) == if was_on and is_on { "bo" } else { "" }
 }
 
+test "a motion that opened without the bylaw counts in its turn, between two that count as one" {
+  var foundation = founded_by("ann bo", by_the_day)
+  foundation.pass(1, "off", Changes { one_miss_per_day: false, voting_days: 1 })
+  foundation.pass(2, "on", Changes { one_miss_per_day: true })
+  for number, id in ["first", "apart", "last"] { foundation.on(3 + number, motion(id)) }
+  (voted_on, misses) = each(("none", 2), ("first", 0), ("apart", 0), ("last", 0))
+  _ = foundation.attempt(5, ballot(voted_on, "bo"))
+  expect foundation.misses_on(6, "bo") == misses
+}
+
 test "a day's one miss retires a member at the number of any motion that they missed, and no other" {
   (was, now): (u32, u32) = each((1, 2), (2, 1))
   bylaws = Bylaws { ..by_the_day, misses_to_retire: was }

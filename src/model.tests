@@ -53,6 +53,8 @@ data Poll {
 data Model {
   rules: Bylaws,
   is_amendable: Bool,
+  // `one_miss_per_day` may be true in this history.
+  is_by_day: Bool,
   today: Int = 1,
   persons: Map<Text, Person>,
   polls: List<Poll> = [],
@@ -82,6 +84,38 @@ fn Model.weights(self) -> Map<Text, Int> {
 
 fn Poll.ballot_of(self, who: Str) -> Text { @ballots.last_where(cast => cast.0 == who)?.1 else "" }
 
+fn Poll.is_missed_by(self, who: Str) -> Bool {
+  @weights.has(who) and @ballot_of(who) == "" and not @excused.has(who)
+}
+
+// The numbers of the polls that count as one vote with this one, including its own.
+fn Model.one_vote_with(self, number: Int) -> List<Int> {
+  poll = @polls[number]
+  if not poll.rules.one_miss_per_day { return [number] }
+  List.filled_by(@polls.size, other => other).filter(other => {
+    @polls[other].rules.one_miss_per_day and @polls[other].closes == poll.closes
+  })
+}
+
+fn Model.count_misses(edit self, number: Int) {
+  (poll, together) = (@polls[number], @one_vote_with(number))
+  for who, _ in poll.weights {
+    if poll.ballot_of(who) == "" and poll.excused.has(who) { continue }
+    has_voted = together.any(other => @polls[other].ballot_of(who) != "")
+    first_missed = together.filter(other => @polls[other].is_missed_by(who)).min()
+    edit person = @persons[who]
+    if has_voted {
+      person.misses = 0
+    } else {
+      if first_missed == number { person.misses += 1 }
+      if person.state == "member" and person.misses >= poll.rules.misses_to_retire {
+        person.state = "retired"
+        person.retired_by = number
+      }
+    }
+  }
+}
+
 fn Poll.total(self, vote: Str) -> Int {
   @weights.map((who, weight) => if @ballot_of(who) == vote { weight } else { 0 }).sum()
 }
@@ -102,6 +136,7 @@ fn Model.enact(edit self, changes: Changes) {
   if changes.employer_cap is some(value) { @rules.employer_cap = value }
   if changes.misses_to_retire is some(value) { @rules.misses_to_retire = value }
   if changes.warning_misses is some(value) { @rules.warning_misses = value }
+  if changes.one_miss_per_day is some(value) { @rules.one_miss_per_day = value }
   if changes.nominee_needs is some(value) { @rules.nominee_needs = value }
   if changes.inactivity is some(value) { @rules.inactivity = value }
   if changes.amendment_needs is some(value) { @rules.amendment_needs = value }
@@ -121,24 +156,17 @@ fn Model.end_day(edit self) {
     if person.idles(@today) { person.idle_days += 1 }
   }
 
-  var passed = List<Changes>()
-  for number, edit poll in @polls {
-    if poll.outcome != "open" { continue }
-    poll.excused.extend(people.filter(who => @persons[who].is_away(@today)))
-    if poll.closes > @today { continue }
-    for who, _ in poll.weights {
-      edit person = @persons[who]
-      if poll.ballot_of(who) != "" {
-        person.misses = 0
-      } else if not poll.excused.has(who) {
-        person.misses += 1
-        if person.state == "member" and person.misses >= poll.rules.misses_to_retire {
-          person.state = "retired"
-          person.retired_by = number
-        }
-      }
+  for edit poll in @polls {
+    if poll.outcome == "open" {
+      poll.excused.extend(people.filter(who => @persons[who].is_away(@today)))
     }
+  }
 
+  var passed = List<Changes>()
+  for number in 0..@polls.size {
+    if @polls[number].closes != @today { continue }
+    @count_misses(number)
+    edit poll = @polls[number]
     (quorum, majority) = match (poll.changes, poll.rules.amendment_needs) {
       (some(_), some(needs)) => (needs.quorum, needs.majority)
       else => (poll.rules.quorum, poll.rules.majority)
@@ -240,7 +268,13 @@ fn Model.random_event(edit self, edit rng: random.Rng, pace: Int) -> (Text, Refu
       (`"type":"motion",` + "\"motion\":\"{@polls.size - 1}\"", none)
     }
     25 | 26 => {
-      changes = random_changes(edit rng, @rules, pace)
+      var changes = random_changes(edit rng, @rules, pace)
+      if @is_by_day {
+        // Only a shorter vote puts motions with different bylaws on one closing day.
+        if rng.below(2) == 0 { changes.one_miss_per_day = rng.below(3) > 0 }
+        if rng.below(2) == 0 { changes.voting_days = u32(1 + rng.below(2) * 4 * pace) }
+      }
+
       @polls.push(@new_poll("", changes))
       fields = "\"motion\":\"{@polls.size - 1}\",\"changes\":{json.encode(changes)}"
       (`"type":"amendment",` + fields, none)
@@ -276,7 +310,9 @@ fn Model.deadlines(self, who: Str) -> List<Risk> {
   loop {
     var future = copy heeded
     while future.polls.any(poll => poll.outcome == "open") { future.end_day() }
-    id = future.persons[who].retired_by else return found
+    retiring = future.persons[who].retired_by else return found
+    missed = @one_vote_with(retiring).filter(other => future.polls[other].is_missed_by(who))
+    id = missed.max() else panic("they missed the poll that retired them")
     found.push(:must_vote(Deadline { motion: name("{id}"), closes: day(@polls[id].closes) }))
     heeded.polls[id].ballots.push((who, "abstain"))
   }
@@ -533,11 +569,21 @@ fn Model.expect_warned(self, evening: Report, rules: Bylaws) {
 
 // A history has about 20 busy days, which are `pace` days apart on average. Its leaves and its
 // bylaws' periods are stretched to match.
-fn check_history(seed: u64, pace: Int, is_amendable: Bool = false) {
+fn check_history(seed: u64, pace: Int, is_amendable: Bool = false, is_by_day: Bool = false) {
   var rng = random.new(seed), lines = List<Text>(), set_aside = List<SetAside>()
   var rules = random_bylaws(edit rng, pace)
   if is_amendable { rules.amendment_needs = random_needs(edit rng, pace) }
-  var model = Model { rules, is_amendable, persons: Map.of(people, who => (who, Person {})) }
+  if is_by_day {
+    rules.one_miss_per_day = not is_amendable or rng.below(3) > 0
+  }
+
+  var model = Model {
+    rules,
+    is_amendable,
+    is_by_day,
+    persons: Map.of(people, who => (who, Person {})),
+  }
+
   for who in people[..4] {
     employer = pick(edit rng, employers)
     model.persons[who] = Person { state: "member", employer }
@@ -597,4 +643,19 @@ test "each day's report matches the model's as the bylaws are amended" {
 test "reports match the model's over years of amendments" {
   set_time_limit(120s)
   check_history(u64(each(0..100)), pace: 40, is_amendable: true)
+}
+
+test "each day's report matches the model's under one_miss_per_day" {
+  set_time_limit(120s)
+  check_history(u64(each(0..100)), pace: 1, is_by_day: true)
+}
+
+test "each day's report matches the model's as one_miss_per_day is turned on and off" {
+  set_time_limit(120s)
+  check_history(u64(each(0..300)), pace: 1, is_amendable: true, is_by_day: true)
+}
+
+test "reports match the model's over years in which one_miss_per_day is turned on and off" {
+  set_time_limit(120s)
+  check_history(u64(each(0..50)), pace: 40, is_amendable: true, is_by_day: true)
 }
