@@ -186,7 +186,7 @@ fn Foundation.close_oldest(edit self) {
   record_attendance(edit @members, @days_voted, motion)
   prove every name: Name { @members.has(name) == (old @members).has(name) }
   prove every name, was in old @members {
-    @members[name].standing() == was.standing_after([motion], @all_motions())
+    @members[name].standing() == was.standing_after([motion], (old self).all_motions())
       and has_same_record(was, @members[name])
   }
 
@@ -200,8 +200,12 @@ fn Foundation.close_oldest(edit self) {
     )
   }
 
+  prove every name, was in old @members {
+    was.retired_after is none or @members[name].retired_after is not none
+  }
+
   settle_nomination(edit @members, edit @nominees, @approved_leaves, motion)
-  prove has_standings_after(old @members, @members, [closing], @all_motions())
+  prove has_standings_after(old @members, @members, [closing], (old self).all_motions())
   prove every _, member in @members { not is_unlisted(member.employer, old @bylaws) }
 }
 
@@ -466,6 +470,7 @@ fn Foundation.open_motion(edit self, id: Name, nominee: Job? = none, changes: Ch
   if @open.last() is some(earlier) { closes = max(closes, @motions[earlier].closes) }
   rules = Bylaws { ..@bylaws, employers: none }
   @motions[id] = Motion.new(nominee?.member, changes, @today, closes, rules, @roll())
+  proof opens_with_no_ballot((old self).all_motions(), @motions.values())
   @open.push_back(id)
   if nominee is some(job) { @nominees[job.member] = job.employer }
 }
@@ -478,6 +483,8 @@ fn Foundation.cast(edit self, ballot: Ballot) -> Refusal? {
         @days_voted.get_or_insert(ballot.member, Set()).add(motion.closes)
       }
 
+      spec at = @motions.position(ballot.motion) else 0
+      proof adds_one_ballot((old self).all_motions(), @motions.values(), at, ballot.member)
       none
     }
     :too_late => :too_late

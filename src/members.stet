@@ -270,6 +270,9 @@ pub spec fn Member.next_standing(
 // Where they stand once these motions have closed, in this order. `all` has every motion, since a
 // ballot on one may count for another that closes before or after it.
 pub spec fn Member.standing_after(self, closing: [Motion], all: [Motion]) -> Standing {
+  claim result.misses >= 0
+  claim if every other in closing { not other.roll.seats.has(@name) } { result == @standing() }
+
   motion = closing.last() else return @standing()
   so_far = @standing_after(closing[..closing.size - 1], all)
   @next_standing(so_far, motion, has_ballot_for(motion.closes, @name, all))

@@ -49,6 +49,7 @@ pub spec fn are_one_vote(motion: Motion, other: Motion) -> Bool {
 // Says whether someone has a ballot on any of the motions that count as that closing day's one
 // vote.
 pub spec fn has_ballot_for(day: Date, name: Name, all: [Motion]) -> Bool {
+  opaque
   any motion in all {
     motion.bylaws.one_miss_per_day and motion.closes == day and motion.ballots.has(name)
   }

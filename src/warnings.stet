@@ -40,6 +40,8 @@ pub spec fn Outlook.streak_after(self, name: Name, motion: Motion, all: [Motion]
 
 // A member's outlook after these motions, if they vote only where a miss would retire them.
 pub spec fn outlook_if_heeded(member: Member, closing: [Motion], all: [Motion]) -> Outlook {
+  claim result.misses >= 0
+
   motion = closing.last()
     else return Outlook { misses: member.misses, missed_day: member.missed_day, warned_day: none }
 
@@ -72,6 +74,9 @@ pub spec fn is_last_chance(member: Member, open: [Motion], all: [Motion], at: In
 // one vote with it.
 pub spec fn named_for(member: Member, open: [Motion], at: Int) -> Int {
   require 0 <= at < open.size
+  claim 0 <= result < open.size and open[result].closes == open[at].closes
+  claim result == at
+    or (are_one_vote(open[at], open[result]) and member.attendance(open[result]) == :missed)
 
   open.find_last_where(other => {
     are_one_vote(open[at], other) and member.attendance(other) == :missed
@@ -202,15 +207,25 @@ fn deadlines(foundation: Foundation, member: Member) -> List<Risk> {
 // Of the open motions that count as one vote with the one at `first`, returns the position of the
 // last that the member would miss.
 fn last_to_miss(foundation: Foundation, member: Member, first: Size) -> Size {
-  proved require first < foundation.open.size
-  claim result == named_for(member, foundation.open_motions(), first)
+  spec open = foundation.open_motions()
+  proved require first < open.size and member.attendance(open[first]) == :missed
+  claim result == named_for(member, open, first)
 
   missed = foundation.motions[foundation.open[first]]
+  prove identical(missed, open[first])
   if not missed.bylaws.one_miss_per_day { return first }
 
   var last = first
   for at in first + 1..foundation.open.size {
+    invariant first <= last < at and last < open.size
+    invariant are_one_vote(missed, open[last]) and member.attendance(open[last]) == :missed
+    invariant every later in last + 1..at {
+      not (are_one_vote(missed, open[later]) and member.attendance(open[later]) == :missed)
+    }
+
     motion = foundation.motions[foundation.open[at]]
+    prove identical(motion, open[at])
+    prove every later in at..open.size { motion.closes <= open[later].closes }
     if motion.closes > missed.closes { break }
     if motion.bylaws.one_miss_per_day and member.attendance(motion) == :missed { last = at }
   }
@@ -310,6 +325,30 @@ pub proof fn heeding_is_enough(
   }
 
   claim now.members[name].standing_after(closing, all).retired_after is none
+
+  (member, open) = (now.members[name], now.open_motions())
+  prove every at in 0..open.size { is_continued(open[at], closing[at]) }
+  prove every at in 0..open.size {
+    if closing[at].ballots.has(name) { is_heeded(name, closing[at], all) }
+  } by {
+    prove identical(closing[at], all[now.closed_count() + at])
+    unfold has_ballot_for(closing[at].closes, name, all)
+  }
+
+  prove every day: Date {
+    if has_ballot_for(day, name, now.all_motions()) { has_ballot_for(day, name, all) }
+  } by {
+    keeps_ballot(day, name, now.all_motions(), all)
+  }
+
+  prove every at in 0..open.size {
+    if is_last_chance(member, open, now.all_motions(), at) { is_heeded(name, closing[at], all) }
+  } by {
+    named = named_for(member, open, at)
+    deadline = Deadline { motion: now.open[named], closes: open[at].closes }
+    prove is_due(now, member, :must_vote(deadline))
+    prove closing[named].ballots.has(name)
+  }
 
   stays_if_heeded(
     now.members[name],

@@ -162,3 +162,37 @@ proof fn records_across_closing(
   claim records_employers(first, after, given)
   claim records_leaves(first, after, event)
 }
+
+// `after` is `before` with a ballot from this member on the motion at `at`.
+proof fn adds_one_ballot(before: [Motion], after: [Motion], at: Int, member: Name) {
+  require 0 <= at < before.size, after.size == before.size
+  require every other in 0..before.size { other == at or identical(after[other], before[other]) }
+  require (after[at].bylaws, after[at].closes) == (before[at].bylaws, before[at].closes)
+  require every name: Name {
+    after[at].ballots.has(name) == (name == member or before[at].ballots.has(name))
+  }
+
+  claim every name: Name {
+    every day: Date {
+      has_ballot_for(day, name, after)
+        == (has_ballot_for(day, name, before)
+          or (after[at].bylaws.one_miss_per_day and after[at].closes == day and name == member))
+    }
+  } by {
+    unfold has_ballot_for(day, name, before)
+    unfold has_ballot_for(day, name, after)
+  }
+}
+
+proof fn opens_with_no_ballot(before: [Motion], after: [Motion]) {
+  require after.size == before.size + 1, after[before.size].ballots.is_empty()
+  require every at in 0..before.size { identical(after[at], before[at]) }
+  claim every name: Name {
+    every day: Date {
+      has_ballot_for(day, name, after) == has_ballot_for(day, name, before)
+    }
+  } by {
+    unfold has_ballot_for(day, name, before)
+    unfold has_ballot_for(day, name, after)
+  }
+}

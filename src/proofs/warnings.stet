@@ -36,6 +36,23 @@ proof fn retires_so_far(member: Member, open: [Motion], all: [Motion], count: In
   if count > 0 { retires_so_far(member, open, all, count - 1) }
 }
 
+proof fn keeps_ballot(day: Date, name: Name, all_now: [Motion], all: [Motion]) {
+  require all.size >= all_now.size
+  require every at in 0..all_now.size { is_continued(all_now[at], all[at]) }
+  claim if has_ballot_for(day, name, all_now) { has_ballot_for(day, name, all) }
+
+  unfold has_ballot_for(day, name, all_now)
+  unfold has_ballot_for(day, name, all)
+}
+
+spec fn is_heeded(name: Name, motion: Motion, all: [Motion]) -> Bool {
+  if motion.bylaws.one_miss_per_day {
+    has_ballot_for(motion.closes, name, all)
+  } else {
+    motion.ballots.has(name)
+  }
+}
+
 // More ballots than were asked for can only shorten the streak.
 proof fn stays_if_heeded(
   member: Member,
@@ -46,19 +63,27 @@ proof fn stays_if_heeded(
   count: Int,
 ) {
   require member.retired_after is none, 0 <= count <= open.size, closing.size == open.size
+  require every motion in closing {
+    if motion.ballots.has(member.name) { is_heeded(member.name, motion, all) }
+  }
+
   require every day: Date {
     if has_ballot_for(day, member.name, all_now) { has_ballot_for(day, member.name, all) }
   }
 
   require every at in 0..open.size {
     is_continued(open[at], closing[at])
-      and if is_last_chance(member, open, all_now, at) { closing[at].ballots.has(member.name) }
+      and if is_last_chance(member, open, all_now, at) { is_heeded(member.name, closing[at], all) }
   }
 
   spec standing = member.standing_after(closing[..count], all)
   spec outlook = outlook_if_heeded(member, open[..count], all_now)
   claim standing.retired_after is none
   claim 0 <= standing.misses <= outlook.misses
+  claim if outlook.warned_day is some(day) { has_ballot_for(day, member.name, all) }
+  claim if outlook.missed_day is some(day) {
+    standing.missed_day == day or has_ballot_for(day, member.name, all)
+  }
 
   if count > 0 {
     stays_if_heeded(member, open, all_now, closing, all, count - 1)
