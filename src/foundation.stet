@@ -39,6 +39,9 @@ pub type Foundation {
   claim @tracks_nominees()
   claim @tracks_leaves()
   claim @tracks_days_voted()
+  claim every _, member in @members {
+    if member.missed_day is some(day) { day < @today }
+  }
   claim every _, leaves in @approved_leaves { members.are_in_order(leaves) }
   claim every pub method {
     if (old self).is_up_to_date() { @is_up_to_date() }

@@ -266,6 +266,39 @@ spec fn has_standings_after(
   }
 }
 
+// The harms to rule out: one absence costs a member several misses, or they lose by a day on which
+// they voted. Every method meets the first `require`, and each public one keeps the second.
+pub proof fn one_absence_is_one_miss(before: Foundation, after: Foundation, name: Name, day: Date) {
+  spec closing = just_closed(before, after)
+
+  require counts_misses(before, after), before.is_up_to_date(), before.is_member(name)
+  require every motion in closing { motion.bylaws.one_miss_per_day and motion.closes == day }
+
+  spec was = before.members[name]
+  spec now = after.members[name]
+  claim now.misses <= was.misses + 1
+  claim if any motion in closing { motion.ballots.has(name) } {
+    now.misses == 0 and after.is_member(name)
+  }
+
+  // Nor is an absence free, and whoever missed none of them keeps their streak.
+  claim if any motion in closing { was.attendance(motion) == :missed } {
+    has_ballot_for(day, name, before.all_motions()) or now.misses == was.misses + 1
+  }
+
+  claim if every motion in closing { was.attendance(motion) is :not_on_roll | :excused } {
+    now.standing() == was.standing()
+  }
+
+  if closing.size > 0 {
+    prove identical(before.motions.get(before.open[0]), some(closing[0]))
+    prove before.today <= day
+  }
+
+  members.counts_as_one(was, closing, before.all_motions(), day)
+  unfold has_ballot_for(day, name, before.all_motions())
+}
+
 // The nominee of a motion that passed is a member as soon as it has closed.
 pub spec fn admits_every_winner(before: Foundation, after: Foundation) -> Bool {
   every motion in just_closed(before, after) {

@@ -291,6 +291,31 @@ pub proof fn closes_one_more(
   claim now.standing_after([closing[count]], all) == was.standing_after(closing[..count + 1], all)
 }
 
+// Motions that count as one vote move a streak as a single motion would.
+pub proof fn counts_as_one(member: Member, closing: [Motion], all: [Motion], day: Date) {
+  require member.retired_after is none
+  require every motion in closing { motion.bylaws.one_miss_per_day and motion.closes == day }
+
+  spec now = member.standing_after(closing, all)
+  spec has_voted = any motion in closing { member.attendance(motion) == :voted }
+  spec has_missed = any motion in closing { member.attendance(motion) == :missed }
+  claim now.misses <= member.misses + if now.missed_day == day { 1 } else { 0 }
+  claim if has_ballot_for(day, member.name, all) {
+    now.retired_after is none
+      and now.misses == if has_voted or has_missed { 0 } else { member.misses }
+  }
+
+  claim if not has_voted and not has_missed { now == member.standing() }
+  claim if has_missed
+      and not has_voted
+      and not has_ballot_for(day, member.name, all)
+      and member.missed_day != day {
+    now.misses == member.misses + 1 and now.missed_day == day
+  }
+
+  if closing.size > 0 { counts_as_one(member, closing[..closing.size - 1], all, day) }
+}
+
 pub proof fn stays_retired(member: Member, closing: [Motion], all: [Motion], count: Int) {
   require 0 <= count <= closing.size
   claim if member.standing_after(closing[..count], all).retired_after is not none {
