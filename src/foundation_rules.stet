@@ -296,7 +296,6 @@ pub proof fn one_absence_is_one_miss(before: Foundation, after: Foundation, name
   }
 
   members.counts_as_one(was, closing, before.all_motions(), day)
-  unfold has_ballot_for(day, name, before.all_motions())
 }
 
 // The nominee of a motion that passed is a member as soon as it has closed.

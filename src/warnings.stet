@@ -328,18 +328,6 @@ pub proof fn heeding_is_enough(
 
   (member, open) = (now.members[name], now.open_motions())
   prove every at in 0..open.size { is_continued(open[at], closing[at]) }
-  prove every at in 0..open.size {
-    if closing[at].ballots.has(name) { is_heeded(name, closing[at], all) }
-  } by {
-    prove identical(closing[at], all[now.closed_count() + at])
-    unfold has_ballot_for(closing[at].closes, name, all)
-  }
-
-  prove every day: Date {
-    if has_ballot_for(day, name, now.all_motions()) { has_ballot_for(day, name, all) }
-  } by {
-    keeps_ballot(day, name, now.all_motions(), all)
-  }
 
   prove every at in 0..open.size {
     if is_last_chance(member, open, now.all_motions(), at) { is_heeded(name, closing[at], all) }

@@ -178,9 +178,6 @@ proof fn adds_one_ballot(before: [Motion], after: [Motion], at: Int, member: Nam
         == (has_ballot_for(day, name, before)
           or (after[at].bylaws.one_miss_per_day and after[at].closes == day and name == member))
     }
-  } by {
-    unfold has_ballot_for(day, name, before)
-    unfold has_ballot_for(day, name, after)
   }
 }
 
@@ -191,8 +188,5 @@ proof fn opens_with_no_ballot(before: [Motion], after: [Motion]) {
     every day: Date {
       has_ballot_for(day, name, after) == has_ballot_for(day, name, before)
     }
-  } by {
-    unfold has_ballot_for(day, name, before)
-    unfold has_ballot_for(day, name, after)
   }
 }

@@ -36,15 +36,6 @@ proof fn retires_so_far(member: Member, open: [Motion], all: [Motion], count: In
   if count > 0 { retires_so_far(member, open, all, count - 1) }
 }
 
-proof fn keeps_ballot(day: Date, name: Name, all_now: [Motion], all: [Motion]) {
-  require all.size >= all_now.size
-  require every at in 0..all_now.size { is_continued(all_now[at], all[at]) }
-  claim if has_ballot_for(day, name, all_now) { has_ballot_for(day, name, all) }
-
-  unfold has_ballot_for(day, name, all_now)
-  unfold has_ballot_for(day, name, all)
-}
-
 spec fn is_heeded(name: Name, motion: Motion, all: [Motion]) -> Bool {
   if motion.bylaws.one_miss_per_day {
     has_ballot_for(motion.closes, name, all)
