@@ -5,7 +5,7 @@
   on the same day as one from before it. Does a ballot on the new one spare a member who missed the
   old one? For now it does, by rule 13, since the old motion's own bylaws count every such motion
   with it. Read strictly, rule 10 says no: without the amendment they'd have closed on different
-  days, and the old one might have retired that member.
+  days, and that member might have been retired before the new one closed.
 
 ## Rules that must always hold
 1. A motion is judged against the roll as it stood when voting opened, whatever happens later.

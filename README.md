@@ -27,6 +27,7 @@ and a threshold as `{"at_least": SHARE}` or `{"more_than": SHARE}`.
 | `employer_cap` | The largest share of a roll's votes that one employer may hold. `"100%"` is no cap. |
 | `misses_to_retire` | How many missed votes in a row retire a member. |
 | `warning_misses` | Optional, 1 by default. Warns a member whose streak is this close to that. |
+| `one_miss_per_day` | Optional, `true` or `false` (the default), and never null. If it's true, the motions that close on one day count as a single vote in a member's streak. |
 | `nominee_needs` | Optional. A nominee needs `contributions` in the last `within_days` days. |
 | `inactivity` | Optional. A member stays active for `idle_days` after joining or contributing, not counting leave, and is warned in the last `warning_days`. Then they're off the roll until they contribute. |
 | `amendment_needs` | Optional. A `quorum` and a `majority`, which judge amendments in place of the ordinary ones. |
@@ -35,6 +36,11 @@ and a threshold as `{"at_least": SHARE}` or `{"more_than": SHARE}`.
 Each active member has one vote, unless their employer is capped. The most that an employer holds is
 the largest whole number of votes that's within the cap, and its members share those equally. So
 under a cap of 1/3, three colleagues on a roll with four other people have 2/3 of a vote each.
+
+Under `one_miss_per_day`, a ballot on any of a day's motions ends a member's streak. Otherwise,
+missing one or more of them adds one miss, and missing none leaves the streak alone. A warning to
+vote comes once for the day, and names the last of its motions that they'd miss. Each motion keeps
+its own roll, ballots and result, and one that opened while this was false counts separately.
 
 If `employers` is left out or null, any name is taken. Two names for one company, such as "Acme" and
 "Acme Inc", then get a cap each. To stop that, list each company under one name.
@@ -70,7 +76,7 @@ its opening day. NOTES.md says what becomes of streaks, idle days and motions of
 The report lists what each amendment sets. Once one has passed, "Bylaws amended" gives each amended
 field's value, and the amendment that last set it. With `--json`, an amendment has its `changes`,
 and once one has passed the report has today's `bylaws`. Both are in the form that the program
-reads.
+reads, and `bylaws` always includes `one_miss_per_day`.
 
 ## Using the library
 In your own project, run `stet add DIR foundation/voter_roll`, where DIR is this folder. The library
@@ -126,8 +132,9 @@ src/foundation_rules.stet, src/members.stet, src/motions.stet, src/rolls.stet an
 - The bylaws change only as an amendment closes and has passed, in the order that they opened. Each
   field that it names gets the value that it gives, and every other stays as it was.
 - A motion's dates, roll and bylaws never change once it has opened. Its result, and whom it
-  retires, are worked out from those bylaws and no others. That the motions from before an amendment
-  took effect would all end the same way if it had changed something else is only tested.
+  retires, are worked out from those bylaws and no others, though under `one_miss_per_day` a ballot
+  on a later motion can spare someone. That the motions from before an amendment took effect would
+  all end the same way if it had changed something else is only tested, with no later motions.
 - An amendment's taking effect changes nobody's streak, and retires nobody. On its first day, it
   leaves nobody inactive who would have been active under the bylaws of the day before.
 - When one changes `idle_days` or adds `inactivity`, the members who were active on its closing day
@@ -144,13 +151,17 @@ src/foundation_rules.stet, src/members.stet, src/motions.stet, src/rolls.stet an
   without it is only tested.
 - A member's streak of misses changes only as motions close, in order. A motion that they voted on
   ends it. One leaves it alone if they weren't on its roll, or had leave on any of its days. Any
-  other adds a miss. They're retired exactly when a miss takes the streak to that motion's number,
-  or past it.
+  other that opened without `one_miss_per_day` adds a miss. They're retired exactly when they miss a
+  motion and their streak is then at its number, or past it.
+- The motions that opened under `one_miss_per_day` and close on one day add at most one miss between
+  them. A ballot on any of them ends the streak, and none of them then retires the member. With no
+  ballot, missing any of them adds exactly one miss, and missing none changes nothing. A motion that
+  closes among them, but opened without the bylaw, counts in its turn as above.
 - Every warning that the bylaws call for is found, and no other. So before a motion retires anyone,
   the warnings name its closing day. While today's bylaws stand, nobody goes idle within
   `warning_days` without a warning either, and the days left run exactly to their last active day,
-  given every leave approved so far. The warnings' order, and that none is repeated, are only
-  tested.
+  given every leave approved so far. Of motions that count as one vote, a warning names the last
+  that the member would miss. The warnings' order, and that none is repeated, are only tested.
 - A member who votes on each motion that their warnings name isn't retired by the motions that were
   open then. That's proved whatever other ballots come in, but not for a leave that's granted later.
 
@@ -179,13 +190,13 @@ That a capped employer's votes divide evenly among its members is checked on eve
 - When a newcomer's idle days start.
 - That striking a leave out of the log leaves every motion before its first day as it was.
 - That swapping an amendment's changes for others leaves every motion from before it took effect as
-  it was.
+  it was, if no motion opens later.
 - Who's listed as a nominee, and the reason that's given for a mistake or an event set aside.
 - Reading the bylaws and the events, and stopping at today.
 - Putting the report together, its lists of inactive and retired members, its amended bylaws,
   writing votes as fractions, and printing it as text or JSON.
 
 src/model.tests compares whole reports, warnings included, with a slow, independent model, on 300
-random histories of 20 days and 100 of over two years, and on as many again with amendments.
-src/render.tests and src/main.tests check every kind of line in the printed report. test/library.sh
-runs the program above from another project.
+random histories of 20 days and 100 of over two years, on as many again with amendments, and on 450
+more with `one_miss_per_day`. src/render.tests and src/main.tests check every kind of line in the
+printed report. test/library.sh runs the program above from another project.
