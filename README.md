@@ -103,18 +103,19 @@ If your events aren't JSON, give them to `Foundation.apply` (src/foundation.stet
 `log.finish().foundation` is the one that a log leads to.
 
 ## What's proved
-For every history that's given to a `Foundation`. The rules themselves are in
-src/foundation_rules.stet, src/members.stet, src/motions.stet, src/rolls.stet and src/warnings.stet.
+These hold for every history that's given to a `Foundation`. Reading the files and printing the
+report are [only tested](#whats-only-tested). The rules themselves are in src/foundation_rules.stet,
+src/members.stet, src/motions.stet, src/rolls.stet and src/warnings.stet.
 
 **Motions and ballots**
 - A motion runs from the day of its event for the number of days in that day's bylaws, or through
   the last day of the motion before it if that's later. It closes once, on time.
 - Its roll is exactly the members who are active when it opens, and never changes. Nobody who has
   retired by then is on it.
-- A member's idle days start again with each contribution of theirs, and nothing else moves them but
-  an amendment to `inactivity`. Unless one has left them inactive, they're active exactly until
-  they've had more than `idle_days` days without leave since then, however their leaves overlap, and
-  in whatever order those were approved. That a newcomer's days start as they join is only tested.
+- A member stays active until they've had more than `idle_days` idle days, and no longer. Days on
+  leave don't count, however the leaves overlap. Each contribution starts the count again, and only
+  an amendment to `inactivity` can otherwise change it, as below. That a newcomer's count starts as
+  they join is only tested.
 - A ballot that's in time and from the roll replaces that member's earlier one. Any other is set
   aside, and nothing else changes a ballot.
 - A motion passes exactly when the weights of the last ballots meet the quorum and the majority of
@@ -123,45 +124,50 @@ src/foundation_rules.stet, src/members.stet, src/motions.stet, src/rolls.stet an
 - After the first motion, someone joins exactly when a motion on their nomination closes and has
   passed. They start with no misses, and are on the roll of no motion that was already open.
 - A nomination opens only if it's by an active member, for someone who isn't a member and has the
-  contributions that the bylaws ask for. Then it does open, unless they're listed as a nominee
-  already. That only someone with an open motion is listed so is only tested.
+  contributions that the bylaws ask for. Then it does open, unless they're already a nominee. That
+  someone is a nominee only while their motion is open is only tested.
 - `Foundation.apply` fails exactly when an event is a mistake in the records, and then changes
   nothing.
 
 **Amendments**
 - The bylaws change only as an amendment closes and has passed, in the order that they opened. Each
   field that it names gets the value that it gives, and every other stays as it was.
-- A motion's dates, roll and bylaws never change once it has opened. Its result, and whom it
-  retires, are worked out from those bylaws and no others, though under `one_miss_per_day` a ballot
-  on a later motion can spare someone. That the motions from before an amendment took effect would
-  all end the same way if it had changed something else is only tested, with no later motions.
+- A motion's dates, roll and bylaws never change once it has opened, and those bylaws decide its
+  result and whom it retires. That an amendment has no other effect on it is only tested, and has
+  an exception: under `one_miss_per_day`, shortening `voting_days` can make a later motion close on
+  the same day, and a ballot on that one then spares a member who missed the earlier one.
 - An amendment's taking effect changes nobody's streak, and retires nobody. On its first day, it
   leaves nobody inactive who would have been active under the bylaws of the day before.
 - When one changes `idle_days` or adds `inactivity`, the members who were active on its closing day
   start their idle days on the next, and the others are kept inactive. Removing `inactivity` ends
-  that. If it leaves `idle_days` as it is, nobody's idle days move.
+  that. If it leaves `idle_days` as it is, nobody's idle days move. This is proved as the amendment
+  closes. That it still holds at the next event, or on the report's day, is only tested.
 
 **Leave, misses and warnings**
 - A member's or a nominee's `leave` event goes on record with all of its days, and stays there.
   Nothing else adds a leave. A member has every leave that's on record for them, even from before
   they joined or were admitted again. They collect no miss and aren't retired while one lasts, or by
   a motion that's open during one, however far ahead it was approved.
-- One more leave doesn't change whether a member is active on any day before it begins, or what the
-  motions that close before then do to their streak. That the whole history up to then is the same
-  without it is only tested.
+- A leave doesn't change whether a member is active on any day before it begins, or what the motions
+  that close before then do to their streak. That it changes nothing else before then is only
+  tested.
 - A member's streak of misses changes only as motions close, in order. A motion that they voted on
   ends it. One leaves it alone if they weren't on its roll, or had leave on any of its days. Any
   other that opened without `one_miss_per_day` adds a miss. They're retired exactly when they miss a
   motion and their streak is then at its number, or past it.
-- The motions that opened under `one_miss_per_day` and close on one day add at most one miss between
-  them. A ballot on any of them ends the streak, and none of them then retires the member. With no
-  ballot, missing any of them adds exactly one miss, and missing none changes nothing. A motion that
-  closes among them, but opened without the bylaw, counts in its turn as above.
-- Every warning that the bylaws call for is found, and no other. So before a motion retires anyone,
-  the warnings name its closing day. While today's bylaws stand, nobody goes idle within
-  `warning_days` without a warning either, and the days left run exactly to their last active day,
-  given every leave approved so far. Of motions that count as one vote, a warning names the last
-  that the member would miss. The warnings' order, and that none is repeated, are only tested.
+- If all the motions that close on one day opened under `one_miss_per_day`, they count as one vote.
+  A ballot on any of them ends the streak, and none of them then retires the member. With no ballot,
+  missing any of them adds exactly one miss, and missing none changes nothing.
+- After an amendment, a day's motions may include some that opened without that bylaw. Each of those
+  counts separately, and can retire a member who voted on another. For such a day, it's only proved
+  that each motion follows its rule in NOTES.md, in turn. By those rules a leave can make a member
+  worse off: see the bug in [REVIEWS.md](REVIEWS.md).
+- Every warning that the bylaws call for is found, and no other. Their order, and that none is
+  repeated, are only tested.
+- Before a motion retires a member, they have a warning to vote by its closing day. Of motions that
+  count as one vote, it names the last that they'd miss.
+- A member who would go idle within `warning_days`, under today's bylaws, has a warning too. Its
+  days left run exactly to their last active day, given every leave approved so far.
 - A member who votes on each motion that their warnings name isn't retired by the motions that were
   open then. That's proved whatever other ballots come in, but not for a leave that's granted later.
 
@@ -169,17 +175,19 @@ src/foundation_rules.stet, src/members.stet, src/motions.stet, src/rolls.stet an
 - Each seat has the employer that was last given for that member when the roll was made, whether as
   a founder, as a nominee or by an `employer` event.
 - If the bylaws list employers, nobody on any roll has one that isn't listed.
-- No employer's seats on a roll add up to more than the cap of the day that it was made. The one
+- No employer's share of a roll's votes is over the cap of the day that the roll was made. The one
   exception is a roll that says that it can't meet the cap, where every employer holds exactly one
-  vote and even that is too much.
-- Everyone has one vote, except that a capped employer's members share the limit equally. With one
-  more vote each, the capped employers would be over the cap.
+  vote and even that is too much. An employer's share of the votes that are cast isn't capped.
+- Everyone has one vote, except that a capped employer's members share its votes equally. If each
+  capped employer held one more vote, they'd be over the cap.
 
 **The report**
-- The description of a roll lists each seat with its employer and last ballot. The votes that it
-  says a capped employer shares are what that employer's seats add up to.
-- The description of a motion has its dates, its nominee or its changes, its own roll, the total of
+- Each roll in the report lists all of its voters, with their employers and last ballots. The votes
+  that it says a capped employer's members share are what they hold together.
+- Each motion in the report has its dates, its nominee or its changes, its own roll, the total of
   each kind of ballot and, once it has closed, its outcome.
+- That the report has today's roll, every motion and every warning is only tested, and so is writing
+  each number of votes as a fraction.
 
 The proofs are about calls that return, and don't rule out a panic.
 
@@ -187,12 +195,12 @@ The proofs are about calls that return, and don't rule out a panic.
 That a capped employer's votes divide evenly among its members is checked on every roll.
 
 ## What's only tested
-- When a newcomer's idle days start.
+- When a newcomer's idle days start, and that an amendment's change to a member's idle days lasts.
 - That striking a leave out of the log leaves every motion before its first day as it was.
 - That swapping an amendment's changes for others leaves every motion from before it took effect as
   it was, if no motion opens later.
 - Who's listed as a nominee, and the reason that's given for a mistake or an event set aside.
-- Reading the bylaws and the events, and stopping at today.
+- Reading the bylaws and the events, which spellings count as one name, and stopping at today.
 - Putting the report together, its lists of inactive and retired members, its amended bylaws,
   writing votes as fractions, and printing it as text or JSON.
 
