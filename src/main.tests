@@ -1068,3 +1068,104 @@ test "an amendment can't set one_miss_per_day to null" with scenarios {
       == failure(1, `line 3: "changes.one_miss_per_day": is null`)
   })
 }
+
+// Runs the command on a log, under founding bylaws that ask for no quorum.
+fn run_without_quorum(more_rules: Str, lines: [Text], today: Str) -> CommandResult {
+  thresholds = `{"quorum": {"at_least": "0%"}, "majority": {"more_than": "1/2"},`
+  scenarios.write_file("bylaws", "{thresholds} {more_rules}}")
+  run_command("bylaws --today {today}", input: lines.join("\n"))
+}
+
+const weekly_and_uncapped = `"voting_days": 7, "employer_cap": "100%", `
+
+// Motions that open from 8 March have 2 days, but m1 keeps them open through the 12th.
+fn shortened_during_m1() -> List<Text> {
+  founders("ann bo", on: "03-01") + [
+    amendment_line("03-01", "a1", `{"voting_days":2}`),
+    ballot_lines("03-01", "a1", yes: "ann bo"),
+    motion_line("03-06", "m1"),
+    ballot_lines("03-06", "m1", yes: "ann"),
+  ]
+}
+
+test "an amendment that makes two motions close together spares nobody the first" with scenarios {
+  more_rules = weekly_and_uncapped + `"misses_to_retire": 1, "one_miss_per_day": true`
+  lines =
+    shortened_during_m1() + [motion_line("03-09", "m2"), ballot_lines("03-09", "m2", yes: "ann bo")]
+
+  report = """
+    Roll on 2026-03-13
+      ann  -  1 vote
+      Retired: bo
+
+    Bylaws amended
+      voting_days is 2, by a1 from 2026-03-08
+
+    Motion a1 (amend the bylaws), 2026-03-01 to 2026-03-07: passed
+      sets voting_days to 2
+      yes, 2 votes: ann, bo
+
+    Motion m1, 2026-03-06 to 2026-03-12: passed
+      yes, 1 vote: ann
+      no ballot, 1 vote: bo
+
+    Motion m2, 2026-03-09 to 2026-03-12: passed
+      yes, 2 votes: ann, bo
+
+    Close to losing active status
+      nobody
+
+    """
+  with_tool(() => {
+    expect run_without_quorum(more_rules, lines, today: "2026-03-13")
+      == CommandResult { stdout: report }
+  })
+}
+
+test "each opening day gets its own warning, though the motions close together" with scenarios {
+  more_rules = weekly_and_uncapped + `"misses_to_retire": 1, "one_miss_per_day": true`
+  lines = shortened_during_m1() + [
+    motion_line("03-08", "m2"),
+    motion_line("03-09", "m3"),
+    motion_line("03-09", "m4"),
+    ballot_lines("03-09", "m3", yes: "ann"),
+  ]
+
+  report = """
+    Roll on 2026-03-10
+      ann  -  1 vote
+      bo   -  1 vote
+
+    Bylaws amended
+      voting_days is 2, by a1 from 2026-03-08
+
+    Motion a1 (amend the bylaws), 2026-03-01 to 2026-03-07: passed
+      sets voting_days to 2
+      yes, 2 votes: ann, bo
+
+    Motion m1, 2026-03-06 to 2026-03-12: still open
+      yes, 1 vote: ann
+      no ballot, 1 vote: bo
+
+    Motion m2, 2026-03-08 to 2026-03-12: still open
+      no ballot, 2 votes: ann, bo
+
+    Motion m3, 2026-03-09 to 2026-03-12: still open
+      yes, 1 vote: ann
+      no ballot, 1 vote: bo
+
+    Motion m4, 2026-03-09 to 2026-03-12: still open
+      no ballot, 2 votes: ann, bo
+
+    Close to losing active status
+      ann will retire unless they vote on m2 by 2026-03-12
+      bo will retire unless they vote on m1 by 2026-03-12
+      bo will retire unless they vote on m2 by 2026-03-12
+      bo will retire unless they vote on m4 by 2026-03-12
+
+    """
+  with_tool(() => {
+    expect run_without_quorum(more_rules, lines, today: "2026-03-10")
+      == CommandResult { stdout: report }
+  })
+}
