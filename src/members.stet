@@ -316,6 +316,24 @@ pub proof fn counts_as_one(member: Member, closing: [Motion], all: [Motion], day
   if closing.size > 0 { counts_as_one(member, closing[..closing.size - 1], all, day) }
 }
 
+// The harm to rule out: an amendment changes whom earlier motions retire, by way of the motions
+// that open once it's in force. Those open on a later day, and may have any bylaws, dates and ballots.
+pub proof fn later_motions_change_no_standing(
+  member: Member,
+  closing: [Motion],
+  earlier: [Motion],
+  later: [Motion],
+  in_force: Date,
+) {
+  require every motion in closing { motion.opened < in_force }
+  require every motion in later { in_force <= motion.opened }
+  claim member.standing_after(closing, earlier + later) == member.standing_after(closing, earlier)
+
+  if closing.size > 0 {
+    later_motions_change_no_standing(member, closing[..closing.size - 1], earlier, later, in_force)
+  }
+}
+
 pub proof fn stays_retired(member: Member, closing: [Motion], all: [Motion], count: Int) {
   require 0 <= count <= closing.size
   claim if member.standing_after(closing[..count], all).retired_after is not none {

@@ -4,8 +4,9 @@ import json
 import random
 import time { Date }
 import ./bylaws { Bylaws, Changes, Inactivity, Thresholds, TrackRecord }
-import ./events { Refusal }
+import ./events { Event, Refusal }
 import ./fixtures { day, name }
+import ./foundation { Foundation }
 import ./motions { Outcome, Vote }
 import ./names { Name }
 import ./replay { History, Replay, SetAside }
@@ -234,7 +235,7 @@ fn pick(edit rng: random.Rng, words: [Text]) -> Text { words[rng.below(words.siz
 const employers: List<Text> = ["", "x", "x", "y"]
 
 // Makes up an event and carries it out. Returns its JSON fields, and why it had no effect.
-fn Model.random_event(edit self, edit rng: random.Rng, pace: Int) -> (Text, Refusal?) {
+fn Model.random_event(edit self, edit rng: random.Rng, pace: Int, line: Int) -> (Text, Refusal?) {
   (who, employer) = (pick(edit rng, people), pick(edit rng, employers))
   member = "\"member\":\"{who}\""
   is_member = @persons[who].state == "member"
@@ -282,7 +283,9 @@ fn Model.random_event(edit self, edit rng: random.Rng, pace: Int) -> (Text, Refu
     7..=9 => {
       by = pick(edit rng, people)
       refusal = @nomination_refusal(who, by)
-      id = if refusal is none { @polls.size } else { -1 }
+
+      // One that's set aside has its own name too, since other amendments might let it open.
+      id = if refusal is none { "{@polls.size}" } else { "line {line}" }
       if refusal is none {
         @persons[who].employer = employer
         @polls.push(@new_poll(who))
@@ -509,31 +512,71 @@ fn expect_no_leave_reaches_back(rules: Bylaws, lines: [Text]) {
   }
 }
 
-// Swaps each amendment that passed for one to `warning_misses`, which no motion reads. The motions
-// that opened before it took effect have to end the same way, and retire the same people. Later
-// motions are left out of both logs.
+// Takes each day on which an amendment passed. The motions that had opened by then have to end the
+// same way, and retire the same people, whatever the amendments that weren't yet in force say and
+// whatever opens later.
 fn expect_no_amendment_reaches_back(rules: Bylaws, today: Int, lines: [Text]) {
-  log = lines.map(line => (line, events.parse(line)))
+  log = lines.map(line => events.parse(line))
   motions = report_on(rules, today, lines).motions
-  for passed in motions.filter(motion => motion.outcome == :passed) {
-    changes = passed.changes else continue
-    kept = log.filter(((_, event)) => {
+  for passed in motions.filter(motion => motion.has_amended()) {
+    earlier = motions.count(motion => motion.opened <= passed.closes)
+    last_day = motions[earlier - 1].closes
+    nothing_later = log.filter(event => {
       event.date <= passed.closes or event.action is not :motion(_) | :nomination(_) | :amendment(_)
     })
 
-    swapped = kept.map(((line, event)) => {
-      is_it = event.action is :amendment(amendment) and amendment.motion == passed.motion
-      if is_it { line.replace(json.encode(changes), `{"warning_misses":9}`) } else { line }
-    })
+    (expected, retired) = live_through(rules, nothing_later, last_day)
+    not_in_force = motions.filter(motion => motion.closes >= passed.closes)
+    for swapped in [not_in_force, [passed], []] {
+      (alone, _) = live_through(rules, with_changes_swapped(nothing_later, swapped), last_day)
+      expect alone.foundation.open.is_empty() and results(alone) == results(expected)
+      expect standings(alone) == standings(expected)
 
-    (real, other) = (
-      replay_until(rules, day(2 * today), kept.map(entry => entry.0)),
-      replay_until(rules, day(2 * today), swapped),
-    )
+      (whole, all_retired) = live_through(rules, with_changes_swapped(log, swapped), last_day)
+      expect results(whole)[..earlier] == results(expected)
+      expect retired.difference(all_retired).keys() == []
 
-    expect other.foundation.open.is_empty() and results(real) == results(other)
-    expect standings(real) == standings(other)
+      // Anyone else has to have been retired by a later motion.
+      later = whole.foundation.motions.values()[earlier..]
+      for (who, on) in all_retired.difference(retired) {
+        expect later.any(motion => {
+          motion.closes == on and motion.roll.seats.has(who) and not motion.ballots.has(who)
+        })
+      }
+    }
   }
+}
+
+// Has the amendments among these motions set only `warning_misses`, which no motion reads.
+fn with_changes_swapped(log: [Event], motions: [MotionReport]) -> List<Event> {
+  var swapped = copy log
+  for edit event in swapped {
+    if edit event.action is :amendment(amendment)
+        and motions.any(motion => motion.motion == amendment.motion) {
+      amendment.changes = Changes { warning_misses: 9 }
+    }
+  }
+
+  swapped
+}
+
+// Returns how things stand on the morning after `last_day`, and who retired after which day, even
+// if they've since come back.
+fn live_through(rules: Bylaws, log: [Event], last_day: Date) -> (History, Set<(Name, Date)>) {
+  var foundation = Foundation.new(rules), retired = Set<(Name, Date)>()
+  for event in log {
+    if event.date > last_day { break }
+    _ = foundation.apply(event)
+    if event.action is :nomination(_) { retired.extend(retirements(foundation)) }
+  }
+
+  foundation.advance_to(last_day.plus_days(1) else panic("a test's day is in range"))
+  retired.extend(retirements(foundation))
+  (History { foundation }, retired)
+}
+
+fn retirements(foundation: Foundation) -> List<(Name, Date)> {
+  foundation.members.filter_map((who, member) => member.retired_after.map(on => (who, on)))
 }
 
 fn results(history: History) -> List<MotionReport> {
@@ -595,7 +638,7 @@ fn check_history(seed: u64, pace: Int, is_amendable: Bool = false, is_by_day: Bo
   for today in 1..=20 * pace {
     is_busy = rng.below(pace) == 0
     for _ in 0..if is_busy { rng.below(24) } else { 0 } {
-      (fields, refusal) = model.random_event(edit rng, pace)
+      (fields, refusal) = model.random_event(edit rng, pace, line: lines.size + 1)
       lines.push("\{\"date\":\"{day(today)}\",{fields}}")
       if refusal is some(reason) { set_aside.push(SetAside { line: lines.size, reason }) }
     }
