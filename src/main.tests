@@ -1169,3 +1169,66 @@ test "each opening day gets its own warning, though the motions close together" 
       == CommandResult { stdout: report }
   })
 }
+
+test "a member does no worse with a leave, as one_miss_per_day goes off and on" with scenarios {
+  more_rules = weekly_and_uncapped + `"misses_to_retire": 3, "one_miss_per_day": true`
+  before = founders("ann bo", on: "03-01") + [
+    amendment_line("03-01", "off", `{"one_miss_per_day":false,"voting_days":3}`),
+    ballot_lines("03-01", "off", yes: "ann"),
+    amendment_line("03-03", "on", `{"one_miss_per_day":true}`),
+    ballot_lines("03-03", "on", yes: "ann"),
+    motion_line("03-07", "m1"),
+  ]
+
+  leave = event_line("03-08", "leave", `"member":"bo","through":"2026-03-08"`)
+  after = [
+    motion_line("03-09", "m2"),
+    motion_line("03-09", "m3"),
+    motion_line("03-10", "m4"),
+    ballot_lines("03-10", "m4", yes: "bo"),
+  ]
+
+  report = """
+    Roll on 2026-03-14
+      nobody
+      Retired: ann, bo
+
+    Bylaws amended
+      one_miss_per_day is true, by on from 2026-03-10
+      voting_days is 3, by off from 2026-03-08
+
+    Motion off (amend the bylaws), 2026-03-01 to 2026-03-07: passed
+      sets one_miss_per_day to false
+      sets voting_days to 3
+      yes, 1 vote: ann
+      no ballot, 1 vote: bo
+
+    Motion on (amend the bylaws), 2026-03-03 to 2026-03-09: passed
+      sets one_miss_per_day to true
+      yes, 1 vote: ann
+      no ballot, 1 vote: bo
+
+    Motion m1, 2026-03-07 to 2026-03-13: rejected
+      no ballot, 2 votes: ann, bo
+
+    Motion m2, 2026-03-09 to 2026-03-13: rejected
+      no ballot, 2 votes: ann, bo
+
+    Motion m3, 2026-03-09 to 2026-03-13: rejected
+      no ballot, 2 votes: ann, bo
+
+    Motion m4, 2026-03-10 to 2026-03-13: passed
+      yes, 1 vote: bo
+      no ballot, 1 vote: ann
+
+    Close to losing active status
+      nobody
+
+    """
+  with_tool(() => {
+    for lines in [before + [leave] + after, before + after] {
+      expect run_without_quorum(more_rules, lines, today: "2026-03-14")
+        == CommandResult { stdout: report }
+    }
+  })
+}
