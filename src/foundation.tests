@@ -1,3 +1,4 @@
+import random
 import ./bylaws { Inactivity, TrackRecord }
 import ./fixtures {
   amendment, ballot, contribution, day, job, leave, leave_ahead, motion, name, nomination,
@@ -459,4 +460,44 @@ test "someone who's admitted again gets no miss from a motion that closes on the
   foundation.on(4, motion("last"))
   foundation.on(4, ballot("back", "ann"))
   expect foundation.misses_on(6, "bo") == 0 and voters(foundation.roll()) == "ann bo"
+}
+
+// Draws 12 days of amendments that all pass, so that motions with different bylaws often close
+// together. bo votes on some of them.
+fn restless_days(edit rng: random.Rng) -> List<(Int, Action)> {
+  var history = List<(Int, Action)>()
+  for number in 1..=12 {
+    for _ in 0..rng.below(4) {
+      id = "{history.size}"
+      changes = Changes {
+        voting_days: u32(1 + rng.below(3)),
+        misses_to_retire: u32(2 + rng.below(2)),
+        one_miss_per_day: rng.below(2) == 0,
+      }
+
+      history.extend([(number, amendment(id, changes)), (number, ballot(id, "ann"))])
+      if rng.below(2) == 0 { history.push((number, ballot(id, "bo"))) }
+    }
+  }
+
+  history
+}
+
+fn retirement_of_bo(history: [(Int, Action)]) -> Date? {
+  var foundation = founded_by("ann bo", Bylaws { ..by_the_day, voting_days: 6 })
+  for (number, action) in history { _ = foundation.attempt(number, action) }
+  foundation.advance_to(day(20))
+  foundation.members[name("bo")].retired_after
+}
+
+test "no day of leave gets a member retired sooner than they would be without it" {
+  set_time_limit(120s)
+  var rng = random.new(u64(each(0..2_000)))
+  history = restless_days(edit rng)
+  without = retirement_of_bo(history)
+  for number in 1..=16 {
+    away = (1, leave_ahead("bo", from: number, through: number))
+    retired = retirement_of_bo([away] + history) else continue
+    expect without is some(anyway) and anyway <= retired
+  }
 }

@@ -3,7 +3,7 @@ part proofs/members
 
 import time { Date }
 import ./bylaws { Bylaws, Inactivity }
-import ./motions { Motion, has_ballot_for }
+import ./motions { Motion, has_ballot_for, open_day_by_day }
 import ./names { Name }
 
 // Both days are part of the leave.
@@ -221,6 +221,21 @@ pub proof fn leave_changes_no_earlier_miss(
 
   if closing.size > 0 {
     leave_changes_no_earlier_miss(was, granted, leave, closing[..closing.size - 1], all)
+  }
+}
+
+// The harm to rule out: once `count` of these motions have closed, a member is retired who wouldn't
+// be if they'd had one leave fewer.
+pub proof fn leave_retires_nobody_sooner(
+  was: Member,
+  granted: Member,
+  leave: Leave,
+  all: [Motion],
+  count: Int,
+) {
+  require has_one_more_leave(was, granted, leave), open_day_by_day(all), 0 <= count <= all.size
+  claim if was.standing_after(all[..count], all).retired_after is none {
+    granted.standing_after(all[..count], all).retired_after is none
   }
 }
 

@@ -40,6 +40,19 @@ pub fn Motion.new(
 
 pub fn Motion.is_open(self, today: Date) -> Bool { today <= @closes }
 
+// The motions are in the order that they opened, and those of one day have the same last day and
+// bylaws.
+pub spec fn open_day_by_day(motions: [Motion]) -> Bool {
+  opaque
+  every later in 0..motions.size {
+    every earlier in 0..later {
+      (first, second) = (motions[earlier], motions[later])
+      first.opened < second.opened
+        or (first.opened, first.closes, first.bylaws) == (second.opened, second.closes, second.bylaws)
+    }
+  }
+}
+
 // Says whether two motions count as one vote in a streak. Each goes by its own opening day's
 // bylaws.
 pub spec fn are_one_vote(motion: Motion, other: Motion) -> Bool {
