@@ -1,11 +1,7 @@
 # Notes
 
 ## Open questions about the spec
-- With `one_miss_per_day` true, an amendment that shortens `voting_days` can make a new motion close
-  on the same day as one from before it. Does a ballot on the new one spare a member who missed the
-  old one? For now it does, by rule 13, since the old motion's own bylaws count every such motion
-  with it. Read strictly, rule 10 says no: without the amendment they'd have closed on different
-  days, and that member might have been retired before the new one closed.
+None.
 
 ## Rules that must always hold
 1. A motion is judged against the roll as it stood when voting opened, whatever happens later.
@@ -24,12 +20,13 @@
 8. A leave never changes a motion that closed before its first day, or anyone's misses on it.
 9. If the bylaws list employers, nobody on any roll has an employer that isn't listed.
 10. An amendment never changes a motion that opened before it took effect: not its dates, its roll,
-    its result or whom it retires.
+    its result or whom it retires, whatever opens later.
 11. The bylaws change only by an amendment that passed, and only in the fields that it names.
 12. An amendment's taking effect never itself retires me or takes me off the roll.
 13. Motions that count as one vote add at most one miss to my streak, and none if I voted on any of
     them.
 14. Where `one_miss_per_day` is never true, every motion counts separately in streaks and warnings.
+15. On the same rolls, a leave never gets me retired sooner than I would be without it.
 
 ## Other rules
 - The file holds the founding bylaws, so editing it can change past results. `employers` is still
@@ -41,13 +38,10 @@
   Today's roll follows today's bylaws.
 - A motion that would close before an earlier one stays open through that one's last day. The extra
   days count like any others, for ballots and for leave.
-- The motions that count as one vote are those that close on one day and opened while
-  `one_miss_per_day` was true. One that opened while it was false counts separately, in its turn,
-  even if it closes that day or the bylaw has become true since (rule 10).
-- Such a vote adds its miss at the first of its motions that the member missed. They retire if their
-  streak then reaches the number of any that they missed. One that they were excused from, or whose
-  roll they weren't on, neither spares nor retires them. With a ballot on any of them, each one that
-  they missed ends their streak as that ballot does.
+- Motions count as one vote exactly when they open on the same day, with `one_miss_per_day` true
+  that day. Any others count separately, in their turn, even if they close together.
+- Such a vote adds its miss, and retires the member, at the first of its motions that they missed.
+  One whose roll they weren't on neither spares nor retires them.
 - Streaks carry over an amendment. Lowering `misses_to_retire` retires nobody until they miss a
   motion that opened under it, and raising it brings nobody back.
 - The warning about a streak uses today's `warning_misses`. It takes the member to retire at today's

@@ -27,7 +27,7 @@ and a threshold as `{"at_least": SHARE}` or `{"more_than": SHARE}`.
 | `employer_cap` | The largest share of a roll's votes that one employer may hold. `"100%"` is no cap. |
 | `misses_to_retire` | How many missed votes in a row retire a member. |
 | `warning_misses` | Optional, 1 by default. Warns a member whose streak is this close to that. |
-| `one_miss_per_day` | Optional, `true` or `false` (the default), and never null. If it's true, the motions that close on one day count as a single vote in a member's streak. |
+| `one_miss_per_day` | Optional, `true` or `false` (the default), and never null. If it's true, the motions that open on one day count as a single vote in a member's streak. |
 | `nominee_needs` | Optional. A nominee needs `contributions` in the last `within_days` days. |
 | `inactivity` | Optional. A member stays active for `idle_days` after joining or contributing, not counting leave, and is warned in the last `warning_days`. Then they're off the roll until they contribute. |
 | `amendment_needs` | Optional. A `quorum` and a `majority`, which judge amendments in place of the ordinary ones. |
@@ -37,10 +37,11 @@ Each active member has one vote, unless their employer is capped. The most that 
 the largest whole number of votes that's within the cap, and its members share those equally. So
 under a cap of 1/3, three colleagues on a roll with four other people have 2/3 of a vote each.
 
-Under `one_miss_per_day`, a ballot on any of a day's motions ends a member's streak. Otherwise,
-missing one or more of them adds one miss, and missing none leaves the streak alone. A warning to
-vote comes once for the day, and names the last of its motions that they'd miss. Each motion keeps
-its own roll, ballots and result, and one that opened while this was false counts separately.
+Under `one_miss_per_day`, a ballot on any of the motions that open on one day ends a member's
+streak. Otherwise, missing one or more of them adds one miss, and missing none leaves the streak
+alone. A warning to vote comes once for the day, and names the last of its motions that they'd miss.
+Each motion keeps its own roll, ballots and result. Motions that open on different days, or while
+this is false, count separately, even if they close together.
 
 If `employers` is left out or null, any name is taken. Two names for one company, such as "Acme" and
 "Acme Inc", then get a cap each. To stop that, list each company under one name.
@@ -133,9 +134,8 @@ src/members.stet, src/motions.stet, src/rolls.stet and src/warnings.stet.
 - The bylaws change only as an amendment closes and has passed, in the order that they opened. Each
   field that it names gets the value that it gives, and every other stays as it was.
 - A motion's dates, roll and bylaws never change once it has opened, and those bylaws decide its
-  result and whom it retires. That an amendment has no other effect on it is only tested, and has
-  an exception: under `one_miss_per_day`, shortening `voting_days` can make a later motion close on
-  the same day, and a ballot on that one then spares a member who missed the earlier one.
+  result and whom it retires. No motion that opens on a later day changes whom it retires, whatever
+  that one's bylaws, dates and ballots. That an amendment has no other effect on it is only tested.
 - An amendment's taking effect changes nobody's streak, and retires nobody. On its first day, it
   leaves nobody inactive who would have been active under the bylaws of the day before.
 - When one changes `idle_days` or adds `inactivity`, the members who were active on its closing day
@@ -151,17 +151,15 @@ src/members.stet, src/motions.stet, src/rolls.stet and src/warnings.stet.
 - A leave doesn't change whether a member is active on any day before it begins, or what the motions
   that close before then do to their streak. That it changes nothing else before then is only
   tested.
+- On the same motions, rolls and ballots, one more leave never gets a member retired sooner.
 - A member's streak of misses changes only as motions close, in order. A motion that they voted on
   ends it. One leaves it alone if they weren't on its roll, or had leave on any of its days. Any
   other that opened without `one_miss_per_day` adds a miss. They're retired exactly when they miss a
   motion and their streak is then at its number, or past it.
-- If all the motions that close on one day opened under `one_miss_per_day`, they count as one vote.
-  A ballot on any of them ends the streak, and none of them then retires the member. With no ballot,
-  missing any of them adds exactly one miss, and missing none changes nothing.
-- After an amendment, a day's motions may include some that opened without that bylaw. Each of those
-  counts separately, and can retire a member who voted on another. For such a day, it's only proved
-  that each motion follows its rule in NOTES.md, in turn. By those rules a leave can make a member
-  worse off: see the bug in [REVIEWS.md](REVIEWS.md).
+- The motions that open on one day have the same bylaws and last day. Under `one_miss_per_day`, they
+  count as one vote. A ballot on any of them ends the streak, and none of them then retires the
+  member. With no ballot, missing any of them adds exactly one miss, and missing none changes
+  nothing. Motions that open on different days count separately, in their turn.
 - Every warning that the bylaws call for is found, and no other. Their order, and that none is
   repeated, are only tested.
 - Before a motion retires a member, they have a warning to vote by its closing day. Of motions that
@@ -197,8 +195,8 @@ That a capped employer's votes divide evenly among its members is checked on eve
 ## What's only tested
 - When a newcomer's idle days start, and that an amendment's change to a member's idle days lasts.
 - That striking a leave out of the log leaves every motion before its first day as it was.
-- That swapping an amendment's changes for others leaves every motion from before it took effect as
-  it was, if no motion opens later.
+- That swapping the changes of one amendment or several for others leaves every motion from before
+  they took effect as it was, and whom it retires, with or without the motions that open later.
 - Who's listed as a nominee, and the reason that's given for a mistake or an event set aside.
 - Reading the bylaws and the events, which spellings count as one name, and stopping at today.
 - Putting the report together, its lists of inactive and retired members, its amended bylaws,

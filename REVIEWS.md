@@ -6,7 +6,7 @@
 It's rare: `one_miss_per_day` has to be turned off and on again while one motion is open. With these
 bylaws and events, run with `--today 2026-03-14`:
 
-    {"voting_days": 7, "quorum": {"at_least": "0%"}, "majority": {"more_than": "1/2"}, "employer_cap": "100%", "misses_to_retire": 3, "one_miss_per_day": false}
+    {"voting_days": 7, "quorum": {"at_least": "0%"}, "majority": {"more_than": "1/2"}, "employer_cap": "100%", "misses_to_retire": 3, "one_miss_per_day": true}
     {"date":"2026-03-01","type":"founder","member":"ann"}
     {"date":"2026-03-01","type":"founder","member":"bo"}
     {"date":"2026-03-01","type":"amendment","motion":"off","changes":{"one_miss_per_day":false,"voting_days":3}}

@@ -19,7 +19,7 @@ pub data Bylaws {
   misses_to_retire: Positive,
   // A member is warned when they're within this many misses of that.
   warning_misses: u32 = 1,
-  // The motions that close on one day count as a single vote in a member's streak.
+  // The motions that open on one day count as a single vote in a member's streak.
   one_miss_per_day: Bool = false,
   nominee_needs: TrackRecord? = none,
   inactivity: Inactivity? = none,

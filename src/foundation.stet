@@ -5,7 +5,7 @@ import time { Date }
 import ./bylaws { Bylaws, Changes, Positive }
 import ./events { Action, Ballot, Event, Fault, Job, LeaveGrant, Nomination, Refusal }
 import ./members { Leave, Member }
-import ./motions { Motion, bylaws_after, has_ballot_for }
+import ./motions { Motion, bylaws_after, has_ballot_for, open_day_by_day }
 import ./names { Name }
 import ./rolls { Roll }
 
@@ -26,7 +26,7 @@ pub type Foundation {
   approved_leaves: Map<Name, List<Leave>> = Map(),
   // The dates of everyone's contributions, in order, whether or not they're a member.
   contributions: Map<Name, List<Date>> = Map(),
-  // The closing days of the motions that each person has voted on, under `one_miss_per_day`.
+  // The opening days of the motions that each person has voted on, under `one_miss_per_day`.
   days_voted: Map<Name, Set<Date>> = Map(),
 }
   claim every name, _ in @nominees { not @is_member(name) and not @motions.is_empty() }
@@ -36,12 +36,11 @@ pub type Foundation {
   claim @has_only_listed_employers()
   claim @has_motions_in_order()
   claim @has_motions_of_full_length()
+  claim @has_one_set_of_bylaws_a_day()
   claim @tracks_nominees()
   claim @tracks_leaves()
   claim @tracks_days_voted()
-  claim every _, member in @members {
-    if member.missed_day is some(day) { day < @today }
-  }
+  claim @counts_only_past_days()
   claim every _, leaves in @approved_leaves { members.are_in_order(leaves) }
   claim every pub method {
     if (old self).is_up_to_date() { @is_up_to_date() }
@@ -296,7 +295,7 @@ fn record_attendance(
 }
 
 fn is_covered(days_voted: Map<Name, Set<Date>>, name: Name, motion: Motion) -> Bool {
-  motion.bylaws.one_miss_per_day and days_voted.get(name) is some(days) and days.has(motion.closes)
+  motion.bylaws.one_miss_per_day and days_voted.get(name) is some(days) and days.has(motion.opened)
 }
 
 // Moves on to the event's date and carries it out, or else returns why it has no effect.
@@ -399,7 +398,7 @@ pub fn Foundation.is_member(self, name: Name) -> Bool {
 // Says whether someone has voted on any of the motions that count as one vote with this one.
 pub fn Foundation.has_voted_that_day(self, name: Name, motion: Motion) -> Bool {
   claim result
-    == (motion.bylaws.one_miss_per_day and has_ballot_for(motion.closes, name, @all_motions()))
+    == (motion.bylaws.one_miss_per_day and has_ballot_for(motion.opened, name, @all_motions()))
 
   is_covered(@days_voted, name, motion)
 }
@@ -435,7 +434,7 @@ fn Foundation.grant_leave(edit self, grant: LeaveGrant) -> Refusal? {
 }
 
 fn Foundation.nominate(edit self, nomination: Nomination) -> Refusal? {
-  proved require not @motions.has(nomination.motion)
+  proved require @is_up_to_date() and not @motions.has(nomination.motion)
   proved require not is_unlisted(nomination.employer, @bylaws)
 
   if not @is_active(nomination.by) { return :sponsor_not_active }
@@ -453,7 +452,7 @@ fn Foundation.has_track_record(self, nominee: Name) -> Bool {
 }
 
 fn Foundation.open_motion(edit self, id: Name, nominee: Job? = none, changes: Changes? = none) {
-  proved require not @motions.has(id)
+  proved require @is_up_to_date() and not @motions.has(id)
   proved require if nominee is some(job) {
     not @is_member(job.member)
       and not @nominees.has(job.member)
@@ -483,7 +482,7 @@ fn Foundation.cast(edit self, ballot: Ballot) -> Refusal? {
   match motion.cast(ballot.member, ballot.vote, @today) {
     :counted => {
       if motion.bylaws.one_miss_per_day {
-        @days_voted.get_or_insert(ballot.member, Set()).add(motion.closes)
+        @days_voted.get_or_insert(ballot.member, Set()).add(motion.opened)
       }
 
       spec at = @motions.position(ballot.motion) else 0

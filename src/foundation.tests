@@ -372,7 +372,7 @@ fn Foundation.misses_on(edit self, number: Int, member: Str) -> Int {
   @members[name(member)].misses
 }
 
-test "motions of any kind that close on one day add one miss, and each other day adds its own" {
+test "motions of any kind that open on one day add one miss, and each other day adds its own" {
   var foundation = founded_by("ann bo", by_the_day)
   foundation.on(1, motion("m"))
   foundation.on(1, nomination("n", "cy"))
@@ -412,35 +412,35 @@ fn straddling(bylaws: Bylaws, changes: Changes) -> Foundation {
 
 test "only the motions that opened under one_miss_per_day count as one, on a day with both kinds" {
   (was_on, is_on, misses) =
-    each((false, false, 4), (false, true, 3), (true, false, 3), (true, true, 1))
+    each((false, false, 4), (false, true, 3), (true, false, 3), (true, true, 2))
   bylaws = Bylaws { ..plain_bylaws, one_miss_per_day: was_on, misses_to_retire: 9 }
   var foundation = straddling(bylaws, Changes { one_miss_per_day: is_on })
   expect foundation.misses_on(6, "bo") == misses
 }
 
-test "a ballot on a later motion spares nobody an earlier one, unless both opened under the bylaw" {
+test "a ballot on a later motion spares nobody an earlier one, even if they close together" {
   (was_on, is_on) = (each(false, true), each(false, true))
   bylaws = Bylaws { ..plain_bylaws, one_miss_per_day: was_on, misses_to_retire: 1 }
   var foundation = straddling(bylaws, Changes { one_miss_per_day: is_on })
   for id in ["new", "newer"] { foundation.on(5, ballot(id, "bo")) }
-  expect foundation.voters_on(6) == if was_on and is_on { "bo" } else { "" }
+  expect foundation.voters_on(6) == ""
 }
 
-test "a motion that opened without the bylaw counts in its turn, between two that count as one" {
+test "motions that open on different days and close together count separately, in their turn" {
   var foundation = founded_by("ann bo", by_the_day)
   foundation.pass(1, "off", Changes { one_miss_per_day: false, voting_days: 1 })
   foundation.pass(2, "on", Changes { one_miss_per_day: true })
   for number, id in ["first", "apart", "last"] { foundation.on(3 + number, motion(id)) }
-  (voted_on, misses) = each(("none", 2), ("first", 0), ("apart", 0), ("last", 0))
+  (voted_on, misses) = each(("none", 3), ("first", 2), ("apart", 1), ("last", 0))
   _ = foundation.attempt(5, ballot(voted_on, "bo"))
   expect foundation.misses_on(6, "bo") == misses
 }
 
-test "a day's one miss retires a member at the number of any motion that they missed, and no other" {
+test "each opening day's miss retires a member at that day's number, and no other" {
   (was, now): (u32, u32) = each((1, 2), (2, 1))
   bylaws = Bylaws { ..by_the_day, misses_to_retire: was }
   var foundation = straddling(bylaws, Changes { misses_to_retire: now })
-  expect foundation.misses_on(6, "bo") == 1 and voters(foundation.roll()) == ""
+  expect foundation.misses_on(6, "bo") == was and voters(foundation.roll()) == ""
 
   // A leave on day 3 excuses only the motion that was open then.
   var excused = founded_by("ann bo", bylaws)
@@ -456,6 +456,7 @@ test "someone who's admitted again gets no miss from a motion that closes on the
   var foundation = founded_by("ann bo", Bylaws { ..by_the_day, misses_to_retire: 1 })
   foundation.propose(1, "shorten", Changes { voting_days: 1 })
   foundation.on(3, motion("long"))
+  foundation.on(3, ballot("long", "ann"))
   foundation.on(4, nomination("back", "bo"))
   foundation.on(4, motion("last"))
   foundation.on(4, ballot("back", "ann"))

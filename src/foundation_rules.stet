@@ -46,6 +46,26 @@ pub spec fn Foundation.has_motions_in_order(self) -> Bool {
     }
 }
 
+// A day's motions share their bylaws and their last day, since no amendment takes effect once the
+// first has opened.
+pub spec fn Foundation.has_one_set_of_bylaws_a_day(self) -> Bool {
+  open_day_by_day(@all_motions()) and every _, motion in @motions {
+    if motion.opened == @today {
+      @is_up_to_date() and motion.bylaws == Bylaws { ..@bylaws, employers: none }
+    }
+  }
+}
+
+// An opening day's one miss isn't counted until voting on its motions is over.
+spec fn Foundation.counts_only_past_days(self) -> Bool {
+  every _, member in @members {
+    if member.missed_day is some(day) {
+      day < @today
+        and every _, motion in @motions { motion.opened != day or motion.closes < @today }
+    }
+  }
+}
+
 // No motion is still open after its last day. That's only untrue partway through `advance_to`.
 pub spec fn Foundation.is_up_to_date(self) -> Bool {
   every id in @open { @motions.get(id) is some(motion) and @today <= motion.closes }
@@ -272,7 +292,7 @@ pub proof fn one_absence_is_one_miss(before: Foundation, after: Foundation, name
   spec closing = just_closed(before, after)
 
   require counts_misses(before, after), before.is_up_to_date(), before.is_member(name)
-  require every motion in closing { motion.bylaws.one_miss_per_day and motion.closes == day }
+  require every motion in closing { motion.bylaws.one_miss_per_day and motion.opened == day }
 
   spec was = before.members[name]
   spec now = after.members[name]
@@ -292,7 +312,7 @@ pub proof fn one_absence_is_one_miss(before: Foundation, after: Foundation, name
 
   if closing.size > 0 {
     prove identical(before.motions.get(before.open[0]), some(closing[0]))
-    prove before.today <= day
+    prove before.today <= closing[0].closes
   }
 
   members.counts_as_one(was, closing, before.all_motions(), day)

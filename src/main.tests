@@ -910,7 +910,7 @@ test "a day's warning comes once, and names its last motion" with scenarios {
   })
 }
 
-test "each closing day adds its own miss, unless a leave excuses it" with scenarios {
+test "each opening day adds its own miss, unless a leave excuses it" with scenarios {
   more_rules = `"misses_to_retire": 3, "one_miss_per_day": true, "warning_misses": 2`
   lines = founders("ann bob cat dan", on: "03-01") + [
     motion_line("03-02", "m1"),

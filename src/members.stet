@@ -3,7 +3,7 @@ part proofs/members
 
 import time { Date }
 import ./bylaws { Bylaws, Inactivity }
-import ./motions { Motion, has_ballot_for, open_day_by_day }
+import ./motions { Motion, are_one_vote, has_ballot_for, open_day_by_day }
 import ./names { Name }
 
 // Both days are part of the leave.
@@ -35,7 +35,7 @@ pub type Member {
   pub leaves: List<Leave> = [],
   // Missed votes in a row, among the motions that have closed.
   pub readonly misses: Size = 0,
-  // The latest closing day whose one miss has been counted, under `one_miss_per_day`.
+  // The latest opening day whose one miss has been counted, under `one_miss_per_day`.
   pub readonly missed_day: Date? = none,
   // The closing day of the motion that retired them.
   pub readonly retired_after: Date? = none,
@@ -237,6 +237,8 @@ pub proof fn leave_retires_nobody_sooner(
   claim if was.standing_after(all[..count], all).retired_after is none {
     granted.standing_after(all[..count], all).retired_after is none
   }
+
+  fares_no_worse(was, granted, leave, all, count)
 }
 
 // Says whether they're on leave for at least one of these days.
@@ -274,10 +276,10 @@ pub spec fn Member.next_standing(
 
   is_shared = motion.bylaws.one_miss_per_day
   if is_shared and has_voted_that_day { return Standing { ..so_far, misses: 0 } }
-  misses = so_far.misses + if is_shared and so_far.missed_day == motion.closes { 0 } else { 1 }
+  misses = so_far.misses + if is_shared and so_far.missed_day == motion.opened { 0 } else { 1 }
   Standing {
     misses,
-    missed_day: if is_shared { motion.closes } else { so_far.missed_day },
+    missed_day: if is_shared { motion.opened } else { so_far.missed_day },
     retired_after: if misses >= motion.bylaws.misses_to_retire { motion.closes } else { none },
   }
 }
@@ -290,7 +292,7 @@ pub spec fn Member.standing_after(self, closing: [Motion], all: [Motion]) -> Sta
 
   motion = closing.last() else return @standing()
   so_far = @standing_after(closing[..closing.size - 1], all)
-  @next_standing(so_far, motion, has_ballot_for(motion.closes, @name, all))
+  @next_standing(so_far, motion, has_ballot_for(motion.opened, @name, all))
 }
 
 // Closing the motions one at a time follows the rule for all of them together.
@@ -309,7 +311,7 @@ pub proof fn closes_one_more(
 // Motions that count as one vote move a streak as a single motion would.
 pub proof fn counts_as_one(member: Member, closing: [Motion], all: [Motion], day: Date) {
   require member.retired_after is none
-  require every motion in closing { motion.bylaws.one_miss_per_day and motion.closes == day }
+  require every motion in closing { motion.bylaws.one_miss_per_day and motion.opened == day }
 
   spec now = member.standing_after(closing, all)
   spec has_voted = any motion in closing { member.attendance(motion) == :voted }
@@ -332,7 +334,8 @@ pub proof fn counts_as_one(member: Member, closing: [Motion], all: [Motion], day
 }
 
 // The harm to rule out: an amendment changes whom earlier motions retire, by way of the motions
-// that open once it's in force. Those open on a later day, and may have any bylaws, dates and ballots.
+// that open once it's in force. Those open on a later day, and may have any bylaws, dates and
+// ballots.
 pub proof fn later_motions_change_no_standing(
   member: Member,
   closing: [Motion],
@@ -364,7 +367,7 @@ pub proof fn stays_retired(member: Member, closing: [Motion], all: [Motion], cou
 // long. `has_voted_that_day` says whether they voted on any that counts as one vote with it.
 pub fn Member.record_close(edit self, motion: Motion, has_voted_that_day: Bool = false) {
   spec is_covered = motion.bylaws.one_miss_per_day and has_voted_that_day
-  spec is_counted = motion.bylaws.one_miss_per_day and old @missed_day == motion.closes
+  spec is_counted = motion.bylaws.one_miss_per_day and old @missed_day == motion.opened
 
   // A single day of leave while the motion was open is enough to spare them.
   claim every day: Date {
@@ -408,8 +411,8 @@ pub fn Member.record_close(edit self, motion: Motion, has_voted_that_day: Bool =
     :voted => @misses = 0
     :missed if is_shared and has_voted_that_day => @misses = 0
     :missed => {
-      if not is_shared or @missed_day != motion.closes { @misses += 1 }
-      if is_shared { @missed_day = motion.closes }
+      if not is_shared or @missed_day != motion.opened { @misses += 1 }
+      if is_shared { @missed_day = motion.opened }
       if @misses >= motion.bylaws.misses_to_retire { @retired_after = motion.closes }
     }
     :not_on_roll | :excused => {}

@@ -93,9 +93,7 @@ fn Poll.is_missed_by(self, who: Str) -> Bool {
 fn Model.one_vote_with(self, number: Int) -> List<Int> {
   poll = @polls[number]
   if not poll.rules.one_miss_per_day { return [number] }
-  List.filled_by(@polls.size, other => other).filter(other => {
-    @polls[other].rules.one_miss_per_day and @polls[other].closes == poll.closes
-  })
+  List.filled_by(@polls.size, other => other).filter(other => @polls[other].opened == poll.opened)
 }
 
 fn Model.count_misses(edit self, number: Int) {

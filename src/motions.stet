@@ -48,23 +48,23 @@ pub spec fn open_day_by_day(motions: [Motion]) -> Bool {
     every earlier in 0..later {
       (first, second) = (motions[earlier], motions[later])
       first.opened < second.opened
-        or (first.opened, first.closes, first.bylaws) == (second.opened, second.closes, second.bylaws)
+        or (first.opened, first.closes, first.bylaws)
+          == (second.opened, second.closes, second.bylaws)
     }
   }
 }
 
-// Says whether two motions count as one vote in a streak. Each goes by its own opening day's
-// bylaws.
+// Says whether two motions count as one vote in a streak.
 pub spec fn are_one_vote(motion: Motion, other: Motion) -> Bool {
-  motion.bylaws.one_miss_per_day and other.bylaws.one_miss_per_day and motion.closes == other.closes
+  motion.bylaws.one_miss_per_day and other.bylaws.one_miss_per_day and motion.opened == other.opened
 }
 
-// Says whether someone has a ballot on any of the motions that count as that closing day's one
+// Says whether someone has a ballot on any of the motions that count as that opening day's one
 // vote.
 pub spec fn has_ballot_for(day: Date, name: Name, all: [Motion]) -> Bool {
   opaque
   any motion in all {
-    motion.bylaws.one_miss_per_day and motion.closes == day and motion.ballots.has(name)
+    motion.bylaws.one_miss_per_day and motion.opened == day and motion.ballots.has(name)
   }
 }
 

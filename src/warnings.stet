@@ -5,7 +5,7 @@ import json { Json }
 import time { Date }
 import ./foundation { Foundation }
 import ./members { Member }
-import ./motions { Motion, are_one_vote, has_ballot_for }
+import ./motions { Motion, are_one_vote, has_ballot_for, open_day_by_day }
 import ./names { Name }
 
 pub data Warning { member: Name, risk: Risk }
@@ -28,14 +28,14 @@ pub spec fn would_retire(foundation: Foundation, member: Member) -> Date? {
   member.standing_after(foundation.open_motions(), foundation.all_motions()).retired_after
 }
 
-// A member's streak, and the latest closing days whose one vote they've missed and had to vote in.
+// A member's streak, and the latest opening days whose one vote they've missed and had to vote in.
 pub spec data Outlook { misses: Int, missed_day: Date?, warned_day: Date? }
 
 // What missing one more motion would make their streak.
 pub spec fn Outlook.streak_after(self, name: Name, motion: Motion, all: [Motion]) -> Int {
   if not motion.bylaws.one_miss_per_day { return @misses + 1 }
-  if @warned_day == motion.closes or has_ballot_for(motion.closes, name, all) { return 0 }
-  if @missed_day == motion.closes { @misses } else { @misses + 1 }
+  if @warned_day == motion.opened or has_ballot_for(motion.opened, name, all) { return 0 }
+  if @missed_day == motion.opened { @misses } else { @misses + 1 }
 }
 
 // A member's outlook after these motions, if they vote only where a miss would retire them.
@@ -54,8 +54,8 @@ pub spec fn outlook_if_heeded(member: Member, closing: [Motion], all: [Motion]) 
       is_shared = motion.bylaws.one_miss_per_day
       Outlook {
         misses: if must_vote { 0 } else { misses },
-        missed_day: if is_shared and misses > 0 { motion.closes } else { so_far.missed_day },
-        warned_day: if is_shared and must_vote { motion.closes } else { so_far.warned_day },
+        missed_day: if is_shared and misses > 0 { motion.opened } else { so_far.missed_day },
+        warned_day: if is_shared and must_vote { motion.opened } else { so_far.warned_day },
       }
     }
     :not_on_roll | :excused => so_far
@@ -74,7 +74,8 @@ pub spec fn is_last_chance(member: Member, open: [Motion], all: [Motion], at: In
 // one vote with it.
 pub spec fn named_for(member: Member, open: [Motion], at: Int) -> Int {
   require 0 <= at < open.size
-  claim 0 <= result < open.size and open[result].closes == open[at].closes
+  claim 0 <= result < open.size
+  claim if open_day_by_day(open) { open[result].closes == open[at].closes }
   claim result == at
     or (are_one_vote(open[at], open[result]) and member.attendance(open[result]) == :missed)
 
@@ -185,15 +186,15 @@ fn deadlines(foundation: Foundation, member: Member) -> List<Risk> {
     is_shared = motion.bylaws.one_miss_per_day
     match member.attendance(motion) {
       :voted => streak = 0
-      :missed if is_shared and warned_day == motion.closes => streak = 0
+      :missed if is_shared and warned_day == motion.opened => streak = 0
       :missed if foundation.has_voted_that_day(member.name, motion) => streak = 0
       :missed => {
-        if not is_shared or missed_day != motion.closes { streak += 1 }
-        if is_shared { missed_day = motion.closes }
+        if not is_shared or missed_day != motion.opened { streak += 1 }
+        if is_shared { missed_day = motion.opened }
         if streak >= motion.bylaws.misses_to_retire {
           named = foundation.open[last_to_miss(foundation, member, at)]
           found.push(:must_vote(Deadline { motion: named, closes: motion.closes }))
-          if is_shared { warned_day = motion.closes }
+          if is_shared { warned_day = motion.opened }
           streak = 0
         }
       }
@@ -225,9 +226,9 @@ fn last_to_miss(foundation: Foundation, member: Member, first: Size) -> Size {
 
     motion = foundation.motions[foundation.open[at]]
     prove identical(motion, open[at])
-    prove every later in at..open.size { motion.closes <= open[later].closes }
-    if motion.closes > missed.closes { break }
-    if motion.bylaws.one_miss_per_day and member.attendance(motion) == :missed { last = at }
+    prove every later in at..open.size { motion.opened <= open[later].opened }
+    if motion.opened > missed.opened { break }
+    if member.attendance(motion) == :missed { last = at }
   }
 
   last

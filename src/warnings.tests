@@ -105,11 +105,11 @@ fn straddling(changes: Changes) -> List<(Int, Action)> {
   ]
 }
 
-test "a day's warning names the last motion that they'd miss, whichever would retire them" {
-  (was, now): (u32, u32) = each((1, 2), (2, 1), (1, 1))
+test "motions that open on different days are warned of separately, each at its own number" {
+  (was, now, named): (u32, u32, Str) = each((1, 2, "old"), (2, 1, "new"), (1, 1, "old new"))
   history = straddling(Changes { misses_to_retire: now })
   expect risks(history, today: 4, bylaws: Bylaws { ..by_the_day, misses_to_retire: was })
-    == [must_vote("new", closes: 5)]
+    == named.words().map(id => must_vote(id, closes: 5))
 }
 
 test "a day's warning doesn't name a motion whose roll they aren't on" {

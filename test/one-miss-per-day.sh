@@ -1,5 +1,5 @@
 #!/bin/sh
-# Runs the built program under one_miss_per_day, on 20 members and 30,000 motions that close on
+# Runs the built program under one_miss_per_day, on 20 members and 30,000 motions that open on
 # three days. Searching a day's motions again for each of them would take far too long.
 set -eu
 

@@ -167,7 +167,7 @@ proof fn records_across_closing(
 proof fn adds_one_ballot(before: [Motion], after: [Motion], at: Int, member: Name) {
   require 0 <= at < before.size, after.size == before.size
   require every other in 0..before.size { other == at or identical(after[other], before[other]) }
-  require (after[at].bylaws, after[at].closes) == (before[at].bylaws, before[at].closes)
+  require (after[at].bylaws, after[at].opened) == (before[at].bylaws, before[at].opened)
   require every name: Name {
     after[at].ballots.has(name) == (name == member or before[at].ballots.has(name))
   }
@@ -176,7 +176,7 @@ proof fn adds_one_ballot(before: [Motion], after: [Motion], at: Int, member: Nam
     every day: Date {
       has_ballot_for(day, name, after)
         == (has_ballot_for(day, name, before)
-          or (after[at].bylaws.one_miss_per_day and after[at].closes == day and name == member))
+          or (after[at].bylaws.one_miss_per_day and after[at].opened == day and name == member))
     }
   }
 }

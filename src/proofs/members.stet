@@ -49,3 +49,61 @@ proof fn idles_alike(was: Member, granted: Member, leave: Leave, days: Int) {
 
   if days > 0 { idles_alike(was, granted, leave, days - 1) }
 }
+
+// By induction: the streak is no longer with the leave, or else a ballot on one of the same day's
+// motions is about to end it. A day's miss that's counted without the leave is counted with it too,
+// unless that whole day is excused.
+proof fn fares_no_worse(was: Member, granted: Member, leave: Leave, all: [Motion], count: Int) {
+  require has_one_more_leave(was, granted, leave), open_day_by_day(all), 0 <= count <= all.size
+
+  spec without = was.standing_after(all[..count], all)
+  spec away = granted.standing_after(all[..count], all)
+  claim if without.retired_after is none {
+    away.retired_after is none
+      and (away.misses <= without.misses or has_ballot_to_come(was.name, all, count))
+      and every motion in all {
+        if without.missed_day == motion.opened and away.missed_day != motion.opened {
+          granted.has_leave(motion.opened, motion.closes)
+        }
+      }
+  }
+
+  if count > 0 {
+    fares_no_worse(was, granted, leave, all, count - 1)
+    motion = all[count - 1]
+    has_voted = has_ballot_for(motion.opened, was.name, all)
+    prove without == was.next_standing(was.standing_after(all[..count - 1], all), motion, has_voted)
+    prove away
+      == granted.next_standing(granted.standing_after(all[..count - 1], all), motion, has_voted)
+    prove if was.has_leave(motion.opened, motion.closes) {
+      granted.has_leave(motion.opened, motion.closes)
+    }
+
+    prove if has_ballot_to_come(was.name, all, count - 1) {
+      motion.bylaws.one_miss_per_day and has_voted
+    }
+
+    ballot_ends_streak(granted, all, count)
+  }
+}
+
+// Says whether they voted on the motion at `next`, or on a later one that counts as one vote with
+// it.
+spec fn has_ballot_to_come(name: Name, all: [Motion], next: Int) -> Bool {
+  opaque
+  0 <= next and any at in next..all.size {
+    are_one_vote(all[next], all[at]) and all[at].ballots.has(name)
+  }
+}
+
+proof fn ballot_ends_streak(member: Member, all: [Motion], count: Int) {
+  require open_day_by_day(all), 0 < count <= all.size
+
+  spec last = all[count - 1]
+  spec now = member.standing_after(all[..count], all)
+  claim if last.bylaws.one_miss_per_day and has_ballot_for(last.opened, member.name, all) {
+    now.retired_after is not none or now.misses == 0 or has_ballot_to_come(member.name, all, count)
+  }
+
+  if count > 1 { ballot_ends_streak(member, all, count - 1) }
+}

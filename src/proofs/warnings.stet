@@ -38,7 +38,7 @@ proof fn retires_so_far(member: Member, open: [Motion], all: [Motion], count: In
 
 spec fn is_heeded(name: Name, motion: Motion, all: [Motion]) -> Bool {
   if motion.bylaws.one_miss_per_day {
-    has_ballot_for(motion.closes, name, all)
+    has_ballot_for(motion.opened, name, all)
   } else {
     motion.ballots.has(name)
   }
