@@ -1232,3 +1232,87 @@ test "a member does no worse with a leave, as one_miss_per_day goes off and on" 
     }
   })
 }
+
+// `more_fields` begins with a comma.
+fn nomination_line(date: Str, id: Str, nominee: Str, more_fields: Str = "") -> Text {
+  fields = "\"motion\":\"{id}\",\"nominee\":\"{nominee}\",\"by\":\"ann\""
+  event_line(date, "nomination", fields + more_fields)
+}
+
+test "a member who returns keeps their employer, unless an event says otherwise" with scenarios {
+  more_rules = `"voting_days": 2, "employer_cap": "1/3", "misses_to_retire": 1`
+  at_acme = "ann bo cy di ed fay gil".words().map(member => {
+    event_line("03-01", "founder", "\"member\":\"{member}\",\"employer\":\"Acme\"")
+  })
+
+  nominations = [
+    motion_line("03-01", "m1"),
+    ballot_lines("03-01", "m1", yes: "ann fay gil"),
+    nomination_line("03-03", "n1", "bo", `,"employer":"Bolt"`),
+    ballot_lines("03-03", "n1", yes: "", no: "ann fay gil"),
+    nomination_line("03-05", "n2", "bo"),
+    nomination_line("03-05", "n3", "cy", `,"employer":null`),
+    nomination_line("03-05", "n4", "di", `,"employer":"Bolt"`),
+    nomination_line("03-05", "n5", "ed"),
+    nomination_line("03-05", "n6", "hal"),
+    event_line("03-05", "employer", `"member":"ed","employer":"Cog"`),
+  ]
+
+  ballots = "n2 n3 n4 n5 n6".words().map(id => ballot_lines("03-06", id, yes: "ann fay gil"))
+  report = """
+    Roll on 2026-03-07
+      ann  acme  1/2 votes
+      bo   acme  1/2 votes
+      cy   -     1 vote
+      di   bolt  1 vote
+      ed   cog   1 vote
+      fay  acme  1/2 votes
+      gil  acme  1/2 votes
+      hal  -     1 vote
+      Capped: the 4 members at acme share 2 votes.
+
+    Motion m1, 2026-03-01 to 2026-03-02: passed
+      yes, 3/7 votes: ann, fay, gil
+      no ballot, 4/7 votes: bo, cy, di, ed
+      Capped: the 7 members at acme share 1 vote.
+      Too few employers to meet the cap, so each has 1 vote.
+
+    Motion n1 (admit bo), 2026-03-03 to 2026-03-04: rejected
+      no, 1 vote: ann, fay, gil
+      Capped: the 3 members at acme share 1 vote.
+      Too few employers to meet the cap, so each has 1 vote.
+
+    Motion n2 (admit bo), 2026-03-05 to 2026-03-06: passed
+      yes, 1 vote: ann, fay, gil
+      Capped: the 3 members at acme share 1 vote.
+      Too few employers to meet the cap, so each has 1 vote.
+
+    Motion n3 (admit cy), 2026-03-05 to 2026-03-06: passed
+      yes, 1 vote: ann, fay, gil
+      Capped: the 3 members at acme share 1 vote.
+      Too few employers to meet the cap, so each has 1 vote.
+
+    Motion n4 (admit di), 2026-03-05 to 2026-03-06: passed
+      yes, 1 vote: ann, fay, gil
+      Capped: the 3 members at acme share 1 vote.
+      Too few employers to meet the cap, so each has 1 vote.
+
+    Motion n5 (admit ed), 2026-03-05 to 2026-03-06: passed
+      yes, 1 vote: ann, fay, gil
+      Capped: the 3 members at acme share 1 vote.
+      Too few employers to meet the cap, so each has 1 vote.
+
+    Motion n6 (admit hal), 2026-03-05 to 2026-03-06: passed
+      yes, 1 vote: ann, fay, gil
+      Capped: the 3 members at acme share 1 vote.
+      Too few employers to meet the cap, so each has 1 vote.
+
+    Close to losing active status
+      nobody
+
+    """
+  with_tool(() => {
+    expect run_without_quorum(more_rules, at_acme + nominations + ballots, today: "2026-03-07")
+      == CommandResult { stdout: report }
+  })
+}
