@@ -27,7 +27,11 @@ pub data LeaveGrant { member: Name, from: Date? = none, through: Date }
 pub fn LeaveGrant.first_day(self, approved: Date) -> Date { @from else approved }
 
 pub data Proposal { motion: Name }
-pub data Nomination { motion: Name, nominee: Name, employer: Name?, by: Name }
+
+// If `employer` is none, the nominee keeps the one that they had when they last retired.
+// `some(none)` says that they have no employer.
+pub data Nomination { motion: Name, nominee: Name, employer: Name?? = none, by: Name }
+
 pub data Amendment { motion: Name, changes: SomeChanges }
 pub data Ballot { motion: Name, member: Name, vote: Vote }
 

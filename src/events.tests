@@ -9,6 +9,7 @@ test "each kind of event is read" {
   (fields, action) = each(
     (`"type":"founder","member":"Ann","employer":"Acme"`, Action.founder(job("ann@acme"))),
     (`"type":"employer","member":"ann","employer":null`, Action.employer(job("ann"))),
+    (`"type":"employer","member":"ann"`, Action.employer(job("ann"))),
     (`"type":"contribution","member":"ann"`, contribution("ann")),
     (`"type":"leave","member":"ann","through":"2026-01-09"`, leave("ann", through: 9)),
     (`"type":"leave","member":"ann","from":null,"through":"2026-01-09"`, leave("ann", through: 9)),
@@ -22,6 +23,17 @@ test "each kind of event is read" {
   )
 
   expect parse_fields(fields) == Event { date: day(2), action }
+}
+
+test "a nomination tells an employer that's null from one that's left out" {
+  (field, employer): (Str, Name??) = each(
+    ("", none),
+    (`,"employer":null`, some(none)),
+    (`,"employer":"Acme"`, some(Name.read("acme"))),
+  )
+
+  event = parse_fields(`"type":"nomination","motion":"m","nominee":"bo","by":"ann"` + field)
+  expect event.action is :nomination(parsed) and parsed.employer == employer
 }
 
 test "an event that isn't fully understood is refused" {

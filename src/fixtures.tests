@@ -48,9 +48,11 @@ pub fn ballot(id: Str, member: Str, vote: Vote = :yes) -> Action {
   :ballot(Ballot { motion: name(id), member: name(member), vote })
 }
 
+// A nominee such as "bo", with no "@acme", has their employer left out.
 pub fn nomination(id: Str, nominee: Str, by: Str = "ann") -> Action {
   Job { member, employer } = job(nominee)
-  :nomination(Nomination { motion: name(id), nominee: member, employer, by: name(by) })
+  given: Name?? = if employer is none { none } else { some(employer) }
+  :nomination(Nomination { motion: name(id), nominee: member, employer: given, by: name(by) })
 }
 
 pub fn amendment(id: Str, changes: SomeChanges) -> Action {

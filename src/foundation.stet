@@ -309,7 +309,7 @@ pub fn Foundation.apply(edit self, event: Event) -> Refusal? fails Fault {
   spec advanced = self
   refusal = @carry_out(event)
   proof closes_nothing_more(old self, advanced, self)
-  spec given = if refusal is none { job_in(event.action) } else { none }
+  spec given = if refusal is none { job_in(event.action, old self) } else { none }
   proof records_across_closing(old self, advanced, self, event, given)
   refusal
 }
@@ -351,8 +351,8 @@ fn Foundation.fault_in(self, event: Event) -> Fault? {
     :leave(grant) if grant.through < grant.first_day(event.date) => :leave_ends_too_soon
     :motion(proposal) => @fault_in_opening(proposal.motion, event.date)
     :amendment(amendment) => @fault_in_opening(amendment.motion, event.date)
-    :nomination(nomination) =>
-      @fault_in_opening(nomination.motion, event.date) else @fault_in_employer(nomination.employer)
+    :nomination(nomination) => @fault_in_opening(nomination.motion, event.date)
+      else @fault_in_employer(nomination.employer else none)
     :leave(_) | :contribution(_) | :ballot(_) => none
   }
 }
@@ -435,13 +435,14 @@ fn Foundation.grant_leave(edit self, grant: LeaveGrant) -> Refusal? {
 
 fn Foundation.nominate(edit self, nomination: Nomination) -> Refusal? {
   proved require @is_up_to_date() and not @motions.has(nomination.motion)
-  proved require not is_unlisted(nomination.employer, @bylaws)
+  proved require not is_unlisted(nomination.employer else none, @bylaws)
 
   if not @is_active(nomination.by) { return :sponsor_not_active }
   if @is_member(nomination.nominee) { return :already_a_member }
   if @nominees.has(nomination.nominee) { return :already_nominated }
   if not @has_track_record(nomination.nominee) { return :too_few_contributions }
-  @open_motion(nomination.motion, Job { member: nomination.nominee, employer: nomination.employer })
+  employer = nomination.employer else none
+  @open_motion(nomination.motion, Job { member: nomination.nominee, employer })
   none
 }
 

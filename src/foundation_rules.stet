@@ -124,7 +124,10 @@ pub spec fn Foundation.has_only_listed_employers(self) -> Bool {
 // Says whether an event is a mistake in the records.
 pub spec fn is_mistake(before: Foundation, event: Event) -> Bool {
   if event.date < before.today { return true }
-  if job_in(event.action) is some(job) and is_unlisted(job.employer, before.bylaws) { return true }
+  if job_in(event.action, before) is some(job) and is_unlisted(job.employer, before.bylaws) {
+    return true
+  }
+
   if proposed_by(event.action) is some((id, _)) {
     days_to_the_end = time.days_between(event.date, Date { year: 9999, month: 12, day: 31 })
     in_force = bylaws_after(before.bylaws, before.closing_before(event.date))
@@ -148,7 +151,12 @@ pub spec fn has_taken_effect(
   is_rightly_judged(after, event, refusal is none)
     and opens_motion(before, after, event, refusal is none)
     and records_ballot(before, after, event, refusal is none)
-    and records_employers(before, after, if refusal is none { job_in(event.action) } else { none })
+    and records_employers(
+      before,
+      after,
+      if refusal is none { job_in(event.action, before) } else { none },
+    )
+    and keeps_employers_of_retired(before, after)
     and records_leaves(before, after, event)
     and records_contributions(before, after, event)
     and restarts_idle_days(before, after, event)
@@ -350,11 +358,20 @@ spec fn Foundation.employer_of(self, name: Name) -> Name? {
   if @nominees.get(name) is some(employer) { employer } else { @members.get(name)?.employer }
 }
 
-// Whose employer an event gives, and what it is.
-pub spec fn job_in(action: Action) -> Job? {
+// Whose employer an event gives, and what it is. A nomination that doesn't say gives a former
+// member the one that they retired with, and anyone else none.
+pub spec fn job_in(action: Action, before: Foundation) -> Job? {
   match action {
     :founder(job) | :employer(job) => job
-    :nomination(nomination) => Job { member: nomination.nominee, employer: nomination.employer }
+    :nomination(nomination) => {
+      employer: Name? = match (nomination.employer, before.members.get(nomination.nominee)) {
+        (some(given), _) => given
+        (none, some(former)) => former.employer
+        (none, none) => none
+      }
+
+      Job { member: nomination.nominee, employer }
+    }
     :contribution(_) | :leave(_) | :motion(_) | :amendment(_) | :ballot(_) => none
   }
 }
@@ -370,6 +387,15 @@ pub spec fn records_employers(before: Foundation, after: Foundation, given: Job?
     } else {
       true
     }
+  }
+}
+
+// Until they're admitted again, a retired member's record has the employer that they retired with,
+// whatever is said of them as a nominee.
+pub spec fn keeps_employers_of_retired(before: Foundation, after: Foundation) -> Bool {
+  every name, now in after.members {
+    after.is_member(name)
+      or (before.members.get(name) is some(was) and was.employer == now.employer)
   }
 }
 

@@ -22,6 +22,8 @@ const one_vote = 60
 data Person {
   state: Text = "outsider",
   employer: Text = "",
+  // The employer that they'll have if their nomination passes.
+  joins_with: Text = "",
   // The day that they joined or last contributed, and the idle days that have ended since.
   idle_since: Int = 1,
   idle_days: Int = 0,
@@ -186,6 +188,7 @@ fn Model.end_day(edit self) {
       @persons[poll.nominee] = Person {
         ..was,
         state: "member",
+        employer: was.joins_with,
         misses: 0,
         retired_by: none,
         idle_since: @today + 1,
@@ -248,7 +251,8 @@ fn Model.random_event(edit self, edit rng: random.Rng, pace: Int, line: Int) -> 
     }
     4 => {
       counts = is_member or @is_nominated(who)
-      if counts { @persons[who].employer = employer }
+      if is_member { @persons[who].employer = employer }
+      if @is_nominated(who) { @persons[who].joins_with = employer }
       fields = `"type":"employer",` + "{member},{employer_field(employer)}"
       (fields, if counts { none } else { :not_a_member })
     }
@@ -284,13 +288,15 @@ fn Model.random_event(edit self, edit rng: random.Rng, pace: Int, line: Int) -> 
 
       // One that's set aside has its own name too, since other amendments might let it open.
       id = if refusal is none { "{@polls.size}" } else { "line {line}" }
+      is_left_out = line % 2 == 0
       if refusal is none {
-        @persons[who].employer = employer
+        @persons[who].joins_with = if is_left_out { @persons[who].employer } else { employer }
         @polls.push(@new_poll(who))
       }
 
-      fields = "\"motion\":\"{id}\",\"nominee\":\"{who}\",\"by\":\"{by}\""
-      (`"type":"nomination",` + "{fields},{employer_field(employer)}", refusal)
+      var fields = "\"motion\":\"{id}\",\"nominee\":\"{who}\",\"by\":\"{by}\""
+      if not is_left_out { fields.add(",{employer_field(employer)}") }
+      (`"type":"nomination",` + fields, refusal)
     }
     else => {
       id = @polls.size - 1 - rng.below(3)
