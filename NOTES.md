@@ -27,6 +27,8 @@ None.
     them.
 14. Where `one_miss_per_day` is never true, every motion counts separately in streaks and warnings.
 15. On the same rolls, a leave never gets me retired sooner than I would be without it.
+16. Returning to the roll never changes my employer, unless an event gives another or says that I
+    have none.
 
 ## Other rules
 - The file holds the founding bylaws, so editing it can change past results. `employers` is still

@@ -48,7 +48,10 @@ If `employers` is left out or null, any name is taken. Two names for one company
 
 ## The events
 One JSON object on each line, in order of date, as in [example/events.jsonl](example/events.jsonl).
-Each has a `date` and a `type`. An `employer` that's null or left out means none.
+Each has a `date` and a `type`. An `employer` that's null means none. So does one that's left out,
+except in a nomination, where a former member then keeps the one that they had when they last
+retired. An `employer` event replaces a nominee's, and a nomination that fails or is set aside
+changes nothing for the next.
 
 | `type` | Other fields | Meaning |
 |-|-|-|
@@ -101,7 +104,9 @@ fn main() {
 
 If your events aren't JSON, give them to `Foundation.apply` (src/foundation.stet), and end with
 `Foundation.advance_to(today)`. A Foundation's `bylaws` are those in force on its `today`, and
-`log.finish().foundation` is the one that a log leads to.
+`log.finish().foundation` is the one that a log leads to. In a `Nomination`, leaving `employer` out or
+giving `none` keeps a former member's employer, `some(none)` says that they have none, and a name
+replaces it.
 
 ## What's proved
 These hold for every history that's given to a `Foundation`. Reading the files and printing the
@@ -171,7 +176,8 @@ src/members.stet, src/motions.stet, src/rolls.stet and src/warnings.stet.
 
 **The employer cap**
 - Each seat has the employer that was last given for that member when the roll was made, whether as
-  a founder, as a nominee or by an `employer` event.
+  a founder, as a nominee or by an `employer` event. A nomination that leaves it out gives the one
+  that they last retired with, whatever any failed nomination said, or none if they're new.
 - If the bylaws list employers, nobody on any roll has one that isn't listed.
 - No employer's share of a roll's votes is over the cap of the day that the roll was made. The one
   exception is a roll that says that it can't meet the cap, where every employer holds exactly one

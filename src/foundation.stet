@@ -441,7 +441,7 @@ fn Foundation.nominate(edit self, nomination: Nomination) -> Refusal? {
   if @is_member(nomination.nominee) { return :already_a_member }
   if @nominees.has(nomination.nominee) { return :already_nominated }
   if not @has_track_record(nomination.nominee) { return :too_few_contributions }
-  employer = nomination.employer else none
+  employer = nomination.employer else @members.get(nomination.nominee)?.employer
   @open_motion(nomination.motion, Job { member: nomination.nominee, employer })
   none
 }

@@ -64,3 +64,44 @@ END
 stet needs --fix
 stet run src/main.stet > printed.txt
 printf '7 false\n14 true\n' | diff - printed.txt
+
+# A nomination's three choices of employer, for a member who retired while at Acme.
+cat > src/main.stet <<'END'
+import time { Date }
+import foundation/voter_roll { Action, Ballot, Event, Foundation, Job, Name, Nomination, Proposal }
+
+const rules = `{"voting_days": 1, "quorum": {"at_least": "0%"}, "majority": {"more_than": "1/2"},`
+  + `"employer_cap": "100%", "misses_to_retire": 1}`
+
+fn name(text: Str) -> Name { Name.read(text) else panic("it's a name") }
+
+fn print_employer_after(back: Nomination) {
+  var state = Foundation.new(voter_roll.parse_bylaws(rules))
+  days: List<List<Action>> = [
+    [
+      :founder(Job { member: back.by, employer: none }),
+      :founder(Job { member: back.nominee, employer: name("Acme") }),
+      :motion(Proposal { motion: name("m") }),
+      :ballot(Ballot { motion: name("m"), member: back.by, vote: :yes }),
+    ],
+    [:nomination(back), :ballot(Ballot { motion: back.motion, member: back.by, vote: :yes })],
+  ]
+
+  for actions in days {
+    for action in actions { _ = state.apply(Event { date: state.today, action }) }
+    state.advance_to(state.today.plus_days(1) else panic("it's a date"))
+  }
+
+  Console.print("{state.roll().seats[back.nominee].employer else name("-")}")
+}
+
+fn main() {
+  back = Nomination { motion: name("n"), nominee: name("bo"), by: name("ann") }
+  print_employer_after(back)
+  print_employer_after(Nomination { ..back, employer: some(none) })
+  print_employer_after(Nomination { ..back, employer: name("Bolt") })
+}
+END
+stet needs --fix
+stet run src/main.stet > printed.txt
+printf 'acme\n-\nbolt\n' | diff - printed.txt
