@@ -1316,3 +1316,39 @@ test "a member who returns keeps their employer, unless an event says otherwise"
       == CommandResult { stdout: report }
   })
 }
+
+test "the warning to contribute comes before a leave, and shows calendar days" with scenarios {
+  more_rules = weekly_and_uncapped
+    + `"misses_to_retire": 3, "inactivity": {"idle_days": 20, "warning_days": 5}`
+  lines = founders("ed", on: "02-24") + founders("ann bo cy di fay", on: "03-01") + [
+    leave_line("bo", approved: "03-01", from: "03-22", through: "04-29"),
+    leave_line("cy", approved: "03-01", from: "03-22", through: "04-29"),
+    leave_line("di", approved: "03-01", from: "03-19", through: "03-25"),
+    leave_line("di", approved: "03-01", from: "03-23", through: "03-28"),
+    leave_line("ed", approved: "03-01", from: "03-15", through: "03-31"),
+    leave_line("fay", approved: "03-01", from: "03-23", through: "04-29"),
+    event_line("03-02", "contribution", `"member":"cy"`),
+  ]
+
+  report = """
+    Roll on 2026-03-17
+      ann  -  1 vote
+      bo   -  1 vote
+      cy   -  1 vote
+      di   -  1 vote
+      ed   -  1 vote
+      fay  -  1 vote
+
+    Close to losing active status
+      ann has 4 days left to contribute
+      bo has 43 days left to contribute
+      di has 14 days left to contribute
+      ed has 16 days left to contribute
+      fay has 4 days left to contribute
+
+    """
+  with_tool(() => {
+    expect run_without_quorum(more_rules, lines, today: "2026-03-17")
+      == CommandResult { stdout: report }
+  })
+}
