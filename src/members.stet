@@ -116,6 +116,15 @@ pub spec fn Member.idle_days_in(self, days: Int) -> Int {
   @idle_days_in(days - 1) + if @is_away_after(days) { 0 } else { 1 }
 }
 
+// How many of this many days after `today` aren't in any of their leaves.
+pub spec fn Member.days_without_leave(self, today: Date, days: Int) -> Int {
+  claim 0 <= result <= max(days, 0)
+
+  if days <= 0 { return 0 }
+  is_away = @is_away_after(time.days_between(@idle_since, today) + days)
+  @days_without_leave(today, days - 1) + if is_away { 0 } else { 1 }
+}
+
 // Returns how many days after `idle_since` they stay active.
 fn Member.days_allowed(self, rule: Inactivity) -> Int {
   spec is_in_order = every leave in @leaves { leave.from <= leave.through }

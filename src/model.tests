@@ -325,18 +325,27 @@ fn Model.deadlines(self, who: Str) -> List<Risk> {
   }
 }
 
+// Goes through the days ahead until they're idle, unless `warning_days` without leave come first.
+fn Model.countdown(self, who: Str) -> Countdown? {
+  rule = try @rules.inactivity
+  if @is_idle(who) { return none }
+  person = @persons[who]
+  idle_so_far = person.idle_days + if person.idles(@today) { 1 } else { 0 }
+  var days_left: Size = 0, days_present = 0
+  while days_present < rule.warning_days {
+    if not person.is_away(@today + days_left + 1) { days_present += 1 }
+    if idle_so_far + days_present > rule.idle_days { return Countdown { days_left } }
+    days_left += 1
+  }
+
+  none
+}
+
 // Finds the warnings by living through the days ahead, with nobody voting or contributing.
 fn Model.warnings(self) -> List<Warning> {
-  warning_days = @rules.inactivity?.warning_days else 0
-  var future = copy self, days_left = Map<Text, Size>()
+  var future = copy self
   for edit poll in future.polls { poll.changes = none }  // Warnings ignore open amendments.
-  for days in 0..max(@new_poll("").closes - @today + 1, warning_days) {
-    not_yet_idle = people.filter(who => not future.is_idle(who))
-    future.end_day()
-    for who in not_yet_idle {
-      if future.is_idle(who) and days < warning_days { days_left[who] = days }
-    }
-  }
+  for _ in @today..=@new_poll("").closes { future.end_day() }
 
   var found = List<Warning>()
   for who in people.filter(who => @persons[who].state == "member") {
@@ -355,7 +364,7 @@ fn Model.warnings(self) -> List<Warning> {
       risks.push(:missing_votes(Streak { misses, misses_to_retire }))
     }
 
-    if days_left.get(who) is some(days) { risks.push(:going_idle(Countdown { days_left: days })) }
+    if @countdown(who) is some(countdown) { risks.push(:going_idle(countdown)) }
     for risk in risks { found.push(Warning { member: name(who), risk }) }
   }
 

@@ -101,7 +101,7 @@ pub spec fn is_due(foundation: Foundation, member: Member, risk: Risk) -> Bool {
       and every motion in foundation.open_motions() { not motion.ballots.has(member.name) }
     :going_idle(countdown) => bylaws.inactivity is some(rule)
       and countdown.days_left == member.days_left(rule, foundation.today)
-      and countdown.days_left < rule.warning_days
+      and member.days_without_leave(foundation.today, countdown.days_left) < rule.warning_days
   }
 }
 
@@ -349,11 +349,13 @@ pub proof fn heeding_is_enough(
   )
 }
 
-// Nobody who's active today goes idle within the days of warning, without having been warned.
+// Nobody who's active today goes idle within the days of warning, without having been warned. Days
+// on leave use up none of those.
 pub proof fn going_idle_is_foretold(now: Foundation, name: Name, later: Date) {
   require now.is_active(name), now.members[name].status(now.bylaws, later) == :inactive
   require now.bylaws.inactivity is some(rule)
-    and time.days_between(now.today, later) <= rule.warning_days
+    and now.members[name].days_without_leave(now.today, time.days_between(now.today, later))
+      <= rule.warning_days
   claim any warning in warnings(now) { warning.member == name and warning.risk is :going_idle(_) }
 
   member = now.members[name]
