@@ -29,7 +29,7 @@ and a threshold as `{"at_least": SHARE}` or `{"more_than": SHARE}`.
 | `warning_misses` | Optional, 1 by default. Warns a member whose streak is this close to that. |
 | `one_miss_per_day` | Optional, `true` or `false` (the default), and never null. If it's true, the motions that open on one day count as a single vote in a member's streak. |
 | `nominee_needs` | Optional. A nominee needs `contributions` in the last `within_days` days. |
-| `inactivity` | Optional. A member stays active for `idle_days` after joining or contributing, not counting leave, and is warned in the last `warning_days`. Then they're off the roll until they contribute. |
+| `inactivity` | Optional. A member stays active for `idle_days` after joining or contributing, and is warned once fewer than `warning_days` of those are left after today. Days on leave count toward neither. Then they're off the roll until they contribute. |
 | `amendment_needs` | Optional. A `quorum` and a `majority`, which judge amendments in place of the ordinary ones. |
 | `employers` | Optional. A list of names, such as `["Acme", "Bolt"]`. An event that names any other employer is a mistake in the records. Having no employer is always allowed. |
 
@@ -169,8 +169,9 @@ src/members.stet, src/motions.stet, src/rolls.stet and src/warnings.stet.
   repeated, are only tested.
 - Before a motion retires a member, they have a warning to vote by its closing day. Of motions that
   count as one vote, it names the last that they'd miss.
-- A member who would go idle within `warning_days`, under today's bylaws, has a warning too. Its
-  days left run exactly to their last active day, given every leave approved so far.
+- An active member is warned to contribute exactly when fewer than `warning_days` of the days after
+  today, through their last active day, are outside every leave approved so far. That goes by
+  today's bylaws, and holds during a leave too. The warning gives the calendar days up to that day.
 - A member who votes on each motion that their warnings name isn't retired by the motions that were
   open then. That's proved whatever other ballots come in, but not for a leave that's granted later.
 

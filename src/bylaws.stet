@@ -40,7 +40,7 @@ pub fn Bylaws.allows_employer(self, employer: Name?) -> Bool {
 pub data TrackRecord { contributions: Positive, within_days: Positive }
 
 // A member stays active for `idle_days` after a contribution, and is warned in the last
-// `warning_days` of those.
+// `warning_days` of those. Days on leave count toward neither.
 pub data Inactivity { idle_days: u32, warning_days: u32 }
 
 pub data Thresholds { quorum: Threshold, majority: Threshold }

@@ -41,6 +41,7 @@ pub type Foundation {
   claim @tracks_leaves()
   claim @tracks_days_voted()
   claim @counts_only_past_days()
+  claim every _, member in @members { member.idle_since <= @today }
   claim every _, leaves in @approved_leaves { members.are_in_order(leaves) }
   claim every pub method {
     if (old self).is_up_to_date() { @is_up_to_date() }
@@ -206,7 +207,10 @@ fn Foundation.close_oldest(edit self) {
     was.retired_after is none or @members[name].retired_after is not none
   }
 
+  proof next_day_has_come(motion.closes, @today)
+  prove every name, _ in old @members { @members[name].idle_since <= @today }
   settle_nomination(edit @members, edit @nominees, @approved_leaves, motion)
+  prove every _, member in @members { member.idle_since <= @today }
   prove has_standings_after(old @members, @members, [closing], (old self).all_motions())
   prove every _, member in @members { not is_unlisted(member.employer, old @bylaws) }
 }
@@ -252,6 +256,7 @@ fn settle_nomination(
         and now.name == name
         and (old nominees).get(name) == some(now.employer)
         and now.leaves == (leaves.get(name) else [])
+        and time.days_between(motion.closes, now.idle_since) == 1
         and now.misses == 0
         and now.retired_after is none
     } else {
@@ -436,6 +441,11 @@ fn Foundation.grant_leave(edit self, grant: LeaveGrant) -> Refusal? {
 fn Foundation.nominate(edit self, nomination: Nomination) -> Refusal? {
   proved require @is_up_to_date() and not @motions.has(nomination.motion)
   proved require not is_unlisted(nomination.employer else none, @bylaws)
+
+  spec event = Event { date: old @today, action: :nomination(nomination) }
+  claim has_taken_effect(old self, self, event, result)
+  claim @today == old @today and @is_up_to_date() and @closed_count() == (old self).closed_count()
+  claim identical(@members, old @members)
 
   if not @is_active(nomination.by) { return :sponsor_not_active }
   if @is_member(nomination.nominee) { return :already_a_member }

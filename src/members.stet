@@ -58,7 +58,23 @@ pub fn Member.status(self, bylaws: Bylaws, today: Date) -> Status {
 // Returns how many days after today they stay active if they don't contribute. It's negative if
 // they're already inactive. Days on leave aren't idle days.
 pub fn Member.days_left(self, rule: Inactivity, today: Date) -> Int {
-  if @has_lapsed { -1 } else { @days_allowed(rule) - time.days_between(@idle_since, today) }
+  if @has_lapsed {
+    -1
+  } else {
+    @days_allowed(rule.idle_days) - time.days_between(@idle_since, today)
+  }
+}
+
+// Says whether fewer than `warning_days` of an active member's days left are outside their leaves.
+pub fn Member.is_going_idle(self, rule: Inactivity, today: Date) -> Bool {
+  spec days_left = @days_left(rule, today)
+  claim if are_in_order(@leaves) and @idle_since <= today and days_left >= 0 {
+    result == (@days_without_leave(today, days_left) < rule.warning_days)
+  }
+
+  proof idles_on_days_without_leave(self, today, days_left)
+  if rule.warning_days > rule.idle_days { return true }
+  time.days_between(@idle_since, today) > @days_allowed(rule.idle_days - rule.warning_days)
 }
 
 pub fn Member.restart_idle_days(edit self, day: Date) {
@@ -125,24 +141,24 @@ pub spec fn Member.days_without_leave(self, today: Date, days: Int) -> Int {
   @days_without_leave(today, days - 1) + if is_away { 0 } else { 1 }
 }
 
-// Returns how many days after `idle_since` they stay active.
-fn Member.days_allowed(self, rule: Inactivity) -> Int {
+// Returns how many days after `idle_since` they can go without having more than `limit` idle days.
+fn Member.days_allowed(self, limit: u32) -> Int {
   spec is_in_order = every leave in @leaves { leave.from <= leave.through }
-  claim if is_in_order { result >= rule.idle_days }
-  claim if every leave in @leaves { leave.through <= @idle_since } { result == rule.idle_days }
+  claim if is_in_order { result >= limit }
+  claim if every leave in @leaves { leave.through <= @idle_since } { result == limit }
   claim if are_in_order(@leaves) {
-    @idle_days_in(result) == rule.idle_days and not @is_away_after(result + 1)
+    @idle_days_in(result) == limit and not @is_away_after(result + 1)
   }
 
-  var counted_to = @idle_since, allowance = Int(rule.idle_days)
+  var counted_to = @idle_since, allowance = Int(limit)
   for at, leave in @leaves {
-    invariant if are_in_order(@leaves) { @has_counted(at, counted_to, rule.idle_days - allowance) }
+    invariant if are_in_order(@leaves) { @has_counted(at, counted_to, limit - allowance) }
     invariant allowance >= 0
 
     if leave.through <= counted_to { continue }
     idle_days = max(time.days_between(counted_to, leave.from) - 1, 0)
     if idle_days > allowance { break }  // They're inactive before this leave begins.
-    proof counts_one_more_leave(self, at, counted_to, rule.idle_days - allowance)
+    proof counts_one_more_leave(self, at, counted_to, limit - allowance)
     allowance -= idle_days
     counted_to = leave.through
   }
@@ -173,6 +189,17 @@ pub proof fn idles_only_without_leave(member: Member, rule: Inactivity, today: D
 
   spec days = time.days_between(member.idle_since, today) + ahead
   claim (ahead <= member.days_left(rule, today)) == (member.idle_days_in(days) <= rule.idle_days)
+}
+
+// The day after their last active one isn't in a leave.
+pub proof fn goes_idle_without_leave(member: Member, rule: Inactivity, today: Date, ahead: Int) {
+  spec days_left = member.days_left(rule, today)
+
+  require are_in_order(member.leaves), 0 <= days_left < ahead
+
+  claim member.days_without_leave(today, days_left) < member.days_without_leave(today, ahead)
+
+  if ahead > days_left + 1 { goes_idle_without_leave(member, rule, today, ahead - 1) }
 }
 
 // The harm to rule out: the new rule leaves a member inactive on its first day, and the old one

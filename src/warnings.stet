@@ -145,6 +145,7 @@ pub fn warnings(foundation: Foundation) -> List<Warning> {
 
 fn risks_to(foundation: Foundation, member: Member) -> List<Risk> {
   proved require member.retired_after is none
+  proved require members.are_in_order(member.leaves) and member.idle_since <= foundation.today
   claim every risk: Risk { result.has(risk) == is_due(foundation, member, risk) }
 
   var risks = deadlines(foundation, member)
@@ -255,6 +256,7 @@ fn streak_risk(foundation: Foundation, member: Member) -> Risk? {
 
 fn idle_risk(foundation: Foundation, member: Member) -> Risk? {
   proved require member.retired_after is none
+  proved require members.are_in_order(member.leaves) and member.idle_since <= foundation.today
   claim if result is some(risk) { is_due(foundation, member, risk) }
   claim every countdown: Countdown {
     if is_due(foundation, member, :going_idle(countdown)) { result == :going_idle(countdown) }
@@ -262,7 +264,8 @@ fn idle_risk(foundation: Foundation, member: Member) -> Risk? {
 
   rule = try foundation.bylaws.inactivity
   days_left = member.days_left(rule, foundation.today)
-  if 0 <= days_left < rule.warning_days { :going_idle(Countdown { days_left }) } else { none }
+  if days_left < 0 or not member.is_going_idle(rule, foundation.today) { return none }
+  :going_idle(Countdown { days_left })
 }
 
 // Every method of a Foundation meets this `require`, so nobody is ever retired unwarned.
@@ -360,6 +363,7 @@ pub proof fn going_idle_is_foretold(now: Foundation, name: Name, later: Date) {
 
   member = now.members[name]
   if now.bylaws.inactivity is some(rule) {
+    members.goes_idle_without_leave(member, rule, now.today, time.days_between(now.today, later))
     prove is_due(now, member, :going_idle(Countdown {
       days_left: member.days_left(rule, now.today),
     }))

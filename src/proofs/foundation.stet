@@ -18,6 +18,13 @@ proof fn closes_while_away(foundation: Foundation, date: Date) {
   }
 }
 
+proof fn next_day_has_come(closed: Date, today: Date) {
+  require closed < today
+  claim every day: Date {
+    if time.days_between(closed, day) == 1 { day <= today }
+  }
+}
+
 // `advance_to` began at `first`, has got to `before`, and closes one more motion to reach `after`.
 spec fn is_next_close(first: Foundation, before: Foundation, after: Foundation) -> Bool {
   identical(before.motions, first.motions)

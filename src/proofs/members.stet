@@ -42,6 +42,16 @@ proof fn skips_days_away(member: Member, after: Int, through: Int) {
   if after < through { skips_days_away(member, after, through - 1) }
 }
 
+proof fn idles_on_days_without_leave(member: Member, today: Date, days: Int) {
+  spec so_far = time.days_between(member.idle_since, today)
+  claim if so_far >= 0 and days >= 0 {
+    member.idle_days_in(so_far + days)
+      == member.idle_days_in(so_far) + member.days_without_leave(today, days)
+  }
+
+  if days > 0 { idles_on_days_without_leave(member, today, days - 1) }
+}
+
 proof fn idles_alike(was: Member, granted: Member, leave: Leave, days: Int) {
   require has_one_more_leave(was, granted, leave)
   require days < time.days_between(was.idle_since, leave.from)
