@@ -71,6 +71,7 @@ None.
 - "Too many" missed votes is a streak, and not a total.
 - Names of people, employers and motions ignore case, outer spaces, invisible characters, and which
   or how many spaces are between words. They're shown that way, with case folded: Strauß is strauss.
+  The invisible characters that can reorder what's shown are refused, as README.md lists them.
 - Events on one day happen in the order of their lines. Those after today are counted and left out,
   but have to be well formed and in order. Any other mistake in one is reported once its `date` has
   come.

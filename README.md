@@ -67,6 +67,11 @@ changes nothing for the next.
 An event that the bylaws give no effect, such as a late ballot, is set aside and listed in the
 report. A mistake in the records, such as a date out of order, stops the replay with its line number.
 
+Names of people, employers and motions ignore case, extra spaces and invisible characters, including
+the direction marks U+200E, U+200F and U+061C. A name with nothing else is blank, and is refused. So
+is one with any of U+202A to U+202E or U+2066 to U+2069, since those can reorder what's shown.
+Look-alikes make different names, as the straight and curly apostrophes do in O'Reilly and O’Reilly.
+
 ## Amendments
     {"date":"2026-03-02","type":"amendment","motion":"a1","changes":{"majority":{"at_least":"2/3"},"inactivity":null}}
 
