@@ -109,8 +109,8 @@ fn main() {
 
 If your events aren't JSON, give them to `Foundation.apply` (src/foundation.stet), and end with
 `Foundation.advance_to(today)`. A Foundation's `bylaws` are those in force on its `today`, and
-`log.finish().foundation` is the one that a log leads to. In a `Nomination`, leaving `employer` out or
-giving `none` keeps a former member's employer, `some(none)` says that they have none, and a name
+`log.finish().foundation` is the one that a log leads to. In a `Nomination`, leaving `employer` out
+or giving `none` keeps a former member's employer, `some(none)` says that they have none, and a name
 replaces it.
 
 ## What's proved
@@ -169,7 +169,8 @@ src/members.stet, src/motions.stet, src/rolls.stet and src/warnings.stet.
 - The motions that open on one day have the same bylaws and last day. Under `one_miss_per_day`, they
   count as one vote. A ballot on any of them ends the streak, and none of them then retires the
   member. With no ballot, missing any of them adds exactly one miss, and missing none changes
-  nothing. Motions that open on different days count separately, in their turn.
+  nothing. Where motions from several opening days close together, it's only proved that each
+  follows its rule in NOTES.md, in turn.
 - Every warning that the bylaws call for is found, and no other. Their order, and that none is
   repeated, are only tested.
 - Before a motion retires a member, they have a warning to vote by its closing day. Of motions that
@@ -206,7 +207,8 @@ That a capped employer's votes divide evenly among its members is checked on eve
 
 ## What's only tested
 - When a newcomer's idle days start, and that an amendment's change to a member's idle days lasts.
-- That striking a leave out of the log leaves every motion before its first day as it was.
+- That striking a leave out of the log leaves every motion before its first day as it was, and
+  that adding one to the log retires nobody sooner, on the same rolls.
 - That swapping the changes of one amendment or several for others leaves every motion from before
   they took effect as it was, and whom it retires, with or without the motions that open later.
 - Who's listed as a nominee, and the reason that's given for a mistake or an event set aside.

@@ -1,5 +1,8 @@
 # Reviews
 
+The bug below and points 1, 5, 11 and 12 have since been fixed. The owner has decided that the other
+points keep their answers.
+
 ## 2027-01-07, at 945ae8b
 
 ### Bug: an approved leave can get a member retired
