@@ -1,4 +1,7 @@
 import server/scenarios { CommandResult, run_command }
+import ./scenes/helpers {
+  amendment_line, ballot_lines, event_line, failure, founders, leave_line, motion_line,
+}
 
 const rules = `{"voting_days": 3, "quorum": {"at_least": "1/2"}, "majority": {"more_than": "1/2"},`
   + `"employer_cap": "1/1", "misses_to_retire": 2}`
@@ -13,10 +16,6 @@ const log = [
 
 fn with_tool(scene: fn()) {
   scenarios.run(main, autostart: false, files: [("bylaws", rules), ("log", log)], scene)
-}
-
-fn failure(exit_code: u8, message: Str) -> CommandResult {
-  CommandResult { exit_code, stderr: "voter-roll: {message}\n" }
 }
 
 test "the report as JSON" with scenarios {
@@ -195,152 +194,6 @@ test "an unlisted employer stops the replay, once its event's day has come" with
 
 const uncapped = `"employer_cap": "100%"`
 
-// The date is in 2026.
-fn founders(members: Str, on: Str = "01-01") -> List<Text> {
-  members.words().map(member => event_line(on, "founder", "\"member\":\"{member}\""))
-}
-
-// The dates are in 2026.
-fn leave_line(member: Str, approved: Str, from: Str, through: Str) -> Text {
-  "\{\"date\":\"2026-{approved}\",\"type\":\"leave\",\"member\":\"{member}\","
-    + "\"from\":\"2026-{from}\",\"through\":\"2026-{through}\"}"
-}
-
-test "nobody is told to vote on a motion that an approved leave will excuse" with scenarios {
-  lines = founders("ann bo cy di ed") + [
-    leave_line("ann", approved: "02-20", from: "03-08", through: "03-31"),
-    leave_line("cy", approved: "02-20", from: "03-09", through: "03-31"),
-    `{"date":"2026-02-20","type":"leave","member":"ed","from":null,"through":"2026-03-02"}`,
-    leave_line("zed", approved: "02-21", from: "03-08", through: "03-31"),
-    `{"date":"2026-03-02","type":"motion","motion":"m1"}`,
-    `{"date":"2026-03-03","type":"ballot","motion":"m1","member":"bo","vote":"yes"}`,
-  ]
-
-  report = """
-    Roll on 2026-03-03
-      ann  -  1 vote
-      bo   -  1 vote
-      cy   -  1 vote
-      di   -  1 vote
-      ed   -  1 vote
-
-    Motion m1, 2026-03-02 to 2026-03-08: still open
-      yes, 1 vote: bo
-      no ballot, 4 votes: ann, cy, di, ed
-
-    Close to losing active status
-      cy will retire unless they vote on m1 by 2026-03-08
-      di will retire unless they vote on m1 by 2026-03-08
-
-    Events set aside
-      line 9: they weren't a member
-
-    """
-  with_tool(() => {
-    expect run_strictly(uncapped, lines, today: "2026-03-03") == CommandResult { stdout: report }
-  })
-}
-
-test "the days left allow for leaves in any order, unless they begin too late" with scenarios {
-  idling = uncapped + `, "inactivity": {"idle_days": 10, "warning_days": 30}`
-  lines = founders("ann bo cy") + [
-    leave_line("ann", approved: "01-02", from: "01-15", through: "01-19"),
-    leave_line("ann", approved: "01-03", from: "01-08", through: "01-12"),
-    leave_line("bo", approved: "01-03", from: "01-12", through: "01-20"),
-    leave_line("cy", approved: "01-03", from: "01-13", through: "01-20"),
-  ]
-
-  earlier = """
-    Roll on 2026-01-05
-      ann  -  1 vote
-      bo   -  1 vote
-      cy   -  1 vote
-
-    Close to losing active status
-      ann has 16 days left to contribute
-      bo has 15 days left to contribute
-      cy has 6 days left to contribute
-
-    """
-  later = """
-    Roll on 2026-01-14
-      ann  -  1 vote
-      bo   -  1 vote
-      Inactive: cy
-
-    Motion m1, 2026-01-14 to 2026-01-20: still open
-      no ballot, 2 votes: ann, bo
-
-    Close to losing active status
-      ann has 7 days left to contribute
-      bo has 6 days left to contribute
-
-    """
-  opening = `{"date":"2026-01-14","type":"motion","motion":"m1"}`
-  with_tool(() => {
-    expect run_strictly(idling, lines, today: "2026-01-05") == CommandResult { stdout: earlier }
-    expect run_strictly(idling, lines + [opening], today: "2026-01-14")
-      == CommandResult { stdout: later }
-  })
-}
-
-test "a leave's days out of order stop the replay, from the day that it's approved" with scenarios {
-  (one_day, from, through, message) = each(
-    ("03-02", "03-01", "03-31", "the leave begins before the day that it was approved"),
-    ("03-10", "03-10", "03-09", "the leave ends before it begins"),
-  )
-
-  lines = founders("ann bo") + [
-    leave_line("ann", approved: "03-02", from: one_day, through: one_day),
-    leave_line("bo", approved: "03-02", from: from, through: through),
-  ]
-
-  with_tool(() => {
-    expect run_strictly(uncapped, lines, today: "2026-03-01").exit_code == 0
-    expect run_strictly(uncapped, lines, today: "2026-03-02") == failure(1, "line 4: {message}")
-  })
-}
-
-test "someone who's retired before their leave, and returns, has what remains of it"
-    with scenarios {
-  lines = founders("ann bo cy") + [
-    leave_line("ann", approved: "02-20", from: "03-08", through: "03-08"),
-    leave_line("cy", approved: "02-20", from: "03-09", through: "04-30"),
-    `{"date":"2026-03-02","type":"motion","motion":"m1"}`,
-    `{"date":"2026-03-03","type":"ballot","motion":"m1","member":"bo","vote":"yes"}`,
-    `{"date":"2026-03-10","type":"nomination","motion":"m2","nominee":"cy","by":"bo"}`,
-    `{"date":"2026-03-11","type":"ballot","motion":"m2","member":"ann","vote":"yes"}`,
-    `{"date":"2026-03-11","type":"ballot","motion":"m2","member":"bo","vote":"yes"}`,
-    `{"date":"2026-03-20","type":"motion","motion":"m3"}`,
-    `{"date":"2026-03-21","type":"ballot","motion":"m3","member":"bo","vote":"yes"}`,
-  ]
-
-  report = """
-    Roll on 2026-03-27
-      bo  -  1 vote
-      cy  -  1 vote
-      Retired: ann
-
-    Motion m1, 2026-03-02 to 2026-03-08: failed for lack of a quorum
-      yes, 1 vote: bo
-      no ballot, 2 votes: ann, cy
-
-    Motion m2 (admit cy), 2026-03-10 to 2026-03-16: passed
-      yes, 2 votes: ann, bo
-
-    Motion m3, 2026-03-20 to 2026-03-26: failed for lack of a quorum
-      yes, 1 vote: bo
-      no ballot, 2 votes: ann, cy
-
-    Close to losing active status
-      nobody
-
-    """
-  with_tool(() => {
-    expect run_strictly(uncapped, lines, today: "2026-03-27") == CommandResult { stdout: report }
-  })
-}
-
 test "the JSON report has an amendment's changes, and today's bylaws once it has passed"
     with scenarios {
   changes = `{"employer_cap":"40%","inactivity":null,"majority":{"at_least":"2/3"}}`
@@ -358,26 +211,6 @@ test "the JSON report has an amendment's changes, and today's bylaws once it has
     scenarios.write_file("bylaws", in_force)
     expect run_command("bylaws log").exit_code == 0
   })
-}
-
-// The dates are in 2026.
-fn event_line(date: Str, kind: Str, fields: Str) -> Text {
-  "\{\"date\":\"2026-{date}\",\"type\":\"{kind}\",{fields}}"
-}
-
-fn motion_line(date: Str, id: Str) -> Text { event_line(date, "motion", "\"motion\":\"{id}\"") }
-
-fn amendment_line(date: Str, id: Str, changes: Str) -> Text {
-  event_line(date, "amendment", "\"motion\":\"{id}\",\"changes\":{changes}")
-}
-
-fn ballot_lines(date: Str, id: Str, yes: Str, no: Str = "") -> Text {
-  ballots = yes.words().map(member => (member, "yes")) + no.words().map(member => (member, "no"))
-  lines = ballots.map(((member, vote)) => {
-    event_line(date, "ballot", "\"motion\":\"{id}\",\"member\":\"{member}\",\"vote\":\"{vote}\"")
-  })
-
-  lines.join("\n")
 }
 
 // Runs the command on a log, under founding bylaws with weekly votes and no cap.
@@ -921,7 +754,7 @@ test "each opening day adds its own miss, unless a leave excuses it" with scenar
     motion_line("03-03", "m4"),
     ballot_lines("03-03", "m3", yes: "ann dan"),
     ballot_lines("03-03", "m4", yes: "ann dan"),
-    leave_line("cat", approved: "03-03", from: "03-05", through: "03-06"),
+    leave_line("03-03", "cat", from: "03-05", through: "03-06"),
   ]
 
   report = """
@@ -1313,42 +1146,6 @@ test "a member who returns keeps their employer, unless an event says otherwise"
     """
   with_tool(() => {
     expect run_without_quorum(more_rules, at_acme + nominations + ballots, today: "2026-03-07")
-      == CommandResult { stdout: report }
-  })
-}
-
-test "the warning to contribute comes before a leave, and shows calendar days" with scenarios {
-  more_rules = weekly_and_uncapped
-    + `"misses_to_retire": 3, "inactivity": {"idle_days": 20, "warning_days": 5}`
-  lines = founders("ed", on: "02-24") + founders("ann bo cy di fay", on: "03-01") + [
-    leave_line("bo", approved: "03-01", from: "03-22", through: "04-29"),
-    leave_line("cy", approved: "03-01", from: "03-22", through: "04-29"),
-    leave_line("di", approved: "03-01", from: "03-19", through: "03-25"),
-    leave_line("di", approved: "03-01", from: "03-23", through: "03-28"),
-    leave_line("ed", approved: "03-01", from: "03-15", through: "03-31"),
-    leave_line("fay", approved: "03-01", from: "03-23", through: "04-29"),
-    event_line("03-02", "contribution", `"member":"cy"`),
-  ]
-
-  report = """
-    Roll on 2026-03-17
-      ann  -  1 vote
-      bo   -  1 vote
-      cy   -  1 vote
-      di   -  1 vote
-      ed   -  1 vote
-      fay  -  1 vote
-
-    Close to losing active status
-      ann has 4 days left to contribute
-      bo has 43 days left to contribute
-      di has 14 days left to contribute
-      ed has 16 days left to contribute
-      fay has 4 days left to contribute
-
-    """
-  with_tool(() => {
-    expect run_without_quorum(more_rules, lines, today: "2026-03-17")
       == CommandResult { stdout: report }
   })
 }
