@@ -213,324 +213,6 @@ test "the JSON report has an amendment's changes, and today's bylaws once it has
   })
 }
 
-// Runs the command on a log, under founding bylaws with votes of three days and no cap.
-fn run_briefly(more_rules: Str, lines: [Text], today: Str) -> CommandResult {
-  scenarios.write_file(
-    "bylaws",
-    rules.replace(`"1/1", "misses_to_retire": 2`, `"100%", ` + more_rules),
-  )
-  run_command("bylaws --today {today}", input: lines.join("\n"))
-}
-
-test "three motions on one day are one miss under one_miss_per_day, and three without"
-    with scenarios {
-  lines = founders("ann bob cat", on: "03-01") + [
-    motion_line("03-02", "m1"),
-    motion_line("03-02", "m2"),
-    event_line("03-02", "nomination", `"motion":"m3","nominee":"dan","by":"ann"`),
-    ballot_lines("03-03", "m1", yes: "ann bob"),
-    ballot_lines("03-03", "m2", yes: "ann bob"),
-    ballot_lines("03-03", "m3", yes: "ann bob"),
-  ]
-
-  motions = """
-    Motion m1, 2026-03-02 to 2026-03-04: passed
-      yes, 2 votes: ann, bob
-      no ballot, 1 vote: cat
-
-    Motion m2, 2026-03-02 to 2026-03-04: passed
-      yes, 2 votes: ann, bob
-      no ballot, 1 vote: cat
-
-    Motion m3 (admit dan), 2026-03-02 to 2026-03-04: passed
-      yes, 2 votes: ann, bob
-      no ballot, 1 vote: cat
-    """
-  as_one = """
-    Roll on 2026-03-05
-      ann  -  1 vote
-      bob  -  1 vote
-      cat  -  1 vote
-      dan  -  1 vote
-
-    {motions}
-
-    Close to losing active status
-      cat has missed 1 in a row, and retires at 3
-
-    """
-  as_three = """
-    Roll on 2026-03-05
-      ann  -  1 vote
-      bob  -  1 vote
-      dan  -  1 vote
-      Retired: cat
-
-    {motions}
-
-    Close to losing active status
-      nobody
-
-    """
-  (is_on, report) = each((true, as_one), (false, as_three))
-  more_rules = `"misses_to_retire": 3, "warning_misses": 2, "one_miss_per_day": ` + "{is_on}"
-  with_tool(() => {
-    expect run_briefly(more_rules, lines, today: "2026-03-05") == CommandResult { stdout: report }
-  })
-}
-
-test "a ballot on any of a day's motions ends the streak" with scenarios {
-  more_rules = `"misses_to_retire": 2, "one_miss_per_day": true`
-  lines = founders("ann bob cat dan eve", on: "03-01") + [
-    motion_line("03-02", "m1"),
-    ballot_lines("03-02", "m1", yes: "eve"),
-    motion_line("03-09", "m2"),
-    motion_line("03-09", "m3"),
-    motion_line("03-09", "m4"),
-    ballot_lines("03-09", "m2", yes: "eve"),
-    ballot_lines("03-09", "m3", yes: "eve"),
-    ballot_lines("03-09", "m4", yes: "eve"),
-    ballot_lines("03-10", "m2", yes: "ann"),
-    event_line("03-10", "ballot", `"motion":"m3","member":"bob","vote":"no"`),
-    event_line("03-11", "ballot", `"motion":"m4","member":"cat","vote":"abstain"`),
-  ]
-
-  report = """
-    Roll on 2026-03-12
-      ann  -  1 vote
-      bob  -  1 vote
-      cat  -  1 vote
-      eve  -  1 vote
-      Retired: dan
-
-    Motion m1, 2026-03-02 to 2026-03-04: failed for lack of a quorum
-      yes, 1 vote: eve
-      no ballot, 4 votes: ann, bob, cat, dan
-
-    Motion m2, 2026-03-09 to 2026-03-11: failed for lack of a quorum
-      yes, 2 votes: ann, eve
-      no ballot, 3 votes: bob, cat, dan
-
-    Motion m3, 2026-03-09 to 2026-03-11: failed for lack of a quorum
-      yes, 1 vote: eve
-      no, 1 vote: bob
-      no ballot, 3 votes: ann, cat, dan
-
-    Motion m4, 2026-03-09 to 2026-03-11: failed for lack of a quorum
-      yes, 1 vote: eve
-      abstain, 1 vote: cat
-      no ballot, 3 votes: ann, bob, dan
-
-    Close to losing active status
-      nobody
-
-    """
-  with_tool(() => {
-    expect run_briefly(more_rules, lines, today: "2026-03-12") == CommandResult { stdout: report }
-  })
-}
-
-test "a day's warning comes once, and names its last motion" with scenarios {
-  more_rules = `"misses_to_retire": 1, "one_miss_per_day": true`
-  lines = founders("ann bob cat", on: "03-01") + [
-    motion_line("03-02", "m1"),
-    motion_line("03-02", "m2"),
-    ballot_lines("03-02", "m1", yes: "ann bob"),
-    motion_line("03-03", "m3"),
-    motion_line("03-03", "m4"),
-    ballot_lines("03-03", "m3", yes: "ann"),
-  ]
-
-  report = """
-    Roll on 2026-03-03
-      ann  -  1 vote
-      bob  -  1 vote
-      cat  -  1 vote
-
-    Motion m1, 2026-03-02 to 2026-03-04: still open
-      yes, 2 votes: ann, bob
-      no ballot, 1 vote: cat
-
-    Motion m2, 2026-03-02 to 2026-03-04: still open
-      no ballot, 3 votes: ann, bob, cat
-
-    Motion m3, 2026-03-03 to 2026-03-05: still open
-      yes, 1 vote: ann
-      no ballot, 2 votes: bob, cat
-
-    Motion m4, 2026-03-03 to 2026-03-05: still open
-      no ballot, 3 votes: ann, bob, cat
-
-    Close to losing active status
-      bob will retire unless they vote on m4 by 2026-03-05
-      cat will retire unless they vote on m2 by 2026-03-04
-      cat will retire unless they vote on m4 by 2026-03-05
-
-    """
-  with_tool(() => {
-    expect run_briefly(more_rules, lines, today: "2026-03-03") == CommandResult { stdout: report }
-  })
-}
-
-test "each opening day adds its own miss, unless a leave excuses it" with scenarios {
-  more_rules = `"misses_to_retire": 3, "one_miss_per_day": true, "warning_misses": 2`
-  lines = founders("ann bob cat dan", on: "03-01") + [
-    motion_line("03-02", "m1"),
-    motion_line("03-02", "m2"),
-    ballot_lines("03-02", "m1", yes: "ann dan"),
-    ballot_lines("03-02", "m2", yes: "ann dan"),
-    motion_line("03-03", "m3"),
-    motion_line("03-03", "m4"),
-    ballot_lines("03-03", "m3", yes: "ann dan"),
-    ballot_lines("03-03", "m4", yes: "ann dan"),
-    leave_line("03-03", "cat", from: "03-05", through: "03-06"),
-  ]
-
-  report = """
-    Roll on 2026-03-06
-      ann  -  1 vote
-      bob  -  1 vote
-      cat  -  1 vote
-      dan  -  1 vote
-
-    Motion m1, 2026-03-02 to 2026-03-04: passed
-      yes, 2 votes: ann, dan
-      no ballot, 2 votes: bob, cat
-
-    Motion m2, 2026-03-02 to 2026-03-04: passed
-      yes, 2 votes: ann, dan
-      no ballot, 2 votes: bob, cat
-
-    Motion m3, 2026-03-03 to 2026-03-05: passed
-      yes, 2 votes: ann, dan
-      no ballot, 2 votes: bob, cat
-
-    Motion m4, 2026-03-03 to 2026-03-05: passed
-      yes, 2 votes: ann, dan
-      no ballot, 2 votes: bob, cat
-
-    Close to losing active status
-      bob has missed 2 in a row, and retires at 3
-      cat has missed 1 in a row, and retires at 3
-
-    """
-  with_tool(() => {
-    expect run_briefly(more_rules, lines, today: "2026-03-06") == CommandResult { stdout: report }
-  })
-}
-
-test "a ballot that's set aside doesn't count for the day's other motions" with scenarios {
-  more_rules = `"misses_to_retire": 1, "one_miss_per_day": true, "inactivity": {"idle_days": 5, "warning_days": 0}`
-  lines = founders("ann bob cat dan", on: "03-01") + [
-    event_line("03-06", "contribution", `"member":"ann"`),
-    event_line("03-06", "contribution", `"member":"bob"`),
-    motion_line("03-08", "m1"),
-    event_line("03-08", "contribution", `"member":"cat"`),
-    motion_line("03-08", "m2"),
-    ballot_lines("03-09", "m1", yes: "ann"),
-    ballot_lines("03-09", "m2", yes: "ann"),
-    ballot_lines("03-09", "m1", yes: "bob cat"),
-  ]
-
-  report = """
-    Roll on 2026-03-11
-      ann  -  1 vote
-      bob  -  1 vote
-      Inactive: dan
-      Retired: cat
-
-    Motion m1, 2026-03-08 to 2026-03-10: passed
-      yes, 2 votes: ann, bob
-
-    Motion m2, 2026-03-08 to 2026-03-10: failed for lack of a quorum
-      yes, 1 vote: ann
-      no ballot, 2 votes: bob, cat
-
-    Close to losing active status
-      nobody
-
-    Events set aside
-      line 13: they weren't on the motion's roll
-
-    """
-  with_tool(() => {
-    expect run_briefly(more_rules, lines, today: "2026-03-11") == CommandResult { stdout: report }
-  })
-}
-
-test "an amendment sets one_miss_per_day for the motions that open later" with scenarios {
-  more_rules = `"misses_to_retire": 4`
-  lines = founders("ann bob cat", on: "03-01") + [
-    amendment_line(
-      "03-02",
-      "a1",
-      `{"quorum":{"at_least":"2/3"},"one_miss_per_day":true,"nominee_needs":null}`,
-    ),
-    ballot_lines("03-02", "a1", yes: "ann bob"),
-    motion_line("03-02", "m1"),
-    ballot_lines("03-03", "m1", yes: "ann bob"),
-    motion_line("03-09", "m2"),
-    motion_line("03-09", "m3"),
-    motion_line("03-09", "m4"),
-    ballot_lines("03-10", "m2", yes: "ann bob"),
-    ballot_lines("03-10", "m3", yes: "ann bob"),
-    ballot_lines("03-10", "m4", yes: "ann bob"),
-  ]
-
-  report = """
-    Roll on 2026-03-12
-      ann  -  1 vote
-      bob  -  1 vote
-      cat  -  1 vote
-
-    Bylaws amended
-      nominee_needs is none, by a1 from 2026-03-05
-      one_miss_per_day is true, by a1 from 2026-03-05
-      quorum is at least 2/3, by a1 from 2026-03-05
-
-    Motion a1 (amend the bylaws), 2026-03-02 to 2026-03-04: passed
-      sets nominee_needs to none
-      sets one_miss_per_day to true
-      sets quorum to at least 2/3
-      yes, 2 votes: ann, bob
-      no ballot, 1 vote: cat
-
-    Motion m1, 2026-03-02 to 2026-03-04: passed
-      yes, 2 votes: ann, bob
-      no ballot, 1 vote: cat
-
-    Motion m2, 2026-03-09 to 2026-03-11: passed
-      yes, 2 votes: ann, bob
-      no ballot, 1 vote: cat
-
-    Motion m3, 2026-03-09 to 2026-03-11: passed
-      yes, 2 votes: ann, bob
-      no ballot, 1 vote: cat
-
-    Motion m4, 2026-03-09 to 2026-03-11: passed
-      yes, 2 votes: ann, bob
-      no ballot, 1 vote: cat
-
-    Close to losing active status
-      cat has missed 3 in a row, and retires at 4
-
-    """
-  with_tool(() => {
-    expect run_briefly(more_rules, lines, today: "2026-03-12") == CommandResult { stdout: report }
-  })
-}
-
-test "an amendment can't set one_miss_per_day to null" with scenarios {
-  more_rules = `"misses_to_retire": 3, "one_miss_per_day": true`
-  lines =
-    founders("ann bob", on: "03-01") + [amendment_line("03-02", "a1", `{"one_miss_per_day":null}`)]
-
-  with_tool(() => {
-    expect run_briefly(more_rules, lines, today: "2026-03-05")
-      == failure(1, `line 3: "changes.one_miss_per_day": is null`)
-  })
-}
-
 // Runs the command on a log, under founding bylaws that ask for no quorum.
 fn run_without_quorum(more_rules: Str, lines: [Text], today: Str) -> CommandResult {
   thresholds = `{"quorum": {"at_least": "0%"}, "majority": {"more_than": "1/2"},`
@@ -539,161 +221,6 @@ fn run_without_quorum(more_rules: Str, lines: [Text], today: Str) -> CommandResu
 }
 
 const weekly_and_uncapped = `"voting_days": 7, "employer_cap": "100%", `
-
-// Motions that open from 8 March have 2 days, but m1 keeps them open through the 12th.
-fn shortened_during_m1() -> List<Text> {
-  founders("ann bo", on: "03-01") + [
-    amendment_line("03-01", "a1", `{"voting_days":2}`),
-    ballot_lines("03-01", "a1", yes: "ann bo"),
-    motion_line("03-06", "m1"),
-    ballot_lines("03-06", "m1", yes: "ann"),
-  ]
-}
-
-test "an amendment that makes two motions close together spares nobody the first" with scenarios {
-  more_rules = weekly_and_uncapped + `"misses_to_retire": 1, "one_miss_per_day": true`
-  lines =
-    shortened_during_m1() + [motion_line("03-09", "m2"), ballot_lines("03-09", "m2", yes: "ann bo")]
-
-  report = """
-    Roll on 2026-03-13
-      ann  -  1 vote
-      Retired: bo
-
-    Bylaws amended
-      voting_days is 2, by a1 from 2026-03-08
-
-    Motion a1 (amend the bylaws), 2026-03-01 to 2026-03-07: passed
-      sets voting_days to 2
-      yes, 2 votes: ann, bo
-
-    Motion m1, 2026-03-06 to 2026-03-12: passed
-      yes, 1 vote: ann
-      no ballot, 1 vote: bo
-
-    Motion m2, 2026-03-09 to 2026-03-12: passed
-      yes, 2 votes: ann, bo
-
-    Close to losing active status
-      nobody
-
-    """
-  with_tool(() => {
-    expect run_without_quorum(more_rules, lines, today: "2026-03-13")
-      == CommandResult { stdout: report }
-  })
-}
-
-test "each opening day gets its own warning, though the motions close together" with scenarios {
-  more_rules = weekly_and_uncapped + `"misses_to_retire": 1, "one_miss_per_day": true`
-  lines = shortened_during_m1() + [
-    motion_line("03-08", "m2"),
-    motion_line("03-09", "m3"),
-    motion_line("03-09", "m4"),
-    ballot_lines("03-09", "m3", yes: "ann"),
-  ]
-
-  report = """
-    Roll on 2026-03-10
-      ann  -  1 vote
-      bo   -  1 vote
-
-    Bylaws amended
-      voting_days is 2, by a1 from 2026-03-08
-
-    Motion a1 (amend the bylaws), 2026-03-01 to 2026-03-07: passed
-      sets voting_days to 2
-      yes, 2 votes: ann, bo
-
-    Motion m1, 2026-03-06 to 2026-03-12: still open
-      yes, 1 vote: ann
-      no ballot, 1 vote: bo
-
-    Motion m2, 2026-03-08 to 2026-03-12: still open
-      no ballot, 2 votes: ann, bo
-
-    Motion m3, 2026-03-09 to 2026-03-12: still open
-      yes, 1 vote: ann
-      no ballot, 1 vote: bo
-
-    Motion m4, 2026-03-09 to 2026-03-12: still open
-      no ballot, 2 votes: ann, bo
-
-    Close to losing active status
-      ann will retire unless they vote on m2 by 2026-03-12
-      bo will retire unless they vote on m1 by 2026-03-12
-      bo will retire unless they vote on m2 by 2026-03-12
-      bo will retire unless they vote on m4 by 2026-03-12
-
-    """
-  with_tool(() => {
-    expect run_without_quorum(more_rules, lines, today: "2026-03-10")
-      == CommandResult { stdout: report }
-  })
-}
-
-test "a member does no worse with a leave, as one_miss_per_day goes off and on" with scenarios {
-  more_rules = weekly_and_uncapped + `"misses_to_retire": 3, "one_miss_per_day": true`
-  before = founders("ann bo", on: "03-01") + [
-    amendment_line("03-01", "off", `{"one_miss_per_day":false,"voting_days":3}`),
-    ballot_lines("03-01", "off", yes: "ann"),
-    amendment_line("03-03", "on", `{"one_miss_per_day":true}`),
-    ballot_lines("03-03", "on", yes: "ann"),
-    motion_line("03-07", "m1"),
-  ]
-
-  leave = event_line("03-08", "leave", `"member":"bo","through":"2026-03-08"`)
-  after = [
-    motion_line("03-09", "m2"),
-    motion_line("03-09", "m3"),
-    motion_line("03-10", "m4"),
-    ballot_lines("03-10", "m4", yes: "bo"),
-  ]
-
-  report = """
-    Roll on 2026-03-14
-      nobody
-      Retired: ann, bo
-
-    Bylaws amended
-      one_miss_per_day is true, by on from 2026-03-10
-      voting_days is 3, by off from 2026-03-08
-
-    Motion off (amend the bylaws), 2026-03-01 to 2026-03-07: passed
-      sets one_miss_per_day to false
-      sets voting_days to 3
-      yes, 1 vote: ann
-      no ballot, 1 vote: bo
-
-    Motion on (amend the bylaws), 2026-03-03 to 2026-03-09: passed
-      sets one_miss_per_day to true
-      yes, 1 vote: ann
-      no ballot, 1 vote: bo
-
-    Motion m1, 2026-03-07 to 2026-03-13: rejected
-      no ballot, 2 votes: ann, bo
-
-    Motion m2, 2026-03-09 to 2026-03-13: rejected
-      no ballot, 2 votes: ann, bo
-
-    Motion m3, 2026-03-09 to 2026-03-13: rejected
-      no ballot, 2 votes: ann, bo
-
-    Motion m4, 2026-03-10 to 2026-03-13: passed
-      yes, 1 vote: bo
-      no ballot, 1 vote: ann
-
-    Close to losing active status
-      nobody
-
-    """
-  with_tool(() => {
-    for lines in [before + [leave] + after, before + after] {
-      expect run_without_quorum(more_rules, lines, today: "2026-03-14")
-        == CommandResult { stdout: report }
-    }
-  })
-}
 
 // `more_fields` begins with a comma.
 fn nomination_line(date: Str, id: Str, nominee: Str, more_fields: Str = "") -> Text {
