@@ -1,7 +1,7 @@
+// The command's options, output and exit codes. The tests in scenes/ run it on each of the bylaws'
+// subjects.
 import server/scenarios { CommandResult, run_command }
-import ./scenes/helpers {
-  amendment_line, ballot_lines, event_line, failure, founders, leave_line, motion_line,
-}
+import ./scenes/helpers { failure }
 
 const rules = `{"voting_days": 3, "quorum": {"at_least": "1/2"}, "majority": {"more_than": "1/2"},`
   + `"employer_cap": "1/1", "misses_to_retire": 2}`
@@ -14,75 +14,15 @@ const log = [
   `{"date":"2026-01-02","type":"ballot","motion":"m","member":"cy","vote":"no"}`,
 ].join("\n")
 
+const example_bylaws: [u8] = embed "../example/bylaws.json"
+const example_events: [u8] = embed "../example/events.jsonl"
+const example_report: [u8] = embed "../example/report.txt"
+
 fn with_tool(scene: fn()) {
   scenarios.run(main, autostart: false, files: [("bylaws", rules), ("log", log)], scene)
 }
 
-test "the report as JSON" with scenarios {
-  expected = `{"today":"2026-01-05","roll":{"voters":[`
-    + `{"member":"ann","employer":"acme","votes":"1"},{"member":"bo","votes":"1"}],`
-    + `"capped":[],"meets_cap":true},"inactive":[],"retired":[],`
-    + `"motions":[{"motion":"m","opened":"2026-01-02","closes":"2026-01-04","outcome":"passed",`
-    + `"yes":"1","no":"0","abstain":"0","absent":"1","roll":{"voters":[`
-    + `{"member":"ann","employer":"acme","votes":"1","ballot":"yes"},{"member":"bo","votes":"1"}],`
-    + `"capped":[],"meets_cap":true}}],`
-    + `"at_risk":[{"member":"bo","risk":{"type":"missing_votes","misses":1,"misses_to_retire":2}}],`
-    + `"set_aside":[{"line":5,"reason":"not_on_roll"}],"later_events":0}`
-    + "\n"
-  with_tool(() => {
-    expect run_command("bylaws log --json --today 2026-01-05") == CommandResult { stdout: expected }
-    expect run_command("bylaws --json --today 2026-01-05", input: log)
-      == CommandResult { stdout: expected }
-  })
-}
-
-test "today is the clock's date unless one is given" with scenarios {
-  with_tool(() => {
-    expect run_command("bylaws log").stdout.contains("{time.date(Clock.now())}")
-  })
-}
-
-test "bad input is explained, and gives no report" with scenarios {
-  with_tool(() => {
-    expect run_command("missing log") == failure(2, `"missing": no such file or folder`)
-    expect run_command("bylaws missing") == failure(2, `"missing": no such file or folder`)
-    expect run_command("bylaws log --today 2026-02-30").exit_code == 2
-    expect run_command("bylaws --today 2026-01-05", input: log + "\n" + log)
-      == failure(1, "line 6: its date is earlier than that of the event before it")
-    expect run_command("bylaws", input: `{"date":"2026-01-01","type":"founder"}`)
-      == failure(1, `line 1: "member": is needed`)
-    scenarios.write_file("bylaws", rules.replace("3", "0"))
-    expect run_command("bylaws log") == failure(1, `bylaws: "voting_days": must be at least 1`)
-  })
-}
-
-test "each mistake in the records is named" with scenarios {
-  (fields, message) = each(
-    (`"type":"founder","member":"cy"`, "founders have to come before the first motion"),
-    (`"type":"motion","motion":"M"`, "another motion has that name"),
-    (`"type":"nomination","motion":"m","nominee":"cy","by":"bo"`, "another motion has that name"),
-    (`"type":"leave","member":"bo","through":"2026-01-02"`, "the leave ends before it begins"),
-  )
-
-  with_tool(() => {
-    expect run_command("bylaws", input: log + "\n" + `{"date":"2026-01-03",` + fields + "}")
-      == failure(1, "line 6: {message}")
-  })
-}
-
-test "a repeated founder, and a motion that would never close, are named too" with scenarios {
-  last_motion = `{"date":"9999-12-30","type":"motion","motion":"last"}`
-  with_tool(() => {
-    expect run_command("bylaws", input: log.lines()[0] + "\n" + log)
-      == failure(1, "line 2: that founder is already listed")
-    expect run_command("bylaws --today 9999-12-31", input: last_motion)
-      == failure(1, "line 1: voting would close after the year 9999")
-  })
-}
-
-const example_bylaws: [u8] = embed "../example/bylaws.json"
-const example_events: [u8] = embed "../example/events.jsonl"
-const example_report: [u8] = embed "../example/report.txt"
+// The report as text.
 
 test "the example's report" with scenarios {
   with_tool(() => {
@@ -90,19 +30,6 @@ test "the example's report" with scenarios {
     scenarios.write_file("log", example_events)
     expect run_command("bylaws log --today 2026-03-20")
       == CommandResult { stdout: example_report.utf8_lossy() }
-  })
-}
-
-test "the JSON report has the capped employers and the other kinds of warning" with scenarios {
-  with_tool(() => {
-    scenarios.write_file("bylaws", example_bylaws)
-    scenarios.write_file("log", example_events)
-    printed = run_command("bylaws log --json --today 2026-03-20").stdout
-    expect printed.contains(`"capped":[{"employer":"acme","members":3,"votes":2}]`)
-    expect printed.contains(
-      `"at_risk":[{"member":"cy","risk":{"type":"must_vote","motion":"m3","closes":"2026-03-24"}},`
-        + `{"member":"cy","risk":{"type":"going_idle","days_left":12}}]`
-    )
   })
 }
 
@@ -142,57 +69,44 @@ test "the report says what it left out, and when time is nearly up" with scenari
   })
 }
 
-test "a misspelled field is reported at its own line, and no other" with scenarios {
-  misspelled = `{"date":"2026-01-03","type":"employer","member":"bo","employeer":"Acme"}`
+test "today is the clock's date unless one is given" with scenarios {
   with_tool(() => {
-    expect run_command("bylaws", input: log + "\n" + misspelled)
-      == failure(1, "line 6: employeer isn't allowed here. Did you mean employer?")
+    expect run_command("bylaws log").stdout.contains("{time.date(Clock.now())}")
   })
 }
 
-// Runs the command on a log, under weekly votes that retire a member at their first miss.
-fn run_strictly(more_rules: Str, lines: [Str], today: Str) -> CommandResult {
-  weekly = `{"voting_days": 7, "quorum": {"at_least": "1/2"}, "majority": {"more_than": "1/2"},`
-  scenarios.write_file("bylaws", weekly + `"misses_to_retire": 1, ` + more_rules + "}")
-  run_command("bylaws --today {today}", input: lines.join("\n"))
-}
+// The report as JSON.
 
-test "an unlisted employer stops the replay, once its event's day has come" with scenarios {
-  listing = `"employer_cap": "1/3", "employers": ["Acme Corp", "Bolt"]`
-  lines = [
-    `{"date":"2026-01-01","type":"founder","member":"ann","employer":"Acme Corp"}`,
-    `{"date":"2026-01-01","type":"founder","member":"bo","employer":"ACME CORP"}`,
-    `{"date":"2026-01-01","type":"founder","member":"cy","employer":" acme  corp"}`,
-    `{"date":"2026-01-01","type":"founder","member":"di","employer":"Bolt"}`,
-    `{"date":"2026-01-01","type":"founder","member":"ed"}`,
-    `{"date":"2026-02-01","type":"employer","member":"ed","employer":null}`,
-    `{"date":"2026-03-02","type":"nomination","motion":"m1","nominee":"gus",`
-      + `"employer":"Acme Inc","by":"zed"}`,
-  ]
-
-  report = """
-    Roll on 2026-03-01
-      ann  acme corp  1/3 votes
-      bo   acme corp  1/3 votes
-      cy   acme corp  1/3 votes
-      di   bolt       1 vote
-      ed   -          1 vote
-      Capped: the 3 members at acme corp share 1 vote.
-
-    Close to losing active status
-      nobody
-
-    Left out 1 event after 2026-03-01.
-
-    """
+test "the report as JSON" with scenarios {
+  expected = `{"today":"2026-01-05","roll":{"voters":[`
+    + `{"member":"ann","employer":"acme","votes":"1"},{"member":"bo","votes":"1"}],`
+    + `"capped":[],"meets_cap":true},"inactive":[],"retired":[],`
+    + `"motions":[{"motion":"m","opened":"2026-01-02","closes":"2026-01-04","outcome":"passed",`
+    + `"yes":"1","no":"0","abstain":"0","absent":"1","roll":{"voters":[`
+    + `{"member":"ann","employer":"acme","votes":"1","ballot":"yes"},{"member":"bo","votes":"1"}],`
+    + `"capped":[],"meets_cap":true}}],`
+    + `"at_risk":[{"member":"bo","risk":{"type":"missing_votes","misses":1,"misses_to_retire":2}}],`
+    + `"set_aside":[{"line":5,"reason":"not_on_roll"}],"later_events":0}`
+    + "\n"
   with_tool(() => {
-    expect run_strictly(listing, lines, today: "2026-03-01") == CommandResult { stdout: report }
-    expect run_strictly(listing, lines, today: "2026-03-02")
-      == failure(1, "line 7: the bylaws don't list that employer")
+    expect run_command("bylaws log --json --today 2026-01-05") == CommandResult { stdout: expected }
+    expect run_command("bylaws --json --today 2026-01-05", input: log)
+      == CommandResult { stdout: expected }
   })
 }
 
-const uncapped = `"employer_cap": "100%"`
+test "the JSON report has the capped employers and the other kinds of warning" with scenarios {
+  with_tool(() => {
+    scenarios.write_file("bylaws", example_bylaws)
+    scenarios.write_file("log", example_events)
+    printed = run_command("bylaws log --json --today 2026-03-20").stdout
+    expect printed.contains(`"capped":[{"employer":"acme","members":3,"votes":2}]`)
+    expect printed.contains(
+      `"at_risk":[{"member":"cy","risk":{"type":"must_vote","motion":"m3","closes":"2026-03-24"}},`
+        + `{"member":"cy","risk":{"type":"going_idle","days_left":12}}]`
+    )
+  })
+}
 
 test "the JSON report has an amendment's changes, and today's bylaws once it has passed"
     with scenarios {
@@ -213,136 +127,50 @@ test "the JSON report has an amendment's changes, and today's bylaws once it has
   })
 }
 
-// Runs the command on a log, under founding bylaws that ask for no quorum.
-fn run_without_quorum(more_rules: Str, lines: [Text], today: Str) -> CommandResult {
-  thresholds = `{"quorum": {"at_least": "0%"}, "majority": {"more_than": "1/2"},`
-  scenarios.write_file("bylaws", "{thresholds} {more_rules}}")
-  run_command("bylaws --today {today}", input: lines.join("\n"))
-}
+// Mistakes in the input.
 
-const weekly_and_uncapped = `"voting_days": 7, "employer_cap": "100%", `
-
-// `more_fields` begins with a comma.
-fn nomination_line(date: Str, id: Str, nominee: Str, more_fields: Str = "") -> Text {
-  fields = "\"motion\":\"{id}\",\"nominee\":\"{nominee}\",\"by\":\"ann\""
-  event_line(date, "nomination", fields + more_fields)
-}
-
-test "a member who returns keeps their employer, unless an event says otherwise" with scenarios {
-  more_rules = `"voting_days": 2, "employer_cap": "1/3", "misses_to_retire": 1`
-  at_acme = "ann bo cy di ed fay gil".words().map(member => {
-    event_line("03-01", "founder", "\"member\":\"{member}\",\"employer\":\"Acme\"")
-  })
-
-  nominations = [
-    motion_line("03-01", "m1"),
-    ballot_lines("03-01", "m1", yes: "ann fay gil"),
-    nomination_line("03-03", "n1", "bo", `,"employer":"Bolt"`),
-    ballot_lines("03-03", "n1", yes: "", no: "ann fay gil"),
-    nomination_line("03-05", "n2", "bo"),
-    nomination_line("03-05", "n3", "cy", `,"employer":null`),
-    nomination_line("03-05", "n4", "di", `,"employer":"Bolt"`),
-    nomination_line("03-05", "n5", "ed"),
-    nomination_line("03-05", "n6", "hal"),
-    event_line("03-05", "employer", `"member":"ed","employer":"Cog"`),
-  ]
-
-  ballots = "n2 n3 n4 n5 n6".words().map(id => ballot_lines("03-06", id, yes: "ann fay gil"))
-  report = """
-    Roll on 2026-03-07
-      ann  acme  1/2 votes
-      bo   acme  1/2 votes
-      cy   -     1 vote
-      di   bolt  1 vote
-      ed   cog   1 vote
-      fay  acme  1/2 votes
-      gil  acme  1/2 votes
-      hal  -     1 vote
-      Capped: the 4 members at acme share 2 votes.
-
-    Motion m1, 2026-03-01 to 2026-03-02: passed
-      yes, 3/7 votes: ann, fay, gil
-      no ballot, 4/7 votes: bo, cy, di, ed
-      Capped: the 7 members at acme share 1 vote.
-      Too few employers to meet the cap, so each has 1 vote.
-
-    Motion n1 (admit bo), 2026-03-03 to 2026-03-04: rejected
-      no, 1 vote: ann, fay, gil
-      Capped: the 3 members at acme share 1 vote.
-      Too few employers to meet the cap, so each has 1 vote.
-
-    Motion n2 (admit bo), 2026-03-05 to 2026-03-06: passed
-      yes, 1 vote: ann, fay, gil
-      Capped: the 3 members at acme share 1 vote.
-      Too few employers to meet the cap, so each has 1 vote.
-
-    Motion n3 (admit cy), 2026-03-05 to 2026-03-06: passed
-      yes, 1 vote: ann, fay, gil
-      Capped: the 3 members at acme share 1 vote.
-      Too few employers to meet the cap, so each has 1 vote.
-
-    Motion n4 (admit di), 2026-03-05 to 2026-03-06: passed
-      yes, 1 vote: ann, fay, gil
-      Capped: the 3 members at acme share 1 vote.
-      Too few employers to meet the cap, so each has 1 vote.
-
-    Motion n5 (admit ed), 2026-03-05 to 2026-03-06: passed
-      yes, 1 vote: ann, fay, gil
-      Capped: the 3 members at acme share 1 vote.
-      Too few employers to meet the cap, so each has 1 vote.
-
-    Motion n6 (admit hal), 2026-03-05 to 2026-03-06: passed
-      yes, 1 vote: ann, fay, gil
-      Capped: the 3 members at acme share 1 vote.
-      Too few employers to meet the cap, so each has 1 vote.
-
-    Close to losing active status
-      nobody
-
-    """
+test "bad input is explained, and gives no report" with scenarios {
   with_tool(() => {
-    expect run_without_quorum(more_rules, at_acme + nominations + ballots, today: "2026-03-07")
-      == CommandResult { stdout: report }
+    expect run_command("missing log") == failure(2, `"missing": no such file or folder`)
+    expect run_command("bylaws missing") == failure(2, `"missing": no such file or folder`)
+    expect run_command("bylaws log --today 2026-02-30").exit_code == 2
+    expect run_command("bylaws --today 2026-01-05", input: log + "\n" + log)
+      == failure(1, "line 6: its date is earlier than that of the event before it")
+    expect run_command("bylaws", input: `{"date":"2026-01-01","type":"founder"}`)
+      == failure(1, `line 1: "member": is needed`)
+    scenarios.write_file("bylaws", rules.replace("3", "0"))
+    expect run_command("bylaws log") == failure(1, `bylaws: "voting_days": must be at least 1`)
   })
 }
 
-test "direction marks in pasted names are ignored" with scenarios {
-  more_rules = weekly_and_uncapped + `"misses_to_retire": 1, "employers": ["Acme\u200f"]`
-  lines = [
-    event_line("03-01", "founder", `"member":"ann","employer":"\u200eAcme"`),
-    event_line("03-01", "founder", `"member":"bo","employer":"Acme"`),
-    motion_line("03-01", "m1"),
-    ballot_lines("03-02", `m\u061c1`, yes: "ann"),
-    event_line("03-02", "ballot", `"motion":"m1","member":"bo \u200e","vote":"yes"`),
-  ]
+test "each mistake in the records is named" with scenarios {
+  (fields, message) = each(
+    (`"type":"founder","member":"cy"`, "founders have to come before the first motion"),
+    (`"type":"motion","motion":"M"`, "another motion has that name"),
+    (`"type":"nomination","motion":"m","nominee":"cy","by":"bo"`, "another motion has that name"),
+    (`"type":"leave","member":"bo","through":"2026-01-02"`, "the leave ends before it begins"),
+  )
 
-  report = """
-    Roll on 2026-03-08
-      ann  acme  1 vote
-      bo   acme  1 vote
-
-    Motion m1, 2026-03-01 to 2026-03-07: passed
-      yes, 2 votes: ann, bo
-
-    Close to losing active status
-      nobody
-
-    """
   with_tool(() => {
-    expect run_without_quorum(more_rules, lines, today: "2026-03-08")
-      == CommandResult { stdout: report }
+    expect run_command("bylaws", input: log + "\n" + `{"date":"2026-01-03",` + fields + "}")
+      == failure(1, "line 6: {message}")
   })
 }
 
-test "a name that could reorder what's shown stops the replay" with scenarios {
-  more_rules = weekly_and_uncapped + `"misses_to_retire": 3`
-  lines = founders("ann bo", on: "03-01")
-    + [motion_line("03-01", "m1"), ballot_lines("03-02", "m1", yes: `\u200eann \u202eob`)]
-
+test "a repeated founder, and a motion that would never close, are named too" with scenarios {
+  last_motion = `{"date":"9999-12-30","type":"motion","motion":"last"}`
   with_tool(() => {
-    expect run_without_quorum(more_rules, lines, today: "2026-03-08") == failure(
-      1,
-      `line 5: "member": must be a name that isn't blank and has no control characters`,
-    )
+    expect run_command("bylaws", input: log.lines()[0] + "\n" + log)
+      == failure(1, "line 2: that founder is already listed")
+    expect run_command("bylaws --today 9999-12-31", input: last_motion)
+      == failure(1, "line 1: voting would close after the year 9999")
+  })
+}
+
+test "a misspelled field is reported at its own line, and no other" with scenarios {
+  misspelled = `{"date":"2026-01-03","type":"employer","member":"bo","employeer":"Acme"}`
+  with_tool(() => {
+    expect run_command("bylaws", input: log + "\n" + misspelled)
+      == failure(1, "line 6: employeer isn't allowed here. Did you mean employer?")
   })
 }
