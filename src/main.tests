@@ -1,7 +1,9 @@
 // The command's options, output and exit codes. The tests in scenes/ run it on each of the bylaws'
 // subjects.
-import server/scenarios { CommandResult, run_command }
-import ./scenes/helpers { failure }
+import server/scenarios { run_command }
+import ./scenes/helpers {
+  amendment_line, ballot_lines, contribution_line, failure, founders, motion_line, printed, run_on,
+}
 
 const rules = `{"voting_days": 3, "quorum": {"at_least": "1/2"}, "majority": {"more_than": "1/2"},`
   + `"employer_cap": "1/1", "misses_to_retire": 2}`
@@ -28,8 +30,7 @@ test "the example's report" with scenarios {
   with_tool(() => {
     scenarios.write_file("bylaws", example_bylaws)
     scenarios.write_file("log", example_events)
-    expect run_command("bylaws log --today 2026-03-20")
-      == CommandResult { stdout: example_report.utf8_lossy() }
+    expect run_command("bylaws log --today 2026-03-20") == printed(example_report.utf8_lossy())
   })
 }
 
@@ -89,9 +90,8 @@ test "the report as JSON" with scenarios {
     + `"set_aside":[{"line":5,"reason":"not_on_roll"}],"later_events":0}`
     + "\n"
   with_tool(() => {
-    expect run_command("bylaws log --json --today 2026-01-05") == CommandResult { stdout: expected }
-    expect run_command("bylaws --json --today 2026-01-05", input: log)
-      == CommandResult { stdout: expected }
+    expect run_command("bylaws log --json --today 2026-01-05") == printed(expected)
+    expect run_command("bylaws --json --today 2026-01-05", input: log) == printed(expected)
   })
 }
 
@@ -125,6 +125,55 @@ test "the JSON report has an amendment's changes, and today's bylaws once it has
     scenarios.write_file("bylaws", in_force)
     expect run_command("bylaws log").exit_code == 0
   })
+}
+
+test "the JSON report of a whole history, with a cap, an amendment and warnings" with scenarios {
+  bylaws = `
+    {"voting_days": 3, "quorum": {"at_least": "1/2"}, "majority": {"more_than": "1/2"},
+     "employer_cap": "1/3", "misses_to_retire": 2,
+     "inactivity": {"idle_days": 10, "warning_days": 5}}
+    `
+  lines = founders("ann@Acme bo@Acme cy di", on: "03-01") + [
+    amendment_line("03-02", "a1", `{"majority":{"at_least":"2/3"}}`),
+    ballot_lines("03-03", "a1", yes: "ann cy"),
+    contribution_line("03-05", "ann"),
+    contribution_line("03-05", "bo"),
+    contribution_line("03-05", "cy"),
+    motion_line("03-06", "m1"),
+    ballot_lines("03-06", "m1", no: "bo"),
+    ballot_lines("03-06", "m1", yes: "cy zed"),
+    contribution_line("03-20", "di"),
+  ]
+
+  report = `
+    {"today":"2026-03-07","roll":{"voters":[{"member":"ann","employer":"acme","votes":"1/2"},
+    {"member":"bo","employer":"acme","votes":"1/2"},{"member":"cy","votes":"1"},
+    {"member":"di","votes":"1"}],"capped":[{"employer":"acme","members":2,"votes":1}],
+    "meets_cap":true},
+    "inactive":[],"retired":[],
+    "bylaws":{"voting_days":3,"quorum":{"at_least":"1/2"},"majority":{"at_least":"2/3"},
+    "employer_cap":"1/3","misses_to_retire":2,
+    "warning_misses":1,"one_miss_per_day":false,"inactivity":{"idle_days":10,"warning_days":5}},
+    "motions":[
+    {"motion":"a1","changes":{"majority":{"at_least":"2/3"}},
+    "opened":"2026-03-02","closes":"2026-03-04","outcome":"passed",
+    "yes":"3/2","no":"0","abstain":"0","absent":"3/2","roll":{"voters":[
+    {"member":"ann","employer":"acme","votes":"1/2","ballot":"yes"},
+    {"member":"bo","employer":"acme","votes":"1/2"},{"member":"cy","votes":"1","ballot":"yes"},
+    {"member":"di","votes":"1"}],"capped":[{"employer":"acme","members":2,"votes":1}],
+    "meets_cap":true}},
+    {"motion":"m1","opened":"2026-03-06","closes":"2026-03-08",
+    "yes":"1","no":"1/2","abstain":"0","absent":"3/2","roll":{"voters":[
+    {"member":"ann","employer":"acme","votes":"1/2"},
+    {"member":"bo","employer":"acme","votes":"1/2","ballot":"no"},
+    {"member":"cy","votes":"1","ballot":"yes"},{"member":"di","votes":"1"}],"capped":[
+    {"employer":"acme","members":2,"votes":1}],"meets_cap":true}}],
+    "at_risk":[{"member":"di","risk":{"type":"must_vote","motion":"m1","closes":"2026-03-08"}},
+    {"member":"di","risk":{"type":"going_idle","days_left":4}}],
+    "set_aside":[{"line":14,"reason":"not_on_roll"}],"later_events":1}
+    `
+  expect run_on(bylaws, lines, today: "2026-03-07", options: "--json")
+    == printed(report.replace("\n", "") + "\n")
 }
 
 // Mistakes in the input.
@@ -173,4 +222,16 @@ test "a misspelled field is reported at its own line, and no other" with scenari
     expect run_command("bylaws", input: log + "\n" + misspelled)
       == failure(1, "line 6: employeer isn't allowed here. Did you mean employer?")
   })
+}
+
+test "events after today still have to be in order" with scenarios {
+  bylaws = `
+    {"voting_days": 7, "quorum": {"at_least": "1/2"}, "majority": {"more_than": "1/2"},
+     "employer_cap": "100%", "misses_to_retire": 3}
+    `
+  lines = founders("ann bo", on: "03-01")
+    + [contribution_line("04-02", "ann"), contribution_line("04-01", "bo")]
+
+  expect run_on(bylaws, lines, today: "2026-03-05")
+    == failure(1, "line 4: its date is earlier than that of the event before it")
 }

@@ -375,3 +375,41 @@ test "an amendment to employers is malformed, even after today" {
   expect run_on(bylaws, lines, today: "2026-03-03")
     == failure(1, `line 5: "changes": the name at column 66 isn't allowed here`)
 }
+
+test "removing inactivity and adding it back on one day starts everyone's idle days again" {
+  bylaws = `
+    {"voting_days": 3, "quorum": {"at_least": "1/2"}, "majority": {"more_than": "1/2"},
+     "employer_cap": "100%", "misses_to_retire": 9,
+     "inactivity": {"idle_days": 5, "warning_days": 1}}
+    `
+  lines = founders("ann bo", on: "03-01") + [
+    contribution_line("03-05", "ann"),
+    amendment_line("03-08", "a1", `{"inactivity":null}`),
+    amendment_line("03-08", "a2", `{"inactivity":{"idle_days":5,"warning_days":1}}`),
+    ballot_lines("03-09", "a1", yes: "ann"),
+    ballot_lines("03-09", "a2", yes: "ann"),
+  ]
+
+  report = """
+    Roll on 2026-03-16
+      ann  -  1 vote
+      bo   -  1 vote
+
+    Bylaws amended
+      inactivity is idle_days 5 and warning_days 1, by a2 from 2026-03-11
+
+    Motion a1 (amend the bylaws), 2026-03-08 to 2026-03-10: passed
+      sets inactivity to none
+      yes, 1 vote: ann
+
+    Motion a2 (amend the bylaws), 2026-03-08 to 2026-03-10: passed
+      sets inactivity to idle_days 5 and warning_days 1
+      yes, 1 vote: ann
+
+    Close to losing active status
+      ann has to contribute today
+      bo has to contribute today
+
+    """
+  expect run_on(bylaws, lines, today: "2026-03-16") == printed(report)
+}

@@ -119,3 +119,51 @@ test "a member who returns keeps their employer, unless an event says otherwise"
     """
   expect run_on(bylaws, at_acme + nominations + ballots, today: "2026-03-07") == printed(report)
 }
+
+test "two employers can be capped at once, and a change of employer only affects later rolls" {
+  bylaws = `
+    {"voting_days": 7, "quorum": {"at_least": "1/2"}, "majority": {"more_than": "1/2"},
+     "employer_cap": "1/3", "misses_to_retire": 3}
+    `
+  employed = founders("ann@Acme bo@Acme cy@Acme di@Acme ed@Bolt flo@Bolt gus@Bolt", on: "03-01")
+  lines = employed + founders("hal ida", on: "03-01") + [
+    motion_line("03-02", "m1"),
+    event_line("03-03", "employer", `"member":"di","employer":null`),
+    motion_line("03-03", "m2"),
+    ballot_lines("03-04", "m1", yes: "ann bo cy di"),
+    ballot_lines("03-04", "m1", no: "ed flo gus"),
+    ballot_lines("03-04", "m2", yes: "ann bo cy di"),
+    ballot_lines("03-04", "m2", no: "ed flo gus"),
+  ]
+
+  report = """
+    Roll on 2026-03-10
+      ann  acme  1 vote
+      bo   acme  1 vote
+      cy   acme  1 vote
+      di   -     1 vote
+      ed   bolt  1 vote
+      flo  bolt  1 vote
+      gus  bolt  1 vote
+      hal  -     1 vote
+      ida  -     1 vote
+
+    Motion m1, 2026-03-02 to 2026-03-08: rejected
+      yes, 2 votes: ann, bo, cy, di
+      no, 2 votes: ed, flo, gus
+      no ballot, 2 votes: hal, ida
+      Capped: the 4 members at acme share 2 votes.
+      Capped: the 3 members at bolt share 2 votes.
+
+    Motion m2, 2026-03-03 to 2026-03-09: passed
+      yes, 4 votes: ann, bo, cy, di
+      no, 3 votes: ed, flo, gus
+      no ballot, 2 votes: hal, ida
+
+    Close to losing active status
+      hal has missed 2 in a row, and retires at 3
+      ida has missed 2 in a row, and retires at 3
+
+    """
+  expect run_on(bylaws, lines, today: "2026-03-10") == printed(report)
+}

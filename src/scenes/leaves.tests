@@ -182,3 +182,50 @@ test "a leave's days out of order stop the replay, from the day that it's approv
   expect run_on(bylaws, lines, today: "2026-03-01").exit_code == 0
   expect run_on(bylaws, lines, today: "2026-03-02") == failure(1, "line 4: {message}")
 }
+
+test "a nominee's leave outlasts a failed nomination, but one between nominations is set aside" {
+  bylaws = `
+    {"voting_days": 3, "quorum": {"at_least": "1/2"}, "majority": {"more_than": "1/2"},
+     "employer_cap": "100%", "misses_to_retire": 1}
+    `
+  lines = founders("ann", on: "03-01") + [
+    nomination_line("03-02", "n1", "bo@Acme"),
+    leave_line("03-03", "bo", from: "03-12", through: "03-14"),
+    ballot_lines("03-03", "n1", no: "ann"),
+    leave_line("03-05", "bo", from: "03-15", through: "03-31"),
+    nomination_line("03-06", "n2", "bo"),
+    ballot_lines("03-06", "n2", yes: "ann"),
+    motion_line("03-14", "m1"),
+    ballot_lines("03-14", "m1", yes: "ann"),
+    motion_line("03-15", "m2"),
+    ballot_lines("03-15", "m2", yes: "ann"),
+  ]
+
+  report = """
+    Roll on 2026-03-17
+      ann  -  1 vote
+      bo   -  1 vote
+
+    Motion n1 (admit bo), 2026-03-02 to 2026-03-04: rejected
+      no, 1 vote: ann
+
+    Motion n2 (admit bo), 2026-03-06 to 2026-03-08: passed
+      yes, 1 vote: ann
+
+    Motion m1, 2026-03-14 to 2026-03-16: passed
+      yes, 1 vote: ann
+      no ballot, 1 vote: bo
+
+    Motion m2, 2026-03-15 to 2026-03-17: still open
+      yes, 1 vote: ann
+      no ballot, 1 vote: bo
+
+    Close to losing active status
+      bo will retire unless they vote on m2 by 2026-03-17
+
+    Events set aside
+      line 5: they weren't a member
+
+    """
+  expect run_on(bylaws, lines, today: "2026-03-17") == printed(report)
+}

@@ -478,3 +478,53 @@ test "a member does no worse with a leave, as one_miss_per_day goes off and on" 
     expect run_on(bylaws, lines, today: "2026-03-14") == printed(report)
   }
 }
+
+test "a member who's on only some of a day's rolls has to vote on one of those" {
+  bylaws = `
+    {"voting_days": 3, "quorum": {"at_least": "1/2"}, "majority": {"more_than": "1/2"},
+     "employer_cap": "100%", "misses_to_retire": 1, "one_miss_per_day": true,
+     "inactivity": {"idle_days": 5, "warning_days": 0}}
+    `
+  lines = founders("ann bo cy", on: "03-01") + [
+    contribution_line("03-06", "ann"),
+    motion_line("03-10", "m1"),
+    contribution_line("03-10", "ann"),
+    contribution_line("03-10", "bo"),
+    contribution_line("03-10", "cy"),
+    motion_line("03-10", "m2"),
+    motion_line("03-10", "m3"),
+    ballot_lines("03-11", "m1", yes: "ann bo"),
+    ballot_lines("03-11", "m3", yes: "cy"),
+    motion_line("03-12", "m4"),
+    ballot_lines("03-13", "m4", yes: "bo ann"),
+  ]
+
+  report = """
+    Roll on 2026-03-13
+      ann  -  1 vote
+      cy   -  1 vote
+      Retired: bo
+
+    Motion m1, 2026-03-10 to 2026-03-12: passed
+      yes, 1 vote: ann
+
+    Motion m2, 2026-03-10 to 2026-03-12: failed for lack of a quorum
+      no ballot, 3 votes: ann, bo, cy
+
+    Motion m3, 2026-03-10 to 2026-03-12: failed for lack of a quorum
+      yes, 1 vote: cy
+      no ballot, 2 votes: ann, bo
+
+    Motion m4, 2026-03-12 to 2026-03-14: still open
+      yes, 2 votes: ann, bo
+      no ballot, 1 vote: cy
+
+    Close to losing active status
+      cy will retire unless they vote on m4 by 2026-03-14
+
+    Events set aside
+      line 12: they weren't on the motion's roll
+
+    """
+  expect run_on(bylaws, lines, today: "2026-03-13") == printed(report)
+}
