@@ -1,6 +1,6 @@
 // Helpers that several modules' tests share.
 import time { Date }
-import ./bylaws { Bylaws, SomeChanges }
+import ./bylaws { Bylaws, Changes, SomeChanges }
 import ./events { Action, Amendment, Ballot, Contribution, Job, LeaveGrant, Nomination, Proposal }
 import ./motions { Vote }
 import ./names { Name }
@@ -35,6 +35,8 @@ pub const plain_bylaws = Bylaws {
   misses_to_retire: 3,
 }
 
+pub const by_the_day = Bylaws { ..plain_bylaws, one_miss_per_day: true }
+
 // Reads "ann@acme", or "ann" for someone with no employer.
 pub fn job(word: Str) -> Job {
   (member, employer) = word.cut('@')
@@ -65,4 +67,19 @@ pub fn leave(member: Str, through: Int) -> Action {
 
 pub fn leave_ahead(member: Str, from: Int, through: Int) -> Action {
   :leave(LeaveGrant { member: name(member), from: day(from), through: day(through) })
+}
+
+// A history, as days and events, in which motions from two opening days close together on day 5.
+// The members in `yes` pass an amendment that makes these changes and shortens votes to a day. The
+// motions in `before` open on day 3, and those in `after` on day 4, once it's in force.
+pub fn straddling(
+  changes: Changes,
+  yes: Str = "ann",
+  before: Str = "old",
+  after: Str = "new",
+) -> List<(Int, Action)> {
+  [(1, amendment("shorten", Changes { ..changes, voting_days: 1 }))]
+    + yes.words().map(member => (1, ballot("shorten", member)))
+    + before.words().map(id => (3, motion(id)))
+    + after.words().map(id => (4, motion(id)))
 }

@@ -1,8 +1,8 @@
 import random
 import ./bylaws { Inactivity, TrackRecord }
 import ./fixtures {
-  amendment, ballot, contribution, day, job, leave, leave_ahead, motion, name, nomination,
-  plain_bylaws, share,
+  amendment, ballot, by_the_day, contribution, day, job, leave, leave_ahead, motion, name,
+  nomination, plain_bylaws, share, straddling,
 }
 
 fn founded_by(founders: Str, bylaws: Bylaws = plain_bylaws) -> Foundation {
@@ -18,7 +18,23 @@ fn Foundation.attempt(edit self, number: Int, action: Action) -> Refusal? {
   @apply(Event { date: day(number), action })
 }
 
+// Opens an amendment, and has the members in `yes` vote for it.
+fn Foundation.amend(edit self, number: Int, id: Str, changes: Changes, yes: Str) {
+  @on(number, amendment(id, changes))
+  for member in yes.words() { @on(number, ballot(id, member)) }
+}
+
 fn voters(roll: Roll) -> Text { roll.seats.map((member, _) => "{member}").join(" ") }
+
+fn Foundation.voters_on(edit self, number: Int) -> Text {
+  @advance_to(day(number))
+  voters(@roll())
+}
+
+fn Foundation.misses_on(edit self, number: Int, member: Str) -> Int {
+  @advance_to(day(number))
+  @members[name(member)].misses
+}
 
 test "a motion takes ballots through its last day" {
   var foundation = founded_by("ann bo")
@@ -246,18 +262,12 @@ test "the bylaws' periods may be years long" {
   expect voters(foundation.roll()) == ""
 }
 
-// Opens an amendment, and has ann vote for it.
-fn Foundation.propose(edit self, number: Int, id: Str, changes: Changes) {
-  @on(number, amendment(id, changes))
-  @on(number, ballot(id, "ann"))
-}
-
 test "amendments that pass take effect the day after they close, in the order that they opened" {
   nominee_needs = TrackRecord { contributions: 1, within_days: 9 }
   founding = Bylaws { ..plain_bylaws, nominee_needs, employers: [name("acme")] }
   var foundation = founded_by("ann", founding)
-  foundation.propose(1, "first", Changes { voting_days: 5, nominee_needs: some(none) })
-  foundation.propose(1, "second", Changes { voting_days: 4 })
+  foundation.amend(1, "first", Changes { voting_days: 5, nominee_needs: some(none) }, yes: "ann")
+  foundation.amend(1, "second", Changes { voting_days: 4 }, yes: "ann")
   foundation.on(1, amendment("unvoted", Changes { warning_misses: 9 }))
   foundation.advance_to(day(3))
   expect foundation.bylaws == founding
@@ -267,7 +277,7 @@ test "amendments that pass take effect the day after they close, in the order th
 
 test "a motion stays open through an earlier one's last day, and a leave then excuses it" {
   var foundation = founded_by("ann bo")
-  foundation.propose(1, "shorten", Changes { voting_days: 1 })
+  foundation.amend(1, "shorten", Changes { voting_days: 1 }, yes: "ann")
   foundation.on(3, motion("long"))
   foundation.on(4, motion("held"))
   foundation.on(5, ballot("held", "ann"))
@@ -279,13 +289,13 @@ test "a motion stays open through an earlier one's last day, and a leave then ex
 
 test "whether a motion would close too late goes by the bylaws of its own day" {
   var foundation = founded_by("ann")
-  foundation.propose(1, "forever", Changes { voting_days: 4_000_000 })
+  foundation.amend(1, "forever", Changes { voting_days: 4_000_000 }, yes: "ann")
   foundation.on(3, motion("in time"))
   expect foundation.attempt(4, motion("m")) fails :closes_too_late
   expect foundation.today == day(3) and foundation.bylaws == plain_bylaws
 
   var shortened = founded_by("ann")
-  shortened.propose(1, "shorten", Changes { voting_days: 1 })
+  shortened.amend(1, "shorten", Changes { voting_days: 1 }, yes: "ann")
   last_day = Date { year: 9999, month: 12, day: 31 }
   expect shortened.apply(Event { date: last_day, action: motion("m") }) is none
 }
@@ -293,7 +303,7 @@ test "whether a motion would close too late goes by the bylaws of its own day" {
 test "a lower number of misses retires a member only when they miss a motion that opened under it" {
   var foundation = founded_by("ann bo")
   foundation.on(1, leave_ahead("ann", from: 3, through: 9))
-  foundation.propose(1, "lower", Changes { misses_to_retire: 1 })
+  foundation.amend(1, "lower", Changes { misses_to_retire: 1 }, yes: "ann")
   foundation.on(3, motion("before"))
   foundation.on(4, motion("after"))
   foundation.advance_to(day(6))
@@ -317,20 +327,10 @@ fn about_to_idle() -> Foundation {
   foundation
 }
 
-fn Foundation.pass(edit self, number: Int, id: Str, changes: Changes) {
-  @propose(number, id, changes)
-  @on(number, ballot(id, "bo"))
-}
-
-fn Foundation.voters_on(edit self, number: Int) -> Text {
-  @advance_to(day(number))
-  voters(@roll())
-}
-
 test "new idle_days start again for whoever was active on the closing day, and nobody else" {
   idle_days: u32 = each(0, 5, 30)
   var foundation = about_to_idle()
-  foundation.pass(10, "a", idling_for(idle_days))
+  foundation.amend(10, "a", idling_for(idle_days), yes: "ann bo")
   expect foundation.voters_on(13 + idle_days) == "ann bo"
   expect foundation.voters_on(14 + idle_days) == ""
   foundation.on(14 + idle_days, contribution("cy"))
@@ -339,16 +339,16 @@ test "new idle_days start again for whoever was active on the closing day, and n
 
 test "changing only warning_days restarts nothing" {
   var foundation = about_to_idle()
-  foundation.pass(10, "a", idling_for(10, warning_days: 5))
+  foundation.amend(10, "a", idling_for(10, warning_days: 5), yes: "ann bo")
   expect foundation.voters_on(13) == "ann"
 }
 
 test "removing inactivity brings everyone back, and adding it again starts everyone's days" {
   var foundation = about_to_idle()
-  foundation.pass(10, "longer", idling_for(30))
-  foundation.pass(11, "removed", Changes { inactivity: some(none) })
+  foundation.amend(10, "longer", idling_for(30), yes: "ann bo")
+  foundation.amend(11, "removed", Changes { inactivity: some(none) }, yes: "ann bo")
   added = each(11, 12)  // It closes on the same day as the removal, or on the next.
-  foundation.pass(added, "added", idling_for(2))
+  foundation.amend(added, "added", idling_for(2), yes: "ann bo")
   expect foundation.voters_on(13) == "ann bo"
   for number in 14..=added + 5 { expect foundation.voters_on(number) == "ann bo cy" }
   expect foundation.voters_on(added + 6) == ""
@@ -358,18 +358,11 @@ test "a restart isn't a contribution for a nominee's track record" {
   nominee_needs = TrackRecord { contributions: 1, within_days: 99 }
   var foundation =
     founded_by("ann bo", Bylaws { ..plain_bylaws, nominee_needs, misses_to_retire: 1 })
-  foundation.propose(1, "a", idling_for(30))
+  foundation.amend(1, "a", idling_for(30), yes: "ann")
   foundation.on(2, motion("missed"))
   foundation.on(2, ballot("missed", "ann"))
   foundation.on(2, ballot("a", "bo"))
   expect foundation.attempt(5, nomination("back", "bo")) == :too_few_contributions
-}
-
-const by_the_day = Bylaws { ..plain_bylaws, one_miss_per_day: true }
-
-fn Foundation.misses_on(edit self, number: Int, member: Str) -> Int {
-  @advance_to(day(number))
-  @members[name(member)].misses
 }
 
 test "motions of any kind that open on one day add one miss, and each other day adds its own" {
@@ -395,18 +388,16 @@ test "a ballot on any of a day's motions ends the streak, even one miss from ret
 test "motions keep the one_miss_per_day of their opening day" {
   was_on = each(false, true)
   var foundation = founded_by("ann bo", Bylaws { ..plain_bylaws, one_miss_per_day: was_on })
-  foundation.pass(1, "switch", Changes { one_miss_per_day: not was_on })
+  foundation.amend(1, "switch", Changes { one_miss_per_day: not was_on }, yes: "ann bo")
   for id in ["a", "b"] { foundation.on(3, motion(id)) }
   expect foundation.misses_on(6, "bo") == if was_on { 1 } else { 2 }
 }
 
-// Motions "old" and "older" open on day 3. "new" and "newer" open on day 4, once these changes are
-// in force. All four close on day 5.
-fn straddling(bylaws: Bylaws, changes: Changes) -> Foundation {
+// ann and bo have passed these changes, with two motions open from before them and two from after.
+fn with_two_motions_a_day(bylaws: Bylaws, changes: Changes) -> Foundation {
   var foundation = founded_by("ann bo", bylaws)
-  foundation.pass(1, "shorten", Changes { ..changes, voting_days: 1 })
-  for id in ["older", "old"] { foundation.on(3, motion(id)) }
-  for id in ["new", "newer"] { foundation.on(4, motion(id)) }
+  history = straddling(changes, yes: "ann bo", before: "older old", after: "new newer")
+  for (number, action) in history { foundation.on(number, action) }
   foundation
 }
 
@@ -414,22 +405,22 @@ test "only the motions that opened under one_miss_per_day count as one, on a day
   (was_on, is_on, misses) =
     each((false, false, 4), (false, true, 3), (true, false, 3), (true, true, 2))
   bylaws = Bylaws { ..plain_bylaws, one_miss_per_day: was_on, misses_to_retire: 9 }
-  var foundation = straddling(bylaws, Changes { one_miss_per_day: is_on })
+  var foundation = with_two_motions_a_day(bylaws, Changes { one_miss_per_day: is_on })
   expect foundation.misses_on(6, "bo") == misses
 }
 
 test "a ballot on a later motion spares nobody an earlier one, even if they close together" {
   (was_on, is_on) = (each(false, true), each(false, true))
   bylaws = Bylaws { ..plain_bylaws, one_miss_per_day: was_on, misses_to_retire: 1 }
-  var foundation = straddling(bylaws, Changes { one_miss_per_day: is_on })
+  var foundation = with_two_motions_a_day(bylaws, Changes { one_miss_per_day: is_on })
   for id in ["new", "newer"] { foundation.on(5, ballot(id, "bo")) }
   expect foundation.voters_on(6) == ""
 }
 
 test "motions that open on different days and close together count separately, in their turn" {
   var foundation = founded_by("ann bo", by_the_day)
-  foundation.pass(1, "off", Changes { one_miss_per_day: false, voting_days: 1 })
-  foundation.pass(2, "on", Changes { one_miss_per_day: true })
+  foundation.amend(1, "off", Changes { one_miss_per_day: false, voting_days: 1 }, yes: "ann bo")
+  foundation.amend(2, "on", Changes { one_miss_per_day: true }, yes: "ann bo")
   for number, id in ["first", "apart", "last"] { foundation.on(3 + number, motion(id)) }
   (voted_on, misses) = each(("none", 3), ("first", 2), ("apart", 1), ("last", 0))
   _ = foundation.attempt(5, ballot(voted_on, "bo"))
@@ -439,12 +430,12 @@ test "motions that open on different days and close together count separately, i
 test "each opening day's miss retires a member at that day's number, and no other" {
   (was, now): (u32, u32) = each((1, 2), (2, 1))
   bylaws = Bylaws { ..by_the_day, misses_to_retire: was }
-  var foundation = straddling(bylaws, Changes { misses_to_retire: now })
+  var foundation = with_two_motions_a_day(bylaws, Changes { misses_to_retire: now })
   expect foundation.misses_on(6, "bo") == was and voters(foundation.roll()) == ""
 
   // A leave on day 3 excuses only the motion that was open then.
   var excused = founded_by("ann bo", bylaws)
-  excused.pass(1, "shorten", Changes { misses_to_retire: now, voting_days: 1 })
+  excused.amend(1, "shorten", Changes { misses_to_retire: now, voting_days: 1 }, yes: "ann bo")
   excused.on(3, motion("old"))
   excused.on(3, leave("bo", through: 3))
   excused.on(4, motion("new"))
@@ -454,7 +445,7 @@ test "each opening day's miss retires a member at that day's number, and no othe
 
 test "someone who's admitted again gets no miss from a motion that closes on the same day" {
   var foundation = founded_by("ann bo", Bylaws { ..by_the_day, misses_to_retire: 1 })
-  foundation.propose(1, "shorten", Changes { voting_days: 1 })
+  foundation.amend(1, "shorten", Changes { voting_days: 1 }, yes: "ann")
   foundation.on(3, motion("long"))
   foundation.on(3, ballot("long", "ann"))
   foundation.on(4, nomination("back", "bo"))

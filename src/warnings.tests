@@ -1,6 +1,9 @@
 import ./bylaws { Bylaws, Changes, Inactivity }
 import ./events { Action, Event }
-import ./fixtures { amendment, ballot, contribution, day, job, leave, motion, name, plain_bylaws }
+import ./fixtures {
+  amendment, ballot, by_the_day, contribution, day, job, leave, motion, name, plain_bylaws,
+  straddling,
+}
 
 // Returns the risks to ann, who founds the foundation on day 1.
 fn risks(history: [(Int, Action)], today: Int, bylaws: Bylaws = plain_bylaws) -> List<Risk> {
@@ -14,6 +17,10 @@ fn risks(history: [(Int, Action)], today: Int, bylaws: Bylaws = plain_bylaws) ->
   warnings(foundation).map(warning => warning.risk)
 }
 
+fn must_vote(id: Str, closes: Int) -> Risk {
+  :must_vote(Deadline { motion: name(id), closes: day(closes) })
+}
+
 test "a member is warned when one more miss would retire them" {
   expect risks([(1, motion("a"))], today: 9) == []
   expect risks([(1, motion("a")), (1, motion("b"))], today: 9)
@@ -24,7 +31,7 @@ test "a member is warned when one more miss would retire them" {
 
 test "a member with no misses is warned if the open motions would retire them" {
   history = [(1, motion("a")), (1, motion("b")), (2, motion("c"))]
-  expect risks(history, today: 2) == [:must_vote(Deadline { motion: name("c"), closes: day(4) })]
+  expect risks(history, today: 2) == [must_vote("c", closes: 4)]
   expect risks(history + [(2, leave("ann", through: 2))], today: 2) == []
   expect risks(history, today: 5) == []  // She has retired.
 }
@@ -32,8 +39,7 @@ test "a member with no misses is warned if the open motions would retire them" {
 test "a ballot lifts the warning, unless an earlier motion would retire the member first" {
   history = [(1, motion("a")), (1, motion("b")), (5, motion("c")), (5, motion("d"))]
   expect risks(history + [(5, ballot("c", "ann"))], today: 5) == []
-  expect risks(history + [(5, ballot("d", "ann"))], today: 5)
-    == [:must_vote(Deadline { motion: name("c"), closes: day(7) })]
+  expect risks(history + [(5, ballot("d", "ann"))], today: 5) == [must_vote("c", closes: 7)]
 }
 
 test "a member is warned in their last active days" {
@@ -56,10 +62,7 @@ test "a member who has had a leave is warned like any other" {
 
 test "a member who has to vote on several open motions is told of each" {
   history = ["a", "b", "c", "d", "e", "f"].map(id => (1, motion(id)))
-  expect risks(history, today: 3) == [
-    :must_vote(Deadline { motion: name("c"), closes: day(3) }),
-    :must_vote(Deadline { motion: name("f"), closes: day(3) }),
-  ]
+  expect risks(history, today: 3) == [must_vote("c", closes: 3), must_vote("f", closes: 3)]
 }
 
 test "a streak that an amendment left at or above the number is one miss from retiring" {
@@ -74,14 +77,7 @@ test "a streak that an amendment left at or above the number is one miss from re
   streak = Risk.missing_votes(Streak { misses: 2, misses_to_retire: 3 })
   expect risks(history, today: 3) == []
   expect risks(history, today: 4) == if warning_misses == 0 { [] } else { [streak] }
-  expect risks(history + [(4, motion("c"))], today: 4)
-    == [:must_vote(Deadline { motion: name("c"), closes: day(6) })]
-}
-
-const by_the_day = Bylaws { ..plain_bylaws, one_miss_per_day: true }
-
-fn must_vote(id: Str, closes: Int) -> Risk {
-  :must_vote(Deadline { motion: name(id), closes: day(closes) })
+  expect risks(history + [(4, motion("c"))], today: 4) == [must_vote("c", closes: 6)]
 }
 
 test "under one_miss_per_day, a day's motions get one warning, which names the last" {
@@ -93,16 +89,6 @@ test "under one_miss_per_day, a day's motions get one warning, which names the l
 
   vote = (3, ballot(each("a3", "b3", "c3"), "ann"))
   expect risks(history + [vote], today: 3, bylaws: by_the_day) == []
-}
-
-// Motion "old" opens on day 3, and "new" on day 4 under these changes. Both close on day 5.
-fn straddling(changes: Changes) -> List<(Int, Action)> {
-  [
-    (1, amendment("shorten", Changes { ..changes, voting_days: 1 })),
-    (1, ballot("shorten", "ann")),
-    (3, motion("old")),
-    (4, motion("new")),
-  ]
 }
 
 test "motions that open on different days are warned of separately, each at its own number" {
