@@ -216,7 +216,7 @@ That a capped employer's votes divide evenly among its members is checked on eve
 - Putting the report together, its lists of inactive and retired members, its amended bylaws,
   writing votes as fractions, and printing it as text or JSON.
 
-src/model.tests compares whole reports, warnings included, with a slow, independent model, on 300
+src/model/ compares whole reports, warnings included, with a slow, independent model, on 300
 random histories of 20 days and 100 of over two years, on as many again with amendments, and on 450
-more with `one_miss_per_day`. src/render.tests and src/main.tests check every kind of line in the
+more with `one_miss_per_day`. src/render.tests and src/scenes/ check every kind of line in the
 printed report. test/library.sh runs the program above from another project.

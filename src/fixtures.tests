@@ -83,3 +83,6 @@ pub fn straddling(
     + before.words().map(id => (3, motion(id)))
     + after.words().map(id => (4, motion(id)))
 }
+
+// Writes one field of a log's line. The value isn't escaped, so a test can write its own escapes.
+pub fn field(key: Str, value: Str) -> Text { "\"{key}\":\"{value}\"" }

@@ -1,6 +1,7 @@
 // Helpers for the tests that run the command, and write their own logs. An event's dates are in
 // 2026, and are given as "03-01".
 import server/scenarios { CommandResult, run_command }
+import /src/fixtures { field }
 import /src/main
 
 // Runs the command on this bylaws file and this log.
@@ -69,6 +70,3 @@ fn person_fields(key: Str, word: Str) -> Text {
   given = employer else return field(key, person)
   "{field(key, person)},{field("employer", given)}"
 }
-
-// The value isn't escaped, so that a test can write JSON's escapes itself.
-fn field(key: Str, value: Str) -> Text { "\"{key}\":\"{value}\"" }

@@ -1,26 +1,21 @@
-// Compares whole reports with a slow model of README.md's rules, on random histories. The model
-// goes a day at a time, counts in sixtieths of a vote, and calls none of the library's code.
-import json
-import random
-import ./bylaws { Bylaws, Changes, Inactivity, Thresholds, TrackRecord }
-import ./events { Refusal }
-import ./fixtures { day, name }
-import ./model/altered_logs {
-  expect_no_amendment_reaches_back, expect_no_leave_reaches_back, replay_until,
-}
-import ./motions { Outcome, Vote }
-import ./names { Name }
-import ./replay { SetAside }
-import ./report { CappedEmployer, MotionReport, Report, RollReport, Voter }
-import ./shares { Share, Threshold }
-import ./warnings { Countdown, Deadline, Risk, Streak, Warning }
+// A slow model of the rules in README.md and NOTES.md. It goes a day at a time, counts in sixtieths
+// of a vote, and calls none of the library's code.
+import /src/bylaws { Bylaws, Changes }
+import /src/events { Refusal }
+import /src/fixtures { day, name }
+import /src/motions { Outcome, Vote }
+import /src/names { Name }
+import /src/replay { SetAside }
+import /src/report { CappedEmployer, MotionReport, Report, RollReport, Voter }
+import /src/shares { Threshold }
+import /src/warnings { Countdown, Deadline, Risk, Streak, Warning }
 
 // With at most six people, every capped member's weight is a whole number of sixtieths.
-const people: List<Text> = ["a", "b", "c", "d", "e", "f"]
+pub const people: List<Text> = ["a", "b", "c", "d", "e", "f"]
 const one_vote = 60
 
 // An employer of "" is none.
-data Person {
+pub data Person {
   state: Text = "outsider",
   employer: Text = "",
   // The employer that they'll have if their nomination passes.
@@ -41,7 +36,7 @@ data Person {
 fn Person.is_away(self, on: Int) -> Bool { @leaves.any(((first, last)) => first <= on <= last) }
 fn Person.idles(self, on: Int) -> Bool { on > @idle_since and not @is_away(on) }
 
-data Poll {
+pub data Poll {
   nominee: Text,
   changes: Changes?,
   rules: Bylaws,
@@ -54,23 +49,21 @@ data Poll {
   outcome: Text = "open",
 }
 
-data Model {
-  rules: Bylaws,
-  is_amendable: Bool,
-  // `one_miss_per_day` may be true in this history.
-  is_by_day: Bool,
-  today: Int = 1,
-  persons: Map<Text, Person>,
-  polls: List<Poll> = [],
+pub data Model { rules: Bylaws, today: Int = 1, persons: Map<Text, Person>, polls: List<Poll> = [] }
+
+pub fn Model.new(rules: Bylaws) -> Model {
+  Model { rules, persons: Map.of(people, who => (who, Person {})) }
 }
 
-fn Model.is_idle(self, who: Str) -> Bool {
+pub fn Model.is_idle(self, who: Str) -> Bool {
   person = @persons[who]
   idle_days = person.idle_days + if person.idles(@today) { 1 } else { 0 }
   person.is_suspended or idle_days > (@rules.inactivity?.idle_days else 1_000_000)
 }
 
-fn Model.is_active(self, who: Str) -> Bool { @persons[who].state == "member" and not @is_idle(who) }
+fn Model.is_member(self, who: Str) -> Bool { @persons[who].state == "member" }
+pub fn Model.is_retired(self, who: Str) -> Bool { @persons[who].state == "retired" }
+pub fn Model.is_active(self, who: Str) -> Bool { @is_member(who) and not @is_idle(who) }
 
 fn Model.weights(self) -> Map<Text, Int> {
   voters = people.filter(who => @is_active(who))
@@ -152,7 +145,7 @@ fn Model.enact(edit self, changes: Changes) {
   }
 }
 
-fn Model.end_day(edit self) {
+pub fn Model.end_day(edit self) {
   for who in people { @persons[who].is_suspended = @is_idle(who) }
   for _, edit person in @persons {
     if person.idles(@today) { person.idle_days += 1 }
@@ -221,95 +214,68 @@ fn Model.new_poll(self, nominee: Str, changes: Changes? = none) -> Poll {
 
 fn Model.nomination_refusal(self, nominee: Str, by: Str) -> Refusal? {
   if not @is_active(by) { return :sponsor_not_active }
-  if @persons[nominee].state == "member" { return :already_a_member }
+  if @is_member(nominee) { return :already_a_member }
   if @is_nominated(nominee) { return :already_nominated }
   needs = try @rules.nominee_needs
   recent = @persons[nominee].contributed_on.count(on => on > @today - needs.within_days)
   if recent < needs.contributions { :too_few_contributions } else { none }
 }
 
-fn employer_field(employer: Str) -> Text {
-  if employer == "" { `"employer":null` } else { "\"employer\":\"{employer}\"" }
-}
+// An event, in the model's terms. A poll is known by its number.
+pub type Step =
+  | founder(Employment)
+  | contribution(Text)
+  | employer(Employment)
+  | leave(Absence)
+  | motion
+  | nomination(Candidacy)
+  | amendment(Changes)
+  | ballot(Choice)
 
-fn pick(edit rng: random.Rng, words: [Text]) -> Text { words[rng.below(words.size)] }
+pub data Employment { who: Text, employer: Text }
 
-const employers: List<Text> = ["", "x", "x", "y"]
+// `from` and `employer` are none if the event leaves them out.
+pub data Absence { who: Text, from: Int?, through: Int }
+pub data Candidacy { who: Text, employer: Text?, by: Text }
 
-// Makes up an event and carries it out. Returns its JSON fields, and why it had no effect.
-fn Model.random_event(edit self, edit rng: random.Rng, pace: Int, line: Int) -> (Text, Refusal?) {
-  (who, employer) = (pick(edit rng, people), pick(edit rng, employers))
-  member = "\"member\":\"{who}\""
-  is_member = @persons[who].state == "member"
-  match rng.below(if @is_amendable { 28 } else { 25 }) {
-    0..=3 => {
+pub data Choice { poll: Int, who: Text, vote: Text }
+
+// Carries out one of today's events, or else returns why it has no effect.
+pub fn Model.carry_out(edit self, step: Step) -> Refusal? {
+  match step {
+    :founder(Employment { who, employer }) => @persons[who] = Person { state: "member", employer }
+    :contribution(who) => {
       edit person = @persons[who]
       person.contributed_on.push(@today)
       person.idle_since = @today
       person.idle_days = 0
       person.is_suspended = false
-      (`"type":"contribution",` + member, none)
     }
-    4 => {
-      counts = is_member or @is_nominated(who)
-      if is_member { @persons[who].employer = employer }
+    :employer(Employment { who, employer }) => {
+      if not @is_member(who) and not @is_nominated(who) { return :not_a_member }
+      if @is_member(who) { @persons[who].employer = employer }
       if @is_nominated(who) { @persons[who].joins_with = employer }
-      fields = `"type":"employer",` + "{member},{employer_field(employer)}"
-      (fields, if counts { none } else { :not_a_member })
     }
-    5 | 24 => {
-      is_ahead = rng.below(2) == 0
-      from = @today + if is_ahead { rng.below(12 * pace) } else { 0 }
-      through = from + rng.below(pace * if rng.below(4) == 0 { 20 } else { 4 })
-      counts = is_member or @is_nominated(who)
-      if counts { @persons[who].leaves.push((from, through)) }
-      var fields = `"type":"leave",` + "{member},\"through\":\"{day(through)}\""
-      if is_ahead { fields.add(",\"from\":\"{day(from)}\"") }
-      (fields, if counts { none } else { :not_a_member })
+    :leave(Absence { who, from, through }) => {
+      if not @is_member(who) and not @is_nominated(who) { return :not_a_member }
+      @persons[who].leaves.push((from else @today, through))
     }
-    6 => {
-      @polls.push(@new_poll(""))
-      (`"type":"motion",` + "\"motion\":\"{@polls.size - 1}\"", none)
+    :motion => @polls.push(@new_poll(""))
+    :nomination(Candidacy { who, employer, by }) => {
+      if @nomination_refusal(who, by) is some(refusal) { return refusal }
+      @persons[who].joins_with = employer else @persons[who].employer
+      @polls.push(@new_poll(who))
     }
-    25 | 26 => {
-      var changes = random_changes(edit rng, @rules, pace)
-      if @is_by_day {
-        // Only a shorter vote puts motions with different bylaws on one closing day.
-        if rng.below(2) == 0 { changes.one_miss_per_day = rng.below(3) > 0 }
-        if rng.below(2) == 0 { changes.voting_days = u32(1 + rng.below(2) * 4 * pace) }
-      }
-
-      @polls.push(@new_poll("", changes))
-      fields = "\"motion\":\"{@polls.size - 1}\",\"changes\":{json.encode(changes)}"
-      (`"type":"amendment",` + fields, none)
-    }
-    7..=9 => {
-      by = pick(edit rng, people)
-      refusal = @nomination_refusal(who, by)
-
-      // One that's set aside has its own name too, since other amendments might let it open.
-      id = if refusal is none { "{@polls.size}" } else { "line {line}" }
-      is_left_out = line % 2 == 0
-      if refusal is none {
-        @persons[who].joins_with = if is_left_out { @persons[who].employer } else { employer }
-        @polls.push(@new_poll(who))
-      }
-
-      var fields = "\"motion\":\"{id}\",\"nominee\":\"{who}\",\"by\":\"{by}\""
-      if not is_left_out { fields.add(",{employer_field(employer)}") }
-      (`"type":"nomination",` + fields, refusal)
-    }
-    else => {
-      id = @polls.size - 1 - rng.below(3)
-      vote = pick(edit rng, ["yes", "yes", "yes", "no", "abstain"])
-      fields = `"type":"ballot",` + "{member},\"motion\":\"{id}\",\"vote\":\"{vote}\""
-      if id < 0 { return (fields, :no_such_motion) }
-      if @polls[id].outcome != "open" { return (fields, :too_late) }
-      if not @polls[id].weights.has(who) { return (fields, :not_on_roll) }
-      @polls[id].ballots.push((who, vote))
-      (fields, none)
+    :amendment(changes) => @polls.push(@new_poll("", changes))
+    :ballot(Choice { poll, who, vote }) => {
+      if poll < 0 { return :no_such_motion }
+      if @polls[poll].outcome != "open" { return :too_late }
+      if not @polls[poll].weights.has(who) { return :not_on_roll }
+      @polls[poll].ballots.push((who, vote))
     }
   }
+
+  none
 }
 
 // Lives through the open polls again and again, adding a ballot to each one that retires them.
@@ -349,7 +315,7 @@ fn Model.warnings(self) -> List<Warning> {
   for _ in @today..=@new_poll("").closes { future.end_day() }
 
   var found = List<Warning>()
-  for who in people.filter(who => @persons[who].state == "member") {
+  for who in people.filter(who => @is_member(who)) {
     var risks = if future.persons[who].retired_by is none { List<Risk>() } else { @deadlines(who) }
     misses = @persons[who].misses
     misses_to_retire = if misses < @rules.misses_to_retire {
@@ -422,200 +388,18 @@ fn Poll.motion_report(self, id: Int) -> MotionReport {
   }
 }
 
-fn Model.report(self, set_aside: [SetAside]) -> Report {
+pub fn Model.report(self, set_aside: [SetAside]) -> Report {
   is_amended = @polls.any(poll => poll.changes is not none and poll.outcome == "passed")
-  inactive = people.filter(who => @persons[who].state == "member" and @is_idle(who))
+  inactive = people.filter(who => @is_member(who) and @is_idle(who))
   Report {
     today: day(@today),
     roll: @new_poll("").roll_report(),
     inactive: inactive.map(who => name(who)),
-    retired: people.filter(who => @persons[who].state == "retired").map(who => name(who)),
+    retired: people.filter(who => @is_retired(who)).map(who => name(who)),
     bylaws: if is_amended { @rules } else { none },
     motions: List.filled_by(@polls.size, id => @polls[id].motion_report(id)),
     at_risk: @warnings(),
     set_aside,
     later_events: 0,
   }
-}
-
-fn random_threshold(edit rng: random.Rng, share: Share) -> Threshold {
-  if rng.below(2) == 0 { :at_least(share) } else { :more_than(share) }
-}
-
-fn random_bylaws(edit rng: random.Rng, pace: Int) -> Bylaws {
-  quorum = Share { part: u32(rng.below(3)), whole: 4 }
-  majority = Share { part: u32(3 + rng.below(2)), whole: 6 }
-  Bylaws {
-    voting_days: u32(1 + rng.below(4 * pace)),
-    quorum: random_threshold(edit rng, quorum),
-    majority: random_threshold(edit rng, majority),
-    employer_cap: Share { part: u32(2 + rng.below(5)), whole: 6 },
-    misses_to_retire: u32(1 + rng.below(5)),
-    warning_misses: u32(rng.below(4)),
-    nominee_needs: if rng.below(2) == 0 {
-      none
-    } else {
-      within_days = u32(1 + rng.below(12 * pace))
-      TrackRecord { contributions: u32(1 + rng.below(3)), within_days }
-    },
-    inactivity: if rng.below(2) == 0 {
-      none
-    } else {
-      Inactivity { idle_days: u32(rng.below(9 * pace)), warning_days: u32(rng.below(6 * pace)) }
-    },
-    employers: if rng.below(2) == 0 { none } else { [name("y"), name("x")] },
-  }
-}
-
-fn random_needs(edit rng: random.Rng, pace: Int) -> Thresholds? {
-  other = random_bylaws(edit rng, pace)
-  if rng.below(2) == 0 {
-    none
-  } else {
-    Thresholds { quorum: other.quorum, majority: other.majority }
-  }
-}
-
-fn random_changes(edit rng: random.Rng, rules: Bylaws, pace: Int) -> Changes {
-  var changes = Changes {}
-  for _ in 0..=rng.below(4) {
-    other = random_bylaws(edit rng, pace)
-    match rng.below(12) {
-      0 => changes.voting_days = other.voting_days
-      1 => changes.quorum = other.quorum
-      2 => changes.majority = other.majority
-      3 => changes.employer_cap = other.employer_cap
-      4 => changes.misses_to_retire = other.misses_to_retire
-      5 => changes.warning_misses = other.warning_misses
-      6 => changes.nominee_needs = some(other.nominee_needs)
-      7 => changes.amendment_needs = some(random_needs(edit rng, pace))
-      8 => {
-        warning_days = u32(rng.below(6 * pace))
-        changes.inactivity = some(rules.inactivity.map(rule => Inactivity { ..rule, warning_days }))
-      }
-      else => changes.inactivity = some(other.inactivity)
-    }
-  }
-
-  changes
-}
-
-fn report_on(rules: Bylaws, today: Int, lines: [Text]) -> Report {
-  Report.of(replay_until(rules, day(today), lines))
-}
-
-// Checks what an evening's warnings said, under that day's `rules`, against the model once it has
-// ended that day.
-fn Model.expect_warned(self, evening: Report, rules: Bylaws) {
-  // Nobody leaves the roll overnight without having been warned, unless they go idle under bylaws
-  // that give no days of warning.
-  for voter in evening.roll.voters {
-    who = "{voter.member}"
-    risks = evening.at_risk.filter(warning => warning.member == voter.member)
-    if @persons[who].state == "retired" {
-      expect risks.any(warning => warning.risk is :must_vote(_))
-    } else if @is_idle(who) and rules.inactivity?.warning_days != 0 {
-      expect risks.any(warning => warning.risk == :going_idle(Countdown { days_left: 0 }))
-    }
-  }
-
-  // Anyone who's told that a motion will retire them tonight is retired by it.
-  for warning in evening.at_risk {
-    if warning.risk is :must_vote(deadline) and deadline.closes == evening.today {
-      expect @persons["{warning.member}"].state == "retired"
-    }
-  }
-}
-
-// A history has about 20 busy days, which are `pace` days apart on average. Its leaves and its
-// bylaws' periods are stretched to match.
-fn check_history(seed: u64, pace: Int, is_amendable: Bool = false, is_by_day: Bool = false) {
-  var rng = random.new(seed), lines = List<Text>(), set_aside = List<SetAside>()
-  var rules = random_bylaws(edit rng, pace)
-  if is_amendable { rules.amendment_needs = random_needs(edit rng, pace) }
-  if is_by_day {
-    rules.one_miss_per_day = not is_amendable or rng.below(3) > 0
-  }
-
-  var model = Model {
-    rules,
-    is_amendable,
-    is_by_day,
-    persons: Map.of(people, who => (who, Person {})),
-  }
-
-  for who in people[..4] {
-    employer = pick(edit rng, employers)
-    model.persons[who] = Person { state: "member", employer }
-    fields = "\"type\":\"founder\",\"member\":\"{who}\",{employer_field(employer)}"
-    lines.push("\{\"date\":\"{day(1)}\",{fields}}")
-  }
-
-  var halfway = model.report([]), lines_by_halfway = 0
-  for today in 1..=20 * pace {
-    is_busy = rng.below(pace) == 0
-    for _ in 0..if is_busy { rng.below(24) } else { 0 } {
-      (fields, refusal) = model.random_event(edit rng, pace, line: lines.size + 1)
-      lines.push("\{\"date\":\"{day(today)}\",{fields}}")
-      if refusal is some(reason) { set_aside.push(SetAside { line: lines.size, reason }) }
-    }
-
-    if today == 10 * pace {
-      halfway = model.report(set_aside)
-      lines_by_halfway = lines.size
-    }
-
-    // A quiet day is compared if the roll or the bylaws are about to change, and now and then.
-    before = model
-    model.end_day()
-    is_turning = people.any(who => model.is_active(who) != before.is_active(who))
-    if not is_busy and not is_turning and model.rules == before.rules and rng.below(pace) > 0 {
-      continue
-    }
-
-    evening = report_on(rules, today, lines)
-    expect evening == before.report(set_aside)
-    model.expect_warned(evening, before.rules)
-  }
-
-  // Later events make no difference to a report on an earlier day.
-  expect report_on(rules, 10 * pace, lines)
-    == Report { ..halfway, later_events: lines.size - lines_by_halfway }
-  expect_no_leave_reaches_back(rules, lines)
-  expect_no_amendment_reaches_back(rules, 20 * pace, lines)
-}
-
-test "each day's report matches the model's" {
-  set_time_limit(120s)
-  check_history(u64(each(0..300)), pace: 1)
-}
-
-test "reports match the model's over years, with long leaves and quiet spells" {
-  set_time_limit(120s)
-  check_history(u64(each(0..100)), pace: 40)
-}
-
-test "each day's report matches the model's as the bylaws are amended" {
-  set_time_limit(120s)
-  check_history(u64(each(0..300)), pace: 1, is_amendable: true)
-}
-
-test "reports match the model's over years of amendments" {
-  set_time_limit(120s)
-  check_history(u64(each(0..100)), pace: 40, is_amendable: true)
-}
-
-test "each day's report matches the model's under one_miss_per_day" {
-  set_time_limit(120s)
-  check_history(u64(each(0..100)), pace: 1, is_by_day: true)
-}
-
-test "each day's report matches the model's as one_miss_per_day is turned on and off" {
-  set_time_limit(120s)
-  check_history(u64(each(0..300)), pace: 1, is_amendable: true, is_by_day: true)
-}
-
-test "reports match the model's over years in which one_miss_per_day is turned on and off" {
-  set_time_limit(120s)
-  check_history(u64(each(0..50)), pace: 40, is_amendable: true, is_by_day: true)
 }
