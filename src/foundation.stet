@@ -4,7 +4,7 @@ part foundation_rules, proofs/foundation
 import time { Date }
 import ./bylaws { Bylaws, Changes, Positive }
 import ./events { Action, Ballot, Event, Fault, Job, LeaveGrant, Nomination, Refusal }
-import ./members { Leave, Member }
+import ./members { Leave, Member, OpeningDaysVoted }
 import ./motions { Motion, bylaws_after, has_ballot_for, open_day_by_day }
 import ./names { Name }
 import ./rolls { Roll }
@@ -26,8 +26,7 @@ pub type Foundation {
   approved_leaves: Map<Name, List<Leave>> = Map(),
   // The dates of everyone's contributions, in order, whether or not they're a member.
   contributions: Map<Name, List<Date>> = Map(),
-  // The opening days of the motions that each person has voted on, under `one_miss_per_day`.
-  days_voted: Map<Name, Set<Date>> = Map(),
+  opening_days_voted: OpeningDaysVoted = OpeningDaysVoted.new(),
 }
   claim every name, _ in @nominees { not @is_member(name) and not @motions.is_empty() }
   claim every name, member in @members { member.name == name }
@@ -39,7 +38,7 @@ pub type Foundation {
   claim @has_one_set_of_bylaws_a_day()
   claim @tracks_nominees()
   claim @tracks_leaves()
-  claim @tracks_days_voted()
+  claim @tracks_opening_days_voted()
   claim @counts_only_past_days()
   claim every _, member in @members { member.idle_since <= @today }
   claim every _, leaves in @approved_leaves { members.are_in_order(leaves) }
@@ -186,7 +185,7 @@ fn Foundation.close_oldest(edit self) {
   id = @open.pop_front() else panic("a motion is open")
   motion = @motions[id]
   settle_amendment(edit @bylaws, edit @members, motion)
-  record_attendance(edit @members, @days_voted, motion)
+  record_attendance(edit @members, @opening_days_voted, motion)
   prove every name: Name { @members.has(name) == (old @members).has(name) }
   prove every name, was in old @members {
     @members[name].standing() == was.standing_after([motion], (old self).all_motions())
@@ -276,14 +275,17 @@ fn settle_nomination(
 
 fn record_attendance(
   edit everyone: Map<Name, Member>,
-  days_voted: Map<Name, Set<Date>>,
+  opening_days_voted: OpeningDaysVoted,
   motion: Motion,
 ) {
   claim every name: Name { everyone.has(name) == (old everyone).has(name) }
   claim every name, was in old everyone {
     now = everyone[name]
-    now.standing()
-        == was.next_standing(was.standing(), motion, is_covered(days_voted, was.name, motion))
+    now.standing() == was.next_standing(
+      was.standing(),
+      motion,
+      opening_days_voted.has_voted_that_day(was.name, motion),
+    )
       and has_same_record(was, now)
       and has_same_idle_days(was, now)
   }
@@ -295,12 +297,8 @@ fn record_attendance(
   }
 
   for _, edit member in everyone {
-    member.record_close(motion, is_covered(days_voted, member.name, motion))
+    member.record_close(motion, opening_days_voted.has_voted_that_day(member.name, motion))
   }
-}
-
-fn is_covered(days_voted: Map<Name, Set<Date>>, name: Name, motion: Motion) -> Bool {
-  motion.bylaws.one_miss_per_day and days_voted.get(name) is some(days) and days.has(motion.opened)
 }
 
 // Moves on to the event's date and carries it out, or else returns why it has no effect.
@@ -405,7 +403,7 @@ pub fn Foundation.has_voted_that_day(self, name: Name, motion: Motion) -> Bool {
   claim result
     == (motion.bylaws.one_miss_per_day and has_ballot_for(motion.opened, name, @all_motions()))
 
-  is_covered(@days_voted, name, motion)
+  @opening_days_voted.has_voted_that_day(name, motion)
 }
 
 fn Foundation.credit(edit self, contributor: Name) {
@@ -492,10 +490,7 @@ fn Foundation.cast(edit self, ballot: Ballot) -> Refusal? {
   edit motion = @motions.get(ballot.motion) else return :no_such_motion
   match motion.cast(ballot.member, ballot.vote, @today) {
     :counted => {
-      if motion.bylaws.one_miss_per_day {
-        @days_voted.get_or_insert(ballot.member, Set()).add(motion.opened)
-      }
-
+      @opening_days_voted.record_ballot(ballot.member, motion)
       spec at = @motions.position(ballot.motion) else 0
       proof adds_one_ballot((old self).all_motions(), @motions.values(), at, ballot.member)
       none

@@ -59,7 +59,7 @@ pub spec fn Foundation.has_one_set_of_bylaws_a_day(self) -> Bool {
 // An opening day's one miss isn't counted until voting on its motions is over.
 spec fn Foundation.counts_only_past_days(self) -> Bool {
   every _, member in @members {
-    if member.missed_day is some(day) {
+    if member.missed_opening_day is some(day) {
       day < @today
         and every _, motion in @motions { motion.opened != day or motion.closes < @today }
     }
@@ -84,12 +84,11 @@ spec fn Foundation.tracks_nominees(self) -> Bool {
   }
 }
 
-// `days_voted` says just what the ballots do.
-spec fn Foundation.tracks_days_voted(self) -> Bool {
+// `opening_days_voted` says just what the ballots do.
+spec fn Foundation.tracks_opening_days_voted(self) -> Bool {
   every name: Name {
     every day: Date {
-      (@days_voted.get(name) is some(days) and days.has(day))
-        == has_ballot_for(day, name, @all_motions())
+      @opening_days_voted.has(name, day) == has_ballot_for(day, name, @all_motions())
     }
   }
 }

@@ -18,7 +18,7 @@ pub type Member {
   // Missed votes in a row, among the motions that have closed.
   pub readonly misses: Size = 0,
   // The latest opening day whose one miss has been counted, under `one_miss_per_day`.
-  pub readonly missed_day: Date? = none,
+  pub readonly missed_opening_day: Date? = none,
   // The closing day of the motion that retired them.
   pub readonly retired_after: Date? = none,
 }

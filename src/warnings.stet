@@ -4,7 +4,7 @@ part proofs/warnings
 import json { Json }
 import time { Date }
 import ./foundation { Foundation }
-import ./members { Member }
+import ./members { Member, MissCount }
 import ./motions { Motion, are_one_vote, has_ballot_for, open_day_by_day }
 import ./names { Name }
 
@@ -29,21 +29,24 @@ pub spec fn would_retire(foundation: Foundation, member: Member) -> Date? {
 }
 
 // A member's streak, and the latest opening days whose one vote they've missed and had to vote in.
-pub spec data Outlook { misses: Int, missed_day: Date?, warned_day: Date? }
+pub spec data Outlook { misses: Int, missed_opening_day: Date?, warned_opening_day: Date? }
 
 // What missing one more motion would make their streak.
 pub spec fn Outlook.streak_after(self, name: Name, motion: Motion, all: [Motion]) -> Int {
   if not motion.bylaws.one_miss_per_day { return @misses + 1 }
-  if @warned_day == motion.opened or has_ballot_for(motion.opened, name, all) { return 0 }
-  if @missed_day == motion.opened { @misses } else { @misses + 1 }
+  if @warned_opening_day == motion.opened or has_ballot_for(motion.opened, name, all) { return 0 }
+  if @missed_opening_day == motion.opened { @misses } else { @misses + 1 }
 }
 
 // A member's outlook after these motions, if they vote only where a miss would retire them.
 pub spec fn outlook_if_heeded(member: Member, closing: [Motion], all: [Motion]) -> Outlook {
   claim result.misses >= 0
 
-  motion = closing.last()
-    else return Outlook { misses: member.misses, missed_day: member.missed_day, warned_day: none }
+  motion = closing.last() else return Outlook {
+    misses: member.misses,
+    missed_opening_day: member.missed_opening_day,
+    warned_opening_day: none,
+  }
 
   so_far = outlook_if_heeded(member, closing[..closing.size - 1], all)
   match member.attendance(motion) {
@@ -51,11 +54,19 @@ pub spec fn outlook_if_heeded(member: Member, closing: [Motion], all: [Motion]) 
     :missed => {
       misses = so_far.streak_after(member.name, motion, all)
       must_vote = misses >= motion.bylaws.misses_to_retire
-      is_shared = motion.bylaws.one_miss_per_day
+      one_miss_per_day = motion.bylaws.one_miss_per_day
       Outlook {
         misses: if must_vote { 0 } else { misses },
-        missed_day: if is_shared and misses > 0 { motion.opened } else { so_far.missed_day },
-        warned_day: if is_shared and must_vote { motion.opened } else { so_far.warned_day },
+        missed_opening_day: if one_miss_per_day and misses > 0 {
+          motion.opened
+        } else {
+          so_far.missed_opening_day
+        },
+        warned_opening_day: if one_miss_per_day and must_vote {
+          motion.opened
+        } else {
+          so_far.warned_opening_day
+        },
       }
     }
     :not_on_roll | :excused => so_far
@@ -167,11 +178,14 @@ fn deadlines(foundation: Foundation, member: Member) -> List<Risk> {
 
   claim result.is_empty() == every at in 0..open.size { not is_last_chance(member, open, all, at) }
 
-  var found = List<Risk>(), streak = member.misses
-  var missed_day = member.missed_day, warned_day: Date? = none
+  var found = List<Risk>(), count = MissCount.of(member), warned_opening_day: Date? = none
   for at, id in foundation.open {
-    invariant outlook_if_heeded(member, open[..at], all)
-      == Outlook { misses: streak, missed_day, warned_day }
+    invariant outlook_if_heeded(member, open[..at], all) == Outlook {
+      misses: count.misses,
+      missed_opening_day: count.missed_opening_day,
+      warned_opening_day,
+    }
+
     invariant every risk in found { risk is :must_vote(_) and is_due(foundation, member, risk) }
     invariant every earlier in 0..at {
       if is_last_chance(member, open, all, earlier) {
@@ -184,22 +198,15 @@ fn deadlines(foundation: Foundation, member: Member) -> List<Risk> {
 
     motion = foundation.motions[id]
     prove identical(motion, open[at])
-    is_shared = motion.bylaws.one_miss_per_day
-    match member.attendance(motion) {
-      :voted => streak = 0
-      :missed if is_shared and warned_day == motion.opened => streak = 0
-      :missed if foundation.has_voted_that_day(member.name, motion) => streak = 0
-      :missed => {
-        if not is_shared or missed_day != motion.opened { streak += 1 }
-        if is_shared { missed_day = motion.opened }
-        if streak >= motion.bylaws.misses_to_retire {
-          named = foundation.open[last_to_miss(foundation, member, at)]
-          found.push(:must_vote(Deadline { motion: named, closes: motion.closes }))
-          if is_shared { warned_day = motion.opened }
-          streak = 0
-        }
-      }
-      :not_on_roll | :excused => {}
+    has_voted_that_day =
+      warned_opening_day == motion.opened or foundation.has_voted_that_day(member.name, motion)
+    if count.record(motion, member.attendance(motion), has_voted_that_day) {
+      named = foundation.open[last_to_miss(foundation, member, at)]
+      found.push(:must_vote(Deadline { motion: named, closes: motion.closes }))
+
+      // From here on, they're taken to have voted as they were told.
+      count.misses = 0
+      if motion.bylaws.one_miss_per_day { warned_opening_day = motion.opened }
     }
   }
 

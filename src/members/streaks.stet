@@ -1,4 +1,6 @@
-// A member's streak of missed votes, and their retirement.
+// A member's streak of missed votes, and their retirement. Under `one_miss_per_day`, the motions
+// that open on one day count as one vote, which is known by that opening day. A member "has voted
+// that day" if they have a ballot on any of those motions, whenever they cast it.
 part of members
 
 pub type Attendance = not_on_roll | voted | excused | missed
@@ -9,11 +11,54 @@ pub fn Member.attendance(self, motion: Motion) -> Attendance {
   if @has_leave(motion.opened, motion.closes) { :excused } else { :missed }
 }
 
-// Updates their streak of misses for a motion that has just closed, and retires them if it's too
-// long. `has_voted_that_day` says whether they voted on any that counts as one vote with it.
+// The opening days in whose one vote each person has taken part. It saves searching a day's motions
+// again for each of them.
+pub type OpeningDaysVoted { by_person: Map<Name, Set<Date>> = Map() }
+
+pub fn OpeningDaysVoted.new() -> OpeningDaysVoted { OpeningDaysVoted {} }
+
+pub fn OpeningDaysVoted.record_ballot(edit self, name: Name, motion: Motion) {
+  if motion.bylaws.one_miss_per_day { @by_person.get_or_insert(name, Set()).add(motion.opened) }
+}
+
+pub fn OpeningDaysVoted.has(self, name: Name, opening_day: Date) -> Bool {
+  @by_person.get(name) is some(days) and days.has(opening_day)
+}
+
+pub fn OpeningDaysVoted.has_voted_that_day(self, name: Name, motion: Motion) -> Bool {
+  motion.bylaws.one_miss_per_day and @has(name, motion.opened)
+}
+
+// A member's streak, apart from the member, so that the warnings can look ahead with it.
+pub data MissCount { misses: Size, missed_opening_day: Date? }
+
+pub fn MissCount.of(member: Member) -> MissCount {
+  MissCount { misses: member.misses, missed_opening_day: member.missed_opening_day }
+}
+
+// Moves the streak past one motion, and says whether that one retires the member.
+pub fn MissCount.record(
+  edit self,
+  motion: Motion,
+  attendance: Attendance,
+  has_voted_that_day: Bool,
+) -> Bool {
+  match attendance {
+    :not_on_roll | :excused => return false
+    :missed if not motion.bylaws.one_miss_per_day => @misses += 1
+    :missed if not has_voted_that_day => {
+      if @missed_opening_day != motion.opened { @misses += 1 }
+      @missed_opening_day = motion.opened
+    }
+    :missed | :voted => @misses = 0
+  }
+
+  @misses >= motion.bylaws.misses_to_retire
+}
+
+// Updates their streak for a motion that has just closed, and retires them if it's too long.
 pub fn Member.record_close(edit self, motion: Motion, has_voted_that_day: Bool = false) {
-  spec is_covered = motion.bylaws.one_miss_per_day and has_voted_that_day
-  spec is_counted = motion.bylaws.one_miss_per_day and old @missed_day == motion.opened
+  spec one_miss_per_day = motion.bylaws.one_miss_per_day
 
   // A single day of leave while the motion was open is enough to spare them.
   claim every day: Date {
@@ -24,14 +69,18 @@ pub fn Member.record_close(edit self, motion: Motion, has_voted_that_day: Bool =
   }
 
   // Nobody is penalized for a vote that they took part in, or a motion that they couldn't vote on.
-  claim if motion.ballots.has(@name) or is_covered or not motion.roll.seats.has(@name) {
+  claim if motion.ballots.has(@name)
+      or (one_miss_per_day and has_voted_that_day)
+      or not motion.roll.seats.has(@name) {
     @misses <= old @misses and @retired_after == old @retired_after
   }
 
   claim if old @retired_after is none {
     @misses == match (old self).attendance(motion) {
       :voted => 0
-      :missed => if is_covered { 0 } else if is_counted { old @misses } else { old @misses + 1 }
+      :missed if one_miss_per_day and has_voted_that_day => 0
+      :missed if one_miss_per_day and old @missed_opening_day == motion.opened => old @misses
+      :missed => old @misses + 1
       :not_on_roll | :excused => old @misses
     }
   }
@@ -47,30 +96,30 @@ pub fn Member.record_close(edit self, motion: Motion, has_voted_that_day: Bool =
   claim self == Member {
     ..old self,
     misses: @misses,
-    missed_day: @missed_day,
+    missed_opening_day: @missed_opening_day,
     retired_after: @retired_after,
   }
 
   if @retired_after is not none { return }
-  is_shared = motion.bylaws.one_miss_per_day
-  match @attendance(motion) {
-    :voted => @misses = 0
-    :missed if is_shared and has_voted_that_day => @misses = 0
-    :missed => {
-      if not is_shared or @missed_day != motion.opened { @misses += 1 }
-      if is_shared { @missed_day = motion.opened }
-      if @misses >= motion.bylaws.misses_to_retire { @retired_after = motion.closes }
-    }
-    :not_on_roll | :excused => {}
+  var count = MissCount.of(self)
+  if count.record(motion, @attendance(motion), has_voted_that_day) {
+    @retired_after = motion.closes
   }
+
+  @misses = count.misses
+  @missed_opening_day = count.missed_opening_day
 }
 
 // The rest defines terms for claims, and doesn't run.
 
-pub spec data Standing { misses: Int, missed_day: Date?, retired_after: Date? }
+pub spec data Standing { misses: Int, missed_opening_day: Date?, retired_after: Date? }
 
 pub spec fn Member.standing(self) -> Standing {
-  Standing { misses: @misses, missed_day: @missed_day, retired_after: @retired_after }
+  Standing {
+    misses: @misses,
+    missed_opening_day: @missed_opening_day,
+    retired_after: @retired_after,
+  }
 }
 
 // The rule on misses, apart from the code that follows it: where a member stands once one more
@@ -87,12 +136,13 @@ pub spec fn Member.next_standing(
     return so_far
   }
 
-  is_shared = motion.bylaws.one_miss_per_day
-  if is_shared and has_voted_that_day { return Standing { ..so_far, misses: 0 } }
-  misses = so_far.misses + if is_shared and so_far.missed_day == motion.opened { 0 } else { 1 }
+  one_miss_per_day = motion.bylaws.one_miss_per_day
+  if one_miss_per_day and has_voted_that_day { return Standing { ..so_far, misses: 0 } }
+  misses = so_far.misses
+    + if one_miss_per_day and so_far.missed_opening_day == motion.opened { 0 } else { 1 }
   Standing {
     misses,
-    missed_day: if is_shared { motion.opened } else { so_far.missed_day },
+    missed_opening_day: if one_miss_per_day { motion.opened } else { so_far.missed_opening_day },
     retired_after: if misses >= motion.bylaws.misses_to_retire { motion.closes } else { none },
   }
 }

@@ -9,7 +9,7 @@ pub proof fn counts_as_one(member: Member, closing: [Motion], all: [Motion], day
   spec now = member.standing_after(closing, all)
   spec has_voted = any motion in closing { member.attendance(motion) == :voted }
   spec has_missed = any motion in closing { member.attendance(motion) == :missed }
-  claim now.misses <= member.misses + if now.missed_day == day { 1 } else { 0 }
+  claim now.misses <= member.misses + if now.missed_opening_day == day { 1 } else { 0 }
   claim if has_ballot_for(day, member.name, all) {
     now.retired_after is none
       and now.misses == if has_voted or has_missed { 0 } else { member.misses }
@@ -19,8 +19,8 @@ pub proof fn counts_as_one(member: Member, closing: [Motion], all: [Motion], day
   claim if has_missed
       and not has_voted
       and not has_ballot_for(day, member.name, all)
-      and member.missed_day != day {
-    now.misses == member.misses + 1 and now.missed_day == day
+      and member.missed_opening_day != day {
+    now.misses == member.misses + 1 and now.missed_opening_day == day
   }
 
   if closing.size > 0 { counts_as_one(member, closing[..closing.size - 1], all, day) }
@@ -115,7 +115,8 @@ proof fn fares_no_worse(was: Member, granted: Member, leave: Leave, all: [Motion
     away.retired_after is none
       and (away.misses <= without.misses or has_ballot_to_come(was.name, all, count))
       and every motion in all {
-        if without.missed_day == motion.opened and away.missed_day != motion.opened {
+        if without.missed_opening_day == motion.opened
+            and away.missed_opening_day != motion.opened {
           granted.has_leave(motion.opened, motion.closes)
         }
       }
@@ -124,16 +125,20 @@ proof fn fares_no_worse(was: Member, granted: Member, leave: Leave, all: [Motion
   if count > 0 {
     fares_no_worse(was, granted, leave, all, count - 1)
     motion = all[count - 1]
-    has_voted = has_ballot_for(motion.opened, was.name, all)
-    prove without == was.next_standing(was.standing_after(all[..count - 1], all), motion, has_voted)
-    prove away
-      == granted.next_standing(granted.standing_after(all[..count - 1], all), motion, has_voted)
+    has_voted_that_day = has_ballot_for(motion.opened, was.name, all)
+    prove without
+      == was.next_standing(was.standing_after(all[..count - 1], all), motion, has_voted_that_day)
+    prove away == granted.next_standing(
+      granted.standing_after(all[..count - 1], all),
+      motion,
+      has_voted_that_day,
+    )
     prove if was.has_leave(motion.opened, motion.closes) {
       granted.has_leave(motion.opened, motion.closes)
     }
 
     prove if has_ballot_to_come(was.name, all, count - 1) {
-      motion.bylaws.one_miss_per_day and has_voted
+      motion.bylaws.one_miss_per_day and has_voted_that_day
     }
 
     ballot_ends_streak(granted, all, count)

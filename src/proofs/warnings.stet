@@ -22,9 +22,11 @@ spec fn is_retired_at_a_last_chance(
       is_last_chance(member, open, all, at) and open[at].closes == closes
     }
   } else {
-    outlook_if_heeded(member, open[..count], all)
-        == Outlook { misses: standing.misses, missed_day: standing.missed_day, warned_day: none }
-      and every at in 0..count { not is_last_chance(member, open, all, at) }
+    outlook_if_heeded(member, open[..count], all) == Outlook {
+      misses: standing.misses,
+      missed_opening_day: standing.missed_opening_day,
+      warned_opening_day: none,
+    } and every at in 0..count { not is_last_chance(member, open, all, at) }
   }
 }
 
@@ -71,9 +73,9 @@ proof fn stays_if_heeded(
   spec outlook = outlook_if_heeded(member, open[..count], all_now)
   claim standing.retired_after is none
   claim 0 <= standing.misses <= outlook.misses
-  claim if outlook.warned_day is some(day) { has_ballot_for(day, member.name, all) }
-  claim if outlook.missed_day is some(day) {
-    standing.missed_day == day or has_ballot_for(day, member.name, all)
+  claim if outlook.warned_opening_day is some(day) { has_ballot_for(day, member.name, all) }
+  claim if outlook.missed_opening_day is some(day) {
+    standing.missed_opening_day == day or has_ballot_for(day, member.name, all)
   }
 
   if count > 0 {
