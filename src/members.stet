@@ -34,5 +34,9 @@ pub type Status = active | inactive | retired
 
 pub fn Member.status(self, bylaws: Bylaws, today: Date) -> Status {
   if @retired_after is not none { return :retired }
-  if bylaws.inactivity is some(rule) and @days_left(rule, today) < 0 { :inactive } else { :active }
+  if bylaws.inactivity is some(rule) and @days_left(rule, today) is none {
+    :inactive
+  } else {
+    :active
+  }
 }

@@ -51,5 +51,5 @@ test "days on leave aren't idle, and a day in two leaves is only spared once" {
 
 test "a leave that begins too late doesn't make a member active again" {
   expect ann([(12, 20)]).days_left(ten_days, day(20)) == 0
-  expect ann([(13, 20)]).days_left(ten_days, day(20)) < 0
+  expect ann([(13, 20)]).days_left(ten_days, day(20)) is none
 }

@@ -111,7 +111,7 @@ pub spec fn is_due(foundation: Foundation, member: Member, risk: Risk) -> Bool {
       and member.misses + bylaws.warning_misses >= streak.misses_to_retire
       and every motion in foundation.open_motions() { not motion.ballots.has(member.name) }
     :going_idle(countdown) => bylaws.inactivity is some(rule)
-      and countdown.days_left == member.days_left(rule, foundation.today)
+      and member.days_left(rule, foundation.today) == countdown.days_left
       and member.days_without_leave(foundation.today, countdown.days_left) < rule.warning_days
   }
 }
@@ -270,8 +270,8 @@ fn idle_risk(foundation: Foundation, member: Member) -> Risk? {
   }
 
   rule = try foundation.bylaws.inactivity
-  days_left = member.days_left(rule, foundation.today)
-  if days_left < 0 or not member.is_going_idle(rule, foundation.today) { return none }
+  days_left = try member.days_left(rule, foundation.today)
+  if not member.is_going_idle(rule, foundation.today) { return none }
   :going_idle(Countdown { days_left })
 }
 
@@ -369,10 +369,9 @@ pub proof fn going_idle_is_foretold(now: Foundation, name: Name, later: Date) {
   claim any warning in warnings(now) { warning.member == name and warning.risk is :going_idle(_) }
 
   member = now.members[name]
-  if now.bylaws.inactivity is some(rule) {
-    members.goes_idle_without_leave(member, rule, now.today, time.days_between(now.today, later))
-    prove is_due(now, member, :going_idle(Countdown {
-      days_left: member.days_left(rule, now.today),
-    }))
+  if now.bylaws.inactivity is some(rule) and member.days_left(rule, now.today) is some(days_left) {
+    ahead = time.days_between(now.today, later)
+    members.goes_idle_without_leave(member, rule, now.today, days_left, ahead)
+    prove is_due(now, member, :going_idle(Countdown { days_left }))
   }
 }

@@ -1,26 +1,29 @@
 // How long a member can go without contributing, and stay active.
 part of members
 
-// Returns how many days after today they stay active if they don't contribute. It's negative if
-// they're already inactive. Days on leave aren't idle days.
-pub fn Member.days_left(self, rule: Inactivity, today: Date) -> Int {
-  if @has_lapsed {
-    -1
-  } else {
-    @days_allowed(rule.idle_days) - time.days_between(@idle_since, today)
-  }
+// Returns how many days after today they stay active if they don't contribute, or none if they're
+// already inactive. Days on leave aren't idle days.
+pub fn Member.days_left(self, rule: Inactivity, today: Date) -> Size? {
+  if @has_lapsed { return none }
+  Size.of(@days_allowed(rule.idle_days) - time.days_between(@idle_since, today))
 }
 
 // Says whether fewer than `warning_days` of an active member's days left are outside their leaves.
 pub fn Member.is_going_idle(self, rule: Inactivity, today: Date) -> Bool {
-  spec days_left = @days_left(rule, today)
-  claim if are_in_order(@leaves) and @idle_since <= today and days_left >= 0 {
+  claim if are_in_order(@leaves)
+      and @idle_since <= today
+      and @days_left(rule, today) is some(days_left) {
     result == (@days_without_leave(today, days_left) < rule.warning_days)
   }
 
-  proof idles_on_days_without_leave(self, today, days_left)
+  proof idles_on_days_without_leave(self, today, @days_left(rule, today) else 0)
+
+  // Their days left outside leave are the idle days that they haven't yet used. So the warning is
+  // due once they've used more than all but `warning_days` of those, which `days_allowed` can date
+  // with no walk through the days ahead.
   if rule.warning_days > rule.idle_days { return true }
-  time.days_between(@idle_since, today) > @days_allowed(rule.idle_days - rule.warning_days)
+  idle_days_before_warning = rule.idle_days - rule.warning_days
+  time.days_between(@idle_since, today) > @days_allowed(idle_days_before_warning)
 }
 
 // Returns how many days after `idle_since` they can go without having more than `limit` idle days.
@@ -63,7 +66,7 @@ pub fn Member.record_amendment(edit self, before: Inactivity?, after: Inactivity
   if after?.idle_days == before?.idle_days { return }
   if after is none {
     @has_lapsed = false
-  } else if before is some(rule) and @days_left(rule, closed) < 0 {
+  } else if before is some(rule) and @days_left(rule, closed) is none {
     @has_lapsed = true
   } else {
     @restart_idle_days(closed.plus_days(1) else panic("today is later than the closing day"))
@@ -109,7 +112,7 @@ pub spec fn follows_new_rule(
     (now.idle_since, now.has_lapsed) == (was.idle_since, was.has_lapsed)
   } else if after is none {
     now.idle_since == was.idle_since and not now.has_lapsed
-  } else if before is some(rule) and was.days_left(rule, closed) < 0 {
+  } else if before is some(rule) and was.days_left(rule, closed) is none {
     now.idle_since == was.idle_since and now.has_lapsed
   } else {
     time.days_between(closed, now.idle_since) == 1 and not now.has_lapsed

@@ -19,21 +19,27 @@ pub proof fn idles_on_time(member: Member, bylaws: Bylaws, today: Date) {
 // A member is active exactly until their days without leave outnumber the bylaws', and their days
 // left run up to then.
 pub proof fn idles_only_without_leave(member: Member, rule: Inactivity, today: Date, ahead: Int) {
-  require are_in_order(member.leaves), not member.has_lapsed
+  require are_in_order(member.leaves), not member.has_lapsed, ahead >= 0
 
   spec days = time.days_between(member.idle_since, today) + ahead
-  claim (ahead <= member.days_left(rule, today)) == (member.idle_days_in(days) <= rule.idle_days)
+  claim (member.days_left(rule, today) is some(days_left) and ahead <= days_left)
+    == (member.idle_days_in(days) <= rule.idle_days)
 }
 
 // The day after their last active one isn't in a leave.
-pub proof fn goes_idle_without_leave(member: Member, rule: Inactivity, today: Date, ahead: Int) {
-  spec days_left = member.days_left(rule, today)
-
-  require are_in_order(member.leaves), 0 <= days_left < ahead
-
+pub proof fn goes_idle_without_leave(
+  member: Member,
+  rule: Inactivity,
+  today: Date,
+  days_left: Size,
+  ahead: Int,
+) {
+  require are_in_order(member.leaves), member.days_left(rule, today) == days_left, days_left < ahead
   claim member.days_without_leave(today, days_left) < member.days_without_leave(today, ahead)
 
-  if ahead > days_left + 1 { goes_idle_without_leave(member, rule, today, ahead - 1) }
+  if ahead > days_left + 1 {
+    goes_idle_without_leave(member, rule, today, days_left, ahead - 1)
+  }
 }
 
 // The harm to rule out: the new rule leaves a member inactive on its first day, and the old one
