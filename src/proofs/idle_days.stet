@@ -2,20 +2,6 @@
 // claims.
 part of members
 
-// Nobody loses their vote before the bylaws' days are up, and only a leave lets them keep it
-// longer.
-pub proof fn idles_on_time(member: Member, bylaws: Bylaws, today: Date) {
-  require member.retired_after is none, not member.has_lapsed
-  require every leave in member.leaves { leave.from <= leave.through }
-
-  spec is_overdue =
-    bylaws.inactivity is some(rule) and time.days_between(member.idle_since, today) > rule.idle_days
-  claim if not is_overdue { member.status(bylaws, today) == :active }
-  claim if is_overdue and every leave in member.leaves { leave.through <= member.idle_since } {
-    member.status(bylaws, today) == :inactive
-  }
-}
-
 // A member is active exactly until their days without leave outnumber the bylaws', and their days
 // left run up to then.
 pub proof fn idles_only_without_leave(member: Member, rule: Inactivity, today: Date, ahead: Int) {
