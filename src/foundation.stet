@@ -21,9 +21,9 @@ pub type Foundation {
   pub readonly open: Deque<Name> = Deque(),
   // The nominees of the open motions, each with their employer.
   nominees: Map<Name, Name?> = Map(),
-  // Every leave that anyone was granted, as a member or as a nominee. Whoever is admitted joins
-  // with theirs, even after a failed nomination or a retirement.
-  approved_leaves: Map<Name, List<Leave>> = Map(),
+  // The leaves of people who were granted one as a nominee, and have never joined. Everyone else's
+  // are on their Member, even once they've retired.
+  leaves_before_joining: Map<Name, List<Leave>> = Map(),
   // The dates of everyone's contributions, in order, whether or not they're a member.
   contributions: Map<Name, List<Date>> = Map(),
   opening_days_voted: OpeningDaysVoted = OpeningDaysVoted.new(),
@@ -37,11 +37,11 @@ pub type Foundation {
   claim @has_motions_of_full_length()
   claim @has_one_set_of_bylaws_a_day()
   claim @tracks_nominees()
-  claim @tracks_leaves()
+  claim @keeps_leaves_in_one_place()
+  claim @has_leaves_in_order()
   claim @tracks_opening_days_voted()
   claim @counts_only_past_days()
   claim every _, member in @members { member.idle_since <= @today }
-  claim every _, leaves in @approved_leaves { members.are_in_order(leaves) }
   claim every pub method {
     if (old self).is_up_to_date() { @is_up_to_date() }
   }
@@ -167,6 +167,7 @@ fn Foundation.close_oldest(edit self) {
     members: @members,
     open: @open,
     nominees: @nominees,
+    leaves_before_joining: @leaves_before_joining,
   })
 
   claim every name: Name {
@@ -208,7 +209,7 @@ fn Foundation.close_oldest(edit self) {
 
   proof next_day_has_come(motion.closes, @today)
   prove every name, _ in old @members { @members[name].idle_since <= @today }
-  settle_nomination(edit @members, edit @nominees, @approved_leaves, motion)
+  settle_nomination(edit @members, edit @nominees, edit @leaves_before_joining, motion)
   prove every _, member in @members { member.idle_since <= @today }
   prove has_standings_after(old @members, @members, [closing], (old self).all_motions())
   prove every _, member in @members { not is_unlisted(member.employer, old @bylaws) }
@@ -241,7 +242,7 @@ fn settle_amendment(edit bylaws: Bylaws, edit everyone: Map<Name, Member>, motio
 fn settle_nomination(
   edit everyone: Map<Name, Member>,
   edit nominees: Map<Name, Name?>,
-  leaves: Map<Name, List<Leave>>,
+  edit leaves_before_joining: Map<Name, List<Leave>>,
   motion: Motion,
 ) {
   claim if motion.nominee is some(nominee) { (old nominees).has(nominee) }
@@ -254,12 +255,14 @@ fn settle_nomination(
       everyone.get(name) is some(now)
         and now.name == name
         and (old nominees).get(name) == some(now.employer)
-        and now.leaves == (leaves.get(name) else [])
+        and now.leaves == leaves_on_record(name, old everyone, old leaves_before_joining)
+        and not leaves_before_joining.has(name)
         and time.days_between(motion.closes, now.idle_since) == 1
         and now.misses == 0
         and now.retired_after is none
     } else {
       identical(everyone.get(name), (old everyone).get(name))
+        and leaves_before_joining.get(name) == (old leaves_before_joining).get(name)
     }
   }
 
@@ -268,7 +271,13 @@ fn settle_nomination(
   if motion.outcome() == :passed {
     joined = motion.closes.plus_days(1) else panic("today is later than the closing day")
     var newcomer = Member.new(nominee, employer, joined)
-    newcomer.leaves = leaves.get(nominee) else []
+    first_leaves = leaves_before_joining.swap_remove(nominee) else []
+    newcomer.leaves = if everyone.get(nominee) is some(former) {
+      former.leaves
+    } else {
+      first_leaves
+    }
+
     everyone[nominee] = newcomer
   }
 }
@@ -430,9 +439,13 @@ fn Foundation.grant_leave(edit self, grant: LeaveGrant) -> Refusal? {
 
   name = grant.member
   if not @is_member(name) and not @nominees.has(name) { return :not_a_member }
-  leave = Leave { from: grant.first_day(@today), through: grant.through }
-  if @is_member(name) { members.insert_leave(edit @members[name].leaves, leave) }
-  members.insert_leave(edit @approved_leaves.get_or_insert(name, []), leave)
+  edit leaves = if @members.has(name) {
+    @members[name].leaves
+  } else {
+    @leaves_before_joining.get_or_insert(name, [])
+  }
+
+  members.insert_leave(edit leaves, Leave { from: grant.first_day(@today), through: grant.through })
   none
 }
 

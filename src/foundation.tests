@@ -237,6 +237,19 @@ test "someone who's admitted again has the leave from before they retired, and f
   expect foundation.members[name("bo")].retired_after == day(25)
 }
 
+test "a retired member's leave from a nomination that failed holds once they're admitted again" {
+  var foundation = founded_by("ann bo", Bylaws { ..plain_bylaws, misses_to_retire: 1 })
+  foundation.on(1, leave("ann", through: 30))
+  foundation.on(1, motion("missed"))
+  foundation.on(4, nomination("failed", "bo"))
+  foundation.on(4, leave_ahead("bo", from: 12, through: 12))
+  foundation.on(7, nomination("back", "bo"))
+  foundation.on(7, ballot("back", "ann"))
+  for number in [12, 13] { foundation.on(number, motion("{number}")) }
+  expect foundation.voters_on(15) == "ann bo"
+  expect foundation.voters_on(16) == "ann"
+}
+
 test "a nominee needs enough recent contributions" {
   nominee_needs = TrackRecord { contributions: 2, within_days: 10 }
   var foundation = founded_by("ann", Bylaws { ..plain_bylaws, nominee_needs })

@@ -398,7 +398,22 @@ pub spec fn keeps_employers_of_retired(before: Foundation, after: Foundation) ->
   }
 }
 
-spec fn Foundation.leaves_of(self, name: Name) -> [Leave] { @approved_leaves.get(name) else [] }
+spec fn leaves_on_record(
+  name: Name,
+  everyone: Map<Name, Member>,
+  leaves_before_joining: Map<Name, List<Leave>>,
+) -> [Leave] {
+  if everyone.get(name) is some(member) {
+    member.leaves
+  } else {
+    leaves_before_joining.get(name) else []
+  }
+}
+
+// Every leave that was ever approved for someone, as a member or as a nominee.
+spec fn Foundation.leaves_of(self, name: Name) -> [Leave] {
+  leaves_on_record(name, @members, @leaves_before_joining)
+}
 
 // The leave that an event grants to this person, if any.
 spec fn granted_to(name: Name, event: Event) -> [Leave] {
@@ -409,22 +424,22 @@ spec fn granted_to(name: Name, event: Event) -> [Leave] {
   }
 }
 
-// A member has every leave that was ever approved for them, and no other. A founder has none yet.
-pub spec fn Foundation.tracks_leaves(self) -> Bool {
-  (every name, member in @members {
-    member.retired_after is not none or member.leaves == @leaves_of(name)
-  }) and every name, _ in @approved_leaves { @members.has(name) or not @motions.is_empty() }
+// No leave is left behind as its owner joins, and a founder has none yet.
+pub spec fn Foundation.keeps_leaves_in_one_place(self) -> Bool {
+  every name, _ in @leaves_before_joining { not @members.has(name) and not @motions.is_empty() }
+}
+
+spec fn Foundation.has_leaves_in_order(self) -> Bool {
+  (every _, member in @members { members.are_in_order(member.leaves) })
+    and every _, leaves in @leaves_before_joining { members.are_in_order(leaves) }
 }
 
 // Only a `leave` event adds to anyone's leaves, and it adds all the days that were approved.
 pub spec fn records_leaves(before: Foundation, after: Foundation, event: Event) -> Bool {
-  (every name: Name {
+  every name: Name {
     granted = if after.is_member_or_nominee(name) { granted_to(name, event) } else { [] }
     is_permutation(after.leaves_of(name), before.leaves_of(name) + granted)
-  })
-    and every name, now in after.members {
-      after.is_member(name) or before.members.get(name)?.leaves == now.leaves
-    }
+  }
 }
 
 // A member is active exactly while their days without leave are within the bylaws' number, unless
@@ -579,11 +594,11 @@ pub spec fn has_same_record(was: Member, now: Member) -> Bool {
 // Closing motions changes nobody's employer, leaves or contributions. A newcomer has the employer
 // that they had as a nominee, and every leave that was approved for them.
 pub spec fn only_settles_motions(before: Foundation, after: Foundation) -> Bool {
-  identical(after.approved_leaves, before.approved_leaves)
+  (every name: Name { after.leaves_of(name) == before.leaves_of(name) })
     and (every name, employer in after.nominees { before.nominees.get(name) == some(employer) })
     and every name, now in after.members {
       if after.is_member(name) and not before.is_member(name) {
-        before.nominees.get(name) == some(now.employer) and now.leaves == before.leaves_of(name)
+        before.nominees.get(name) == some(now.employer)
       } else {
         before.members.get(name) is some(was) and has_same_record(was, now)
       }

@@ -13,7 +13,8 @@ pub type Member {
   pub idle_since: Date,
   // They were inactive when an amendment changed `idle_days`, and stay so even if it grew.
   pub readonly has_lapsed: Bool = false,
-  // In order of their first days, which may be still to come. They may overlap.
+  // All that were ever approved for them, in order of their first days, which may be still to come.
+  // They may overlap.
   pub leaves: List<Leave> = [],
   // Missed votes in a row, among the motions that have closed.
   pub readonly misses: Size = 0,
