@@ -5,7 +5,8 @@ part of members
 // already inactive. Days on leave aren't idle days.
 pub fn Member.days_left(self, rule: Inactivity, today: Date) -> Size? {
   if @has_lapsed { return none }
-  Size.of(@days_allowed(rule.idle_days) - time.days_between(@idle_since, today))
+  days = @days_allowed(rule.idle_days) - time.days_between(@idle_since, today)
+  if days < 0 { none } else { days }
 }
 
 // Says whether fewer than `warning_days` of an active member's days left are outside their leaves.

@@ -197,3 +197,18 @@ proof fn opens_with_no_ballot(before: [Motion], after: [Motion]) {
     }
   }
 }
+
+// A new motion gets the same last day as any that opened earlier today.
+proof fn matches_todays_motions(foundation: Foundation, closes: Date) {
+  spec days = time.days_between(foundation.today, closes)
+  spec usual_days = foundation.bylaws.voting_days - 1
+
+  require if foundation.open.last() is some(id) {
+    closes == foundation.motions[id].closes
+      or (days == usual_days and foundation.motions[id].closes < closes)
+  }
+
+  claim every motion in foundation.all_motions() {
+    motion.opened < foundation.today or motion.closes == closes
+  }
+}
