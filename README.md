@@ -115,8 +115,8 @@ replaces it.
 
 ## What's proved
 These hold for every history that's given to a `Foundation`. Reading the files and printing the
-report are [only tested](#whats-only-tested). The rules themselves are in src/foundation_rules.stet,
-src/members.stet, src/motions.stet, src/rolls.stet and src/warnings.stet.
+report are [only tested](#whats-only-tested). The rules themselves are in src/rules/,
+src/members/, src/motions.stet, src/rolls.stet and src/warnings.stet.
 
 **Motions and ballots**
 - A motion runs from the day of its event for the number of days in that day's bylaws, or through

@@ -1,5 +1,7 @@
-// A foundation's members and motions, as they stand after the events so far.
-part foundation_rules, proofs/foundation
+// A foundation's members and motions, as they stand after the events so far. The rules that the
+// claims name are in rules/, with a file for each subject.
+part rules/admissions, rules/employers, rules/events, rules/idle_days, rules/leaves, rules/misses
+part rules/motions, proofs/foundation
 
 import time { Date }
 import ./bylaws { Bylaws, Changes, Positive }
@@ -28,29 +30,35 @@ pub type Foundation {
   contributions: Map<Name, List<Date>> = Map(),
   opening_days_voted: OpeningDaysVoted = OpeningDaysVoted.new(),
 }
-  claim every name, _ in @nominees { not @is_member(name) and not @motions.is_empty() }
-  claim every name, member in @members { member.name == name }
-  claim @retires_only_at_a_motions_number()
-  claim every _, motion in @motions { motion.roll.follows_cap(motion.bylaws.employer_cap) }
-  claim @has_only_listed_employers()
+  // Motions and amendments.
   claim @has_motions_in_order()
   claim @has_motions_of_full_length()
   claim @has_one_set_of_bylaws_a_day()
-  claim @tracks_nominees()
-  claim @keeps_leaves_in_one_place()
-  claim @has_leaves_in_order()
-  claim @tracks_opening_days_voted()
-  claim @counts_only_past_days()
-  claim every _, member in @members { member.idle_since <= @today }
   claim every pub method {
     if (old self).is_up_to_date() { @is_up_to_date() }
   }
   claim every method { keeps_history(old self, self) }
   claim every method { amends_only_by_motion(old self, self) }
+  // Admissions.
+  claim every name, member in @members { member.name == name }
+  claim every name, _ in @nominees { not @is_member(name) and not @motions.is_empty() }
+  claim @tracks_nominees()
   claim every method { admits_only_by_motion(old self, self) }
   claim every method { admits_every_winner(old self, self) }
   claim every method { keeps_newcomers_off_open_rolls(old self, self) }
+  // Employers.
+  claim every _, motion in @motions { motion.roll.follows_cap(motion.bylaws.employer_cap) }
+  claim @has_only_listed_employers()
+  // Misses.
+  claim @retires_only_at_a_motions_number()
+  claim @tracks_opening_days_voted()
+  claim @counts_only_past_days()
   claim every method { counts_misses(old self, self) }
+  // Idle days.
+  claim every _, member in @members { member.idle_since <= @today }
+  // Leave.
+  claim @keeps_leaves_in_one_place()
+  claim @has_leaves_in_order()
   claim every method { keeps_leaves(old self, self) }
   claim every pub method {
     if (old self).is_up_to_date() { spares_those_away(old self, self) }
