@@ -1,7 +1,8 @@
-// A foundation's members and motions, as they stand after the events so far. The rules that the
-// claims name are in rules/, with a file for each subject.
+// A foundation's members and motions, as they stand after the events so far. closing.stet closes
+// the motions. The rules that the claims name are in rules/, with a file for each subject.
+part closing, proofs/closing, proofs/foundation
 part rules/admissions, rules/employers, rules/events, rules/idle_days, rules/leaves, rules/misses
-part rules/motions, proofs/foundation
+part rules/motions
 
 import time { Date }
 import ./bylaws { Bylaws, Changes, Positive }
@@ -100,222 +101,6 @@ pub fn Foundation.roll(self) -> Roll {
   }
 
   Roll.new(employers, @bylaws.employer_cap)
-}
-
-// Moves on to `date`, and closes the motions whose last day is before it.
-pub fn Foundation.advance_to(edit self, date: Date) fails Fault {
-  claim fails == (date < old @today)
-  claim if succeeds { @today == date and @is_up_to_date() } else { identical(self, old self) }
-  claim identical(@motions, old @motions) and identical(@contributions, old @contributions)
-  claim if @motions.is_empty() { identical(@members, old @members) }
-  claim only_settles_motions(old self, self)
-  claim keeps_idle_days(old self, self)
-  claim keeps_voters(old self, self)
-  claim if succeeds {
-    identical(just_closed(old self, self), (old self).closing_before(date))
-  }
-
-  // Someone who had leave during every motion that closes collects no miss, and isn't retired.
-  claim every name, was in old @members {
-    if was.retired_after is none and is_excused_from_all(was, old self, date) {
-      @members.get(name) is some(now) and is_spared(was, now)
-    }
-  }
-
-  if date < @today { fail Fault.out_of_order }
-  @today = date
-  while @open.first() is some(id) and not @motions[id].is_open(date) {
-    invariant @today == date and identical(@motions, old @motions)
-    invariant amends_only_by_motion(old self, self)
-    invariant identical(@contributions, old @contributions)
-    invariant every other in @open { (old @open).has(other) }
-    invariant @open.size <= old @open.size
-    invariant admits_only_by_motion(old self, self)
-    invariant admits_every_winner(old self, self)
-    invariant keeps_newcomers_off_open_rolls(old self, self)
-    invariant only_settles_motions(old self, self)
-    invariant counts_misses(old self, self)
-    invariant keeps_idle_days(old self, self)
-    invariant keeps_voters(old self, self)
-    invariant every name, was in old @members {
-      if was.retired_after is none and is_excused_from_all(was, old self, date) {
-        @members.get(name) is some(now) and is_spared(was, now)
-      }
-    }
-
-    prove (old @open).has(id)
-    spec so_far = self
-    @close_oldest()
-    proof newcomers_stay(old self, so_far, self)
-    proof settles_one_more(old self, so_far, self)
-    proof admits_one_more(old self, so_far, self)
-    proof counts_one_more(old self, so_far, self)
-    proof amends_one_more(old self, so_far, self)
-    proof idles_one_more(old self, so_far, self)
-    proof keeps_one_more(old self, so_far, self)
-  }
-
-  proof oldest_closes_first(self)
-  proof closes_while_away(old self, date)
-}
-
-// Counts the misses on the oldest open motion, and admits its nominee or amends the bylaws if it
-// passed.
-fn Foundation.close_oldest(edit self) {
-  proved require @open.size > 0 and @motions.has(@open[0]) and @motions[@open[0]].closes < @today
-
-  spec closing = old @motions[@open[0]]
-  claim @open.items() == (old @open).items()[1..]
-  claim only_settles_motions(old self, self)
-  claim carries_idle_days_over(old self, self, closing.closes)
-  claim identical(just_closed(old self, self), [closing])
-  claim identical(self, Foundation {
-    ..old self,
-    bylaws: @bylaws,
-    members: @members,
-    open: @open,
-    nominees: @nominees,
-    leaves_before_joining: @leaves_before_joining,
-  })
-
-  claim every name: Name {
-    if @is_member(name) and not (old self).is_member(name) {
-      closing.nominee == name and closing.passes()
-    }
-  }
-
-  claim every name, was in old @members {
-    if was.retired_after is none and was.has_leave(closing.opened, closing.closes) {
-      @members.get(name) is some(now) and is_spared(was, now)
-    }
-  }
-
-  prove identical(closing, @motions.entry_list()[@closed_count()].value)
-  id = @open.pop_front() else panic("a motion is open")
-  motion = @motions[id]
-  settle_amendment(edit @bylaws, edit @members, motion)
-  record_attendance(edit @members, @opening_days_voted, motion)
-  prove every name: Name { @members.has(name) == (old @members).has(name) }
-  prove every name, was in old @members {
-    @members[name].standing() == was.standing_after([motion], (old self).all_motions())
-      and has_same_record(was, @members[name])
-  }
-
-  prove every name, was in old @members {
-    members.follows_new_rule(
-      was,
-      @members[name],
-      (old @bylaws).inactivity,
-      @bylaws.inactivity,
-      motion.closes,
-    )
-  }
-
-  prove every name, was in old @members {
-    was.retired_after is none or @members[name].retired_after is not none
-  }
-
-  proof next_day_has_come(motion.closes, @today)
-  prove every name, _ in old @members { @members[name].idle_since <= @today }
-  settle_nomination(edit @members, edit @nominees, edit @leaves_before_joining, motion)
-  prove every _, member in @members { member.idle_since <= @today }
-  prove has_standings_after(old @members, @members, [closing], (old self).all_motions())
-  prove every _, member in @members { not is_unlisted(member.employer, old @bylaws) }
-}
-
-fn settle_amendment(edit bylaws: Bylaws, edit everyone: Map<Name, Member>, motion: Motion) {
-  claim bylaws == bylaws_after(old bylaws, [motion]) and bylaws.employers == (old bylaws).employers
-  claim every name: Name { everyone.has(name) == (old everyone).has(name) }
-  claim every name, was in old everyone {
-    now = everyone[name]
-    now.standing() == was.standing()
-      and has_same_record(was, now)
-      and members.follows_new_rule(
-        was,
-        now,
-        (old bylaws).inactivity,
-        bylaws.inactivity,
-        motion.closes,
-      )
-  }
-
-  changes = motion.passed_changes() else return
-  before = bylaws.inactivity
-  bylaws = bylaws.amended(changes)
-  for _, edit member in everyone {
-    member.record_amendment(before, bylaws.inactivity, motion.closes)
-  }
-}
-
-fn settle_nomination(
-  edit everyone: Map<Name, Member>,
-  edit nominees: Map<Name, Name?>,
-  edit leaves_before_joining: Map<Name, List<Leave>>,
-  motion: Motion,
-) {
-  claim if motion.nominee is some(nominee) { (old nominees).has(nominee) }
-  claim every name: Name {
-    nominees.get(name) == if motion.nominee == name { none } else { (old nominees).get(name) }
-  }
-
-  claim every name: Name {
-    if motion.nominee == name and motion.passes() {
-      everyone.get(name) is some(now)
-        and now.name == name
-        and (old nominees).get(name) == some(now.employer)
-        and now.leaves == leaves_on_record(name, old everyone, old leaves_before_joining)
-        and not leaves_before_joining.has(name)
-        and time.days_between(motion.closes, now.idle_since) == 1
-        and now.misses == 0
-        and now.retired_after is none
-    } else {
-      identical(everyone.get(name), (old everyone).get(name))
-        and leaves_before_joining.get(name) == (old leaves_before_joining).get(name)
-    }
-  }
-
-  nominee = motion.nominee else return
-  employer = nominees.swap_remove(nominee) else panic("an open nomination has a nominee")
-  if motion.outcome() == :passed {
-    joined = motion.closes.plus_days(1) else panic("today is later than the closing day")
-    var newcomer = Member.new(nominee, employer, joined)
-    first_leaves = leaves_before_joining.swap_remove(nominee) else []
-    newcomer.leaves = if everyone.get(nominee) is some(former) {
-      former.leaves
-    } else {
-      first_leaves
-    }
-
-    everyone[nominee] = newcomer
-  }
-}
-
-fn record_attendance(
-  edit everyone: Map<Name, Member>,
-  opening_days_voted: OpeningDaysVoted,
-  motion: Motion,
-) {
-  claim every name: Name { everyone.has(name) == (old everyone).has(name) }
-  claim every name, was in old everyone {
-    now = everyone[name]
-    now.standing() == was.next_standing(
-      was.standing(),
-      motion,
-      opening_days_voted.has_voted_that_day(was.name, motion),
-    )
-      and has_same_record(was, now)
-      and has_same_idle_days(was, now)
-  }
-
-  claim every name, was in old everyone {
-    if was.retired_after is not none or was.has_leave(motion.opened, motion.closes) {
-      is_spared(was, everyone[name])
-    }
-  }
-
-  for _, edit member in everyone {
-    member.record_close(motion, opening_days_voted.has_voted_that_day(member.name, motion))
-  }
 }
 
 // Moves on to the event's date and carries it out, or else returns why it has no effect.

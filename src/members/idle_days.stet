@@ -44,7 +44,7 @@ fn Member.days_allowed(self, limit: u32) -> Int {
     if leave.through <= counted_to { continue }
     idle_days = max(time.days_between(counted_to, leave.from) - 1, 0)
     if idle_days > allowance { break }  // They're inactive before this leave begins.
-    proof counts_one_more_leave(self, at, counted_to, limit - allowance)
+    proof still_has_counted(self, at, counted_to, limit - allowance)
     allowance -= idle_days
     counted_to = leave.through
   }

@@ -71,7 +71,7 @@ spec fn Member.has_counted(self, count: Int, counted_to: Date, idle_days: Int) -
     and @idle_days_in(time.days_between(@idle_since, counted_to)) == idle_days
 }
 
-proof fn counts_one_more_leave(member: Member, at: Int, counted_to: Date, idle_days: Int) {
+proof fn still_has_counted(member: Member, at: Int, counted_to: Date, idle_days: Int) {
   require 0 <= at < member.leaves.size, counted_to < member.leaves[at].through
 
   spec leave = member.leaves[at]

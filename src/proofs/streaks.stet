@@ -80,7 +80,7 @@ pub proof fn leave_retires_nobody_sooner(
 }
 
 // Closing the motions one at a time follows the rule for all of them together.
-pub proof fn closes_one_more(
+pub proof fn standing_follows_each_close(
   was: Member,
   now: Member,
   closing: [Motion],
