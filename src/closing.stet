@@ -58,8 +58,8 @@ pub fn Foundation.advance_to(edit self, date: Date) fails Fault {
   proof closes_while_away(old self, date)
 }
 
-// Counts the misses on the oldest open motion, and admits its nominee or amends the bylaws if it
-// passed.
+// Closes the oldest open motion. That amends the bylaws if it's an amendment that passed, then
+// counts everyone's misses, and then admits its nominee if it's a nomination that passed.
 fn Foundation.close_oldest(edit self) {
   proved require @open.size > 0 and @motions.has(@open[0]) and @motions[@open[0]].closes < @today
 
@@ -89,37 +89,16 @@ fn Foundation.close_oldest(edit self) {
     }
   }
 
-  prove identical(closing, @motions.entry_list()[@closed_count()].value)
   id = @open.pop_front() else panic("a motion is open")
   motion = @motions[id]
   settle_amendment(edit @bylaws, edit @members, motion)
   record_attendance(edit @members, @opening_days_voted, motion)
-  prove every name: Name { @members.has(name) == (old @members).has(name) }
-  prove every name, was in old @members {
-    @members[name].standing() == was.standing_after([motion], (old self).all_motions())
-      and has_same_record(was, @members[name])
-  }
-
-  prove every name, was in old @members {
-    members.follows_new_rule(
-      was,
-      @members[name],
-      (old @bylaws).inactivity,
-      @bylaws.inactivity,
-      motion.closes,
-    )
-  }
-
-  prove every name, was in old @members {
-    was.retired_after is none or @members[name].retired_after is not none
-  }
-
-  proof next_day_has_come(motion.closes, @today)
-  prove every name, _ in old @members { @members[name].idle_since <= @today }
   settle_nomination(edit @members, edit @nominees, edit @leaves_before_joining, motion)
-  prove every _, member in @members { member.idle_since <= @today }
-  prove has_standings_after(old @members, @members, [closing], (old self).all_motions())
-  prove every _, member in @members { not is_unlisted(member.employer, old @bylaws) }
+
+  prove identical(closing, @motions.entry_list()[(old self).closed_count()].value)
+  proof next_day_has_come(motion.closes, @today)
+  prove is_after_closing(old self, motion, @bylaws, @members, @leaves_before_joining)
+  proof closing_keeps_rules_on_members(old self, motion, @bylaws, @members, @leaves_before_joining)
 }
 
 fn settle_amendment(edit bylaws: Bylaws, edit everyone: Map<Name, Member>, motion: Motion) {
@@ -194,6 +173,7 @@ fn settle_nomination(
         and not leaves_before_joining.has(name)
         and time.days_between(motion.closes, now.idle_since) == 1
         and now.misses == 0
+        and now.missed_opening_day is none
         and now.retired_after is none
     } else {
       identical(everyone.get(name), (old everyone).get(name))

@@ -25,6 +25,73 @@ proof fn next_day_has_come(closed: Date, today: Date) {
   }
 }
 
+// What closing `motion` does to each person's record, given the bylaws that it leaves in force.
+spec fn is_after_closing(
+  before: Foundation,
+  motion: Motion,
+  bylaws: Bylaws,
+  after: Map<Name, Member>,
+  leaves_before_joining: Map<Name, List<Leave>>,
+) -> Bool {
+  every name: Name {
+    if motion.nominee == name and motion.passes() {
+      after.get(name) is some(now)
+        and not before.is_member(name)
+        and now.name == name
+        and now.leaves == before.leaves_of(name)
+        and before.nominees.get(name) == some(now.employer)
+        and now.idle_since <= before.today
+        and (now.misses, now.missed_opening_day, now.retired_after) == (0, none, none)
+    } else if before.members.get(name) is some(was) {
+      after.get(name) is some(now)
+        and now.standing() == was.standing_after([motion], before.all_motions())
+        and has_same_record(was, now)
+        and members.follows_new_rule(
+          was, now, before.bylaws.inactivity, bylaws.inactivity, motion.closes,
+        )
+    } else {
+      not after.has(name)
+        and leaves_before_joining.get(name) == before.leaves_before_joining.get(name)
+    }
+  }
+}
+
+proof fn closing_keeps_rules_on_members(
+  before: Foundation,
+  motion: Motion,
+  bylaws: Bylaws,
+  after: Map<Name, Member>,
+  leaves_before_joining: Map<Name, List<Leave>>,
+) {
+  require (any other in before.all_motions() { identical(other, motion) }),
+    motion.closes < before.today
+  require is_after_closing(before, motion, bylaws, after, leaves_before_joining)
+  claim has_standings_after(before.members, after, [motion], before.all_motions())
+  claim every name: Name {
+    leaves_on_record(name, after, leaves_before_joining) == before.leaves_of(name)
+  }
+
+  claim every _, now in after { now.idle_since <= before.today }
+  claim every _, now in after { not is_unlisted(now.employer, before.bylaws) }
+  claim every name, now in after {
+    if now.retired_after is none and not before.is_member(name) {
+      motion.nominee == name and motion.passes()
+    }
+  }
+
+  claim every _, now in after {
+    if now.missed_opening_day is some(day) {
+      day < before.today
+        and every _, other in before.motions { other.opened != day or other.closes < before.today }
+    }
+  }
+
+  next_day_has_come(motion.closes, before.today)
+  prove every _, other in before.motions {
+    other.opened != motion.opened or other.closes == motion.closes
+  }
+}
+
 // `advance_to` began at `first`, has got to `before`, and closes one more motion to reach `after`.
 spec fn is_next_close(first: Foundation, before: Foundation, after: Foundation) -> Bool {
   identical(before.motions, first.motions)
