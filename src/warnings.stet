@@ -198,9 +198,13 @@ fn deadlines(foundation: Foundation, member: Member) -> List<Risk> {
 
     motion = foundation.motions[id]
     prove identical(motion, open[at])
-    has_voted_that_day =
-      warned_opening_day == motion.opened or foundation.has_voted_that_day(member.name, motion)
-    if count.record(motion, member.attendance(motion), has_voted_that_day) {
+    attendance = member.attendance(motion)
+
+    // This takes a lookup, and only matters for a miss.
+    has_voted_that_day = attendance == :missed
+      and (warned_opening_day == motion.opened
+        or foundation.has_voted_that_day(member.name, motion))
+    if count.record(motion, attendance, has_voted_that_day) {
       named = foundation.open[last_to_miss(foundation, member, at)]
       found.push(:must_vote(Deadline { motion: named, closes: motion.closes }))
 
