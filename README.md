@@ -1,18 +1,76 @@
 # Active Voter Roll
 
-A library, with a small command, that replays an open-source foundation's nominations, ballots and
-inactivity. It reports today's roll, who could vote on each motion and whether it passed, and the
-members who are close to losing active status.
+Many open-source foundations give a vote only to their active members, and have those members vote
+on who joins. Keeping that roll by hand is hard: people stop voting or contributing, take leave and
+change employers, and each motion has to be judged by the roll of the day that it opened.
+
+This program works it out from the foundation's own records. You give it the bylaws, and a log of
+nominations, ballots, contributions, leaves and changes of employer. It retires the members who miss
+too many votes in a row, and limits how many votes any one employer holds. It then reports who can
+vote today, who could vote on each motion and whether it passed, and who is close to losing their
+vote. It's a library, with a small command that drives it.
 
 ## Running it
+The folder [example](example) has a small foundation's bylaws and log. From the top of this project,
+run:
+
     stet build
     tmp/main example/bylaws.json example/events.jsonl --today 2026-03-20
 
-That prints [example/report.txt](example/report.txt). Add `--json` for the same report as JSON, in
-the shape of src/report.stet. With no events file it reads standard input, and with no `--today` it
-uses today's date in UTC. It exits with 1 for a mistake in the bylaws or the events, 2 for a wrong
-option or a file that can't be read, and 3 if output was lost (141 if its reader closed the pipe). A
-million ballots take about 2 s and 400 MB.
+The second command prints this report:
+
+```text
+Roll on 2026-03-20
+  ann  acme  1 vote
+  bo   bolt  1 vote
+  cy   acme  1 vote
+  di   bolt  1 vote
+  flo  -     1 vote
+  gus  -     1 vote
+  hal  -     1 vote
+  Retired: ed
+
+Motion m1 (admit gus), 2026-03-02 to 2026-03-08: passed
+  yes, 3 votes: ann, bo, cy, di
+  abstain, 1 vote: hal
+  no ballot, 2 votes: ed, flo
+  Capped: the 3 members at acme share 2 votes.
+
+Motion m2, 2026-03-06 to 2026-03-12: rejected
+  yes, 4/3 votes: ann, bo
+  no, 2 votes: di, hal
+  no ballot, 8/3 votes: cy, ed, flo
+  Capped: the 3 members at acme share 2 votes.
+
+Motion m3, 2026-03-18 to 2026-03-24: still open
+  yes, 1 vote: gus
+  no, 1 vote: ann
+  no ballot, 5 votes: bo, cy, di, flo, hal
+
+Close to losing active status
+  cy will retire unless they vote on m3 by 2026-03-24
+  cy has 12 days left to contribute
+
+Events set aside
+  line 24: they weren't on the motion's roll
+```
+
+Here gus was admitted by m1, but had no vote on m2, which was already open. ed missed both motions
+and was retired. flo missed them too, but was on leave.
+
+Add `--json` to get the same report as JSON, in the shape of src/report.stet. With no events file
+the command reads standard input, and with no `--today` it uses today's date in UTC. A million
+ballots take about 2 s and 400 MB.
+
+It exits with 0 once it has printed the report, 1 for a mistake in the bylaws or the events, 2 for a
+wrong option or a file that can't be read, and 3 if output was lost (141 if its reader closed the
+pipe).
+
+**A foundation can lock itself for good.** If everyone retires, nobody is left to nominate or to
+vote, and no founder can be added. If an amendment sets a threshold that can't be met, such as a
+quorum of more than 100%, no later amendment can pass to undo it. The program prevents neither.
+
+The sections below give the formats, and [NOTES.md](NOTES.md) has the finer rules.
 
 ## The bylaws
 The file holds the founding bylaws, which members change by [amendments](#amendments). It's one JSON
@@ -32,6 +90,8 @@ and a threshold as `{"at_least": SHARE}` or `{"more_than": SHARE}`.
 | `inactivity` | Optional. A member stays active for `idle_days` after joining or contributing, and is warned once fewer than `warning_days` of those are left after today. Days on leave count toward neither. Then they're off the roll until they contribute. |
 | `amendment_needs` | Optional. A `quorum` and a `majority`, which judge amendments in place of the ordinary ones. |
 | `employers` | Optional. A list of names, such as `["Acme", "Bolt"]`. An event that names any other employer is a mistake in the records. Having no employer is always allowed. |
+
+If the bylaws have neither `nominee_needs` nor `inactivity`, contributions have no effect.
 
 Each active member has one vote, unless their employer is capped. The most that an employer holds is
 the largest whole number of votes that's within the cap, and its members share those equally. So
@@ -79,8 +139,8 @@ Look-alikes make different names, as the straight and curly apostrophes do in O'
 `inactivity` or `amendment_needs`. Any other null, an unknown field, a value that the bylaws would
 refuse or `employers` makes the line malformed. That list is still kept by editing the file.
 
-An amendment that passes takes effect the day after it closes, and every motion keeps the bylaws of
-its opening day. NOTES.md says what becomes of streaks, idle days and motions of different lengths.
+An amendment that passes takes effect the day after it closes, and every motion, even an amendment,
+keeps the bylaws of its opening day.
 
 The report lists what each amendment sets. Once one has passed, "Bylaws amended" gives each amended
 field's value, and the amendment that last set it. With `--json`, an amendment has its `changes`,
@@ -114,109 +174,58 @@ or giving `none` keeps a former member's employer, `some(none)` says that they h
 replaces it.
 
 ## What's proved
-These hold for every history that's given to a `Foundation`. Reading the files and printing the
-report are [only tested](#whats-only-tested). The rules themselves are in src/rules/,
-src/members/, src/motions.stet, src/rolls.stet and src/warnings.stet.
+The compiler proves these rules for every history that's given to a `Foundation`. The proofs are
+about calls that return, and don't rule out a panic. Their exact terms are in src/rules/ and
+src/proofs/, and in the claims beside the code.
 
-**Motions and ballots**
-- A motion runs from the day of its event for the number of days in that day's bylaws, or through
-  the last day of the motion before it if that's later. It closes once, on time.
-- Its roll is exactly the members who are active when it opens, and never changes. Nobody who has
-  retired by then is on it.
-- A member stays active until they've had more than `idle_days` idle days, and no longer. Days on
-  leave don't count, however the leaves overlap. Each contribution starts the count again, and only
-  an amendment to `inactivity` can otherwise change it, as below. That a newcomer's count starts as
-  they join is only tested.
-- A ballot that's in time and from the roll replaces that member's earlier one. Any other is set
-  aside, and nothing else changes a ballot.
-- A motion passes exactly when the weights of the last ballots meet the quorum and the majority of
-  its opening day, and some of them are yes. An amendment's are that day's `amendment_needs`, if
-  there are any. Nothing is rounded.
-- After the first motion, someone joins exactly when a motion on their nomination closes and has
-  passed. They start with no misses, and are on the roll of no motion that was already open.
-- A nomination opens only if it's by an active member, for someone who isn't a member and has the
-  contributions that the bylaws ask for. Then it does open, unless they're already a nominee. That
-  someone is a nominee only while their motion is open is only tested.
-- `Foundation.apply` fails exactly when an event is a mistake in the records, and then changes
-  nothing.
+- **Rolls.** A motion's roll is exactly the members who are active when it opens, each with the
+  employer that the events give them then. Its roll, dates and bylaws never change afterward.
+- **Results.** A motion stays open for the right days, and closes once. Only a member's last ballot
+  counts, and only if it's in time and they're on the roll. The motion passes exactly when it has
+  its quorum, its majority and at least one yes, with nothing rounded.
+- **Joining.** Only a nomination that the bylaws allow opens a motion. After the founders, someone
+  joins exactly when their motion passes, with no misses and no vote on motions already open.
+- **Amendments.** The bylaws change only by an amendment that passed, and only in the fields that
+  it names. Its taking effect changes nobody's streak, retires nobody, and makes nobody inactive on
+  its first day. As it closes, it moves idle days only as NOTES.md says.
+- **Misses.** Streaks follow the rules as each motion closes, and a member is retired exactly when a
+  miss leaves their streak at that motion's number or past it. Motions that count as one vote add at
+  most one miss, and none after a ballot on any of them. No motion that opens on a later day changes
+  whom an earlier one retires.
+- **Idle days.** A member is active exactly while their days without leave, since their count last
+  started, are within `idle_days`, unless they were inactive when that was amended. Each
+  contribution starts the count again.
+- **Leave.** An approved leave stays on record with all of its days, and spares its member any miss
+  on a motion that's open during it. It changes neither their status before it begins, nor what the
+  motions that close before then do to their streak. On the same motions, rolls and ballots, one
+  more leave never gets them retired sooner.
+- **Warnings.** Every warning that the bylaws call for is found, and no other. A member is warned
+  before a motion retires them. If they vote as the warnings say, and no later leave is granted,
+  the motions that were open don't retire them.
+- **Employers.** No employer's share of a roll is over the cap, unless the roll says that the cap
+  can't be met. A capped employer's members share its votes equally, and lose no more than the cap
+  needs. If the bylaws list employers, no roll has any other.
+- **Mistakes.** `Foundation.apply` fails exactly when an event is a mistake in the records, and then
+  changes nothing.
+- **The report.** Each roll in it has all of its voters, with their employers, votes and last
+  ballots. Each motion in it has its own dates, roll, totals and outcome.
 
-**Amendments**
-- The bylaws change only as an amendment closes and has passed, in the order that they opened. Each
-  field that it names gets the value that it gives, and every other stays as it was.
-- A motion's dates, roll and bylaws never change once it has opened, and those bylaws decide its
-  result and whom it retires. No motion that opens on a later day changes whom it retires, whatever
-  that one's bylaws, dates and ballots. That an amendment has no other effect on it is only tested.
-- An amendment's taking effect changes nobody's streak, and retires nobody. On its first day, it
-  leaves nobody inactive who would have been active under the bylaws of the day before.
-- When one changes `idle_days` or adds `inactivity`, the members who were active on its closing day
-  start their idle days on the next, and the others are kept inactive. Removing `inactivity` ends
-  that. If it leaves `idle_days` as it is, nobody's idle days move. This is proved as the amendment
-  closes. That it still holds at the next event, or on the report's day, is only tested.
-
-**Leave, misses and warnings**
-- A member's or a nominee's `leave` event goes on record with all of its days, and stays there.
-  Nothing else adds a leave. A member has every leave that's on record for them, even from before
-  they joined or were admitted again. They collect no miss and aren't retired while one lasts, or by
-  a motion that's open during one, however far ahead it was approved.
-- A leave doesn't change whether a member is active on any day before it begins, or what the motions
-  that close before then do to their streak. That it changes nothing else before then is only
-  tested.
-- On the same motions, rolls and ballots, one more leave never gets a member retired sooner.
-- A member's streak of misses changes only as motions close, in order. A motion that they voted on
-  ends it. One leaves it alone if they weren't on its roll, or had leave on any of its days. Any
-  other that opened without `one_miss_per_day` adds a miss. They're retired exactly when they miss a
-  motion and their streak is then at its number, or past it.
-- The motions that open on one day have the same bylaws and last day. Under `one_miss_per_day`, they
-  count as one vote. A ballot on any of them ends the streak, and none of them then retires the
-  member. With no ballot, missing any of them adds exactly one miss, and missing none changes
-  nothing. Where motions from several opening days close together, it's only proved that each
-  follows its rule in NOTES.md, in turn.
-- Every warning that the bylaws call for is found, and no other. Their order, and that none is
-  repeated, are only tested.
-- Before a motion retires a member, they have a warning to vote by its closing day. Of motions that
-  count as one vote, it names the last that they'd miss.
-- An active member is warned to contribute exactly when fewer than `warning_days` of the days after
-  today, through their last active day, are outside every leave approved so far. That goes by
-  today's bylaws, and holds during a leave too. The warning gives the calendar days up to that day.
-- A member who votes on each motion that their warnings name isn't retired by the motions that were
-  open then. That's proved whatever other ballots come in, but not for a leave that's granted later.
-
-**The employer cap**
-- Each seat has the employer that was last given for that member when the roll was made, whether as
-  a founder, as a nominee or by an `employer` event. A nomination that leaves it out gives the one
-  that they last retired with, whatever any failed nomination said, or none if they're new.
-- If the bylaws list employers, nobody on any roll has one that isn't listed.
-- No employer's share of a roll's votes is over the cap of the day that the roll was made. The one
-  exception is a roll that says that it can't meet the cap, where every employer holds exactly one
-  vote and even that is too much. An employer's share of the votes that are cast isn't capped.
-- Everyone has one vote, except that a capped employer's members share its votes equally. If each
-  capped employer held one more vote, they'd be over the cap.
-
-**The report**
-- Each roll in the report lists all of its voters, with their employers and last ballots. The votes
-  that it says a capped employer's members share are what they hold together.
-- Each motion in the report has its dates, its nominee or its changes, its own roll, the total of
-  each kind of ballot and, once it has closed, its outcome.
-- That the report has today's roll, every motion and every warning is only tested, and so is writing
-  each number of votes as a fraction.
-
-The proofs are about calls that return, and don't rule out a panic.
-
-## What's checked at run time
-That a capped employer's votes divide evenly among its members is checked on every roll.
+That a capped employer's votes divide evenly among its members is checked on every roll, as the
+program runs.
 
 ## What's only tested
-- When a newcomer's idle days start, and that an amendment's change to a member's idle days lasts.
-- That striking a leave out of the log leaves every motion before its first day as it was, and
-  that adding one to the log retires nobody sooner, on the same rolls.
-- That swapping the changes of one amendment or several for others leaves every motion from before
-  they took effect as it was, and whom it retires, with or without the motions that open later.
-- Who's listed as a nominee, and the reason that's given for a mistake or an event set aside.
-- Reading the bylaws and the events, which spellings count as one name, and stopping at today.
-- Putting the report together, its lists of inactive and retired members, its amended bylaws,
-  writing votes as fractions, and printing it as text or JSON.
+- Reading the bylaws and the events is only tested, and so are which spellings make one name,
+  stopping at today, and the reason that's given for a mistake or an event set aside.
+- So is putting the report together: that it has today's roll, every motion, the inactive and
+  retired members, the amended bylaws, and each warning once and in order. The same goes for writing
+  votes as fractions, and for printing text and JSON.
+- Only tests check that someone is a nominee just while their motion is open, that a newcomer's idle
+  days start as they join, and that an amendment's change to idle days lasts once it has closed.
+- Only tests compare two whole logs. They check that striking out a leave changes no motion before
+  its first day, and that adding one retires nobody sooner on the same rolls. They also check that
+  swapping amendments' changes leaves the earlier motions as they were, and whom those retire.
 
-src/model/ compares whole reports, warnings included, with a slow, independent model, on 300
-random histories of 20 days and 100 of over two years, on as many again with amendments, and on 450
-more with `one_miss_per_day`. src/render.tests and src/scenes/ check every kind of line in the
-printed report. test/library.sh runs the program above from another project.
+The tests in src/model/ compare whole reports with a slow, independent model, on 1,250 random
+histories of 20 days or of over two years. Those in src/scenes/ run the command, and the scripts in
+test/ run the two examples on this page and the largest logs. To check everything, run
+`stet prove --thorough` and `stet test --thorough --scripts`.
