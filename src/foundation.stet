@@ -286,6 +286,9 @@ fn Foundation.open_motion(edit self, id: Name, nominee: Job? = none, changes: Ch
   // An earlier motion may have opened under bylaws that gave it longer.
   if @open.last() is some(earlier) { closes = max(closes, @motions[earlier].closes) }
   rules = Bylaws { ..@bylaws, employers: none }
+
+  // The new motion closes last, and on the same day as any other that opened today.
+  prove every _, motion in @motions { motion.closes <= closes }
   proof matches_todays_motions(self, closes)
   @motions[id] = Motion.new(nominee?.member, changes, @today, closes, rules, @roll())
   proof opens_with_no_ballot((old self).all_motions(), @motions.values())

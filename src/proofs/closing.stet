@@ -190,6 +190,10 @@ proof fn still_keeps_idle_days(first: Foundation, before: Foundation, after: Fou
 
   just_closed_grows_by_one(first, before, after)
   newcomers_stay(first, before, after)
+
+  // With the same rule in force, `carries_idle_days_over` moves nobody's idle days.
+  prove amends_inactivity(just_closed(before, after))
+    or after.bylaws.inactivity == before.bylaws.inactivity
   prove keeps_idle_days(before, after)
 }
 
