@@ -125,7 +125,8 @@ changes nothing for the next.
 | `ballot` | `motion`, `member`, `vote` | `yes`, `no` or `abstain`. |
 
 An event that the bylaws give no effect, such as a late ballot, is set aside and listed in the
-report. A mistake in the records, such as a date out of order, stops the replay with its line number.
+report. A mistake in the records, such as a date out of order, stops the replay with its line
+number.
 
 Names of people, employers and motions ignore case, extra spaces and invisible characters, including
 the direction marks U+200E, U+200F and U+061C. A name with nothing else is blank, and is refused. So
@@ -180,11 +181,13 @@ src/proofs/, and in the claims beside the code.
 
 - **Rolls.** A motion's roll is exactly the members who are active when it opens, each with the
   employer that the events give them then. Its roll, dates and bylaws never change afterward.
-- **Results.** A motion stays open for the right days, and closes once. Only a member's last ballot
-  counts, and only if it's in time and they're on the roll. The motion passes exactly when it has
-  its quorum, its majority and at least one yes, with nothing rounded.
-- **Joining.** Only a nomination that the bylaws allow opens a motion. After the founders, someone
-  joins exactly when their motion passes, with no misses and no vote on motions already open.
+- **Results.** A motion stays open for its bylaws' days, or through the last day of the one before
+  it, and closes once. Only a member's last ballot counts, and only if it's in time and they're on
+  the roll. The motion passes exactly when it has its quorum, its majority and at least one yes,
+  with nothing rounded.
+- **Joining.** A nomination opens only if it's by an active member, for someone who isn't a member
+  and has the contributions that the bylaws ask for. After the founders, someone joins exactly when
+  their motion passes, with no misses and no vote on motions that were already open.
 - **Amendments.** The bylaws change only by an amendment that passed, and only in the fields that
   it names. Its taking effect changes nobody's streak, retires nobody, and makes nobody inactive on
   its first day. As it closes, it moves idle days only as NOTES.md says.
@@ -221,6 +224,8 @@ program runs.
   votes as fractions, and for printing text and JSON.
 - Only tests check that someone is a nominee just while their motion is open, that a newcomer's idle
   days start as they join, and that an amendment's change to idle days lasts once it has closed.
+- Where motions from several opening days close together, each is proved to follow its rule in turn.
+  That each day's then add at most one miss is only tested.
 - Only tests compare two whole logs. They check that striking out a leave changes no motion before
   its first day, and that adding one retires nobody sooner on the same rolls. They also check that
   swapping amendments' changes leaves the earlier motions as they were, and whom those retire.
